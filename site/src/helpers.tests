@@ -1,0 +1,16 @@
+import time { Date }
+import ./history { Day, Diners, History, Sold }
+
+pub fn date(number: Int) -> Date {
+  Date.of(2020, 1, 1)?.plus_days(number - 1) else panic("that's a date")
+}
+
+// Makes a history of consecutive days from (portions sold, whether it sold out).
+pub fn history_of(sales: [(Sold, Bool)], diners: Diners = 100) -> History {
+  var past = History()
+  for index, (sold, sold_out) in sales {
+    past.add(Day { date: date(index + 1), diners, sold, sold_out }) catch _ { panic("it fits") }
+  }
+
+  past
+}

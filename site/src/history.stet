@@ -1,0 +1,66 @@
+// What a dish sold on past days.
+import json { Json }
+import time { Date }
+
+// The limits on what a chef enters are far above a cafeteria's needs. They keep every sum inside
+// an Int, and the page quick.
+pub const max_diners = 10_000
+pub const max_days = 1_000
+
+// Shares are counted in millionths, so that all of the arithmetic is in whole numbers.
+pub const everyone = 1_000_000
+
+pub type Diners = Int where 1 <= it <= max_diners, "Enter from 1 to 10,000 diners."
+pub type Sold = Int where 0 <= it <= max_diners, "Enter from 0 to 10,000 portions."
+pub type Share = Int where 0 <= it <= everyone
+
+pub data Day { date: Date, diners: Diners, sold: Sold, sold_out: Bool = false } where sold <= diners
+pub Day is Json
+
+// The share of diners who got the dish. If it sold out, more than this wanted it.
+pub fn Day.share(self) -> Share { @sold * everyone / @diners }
+
+// How many of these diners a share comes to, to the nearest person.
+pub fn portions_for(share: Share, diners: Int) -> Int { (share * diners + everyone / 2) / everyone }
+
+pub type Refusal = date_taken | full
+
+pub type History { pub readonly days: List<Day> }
+  claim @days.size <= max_days
+  // No day is counted twice.
+  // allow(slow-guard): A history has at most max_days days.
+  claim every later in 0..@days.size {
+    every earlier in 0..later { @days[earlier].date != @days[later].date }
+  }
+
+pub History is Json
+
+pub fn History.new() -> History { History { days: [] } }
+
+pub fn History.has(self, date: Date) -> Bool { @days.any(day => day.date == date) }
+
+pub fn History.add(edit self, day: Day) {
+  claim succeeds == (not old @has(day.date) and old @days.size < max_days)
+  claim if fails { identical(self, old self) } else { @days == old @days + [day] }
+
+  if @has(day.date) { fail Refusal.date_taken }
+  if @days.size >= max_days { fail Refusal.full }
+  @days.push(day)
+}
+
+pub fn History.remove(edit self, date: Date) {
+  claim @days == (old @days).filter(day => day.date != date)
+
+  @days.retain(day => day.date != date)
+}
+
+// Puts `day` in place of the one that was on `date`. The two dates may differ.
+pub fn History.correct(edit self, date: Date, day: Day) {
+  claim if fails { identical(self, old self) } else { @days.has(day) }
+  claim every other in old @days { other.date == date or @days.has(other) }
+
+  var corrected = copy self
+  corrected.remove(date)
+  corrected.add(day)
+  self = corrected
+}
