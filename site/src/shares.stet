@@ -1,0 +1,73 @@
+// Turns past sales into the shares of diners who may want the dish today.
+//
+// A day that sold out only says that demand was higher than its sales. Taking it at face value
+// would teach a kitchen that ran short to go on running short. So such a day passes its weight on,
+// in equal parts, to the days with a higher share. This is the Kaplan-Meier estimate.
+import ./history { Day, History, Share, everyone }
+
+// Each day starts with this weight, which splits evenly in up to eight ways.
+pub const day_weight = 840
+
+// If even the best day sold out, nothing says how high demand goes. The weight that's left is then
+// split among guesses that are this many percent higher.
+const guesses = [5, 10, 15, 20]
+
+pub data LikelyShare { share: Share, weight: Size }
+
+pub fn likely_shares(past: History) -> List<LikelyShare> {
+  // No day is lost, not even one that sold out.
+  claim result.sum(likely => likely.weight) == past.days.size * day_weight
+
+  // A sold-out day's sales are never taken for its demand. Each share is either that of a day that
+  // had enough, or above those of all the days.
+  claim every likely in result {
+    was_seen(past.days, likely.share) or is_above(past.days, likely.share)
+  }
+
+  days = past.days.sorted_by(rank)
+  best = days.last() else return []
+  var shares = List<LikelyShare>(), unplaced = days.size * day_weight
+  for at, day in days {
+    invariant shares.sum(likely => likely.weight) + unplaced == days.size * day_weight
+    invariant at < days.size or best.sold_out or unplaced == 0
+
+    if day.sold_out { continue }
+    weight = unplaced / (days.size - at)
+    shares.push(LikelyShare { share: day.share(), weight })
+    unplaced -= weight
+  }
+
+  if best.sold_out { shares.append(guesses_above(best.share(), unplaced)) }
+  shares
+}
+
+spec fn was_seen(days: [Day], share: Int) -> Bool {
+  any day in days { not day.sold_out and day.share() == share }
+}
+
+spec fn is_above(days: [Day], share: Int) -> Bool {
+  share == everyone or every day in days { day.share() < share }
+}
+
+// Whether the top of the spread is a guess.
+pub fn has_unknown_peak(past: History) -> Bool { past.days.max_by(rank)?.sold_out else false }
+
+// Of two days with the same share, demand was higher on the one that sold out.
+fn rank(day: Day) -> Int {
+  day.share() * 2 + (if day.sold_out { 1 } else { 0 })
+}
+
+fn guesses_above(share: Share, weight: Size) -> List<LikelyShare> {
+  claim result.sum(likely => likely.weight) == weight
+  claim every likely in result { likely.share > share or likely.share == everyone }
+
+  var shares = List<LikelyShare>(), unplaced: Int = weight
+  for at, percent in guesses {
+    part = unplaced / (guesses.size - at)
+    higher = share + max(1, share * percent / 100)
+    shares.push(LikelyShare { share: min(higher, everyone), weight: part })
+    unplaced -= part
+  }
+
+  shares
+}
