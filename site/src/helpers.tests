@@ -1,5 +1,6 @@
 import time { Date }
 import ./history { Day, Diners, History, Sold }
+import ./spread { Spread, forecast }
 
 pub fn date(number: Int) -> Date {
   Date.of(2020, 1, 1)?.plus_days(number - 1) else panic("that's a date")
@@ -13,4 +14,9 @@ pub fn history_of(sales: [(Sold, Bool)], diners: Diners = 100) -> History {
   }
 
   past
+}
+
+// Makes a spread in which these demands are equally likely.
+pub fn spread_of(demands: [Sold]) -> Spread {
+  forecast(history_of(demands.map(sold => (sold, false))), 100, 0) else panic("it has days")
 }
