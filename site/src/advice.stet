@@ -1,0 +1,80 @@
+// Weighs each number of trays, and recommends one.
+import ./service { Outlook, Recipe, Tally, serve }
+import ./spread { Outcome, Spread }
+
+pub type OvenSize = Int where 1 <= it <= 40, "Enter from 1 to 40 trays."
+
+pub data Plan { key trays: Size, outlook: Outlook }
+
+// `plans` has one plan for each number of trays, from none to a full oven.
+pub type Advice { pub readonly plans: List<Plan>, pub readonly best: Plan }
+  claim @plans.has(@best)
+  claim every plan in @plans { plan.outlook.profit <= @best.outlook.profit }
+  // Of two plans that earn the same, to the cent, the less wasteful one wins.
+  claim every plan in @plans {
+    if plan.outlook.profit == @best.outlook.profit { @best.outlook.left <= plan.outlook.left }
+  }
+
+pub fn Advice.new(take plans: List<Plan>) -> Advice {
+  require plans.size > 0
+  claim result.plans == plans
+
+  var best = plans[0]
+  for plan in plans {
+    if is_better(plan.outlook, best.outlook) { best = plan }
+  }
+
+  Advice { plans, best }
+}
+
+pub fn is_better(outlook: Outlook, other: Outlook) -> Bool {
+  outlook.profit > other.profit or (outlook.profit == other.profit and outlook.left < other.left)
+}
+
+pub fn advise(spread: Spread, recipe: Recipe, oven: OvenSize) -> Advice {
+  claim result.plans.size == oven + 1
+  claim every trays in 0..=oven { result.plans[trays].trays == trays }
+
+  // The recommendation is whole trays that fit in the oven.
+  claim result.best.trays <= oven
+  claim result.best.outlook.cooked == result.best.trays * recipe.tray_size * 10
+
+  var plans = List<Plan>()
+  for trays in 0..oven + 1 { plans.push(one_batch(spread, recipe, trays)) }
+
+  Advice(plans)
+}
+
+pub fn one_batch(spread: Spread, recipe: Recipe, trays: Size) -> Plan {
+  spec portions = trays * recipe.tray_size
+  claim result.trays == trays and result.outlook.cooked == portions * 10
+
+  // The profit is the average takings less the cost of all that's cooked, to the nearest cent.
+  spec earned = total_sold(spread.outcomes, portions) * recipe.price.units
+    - portions * spread.weight * recipe.cost.units
+  claim -spread.weight < 2 * (result.outlook.profit * spread.weight - earned) <= spread.weight
+
+  cooked = trays * recipe.tray_size
+  var tally = Tally()
+  for at, outcome in spread.outcomes {
+    invariant tally.weight == spread.outcomes[..at].sum(done => done.weight)
+    invariant tally.cooked == cooked * tally.weight
+    invariant tally.sold == total_sold(spread.outcomes[..at], cooked)
+
+    tally.add(serve(cooked, outcome.demand), outcome.weight)
+  }
+
+  outlook = tally.outlook(recipe)
+  proof rounds_exactly(outlook.cooked, cooked * 10, tally.weight)
+  Plan { trays, outlook }
+}
+
+spec fn total_sold(outcomes: [Outcome], portions: Int) -> Int {
+  outcomes.sum(outcome => min(portions, outcome.demand) * outcome.weight)
+}
+
+// The only whole number within a half of a whole number is that number itself.
+proof fn rounds_exactly(nearest: Int, exact: Int, weight: Int) {
+  require weight > 0 and -weight < 2 * (nearest * weight - exact * weight) <= weight
+  claim nearest == exact
+}
