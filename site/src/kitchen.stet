@@ -1,0 +1,31 @@
+// All that the chef enters, and the browser keeps.
+import json { Json }
+import ./advice { OvenSize }
+import ./history { Diners, History }
+import ./service { Recipe }
+import ./spread { Leeway }
+
+pub table Currency | code: Str | label: Str {
+  dollars          | "USD"     | "$ Dollars"
+  euros            | "EUR"     | "€ Euros"
+  pounds           | "GBP"     | "£ Pounds"
+}
+
+pub Currency is Json
+
+pub data Dish { key id: Int, name: Text, recipe: Recipe, past: History }
+pub Dish is Json
+
+pub data Kitchen {
+  headcount: Diners = 420,
+  headcount_leeway: Leeway = 10,
+  oven: OvenSize = 10,
+  currency: Currency = :dollars,
+  dishes: List<Dish> = [],
+}
+
+pub Kitchen is Json
+
+pub fn Kitchen.dish(self, id: Int) -> edit Dish? {
+  @dishes[try @dishes.find_where(dish => dish.id == id)]
+}

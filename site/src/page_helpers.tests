@@ -1,0 +1,30 @@
+import json
+import test_tabs { BrowserTab, open_blank_tab }
+import ./helpers { history_of }
+import ./history { Sold }
+import ./kitchen { Dish, Kitchen }
+import ./service { Recipe }
+
+// A kitchen that's small enough to work out by hand. It expects exactly 100 diners, as on each past
+// day, so the demands are just the past sales.
+pub fn stew_kitchen(sales: [(Sold, Bool)]) -> Kitchen {
+  recipe = Recipe { cost: 2, price: 5, tray_size: 10 }
+  stew = Dish { id: 1, name: "Stew", recipe, past: history_of(sales) }
+  Kitchen { headcount: 100, headcount_leeway: 0, oven: 5, dishes: [stew] }
+}
+
+pub fn open_kitchen(kitchen: Kitchen) -> BrowserTab {
+  tab = open_blank_tab()
+  tab.store(:local, "kitchen", json.encode(kitchen))
+  tab.visit("/")
+  tab
+}
+
+pub fn open_stew() -> BrowserTab {
+  open_kitchen(stew_kitchen([(15, false), (20, false), (28, false), (45, false)]))
+}
+
+pub fn enter(tab: BrowserTab, field: Str, text: Str) {
+  tab.type(field, text)
+  tab.press("enter")
+}

@@ -1,0 +1,33 @@
+// The saved kitchen, and the changes that the page can make to it.
+import locale
+import storage
+import time { Date }
+import ./advice { OvenSize }
+import ./history { Diners }
+import ./kitchen { Currency }
+import ./sample { sample_kitchen }
+import ./service { Recipe }
+import ./spread { Leeway }
+
+var sample = sample_kitchen(today())
+live saved = storage.slot("kitchen", @sample)
+
+pub live kitchen = @saved.value
+pub live is_unreadable = @saved.is_unreadable
+pub live open_dish = @kitchen.dishes.first()
+
+pub fn today() -> Date {
+  locale.local_date(Clock.now()) else panic("the device knows its date")
+}
+
+pub fn set_headcount(headcount: Diners) { @saved.change(it => it.headcount = headcount) }
+
+pub fn set_headcount_leeway(leeway: Leeway) { @saved.change(it => it.headcount_leeway = leeway) }
+
+pub fn set_oven(oven: OvenSize) { @saved.change(it => it.oven = oven) }
+
+pub fn set_currency(currency: Currency) { @saved.change(it => it.currency = currency) }
+
+pub fn set_recipe(id: Int, recipe: Recipe) {
+  @saved.change(it => if edit it.dish(id) is some(dish) { dish.recipe = recipe })
+}

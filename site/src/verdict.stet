@@ -1,0 +1,53 @@
+// The recommendation, at the top of the page.
+import ./advice { Advice, one_batch }
+import ./kitchen { Dish }
+import ./service { Outlook, Recipe }
+import ./spread { Spread }
+import ./words { money, tenths }
+
+pub view Verdict(dish: Dish, spread: Spread, advice: Advice) {
+  live trays = advice.best.trays
+
+  <section class="verdict" aria-label="Recommendation">
+    <div role="status">
+      <p class="eyebrow">{dish.name}</p>
+      <h2>
+        if @trays == 0 { "Don’t cook it" } else { "Cook {words.trays(@trays)}" }
+      </h2>
+      <p class="reason">
+        if @trays > 0 { "That’s {words.portions(@trays * dish.recipe.tray_size)}. " }
+        {reason(spread, dish.recipe, advice)}
+      </p>
+    </div>
+    <AverageDay day={advice.best.outlook}/>
+  </section>
+}
+
+// Says why the recommendation isn't one tray more.
+fn reason(spread: Spread, recipe: Recipe, advice: Advice) -> Text {
+  best = advice.best
+  gain = one_batch(spread, recipe, best.trays + 1).outlook.profit - best.outlook.profit
+  if recipe.price <= recipe.cost {
+    return "The price is no more than the cost, so no tray can earn anything."
+  }
+
+  if best.trays == 0 {
+    return "Too few diners want it for even one tray to make a profit."
+  }
+
+  if gain > 0 {
+    return "The oven is full. With room for another tray, you’d earn {money(gain)} more."
+  }
+
+  if gain == 0 { return "Another tray would earn the same, and waste more." }
+  "Another tray would lose {money(-gain)} on an average day."
+}
+
+view AverageDay(day: Outlook) {
+  <dl>
+    <div><dt>"Average profit"</dt><dd>{money(day.profit)}</dd></div>
+    <div><dt>"Portions sold"</dt><dd>{tenths(day.sold)}</dd></div>
+    <div><dt>"Portions left"</dt><dd>{tenths(day.left)}</dd></div>
+    <div><dt>"Chance of selling out"</dt><dd>"{day.sellout_chance}%"</dd></div>
+  </dl>
+}
