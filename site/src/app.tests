@@ -62,3 +62,10 @@ test "the page says so if it can't read what was saved" {
   tab.reload()
   expect tab.has_text(role(:alert), "couldn’t be read")
 }
+
+test "the oven's picture has each portion, as bright as its chance of selling" {
+  tab = open_stew()
+  expect tab.count(css(".tray")) == 3 and tab.count(css(".shelf")) == 2
+  counts = [100, 75, 50, 25].map(chance => tab.count(css("circle[fill-opacity='{chance}%']")))
+  expect counts == [15, 5, 8, 2]
+}

@@ -1,6 +1,7 @@
 // The recommendation, at the top of the page.
 import ./advice { Advice, one_batch }
 import ./kitchen { Dish }
+import ./rack { Rack }
 import ./service { Outlook, Recipe }
 import ./spread { Spread }
 import ./words { money, tenths }
@@ -19,6 +20,12 @@ pub view Verdict(dish: Dish, spread: Spread, advice: Advice) {
         {reason(spread, dish.recipe, advice)}
       </p>
     </div>
+    <Rack
+      spread={spread}
+      trays={@trays}
+      tray_size={dish.recipe.tray_size}
+      oven={advice.plans.size - 1}
+    />
     <AverageDay day={advice.best.outlook}/>
   </section>
 }
