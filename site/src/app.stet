@@ -4,6 +4,7 @@ import ./inputs { DishFields, TodayFields }
 import ./kitchen { Dish }
 import ./spread { Spread, forecast }
 import ./state
+import ./tray_chart { TrayChart }
 import ./verdict { Verdict }
 
 view Page() {
@@ -38,7 +39,16 @@ view Planner(dish: Dish) {
 }
 
 view Results(dish: Dish, spread: Spread) {
+  // The number of trays that the chef is trying. While it's none, the charts follow the advice.
+  var trying: Int? = none
+
   live advice = advise(spread, dish.recipe, state.kitchen.oven)
+  live picked = @advice.plans.first_where(plan => plan.trays == @trying) else @advice.best
+
+  fn pick(trays: Int) {
+    @trying = if trays == @advice.best.trays { none } else { trays }
+  }
 
   <Verdict dish={dish} spread={spread} advice={@advice}/>
+  <TrayChart advice={@advice} picked={@picked} on.pick={pick(value)}/>
 }

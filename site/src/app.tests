@@ -43,9 +43,11 @@ test "a dish that can't pay says why" {
 
 test "a mistyped headcount changes nothing" {
   tab = open_stew()
-  enter(tab, "Expected headcount", each("", "0", "-5", "12.5", "lots", "10001"))
-  tab.focus("Cost")
-  expect tab.value("Expected headcount") == "100" and tab.is_visible("Cook 3 trays")
+  for text in ["", "0", "-5", "12.5", "lots", "10001"] {
+    enter(tab, "Expected headcount", text)
+    tab.focus("Cost")
+    expect tab.value("Expected headcount") == "100" and tab.is_visible("Cook 3 trays")
+  }
 }
 
 test "what's entered outlasts a reload" {

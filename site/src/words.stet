@@ -1,8 +1,13 @@
 // How the page writes its figures.
 import locale
+import ./spread { rounded }
 import ./state
 
 pub fn money(cents: Int) -> Text { locale.money_minor(cents, state.kitchen.currency.code) }
+
+pub fn round_money(cents: Int) -> Text {
+  locale.money(rounded(cents, 100), state.kitchen.currency.code, decimals: 0)
+}
 
 pub fn tenths(count: Int) -> Text { locale.number(F64(count) / 10.0, decimals: 1) }
 
