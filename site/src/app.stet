@@ -1,5 +1,7 @@
 import icons { Icon }
+import widgets/tooltips
 import ./advice { advise }
+import ./demand_chart { DemandChart }
 import ./inputs { DishFields, TodayFields }
 import ./kitchen { Dish }
 import ./spread { Spread, forecast }
@@ -24,6 +26,7 @@ view Page() {
     <main>
       if state.open_dish is some(dish) { <Planner key={dish.id} dish={dish}/> }
     </main>
+    <tooltips.Tooltips/>
   </div>
 }
 
@@ -51,4 +54,10 @@ view Results(dish: Dish, spread: Spread) {
 
   <Verdict dish={dish} spread={spread} advice={@advice}/>
   <TrayChart advice={@advice} picked={@picked} on.pick={pick(value)}/>
+  <DemandChart
+    spread={spread}
+    past={dish.past}
+    headcount={state.kitchen.headcount}
+    cooked={@picked.trays * dish.recipe.tray_size}
+  />
 }

@@ -14,3 +14,9 @@ pub fn tenths(count: Int) -> Text { locale.number(F64(count) / 10.0, decimals: 1
 pub fn trays(count: Int) -> Text { count.with_noun("tray", "trays") }
 
 pub fn portions(count: Int) -> Text { count.with_noun("portion", "portions") }
+
+pub fn portion_range(low: Int, high: Int) -> Text {
+  if low == high { portions(high) } else { "{low.with_commas()} to {portions(high)}" }
+}
+
+pub fn days(count: Int) -> Text { count.with_noun("day", "days") }

@@ -1,0 +1,32 @@
+import test_tabs { css }
+import ./page_helpers { open_kitchen, open_stew, stew_kitchen }
+
+with test_tabs
+
+test "the line and the chances follow the count that's tried" {
+  tab = open_stew()
+  expect tab.is_visible("Eight days in ten, diners will ask for 15 to 45 portions.")
+  expect tab.is_visible("Enough: 75%") and tab.is_visible("Sells out: 25%")
+
+  // The chart runs from 12 to 48.
+  expect tab.is_visible("30 cooked") and tab.attribute(css(".cooked"), "style") == "left: 50%;"
+  expect tab.count(css(".bin .covered[style*='100%']")) == 3
+  expect tab.count(css("[data-tip='45 to 46 portions: 25% of days'] .short[style*='100%']")) == 1
+  tab.click("Try 5 trays")
+  expect tab.is_visible("50 cooked →") and tab.is_visible("Sells out: 0%")
+}
+
+test "a sold-out day is marked at its sales, and counted above them" {
+  tab = open_kitchen(stew_kitchen([(15, false), (30, true), (45, false)]))
+  expect tab.count(css(".past .day")) == 3
+  expect tab.attribute(css(".past .sold-out"), "style") == "left: 50%;"
+  tab.click("Try 3 trays")
+  expect tab.is_visible("Sells out: 67%")
+  expect tab.texts(css(".alert"))
+    == ["This rests on only 3 days. Real demand probably varies more."]
+}
+
+test "the page admits to a guess if the best day sold out" {
+  tab = open_kitchen(stew_kitchen(List.filled(5, (30, true))))
+  expect tab.count(css(".alert")) == 1 and tab.has_text(css(".alert"), "is a guess")
+}
