@@ -29,6 +29,17 @@ pub fn serve(cooked: Size, demand: Size) -> Service {
   Service { cooked, sold, left: cooked - sold, missed: demand - sold }
 }
 
+// Carries on with more portions and more diners. Those who were turned away don't come back.
+pub fn Service.continued(self, cooked: Size, demand: Size) -> Service {
+  rest = serve(@left + cooked, demand)
+  Service {
+    cooked: @cooked + cooked,
+    sold: @sold + rest.sold,
+    left: rest.left,
+    missed: @missed + rest.missed,
+  }
+}
+
 // Services added up, each multiplied by its weight. `short` is the weight of those that sold out.
 pub type Tally {
   pub readonly weight: Int = 0,

@@ -1,0 +1,68 @@
+// When diners arrive during service, and so what a late batch can still sell.
+import json { Json }
+import ./service { Amount, Service, serve }
+import ./spread { Leeway, Spread, rounded, triangle }
+
+pub type Minutes = Int where 1 <= it <= 720, "Enter from 1 to 720 minutes."
+
+// The pace of the first part of service is tried at this many steps on each side of an even one.
+const pace_steps = 2
+
+// What a second batch takes. The chef counts sales `count_after` minutes into service, and can then
+// cook more, for a `fee` on top of the ingredients.
+pub data Terms {
+  service: Minutes = 120,
+  count_after: Minutes = 50,
+  cooking: Minutes = 25,
+  fee: Amount = 8,
+  pace_leeway: Leeway = 15,
+}
+
+pub Terms is Json
+
+pub fn Terms.ready_after(self) -> Int { @count_after + @cooking }
+
+pub fn Terms.is_too_late(self) -> Bool { @ready_after() >= @service }
+
+// One way that lunch could go: how many have asked for the dish by the count, by the time that a
+// backup would be ready, and by the end.
+pub data Lunch { by_count: Size, by_ready: Size, demand: Size, weight: Size }
+  where by_count <= by_ready <= demand
+
+// The rush may come early or late, so the count is only a hint of the day's demand. After the
+// count, the remaining diners arrive evenly. The lunches with the busiest starts come first.
+pub fn likely_lunches(spread: Spread, terms: Terms) -> List<Lunch> {
+  require not terms.is_too_late()
+
+  (before, after) = (terms.count_after, terms.service - terms.count_after)
+  scale = 100 * pace_steps
+  var lunches = List<Lunch>()
+  for (step, weight) in triangle(pace_steps) {
+    // The leeway applies to the shorter part of service, so that the other can always make it up.
+    early = before * scale + min(before, after) * step * terms.pace_leeway
+    for outcome in spread.outcomes {
+      demand = outcome.demand
+      by_count = rounded(demand * early, terms.service * scale)
+      by_ready = by_count + rounded((demand - by_count) * terms.cooking, after)
+      lunches.push(Lunch { by_count, by_ready, demand, weight: outcome.weight * weight })
+    }
+  }
+
+  lunches.sorted_by(lunch => -lunch.by_count)
+}
+
+// What the chef can see at the count. Diners who found the counter empty aren't in it.
+pub fn Lunch.counted(self, first: Size) -> Size { min(@by_count, first) }
+
+// Serves a lunch from `first` portions, and from `backup` more once those are ready.
+pub fn Lunch.serve(self, first: Size, backup: Size) -> Service {
+  claim result.cooked == first + backup and result.sold + result.missed == @demand
+
+  // A backup never feeds someone who came before it was ready.
+  claim result.missed >= @by_ready - first
+
+  // Nobody else is turned away while there's food.
+  claim result.left == 0 or result.missed == max(0, @by_ready - first)
+
+  serve(first, @by_ready).continued(backup, @demand - @by_ready)
+}
