@@ -4,7 +4,14 @@ import ./spread { Outcome, Spread }
 
 pub type OvenSize = Int where 1 <= it <= 40, "Enter from 1 to 40 trays."
 
-pub data Plan { key trays: Size, outlook: Outlook }
+// Cook this many more trays, if at least `trigger` portions have sold by the count.
+pub data Rule { trigger: Int, trays: Size }
+
+// `chance` is how often the rule calls for the second batch, in percent.
+pub data Backup { rule: Rule, chance: Int }
+
+// `trays` is what's cooked before service.
+pub data Plan { key trays: Size, backup: Backup? = none, outlook: Outlook }
 
 // `plans` has one plan for each number of trays, from none to a full oven.
 pub type Advice { pub readonly plans: List<Plan>, pub readonly best: Plan }

@@ -75,7 +75,8 @@ pub type Outlook {
   // The portions still add up once they're rounded.
   claim @sold + @left == @cooked
 
-pub fn Tally.outlook(self, recipe: Recipe) -> Outlook {
+// `fees` is what was paid besides ingredients, in cents, multiplied by its weight.
+pub fn Tally.outlook(self, recipe: Recipe, fees: Int = 0) -> Outlook {
   require @weight > 0
 
   // The waste is within a tenth of a portion of its true average.
@@ -89,6 +90,6 @@ pub fn Tally.outlook(self, recipe: Recipe) -> Outlook {
     left: cooked - sold,
     missed: rounded(@missed * 10, @weight),
     sellout_chance: chance(@short, @weight),
-    profit: rounded(@sold * recipe.price.units - @cooked * recipe.cost.units, @weight),
+    profit: rounded(@sold * recipe.price.units - @cooked * recipe.cost.units - fees, @weight),
   }
 }

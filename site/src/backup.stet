@@ -1,0 +1,102 @@
+// Prices the option of cooking a second batch during service.
+//
+// The chef can't know the day's demand in time, so a backup is priced as a rule that a chef can
+// follow: if this many portions have sold by the count, cook this many more trays.
+import ./advice { Advice, Backup, OvenSize, Plan, Rule, is_better }
+import ./rush { Lunch, Terms, likely_lunches }
+import ./service { Amount, Recipe, Tally }
+import ./spread { Spread, chance }
+
+// Gives each of the plans in `single` its best backup, if any backup improves on it.
+pub fn with_backups(
+  single: Advice,
+  spread: Spread,
+  recipe: Recipe,
+  oven: OvenSize,
+  terms: Terms,
+) -> Advice {
+  require every plan in single.plans { fits(plan, oven) }
+
+  // Both batches are whole trays that fit in the oven.
+  claim every plan in result.plans { fits(plan, oven) }
+
+  // Having the option never leaves the chef worse off.
+  claim result.plans.size == single.plans.size
+  claim every at in 0..single.plans.size { improves(result.plans[at], single.plans[at]) }
+  claim result.best.outlook.profit >= single.best.outlook.profit
+
+  if terms.is_too_late() { return single }
+  lunches = likely_lunches(spread, terms)
+  var plans = List<Plan>()
+  for plan in single.plans { plans.push(improved(plan, lunches, recipe, oven, terms.fee)) }
+
+  Advice(plans)
+}
+
+fn fits(plan: Plan, oven: Int) -> Bool {
+  plan.trays <= oven and (plan.backup?.rule.trays else 0) <= oven
+}
+
+spec fn improves(plan: Plan, before: Plan) -> Bool {
+  plan.trays == before.trays and plan.outlook.profit >= before.outlook.profit
+}
+
+fn improved(plan: Plan, lunches: [Lunch], recipe: Recipe, oven: OvenSize, fee: Amount) -> Plan {
+  claim improves(result, plan)
+  claim if fits(plan, oven) { fits(result, oven) }
+
+  rule = best_rule(plan.trays * recipe.tray_size, lunches, recipe, oven, fee) else return plan
+  backed = follow(rule, plan.trays, lunches, recipe, fee)
+  if is_better(backed.outlook, plan.outlook) { backed } else { plan }
+}
+
+// Serves every likely lunch, starting with `trays` and keeping to the rule.
+fn follow(rule: Rule, trays: Size, lunches: [Lunch], recipe: Recipe, fee: Amount) -> Plan {
+  first = trays * recipe.tray_size
+  var tally = Tally(), needed = 0
+  for lunch in lunches {
+    is_needed = lunch.counted(first) >= rule.trigger
+    if is_needed { needed += lunch.weight }
+    second = if is_needed { rule.trays * recipe.tray_size } else { 0 }
+    tally.add(lunch.serve(first, second), lunch.weight)
+  }
+
+  Plan {
+    trays,
+    backup: Backup { rule, chance: chance(needed, tally.weight) },
+    outlook: tally.outlook(recipe, fees: needed * fee.units),
+  }
+}
+
+// Finds the rule that gains most, if any gains at all. The busiest lunches come first, so lowering
+// the trigger only adds lunches, and one pass with running totals tries every rule. Of rules that
+// gain the same, the one that adds the least waste wins.
+fn best_rule(first: Size, lunches: [Lunch], recipe: Recipe, oven: OvenSize, fee: Amount) -> Rule? {
+  claim if result is some(rule) { rule.trays <= oven }
+
+  var best: Rule? = none, best_score = (0, 0)
+  var needed = 0, sold = List.filled(oven + 1, 0)
+  for at, lunch in lunches {
+    needed += lunch.weight
+    unfed = max(0, lunch.demand - max(first, lunch.by_ready))
+    for trays in 1..=oven {
+      sold[trays] += min(unfed, trays * recipe.tray_size) * lunch.weight
+    }
+
+    trigger = trigger_between(lunch.counted(first), lunches.get(at + 1)?.counted(first) else 0)
+      else continue
+    for trays in 1..=oven {
+      cooked = trays * recipe.tray_size * needed
+      gain = sold[trays] * recipe.price.units - cooked * recipe.cost.units - needed * fee.units
+      score = (gain, sold[trays] - cooked)
+      if score > best_score { (best, best_score) = (Rule { trigger, trays }, score) }
+    }
+  }
+
+  best
+}
+
+// The trigger that's halfway between two counts. No trigger can tell equal counts apart.
+fn trigger_between(busier: Int, quieter: Int) -> Int? {
+  if busier > quieter { (busier + quieter) / 2 + 1 } else { none }
+}
