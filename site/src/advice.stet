@@ -13,6 +13,8 @@ pub data Backup { rule: Rule, chance: Int }
 // `trays` is what's cooked before service.
 pub data Plan { key trays: Size, backup: Backup? = none, outlook: Outlook }
 
+pub fn Plan.gain_over(self, other: Plan) -> Int { @outlook.profit - other.outlook.profit }
+
 // `plans` has one plan for each number of trays, from none to a full oven.
 pub type Advice { pub readonly plans: List<Plan>, pub readonly best: Plan }
   claim @plans.has(@best)

@@ -1,6 +1,8 @@
 import icons { Icon }
 import widgets/tooltips
 import ./advice { advise }
+import ./backup { with_backups }
+import ./backup_panel { BackupPanel }
 import ./demand_chart { DemandChart }
 import ./inputs { DishFields, TodayFields }
 import ./kitchen { Dish }
@@ -46,13 +48,14 @@ view Results(dish: Dish, spread: Spread) {
   var trying: Int? = none
 
   live advice = advise(spread, dish.recipe, state.kitchen.oven)
+  live backed = with_backups(@advice, spread, dish.recipe, state.kitchen.oven, state.kitchen.backup)
   live picked = @advice.plans.first_where(plan => plan.trays == @trying) else @advice.best
 
   fn pick(trays: Int) {
     @trying = if trays == @advice.best.trays { none } else { trays }
   }
 
-  <Verdict dish={dish} spread={spread} advice={@advice}/>
+  <Verdict dish={dish} spread={spread} advice={@advice} backed={@backed.best}/>
   <TrayChart advice={@advice} picked={@picked} on.pick={pick(value)}/>
   <DemandChart
     spread={spread}
@@ -60,4 +63,5 @@ view Results(dish: Dish, spread: Spread) {
     headcount={state.kitchen.headcount}
     cooked={@picked.trays * dish.recipe.tray_size}
   />
+  <BackupPanel single={@advice} backed={@backed} picked={@picked} terms={state.kitchen.backup}/>
 }

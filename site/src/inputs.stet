@@ -1,5 +1,6 @@
 // The fields for today's lunch and for the dish.
 import ./kitchen { Currency, Dish }
+import ./rush { Terms }
 import ./service { Recipe }
 import ./state
 
@@ -61,6 +62,50 @@ pub view DishFields(dish: Dish) {
       </select>
     </label>
   </section>
+}
+
+pub view BackupFields(terms: Terms) {
+  <div class="fields in-a-row">
+    <Field label="Service lasts" unit="min">
+      <input
+        inputmode="numeric"
+        value={terms.service}
+        on.change={state.set_backup(Terms { ..terms, service: value })}
+      />
+    </Field>
+    <Field label="Count sales after" unit="min">
+      <input
+        inputmode="numeric"
+        value={terms.count_after}
+        on.change={state.set_backup(Terms { ..terms, count_after: value })}
+      />
+    </Field>
+    <Field label="Cooking takes" unit="min">
+      <input
+        inputmode="numeric"
+        value={terms.cooking}
+        on.change={state.set_backup(Terms { ..terms, cooking: value })}
+      />
+    </Field>
+    <Field label="Extra cost" unit="a batch">
+      <input
+        inputmode="decimal"
+        value={terms.fee}
+        on.change={state.set_backup(Terms { ..terms, fee: value })}
+      />
+    </Field>
+    <Field label="Pace varies by" unit="%">
+      <input
+        inputmode="numeric"
+        value={terms.pace_leeway}
+        on.change={state.set_backup(Terms { ..terms, pace_leeway: value })}
+      />
+    </Field>
+    <small class="muted">
+      "The extra cost is labor and energy, on top of the ingredients. "
+      "The more the pace of the rush varies, the less an early count can tell you."
+    </small>
+  </div>
 }
 
 pub view Field(label: Str, unit: Str, children: view(), ...label) {

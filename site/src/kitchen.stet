@@ -2,6 +2,7 @@
 import json { Json }
 import ./advice { OvenSize }
 import ./history { Diners, History }
+import ./rush { Terms }
 import ./service { Recipe }
 import ./spread { Leeway }
 
@@ -21,6 +22,7 @@ pub data Kitchen {
   headcount_leeway: Leeway = 10,
   oven: OvenSize = 10,
   currency: Currency = :dollars,
+  backup: Terms = Terms {},
   dishes: List<Dish> = [],
 }
 

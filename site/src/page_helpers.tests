@@ -3,6 +3,7 @@ import test_tabs { BrowserTab, open_blank_tab }
 import ./helpers { history_of }
 import ./history { Sold }
 import ./kitchen { Dish, Kitchen }
+import ./rush { Terms }
 import ./service { Recipe }
 
 // A kitchen that's small enough to work out by hand. It expects exactly 100 diners, as on each past
@@ -10,7 +11,8 @@ import ./service { Recipe }
 pub fn stew_kitchen(sales: [(Sold, Bool)]) -> Kitchen {
   recipe = Recipe { cost: 2, price: 5, tray_size: 10 }
   stew = Dish { id: 1, name: "Stew", recipe, past: history_of(sales) }
-  Kitchen { headcount: 100, headcount_leeway: 0, oven: 5, dishes: [stew] }
+  backup = Terms { service: 100, count_after: 40, cooking: 10, fee: 4, pace_leeway: 0 }
+  Kitchen { headcount: 100, headcount_leeway: 0, oven: 5, backup, dishes: [stew] }
 }
 
 pub fn open_kitchen(kitchen: Kitchen) -> BrowserTab {

@@ -5,6 +5,7 @@ import time { Date }
 import ./advice { OvenSize }
 import ./history { Diners }
 import ./kitchen { Currency }
+import ./rush { Terms }
 import ./sample { sample_kitchen }
 import ./service { Recipe }
 import ./spread { Leeway }
@@ -27,6 +28,8 @@ pub fn set_headcount_leeway(leeway: Leeway) { @saved.change(it => it.headcount_l
 pub fn set_oven(oven: OvenSize) { @saved.change(it => it.oven = oven) }
 
 pub fn set_currency(currency: Currency) { @saved.change(it => it.currency = currency) }
+
+pub fn set_backup(terms: Terms) { @saved.change(it => it.backup = terms) }
 
 pub fn set_recipe(id: Int, recipe: Recipe) {
   @saved.change(it => if edit it.dish(id) is some(dish) { dish.recipe = recipe })

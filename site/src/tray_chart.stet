@@ -82,7 +82,7 @@ view Bar(scale: Scale, amount: Int, label: Str, ...span) {
 
 fn comparison(plan: Plan, best: Plan) -> Text {
   trays = words.trays(plan.trays)
-  loss = best.outlook.profit - plan.outlook.profit
+  loss = best.gain_over(plan)
   if plan.trays == best.trays { return "Cooking {trays} is the recommendation." }
   if loss == 0 {
     return "Cooking {trays} earns the same as {best.trays}, but wastes more."

@@ -26,6 +26,9 @@ dl {
 dt { color: inherit; font-size: 0.85rem }
 dd { margin: 0; font-size: 1.6rem; font-weight: 600 }
 
+.offer { grid-column: 1 / -1; padding: 0.7rem 1rem; border-radius: 0.6rem; background: #ffffff14 }
+.offer a { color: #f5c25b; font-weight: 600; white-space: nowrap }
+
 @media screen and (max-width: 40rem) {
   .verdict { grid-template-columns: minmax(0, 1fr); padding: 1.25rem }
   dl { grid-template-columns: 1fr 1fr }

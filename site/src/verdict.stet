@@ -1,12 +1,12 @@
 // The recommendation, at the top of the page.
-import ./advice { Advice, one_batch }
+import ./advice { Advice, Plan, one_batch }
 import ./kitchen { Dish }
 import ./rack { Rack }
 import ./service { Outlook, Recipe }
 import ./spread { Spread }
 import ./words { money, tenths }
 
-pub view Verdict(dish: Dish, spread: Spread, advice: Advice) {
+pub view Verdict(dish: Dish, spread: Spread, advice: Advice, backed: Plan) {
   live trays = advice.best.trays
 
   <section class="verdict" aria-label="Recommendation">
@@ -27,13 +27,20 @@ pub view Verdict(dish: Dish, spread: Spread, advice: Advice) {
       oven={advice.plans.size - 1}
     />
     <AverageDay day={advice.best.outlook}/>
+    if backed.backup is not none {
+      <p class="offer">
+        "Can you cook during service? Start with {words.trays(backed.trays)} and keep a backup, "
+        "for {money(backed.gain_over(advice.best))} more. "
+        <a href="#backup">"See how"</a>
+      </p>
+    }
   </section>
 }
 
 // Says why the recommendation isn't one tray more.
 fn reason(spread: Spread, recipe: Recipe, advice: Advice) -> Text {
   best = advice.best
-  gain = one_batch(spread, recipe, best.trays + 1).outlook.profit - best.outlook.profit
+  gain = one_batch(spread, recipe, best.trays + 1).gain_over(best)
   if recipe.price <= recipe.cost {
     return "The price is no more than the cost, so no tray can earn anything."
   }

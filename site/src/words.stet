@@ -20,3 +20,5 @@ pub fn portion_range(low: Int, high: Int) -> Text {
 }
 
 pub fn days(count: Int) -> Text { count.with_noun("day", "days") }
+
+pub fn minutes(count: Int) -> Text { count.with_noun("minute", "minutes") }

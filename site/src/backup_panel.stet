@@ -1,0 +1,84 @@
+// What a backup batch is worth, and how to run one.
+import ./advice { Advice, Backup, Plan }
+import ./inputs { BackupFields }
+import ./rush { Terms }
+import ./service { Outlook }
+import ./words { money, tenths }
+
+// `single` has the plans without a backup, and `backed` has the same plans with one.
+pub view BackupPanel(single: Advice, backed: Advice, picked: Plan, terms: Terms) {
+  live worth = backed.best.gain_over(single.best)
+
+  <section id="backup" class="panel" aria-label="Backup batch">
+    if backed.best.backup is some(backup) {
+      <hgroup>
+        <h2>"A backup batch is worth {money(@worth)} a day"</h2>
+        <p>"That’s on average, after paying for it. Here’s how to run it."</p>
+      </hgroup>
+      <Steps first={backed.best.trays} backup={backup} terms={terms}/>
+      <Changes before={single.best.outlook} after={backed.best.outlook}/>
+    } else {
+      <hgroup>
+        <h2>"A backup batch wouldn’t pay"</h2>
+        <p>
+          if terms.is_too_late() {
+            "It wouldn’t be ready before service ends."
+          } else {
+            "No way of cooking one beats the recommended single batch."
+          }
+        </p>
+      </hgroup>
+    }
+    if picked.trays > 0
+        and picked.trays != backed.best.trays
+        and backed.plans.get(picked.trays) is some(plan) {
+      <p class="alternative">{alternative(plan, picked)}</p>
+    }
+    <BackupFields terms={terms}/>
+  </section>
+}
+
+view Steps(first: Int, backup: Backup, terms: Terms) {
+  <ol>
+    <li>
+      <small>"Before service"</small>
+      <strong>"Start with {words.trays(first)}"</strong>
+      <span>"Keep {backup.rule.trays} more ready to cook."</span>
+    </li>
+    <li>
+      <small>"{words.minutes(terms.count_after)} in"</small>
+      <strong>"Sold {backup.rule.trigger} or more?"</strong>
+      <span>"Then put {words.trays(backup.rule.trays)} in the oven."</span>
+    </li>
+    <li>
+      <small>"{words.minutes(terms.ready_after())} in"</small>
+      <strong>"Serve the backup"</strong>
+      <span>"You’ll cook it on {backup.chance}% of days."</span>
+    </li>
+  </ol>
+}
+
+view Changes(before: Outlook, after: Outlook) {
+  <dl>
+    <Change label="Average profit" before={money(before.profit)} after={money(after.profit)}/>
+    <Change label="Portions sold" before={tenths(before.sold)} after={tenths(after.sold)}/>
+    <Change label="Portions left" before={tenths(before.left)} after={tenths(after.left)}/>
+    <Change
+      label="Chance of selling out"
+      before="{before.sellout_chance}%"
+      after="{after.sellout_chance}%"
+    />
+  </dl>
+}
+
+view Change(label: Str, before: Str, after: Str) {
+  <div>
+    <dt>{label}</dt><dd class="after">{after}</dd><dd class="before">"{before} with one batch"</dd>
+  </div>
+}
+
+fn alternative(plan: Plan, without: Plan) -> Text {
+  start = "If you start with {words.trays(plan.trays)} instead"
+  rule = plan.backup?.rule else return "{start}, a backup adds nothing."
+  "{start}, a backup adds {money(plan.gain_over(without))}: cook {rule.trays} more if you’ve sold {rule.trigger} by the count."
+}

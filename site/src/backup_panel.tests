@@ -1,0 +1,49 @@
+import test_tabs { BrowserTab, css }
+import ./page_helpers { enter, open_kitchen, stew_kitchen }
+
+with test_tabs
+
+// One batch does best with four trays, which earn $20 on a quiet day and $120 on a busy one.
+fn open_quiet_or_busy() -> BrowserTab { open_kitchen(stew_kitchen([(20, false), (40, false)])) }
+
+test "the backup has a price, a rule and a comparison" {
+  tab = open_quiet_or_busy()
+  expect tab.is_visible("Cook 4 trays") and tab.is_visible("A backup batch is worth $18.00 a day")
+  expect tab.has_text(css(".offer"), "Start with 2 trays and keep a backup, for $18.00 more.")
+  expect tab.texts(css("#backup li > *")) == [
+    "Before service", "Start with 2 trays", "Keep 2 more ready to cook.",
+    "40 minutes in", "Sold 13 or more?", "Then put 2 trays in the oven.",
+    "50 minutes in", "Serve the backup", "You’ll cook it on 50% of days.",
+  ]
+  expect tab.texts(css("#backup .after")) == ["$88.00", "30.0", "0.0", "0%"]
+  expect tab.texts(css("#backup .before"))
+    == ["$70.00", "30.0", "10.0", "0%"].map(it => "{it} with one batch")
+}
+
+test "a backup is priced for the count that's tried, too" {
+  tab = open_quiet_or_busy()
+  expect tab.is_visible("If you start with 4 trays instead, a backup adds nothing.")
+  tab.click("Try 3 trays")
+  expect tab.has_text(
+    css(".alternative"),
+    "3 trays instead, a backup adds $13.00: cook 1 more if you’ve sold 13 ",
+  )
+}
+
+test "a slow backup needs a larger first batch" {
+  tab = open_quiet_or_busy()
+
+  // On a busy day, 30 diners come before it's ready.
+  enter(tab, "Cooking takes", "35")
+  expect tab.is_visible("Start with 3 trays") and tab.is_visible("Then put 1 tray in the oven.")
+  expect tab.is_visible("A backup batch is worth $8.00 a day")
+}
+
+test "a backup that's dear or late is worth nothing" {
+  tab = open_quiet_or_busy()
+  enter(tab, "Extra cost", "50")
+  expect tab.is_visible("A backup batch wouldn’t pay") and tab.count(css(".offer")) == 0
+  enter(tab, "Count sales after", "60")
+  enter(tab, "Service lasts", "70")
+  expect tab.is_visible("It wouldn’t be ready before service ends.")
+}
