@@ -37,6 +37,7 @@ h2 { margin: 0; font-family: var(--font-heading); overflow-wrap: anywhere }
 
 .panel h2 { font-size: 1.4rem }
 .panel > * { margin: 0 }
+.panel > header { display: flex; flex-wrap: wrap; align-items: center; justify-content: space-between; gap: 0.75rem }
 .panel details { margin-block: -0.5rem; border: 0 }
 .settings { position: sticky; top: 1rem; gap: 1.75rem; padding: 1.25rem }
 

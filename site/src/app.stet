@@ -1,9 +1,11 @@
 import icons { Icon }
+import widgets/toasts
 import widgets/tooltips
 import ./advice { advise }
 import ./backup { with_backups }
 import ./backup_panel { BackupPanel }
 import ./demand_chart { DemandChart }
+import ./history_panel { HistoryPanel }
 import ./inputs { DishFields, TodayFields }
 import ./kitchen { Dish }
 import ./spread { Spread, forecast }
@@ -28,6 +30,7 @@ view Page() {
     <main>
       if state.open_dish is some(dish) { <Planner key={dish.id} dish={dish}/> }
     </main>
+    <toasts.ToastList/>
     <tooltips.Tooltips/>
   </div>
 }
@@ -39,6 +42,7 @@ view Planner(dish: Dish) {
     <div class="settings panel"><TodayFields/><DishFields dish={dish}/></div>
     <div class="results">
       if @spread is some(spread) { <Results dish={dish} spread={spread}/> }
+      <HistoryPanel dish={dish}/>
     </div>
   </div>
 }

@@ -2,13 +2,15 @@
 import locale
 import storage
 import time { Date }
+import widgets/toasts
 import ./advice { OvenSize }
-import ./history { Diners }
+import ./history { Day, Diners }
 import ./kitchen { Currency }
 import ./rush { Terms }
 import ./sample { sample_kitchen }
 import ./service { Recipe }
 import ./spread { Leeway }
+import ./words
 
 var sample = sample_kitchen(today())
 live saved = storage.slot("kitchen", @sample)
@@ -33,4 +35,21 @@ pub fn set_backup(terms: Terms) { @saved.change(it => it.backup = terms) }
 
 pub fn set_recipe(id: Int, recipe: Recipe) {
   @saved.change(it => if edit it.dish(id) is some(dish) { dish.recipe = recipe })
+}
+
+pub fn save_day(id: Int, day: Day, replacing: Date? = none) {
+  @saved.change(it => {
+    edit dish = it.dish(id) else return
+    if replacing is some(date) { dish.past.correct(date, day) } else { dish.past.add(day) }
+  })
+}
+
+pub action remove_day(id: Int, date: Date) {
+  overlap if running
+
+  removed = @kitchen.dish(id)?.past.days.first_where(day => day.date == date) else return
+  @saved.change(it => if edit it.dish(id) is some(dish) { dish.past.remove(date) })
+  if await toasts.show_with_button("Removed {locale.date(date)}", "Undo") {
+    save_day(id, removed) catch refusal { toasts.show(words.refusal(refusal), kind: :error) }
+  }
 }

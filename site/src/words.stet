@@ -1,5 +1,6 @@
-// How the page writes its figures.
+// How the page writes its figures and its refusals.
 import locale
+import ./history { Refusal, max_days }
 import ./spread { rounded }
 import ./state
 
@@ -22,3 +23,10 @@ pub fn portion_range(low: Int, high: Int) -> Text {
 pub fn days(count: Int) -> Text { count.with_noun("day", "days") }
 
 pub fn minutes(count: Int) -> Text { count.with_noun("minute", "minutes") }
+
+pub fn refusal(reason: Refusal) -> Text {
+  match reason {
+    :date_taken => "This dish already has a day with that date."
+    :full => "A dish can have at most {days(max_days)}."
+  }
+}

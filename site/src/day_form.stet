@@ -1,0 +1,88 @@
+// The dialog that records a past day, or corrects one.
+import time { Date }
+import widgets/dialog
+import ./history { Day, Diners, Sold }
+import ./inputs { Field }
+import ./spread { rounded }
+import ./state
+import ./words
+
+type Tenths = Decimal(1)
+type Percent = Tenths where 0 <= it <= 100, "Enter from 0 to 100 percent."
+
+fn percent_from(sold: Sold?, diners: Diners?) -> Percent? {
+  Percent.of(Tenths.units(rounded((try sold) * 1000, try diners)))
+}
+
+fn sold_from(percent: Percent?, diners: Diners?) -> Sold? {
+  Sold.of(rounded((try percent).units * (try diners), 1000))
+}
+
+pub view DayForm(dish_id: Int, original: Day?, on.close) {
+  var date: Date? = original?.date else state.today()
+  var diners: Diners? = original?.diners else state.kitchen.headcount
+  var sold = original?.sold
+  var percent = percent_from(original?.sold, original?.diners)
+  var sold_out = original?.sold_out else false
+  var has_typed_share = false
+  var problem: Text? = none
+
+  // The chef types either the portions or the share, and the other follows.
+  fn link_fields(from_share: Bool) {
+    @has_typed_share = from_share
+    if from_share {
+      @sold = sold_from(@percent, @diners)
+    } else {
+      @percent = percent_from(@sold, @diners)
+    }
+  }
+
+  fn submit() {
+    if @date is some(date) and @diners is some(diners) and @sold is some(sold) {
+      @problem = try_saving(date, diners, sold)
+    } else {
+      @problem = "Fill in the date, the diners, and either the portions or the share."
+    }
+
+    if @problem is none { on.close() }
+  }
+
+  // Returns what's wrong with the day, if it can't be saved.
+  fn try_saving(date: Date, diners: Diners, sold: Sold) -> Text? {
+    if date > state.today() { return "That day hasn’t happened yet." }
+    if sold > diners { return "That’s more portions than there were diners." }
+    day = Day { date, diners, sold, sold_out: @sold_out }
+    state.save_day(dish_id, day, replacing: original?.date) catch refusal {
+      return words.refusal(refusal)
+    }
+
+    none
+  }
+
+  live title = if original is none { "Add a past day" } else { "Correct a day" }
+
+  <dialog.Dialog aria-label={@title} on.close={on.close()}>
+    <form class="fields" on.submit={submit()} on.input={@problem = none}>
+      <h2>{@title}</h2>
+      <label>"Date" <input type="date" value={edit @date}/></label>
+      <Field label="Diners that day" unit="in all">
+        <input inputmode="numeric" value={edit @diners} on.input={link_fields(@has_typed_share)}/>
+      </Field>
+      <Field label="How many you sold" unit="portions">
+        <input inputmode="numeric" autofocus value={edit @sold} on.input={link_fields(false)}/>
+      </Field>
+      <Field label="Or share of diners" unit="%">
+        <input inputmode="decimal" value={edit @percent} on.input={link_fields(true)}/>
+      </Field>
+      <div>
+        <label><input type="checkbox" checked={edit @sold_out}/>"It sold out"</label>
+        <small class="muted">"If so, more people wanted it than these figures show."</small>
+      </div>
+      if @problem is some(problem) { <p class="alert danger" role="alert">{problem}</p> }
+      <footer>
+        <button class="primary">"Save"</button>
+        <button type="button" on.click={on.close()}>"Cancel"</button>
+      </footer>
+    </form>
+  </dialog.Dialog>
+}

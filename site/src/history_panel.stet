@@ -1,0 +1,109 @@
+// The table of a dish's past days.
+import fields
+import icons { Icon }
+import locale
+import time { Date }
+import extra/data_table { column }
+import ./day_form { DayForm }
+import ./history { Day }
+import ./kitchen { Dish }
+import ./spread { rounded }
+import ./state
+import ./words
+
+// The share is in tenths of a percent.
+data Row { date: Date, diners: Int, sold: Int, share: Int, sold_out: Bool }
+Row is fields.Fields
+
+fn row_for(day: Day) -> Row {
+  share = rounded(day.sold * 1000, day.diners)
+  Row { date: day.date, diners: day.diners, sold: day.sold, share, sold_out: day.sold_out }
+}
+
+pub view HistoryPanel(dish: Dish) {
+  var is_adding = false
+  var correcting: Day? = none
+
+  live days = dish.past.days
+
+  <section class="panel history" aria-labelledby="past" tabindex="-1">
+    <header>
+      <hgroup><h2 id="past">"Past days"</h2><p>{summary(@days)}</p></hgroup>
+      <div class="row">
+        <button class="primary" on.click={@is_adding = true}>
+          <Icon name={icons.plus}/>"Add a day"
+        </button>
+      </div>
+    </header>
+    if not @days.is_empty() {
+      <DayTable dish={dish} on.correct={@correcting = @days.first_where(day => day.date == value)}/>
+    }
+  </section>
+  if @is_adding {
+    <DayForm dish_id={dish.id} original={none} on.close={@is_adding = false}/>
+  }
+  if @correcting is some(day) {
+    <DayForm dish_id={dish.id} original={day} on.close={@correcting = none}/>
+  }
+}
+
+fn summary(days: [Day]) -> Text {
+  if days.is_empty() {
+    return "Add a day or two to get a recommendation. For a new dish, a guess will do."
+  }
+
+  "{words.days(days.size)}, of which {days.count(day => day.sold_out)} sold out."
+}
+
+view DayTable(dish: Dish, on.correct: Date) {
+  live rows = dish.past.days.map(row_for)
+  live columns = [
+    column("date", "Day"),
+    column("diners", "Diners"),
+    column("sold", "Sold"),
+    column("share", "Share"),
+    column("sold_out", "Outcome"),
+    data_table.actions_column("Change", width: 104),
+  ]
+  live table =
+    data_table.table(@rows, row => "{row.date}", @columns, default_sort: "-date", is_paged: false)
+
+  <data_table.Table table={@table} label="Sales on past days" style.max-height="28rem">
+    view cell(row, field) {
+      date = locale.date(row.date)
+      match field {
+        "date" => <span>
+          {date}" "
+          <small class="muted">{locale.weekday_name(row.date.weekday(), short: true)}</small>
+        </span>
+        "share" => if row.sold_out {
+          "over {words.tenths(row.share)}%"
+        } else {
+          "{words.tenths(row.share)}%"
+        }
+        "sold_out" => if row.sold_out {
+          <span class="badge danger">"Sold out: understates demand"</span>
+        } else {
+          <span class="muted">"Had enough"</span>
+        }
+        "actions" => {
+          <button
+            class="ghost icon small"
+            aria-label="Correct {date}"
+            on.click={on.correct(row.date)}
+          >
+            <Icon name={icons.pencil}/>
+          </button>
+          <button
+            class="ghost icon small"
+            aria-label="Remove {date}"
+            on.click={state.remove_day(dish.id, row.date)}
+          >
+            <Icon name={icons.trash}/>
+          </button>
+        }
+        else => "{@table.cell_text(row, field)}"
+      }
+    }
+  </data_table.Table>
+}

@@ -1,0 +1,88 @@
+import test_tabs { BrowserTab, css, open_tab, role }
+import ./page_helpers { open_kitchen, open_stew, stew_kitchen }
+
+with test_tabs
+
+fn shares(tab: BrowserTab) -> List<Text> { tab.texts(css(".history tbody tr > :nth-child(4)")) }
+
+fn add_day(tab: BrowserTab, date: Str, sold: Str) {
+  tab.click("Add a day")
+  tab.type("Date", date)
+  tab.type("How many you sold", sold)
+  tab.click("Save")
+}
+
+test "a dish gets a recommendation with its first day" {
+  tab = open_kitchen(stew_kitchen([]))
+  expect tab.count(css(".verdict")) == 0 and tab.has_text(css(".history"), "Add a day or two")
+  add_day(tab, "2020-02-03", "40")
+  expect tab.is_visible("Cook 4 trays")
+  expect tab.texts(css(".history tbody tr:has(button) > *"))[..5]
+    == ["Feb 3, 2020 Mon", "100", "40", "40.0%", "Had enough"]
+}
+
+test "a day can be entered as a share, which then follows the diners" {
+  tab = open_kitchen(stew_kitchen([]))
+  tab.click("Add a day")
+  tab.type("How many you sold", "7")
+  expect tab.value("Or share of diners") == "7.0"
+  tab.type("Or share of diners", "20")
+  tab.type("Diners that day", "250")
+  expect tab.value("How many you sold") == "50"
+  tab.click("Save")
+  expect shares(tab) == ["20.0%"] and tab.is_visible("Cook 2 trays")
+}
+
+test "a sold-out day is marked, and raises the recommendation" {
+  tab = open_stew()
+  tab.click("Correct Jan 3, 2020")
+  tab.click("It sold out")
+  tab.click("Save")
+  expect shares(tab) == ["45.0%", "over 28.0%", "20.0%", "15.0%"]
+  expect tab.texts(css(".history .badge")) == ["Sold out: understates demand"]
+  expect tab.is_visible("4 days, of which 1 sold out.") and tab.is_visible("Cook 4 trays")
+}
+
+test "a day that can't be right is refused, with the reason" {
+  tab = open_stew()
+  mistakes = [
+    ("2020-02-03", "", "Fill in"),
+    ("2020-02-03", "101", "more portions than"),
+    ("2999-01-01", "30", "hasn’t happened"),
+    ("2020-01-02", "30", "already has a day"),
+  ]
+  for (date, sold, reason) in mistakes {
+    add_day(tab, date, sold)
+    expect tab.has_text(css("dialog .alert"), reason)
+    tab.click("Cancel")
+  }
+
+  expect shares(tab) == ["45.0%", "28.0%", "20.0%", "15.0%"]
+}
+
+test "a correction that's abandoned leaves nothing behind" {
+  tab = open_stew()
+  tab.click("Correct Jan 3, 2020")
+  tab.type("How many you sold", "99")
+  tab.press("escape")
+  tab.click("Correct Jan 3, 2020")
+  expect tab.value("How many you sold") == "28"
+}
+
+test "a removed day can be brought back" {
+  tab = open_stew()
+  tab.click("Remove Jan 4, 2020")
+  expect shares(tab) == ["28.0%", "20.0%", "15.0%"] and tab.is_visible("Cook 2 trays")
+  tab.click(role(:button, "Undo"))
+  expect shares(tab).size == 4 and tab.is_visible("Cook 3 trays")
+}
+
+test "two tabs that add days at once keep both" {
+  first = open_kitchen(stew_kitchen([]))
+  first.click("Add a day")
+  first.type("How many you sold", "10")
+  second = open_tab("/")
+  add_day(second, "2020-02-03", "40")
+  first.click("Save")
+  expect shares(first) == ["10.0%", "40.0%"] and shares(second) == shares(first)
+}
