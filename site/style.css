@@ -43,6 +43,7 @@ h2 { margin: 0; font-family: var(--font-heading); overflow-wrap: anywhere }
 
 .fields { display: grid; grid-template-columns: repeat(2, minmax(0, 1fr)); align-content: start; gap: 0.75rem }
 .fields > :not(label), .fields .lead { grid-column: 1 / -1 }
+.fields > header { display: flex; align-items: center; justify-content: space-between }
 .in-a-row { grid-template-columns: repeat(auto-fit, minmax(max(8rem, 18%), 1fr)); padding-top: 1.25rem; border-top: 1px solid var(--border) }
 .lead input { height: 3.25rem; font-size: 1.75rem; font-weight: 600 }
 .input input { width: 100%; min-width: 0 }

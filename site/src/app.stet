@@ -1,10 +1,13 @@
 import icons { Icon }
+import widgets/dialog
+import widgets/tabs
 import widgets/toasts
 import widgets/tooltips
 import ./advice { advise }
 import ./backup { with_backups }
 import ./backup_panel { BackupPanel }
 import ./demand_chart { DemandChart }
+import ./dishes { DishTabs, NewDishButton }
 import ./history_panel { HistoryPanel }
 import ./inputs { DishFields, TodayFields }
 import ./kitchen { Dish }
@@ -21,6 +24,7 @@ view Page() {
         <h1>"How Many Lunches to Cook"</h1>
         <p>"Find the balance between a full bin and an empty counter."</p>
       </hgroup>
+      <NewDishButton/>
     </header>
     if state.is_unreadable {
       <p class="alert warning" role="alert">
@@ -28,8 +32,14 @@ view Page() {
       </p>
     }
     <main>
-      if state.open_dish is some(dish) { <Planner key={dish.id} dish={dish}/> }
+      if state.open_dish is some(dish) {
+        <DishTabs open={dish.id}/>
+        <tabs.Panel id="dishes"><Planner key={dish.id} dish={dish}/></tabs.Panel>
+      } else {
+        <p class="empty">"There’s nothing on the menu. Choose New dish to begin."</p>
+      }
     </main>
+    <dialog.ConfirmDialog/>
     <toasts.ToastList/>
     <tooltips.Tooltips/>
   </div>

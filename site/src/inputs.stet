@@ -1,4 +1,5 @@
-// The fields for today's lunch and for the dish.
+// The fields for today's lunch, the dish and the backup batch.
+import ./dishes { DishMenu }
 import ./kitchen { Currency, Dish }
 import ./rush { Terms }
 import ./service { Recipe }
@@ -33,7 +34,7 @@ pub view DishFields(dish: Dish) {
   fn save(recipe: Recipe) { state.set_recipe(dish.id, recipe) }
 
   <section class="fields" aria-labelledby="dish">
-    <h2 id="dish">{dish.name}</h2>
+    <header><h2 id="dish">{dish.name}</h2><DishMenu dish={dish}/></header>
     <Field label="Cost" unit="each">
       <input
         inputmode="decimal"
@@ -61,6 +62,11 @@ pub view DishFields(dish: Dish) {
         for currency in Currency.all { <option value={currency.name}>{currency.label}</option> }
       </select>
     </label>
+    if dish.is_sample {
+      <small class="muted">
+        "This is a sample with made-up sales. Choose New dish to plan your own."
+      </small>
+    }
   </section>
 }
 

@@ -14,7 +14,7 @@ pub table Currency | code: Str | label: Str {
 
 pub Currency is Json
 
-pub data Dish { key id: Int, name: Text, recipe: Recipe, past: History }
+pub data Dish { key id: Int, name: Text, recipe: Recipe, past: History, is_sample: Bool = false }
 pub Dish is Json
 
 pub data Kitchen {
@@ -24,10 +24,25 @@ pub data Kitchen {
   currency: Currency = :dollars,
   backup: Terms = Terms {},
   dishes: List<Dish> = [],
+  // Ids aren't used again, so that a late Undo can't land in another dish.
+  last_id: Int = 0,
 }
 
 pub Kitchen is Json
 
 pub fn Kitchen.dish(self, id: Int) -> edit Dish? {
   @dishes[try @dishes.find_where(dish => dish.id == id)]
+}
+
+// Returns the new dish's id.
+pub fn Kitchen.add_dish(
+  edit self,
+  name: Str,
+  recipe: Recipe,
+  past: History,
+  is_sample: Bool = false,
+) -> Int {
+  @last_id += 1
+  @dishes.push(Dish { id: @last_id, name, recipe, past, is_sample })
+  @last_id
 }

@@ -4,7 +4,7 @@ import storage
 import time { Date }
 import widgets/toasts
 import ./advice { OvenSize }
-import ./history { Day, Diners }
+import ./history { Day, Diners, History }
 import ./kitchen { Currency }
 import ./rush { Terms }
 import ./sample { sample_kitchen }
@@ -12,12 +12,15 @@ import ./service { Recipe }
 import ./spread { Leeway }
 import ./words
 
+const first_recipe = Recipe { cost: 2.50, price: 6, tray_size: 20 }
+
 var sample = sample_kitchen(today())
 live saved = storage.slot("kitchen", @sample)
+live open_id = storage.slot("open-dish", 0, area: :session)
 
 pub live kitchen = @saved.value
 pub live is_unreadable = @saved.is_unreadable
-pub live open_dish = @kitchen.dishes.first()
+pub live open_dish = @kitchen.dish(@open_id.value) else @kitchen.dishes.first()
 
 pub fn today() -> Date {
   locale.local_date(Clock.now()) else panic("the device knows its date")
@@ -32,6 +35,20 @@ pub fn set_oven(oven: OvenSize) { @saved.change(it => it.oven = oven) }
 pub fn set_currency(currency: Currency) { @saved.change(it => it.currency = currency) }
 
 pub fn set_backup(terms: Terms) { @saved.change(it => it.backup = terms) }
+
+pub fn open(id: Int) { @open_id.set(id) }
+
+pub fn add_dish(name: Str) {
+  open(@saved.change(it => it.add_dish(name, first_recipe, History())))
+}
+
+pub fn rename_dish(id: Int, name: Str) {
+  @saved.change(it => if edit it.dish(id) is some(dish) {
+    (dish.name, dish.is_sample) = (name, false)
+  })
+}
+
+pub fn remove_dish(id: Int) { @saved.change(it => it.dishes.retain(dish => dish.id != id)) }
 
 pub fn set_recipe(id: Int, recipe: Recipe) {
   @saved.change(it => if edit it.dish(id) is some(dish) { dish.recipe = recipe })

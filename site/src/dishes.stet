@@ -1,0 +1,89 @@
+// The tabs that choose a dish, and the controls that add, rename and remove one.
+import icons { Icon }
+import unicode
+import widgets/dialog
+import widgets/menus
+import widgets/tabs
+import ./kitchen { Dish }
+import ./state
+import ./words
+
+pub view DishTabs(open: Int) {
+  <tabs.Tabs
+    id="dishes"
+    aria-label="Dishes"
+    items={state.kitchen.dishes.map(dish => dish.id)}
+    selected={open}
+    on.select={state.open(value)}
+  >
+    view label(id) { {state.kitchen.dish(id)?.name else ""} }
+  </tabs.Tabs>
+}
+
+pub view NewDishButton() {
+  var is_naming = false
+
+  <button class="end" on.click={@is_naming = true}><Icon name={icons.plus}/>"New dish"</button>
+  if @is_naming {
+    <NameForm
+      title="Add a dish"
+      initial=""
+      on.name={state.add_dish(value)}
+      on.close={@is_naming = false}
+    />
+  }
+}
+
+pub view DishMenu(dish: Dish) {
+  var is_naming = false
+
+  <menus.Menu class="ghost icon small" aria-label="Rename or remove">
+    view label() { <Icon name={icons.ellipsis}/> }
+    <menus.MenuItem on.click={@is_naming = true}>"Rename"</menus.MenuItem>
+    <menus.MenuItem on.click={confirm_removal(dish)}>"Remove"</menus.MenuItem>
+  </menus.Menu>
+  if @is_naming {
+    <NameForm
+      title="Rename this dish"
+      initial={dish.name}
+      on.name={state.rename_dish(dish.id, value)}
+      on.close={@is_naming = false}
+    />
+  }
+}
+
+action confirm_removal(dish: Dish) {
+  skip if running
+
+  detail = "Its record of {words.days(dish.past.days.size)} will go too."
+  if await dialog.confirm(
+    "Remove {dish.name}?",
+    detail: detail,
+    accept: "Remove dish",
+    is_destructive: true,
+  ) {
+    state.remove_dish(dish.id)
+  }
+}
+
+view NameForm(title: Str, initial: Str, on.name: Text, on.close) {
+  var name: Text = initial
+
+  live trimmed: Text = unicode.trim(@name)
+
+  fn submit() {
+    on.name(@trimmed)
+    on.close()
+  }
+
+  <dialog.Dialog aria-label={title} on.close={on.close()}>
+    <form on.submit={submit()}>
+      <h2>{title}</h2>
+      <label>"Name" <input autofocus maxlength="60" value={edit @name}/></label>
+      <footer>
+        <button class="primary" disabled={@trimmed.is_empty()}>"Save"</button>
+        <button type="button" on.click={on.close()}>"Cancel"</button>
+      </footer>
+    </form>
+  </dialog.Dialog>
+}

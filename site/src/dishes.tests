@@ -1,0 +1,65 @@
+import test_tabs { BrowserTab, css, role }
+import ./page_helpers { enter, open_stew }
+
+with test_tabs
+
+fn add_dish(tab: BrowserTab, name: Str) {
+  tab.click("New dish")
+  enter(tab, "Name", name)
+}
+
+fn choose(tab: BrowserTab, item: Str) {
+  tab.click("Rename or remove")
+  tab.click(role(:menuitem, item))
+}
+
+test "each dish has its own recipe and days" {
+  tab = open_stew()
+  tab.click("Try 5 trays")
+  add_dish(tab, " Pie ")
+  enter(tab, "Price", "9")
+  tab.reload()
+  expect tab.texts(role(:tab)) == ["Stew", "Pie"]
+  expect tab.value("Price") == "9.00" and tab.count(css(".verdict")) == 0
+  tab.click(role(:tab, "Stew"))
+  expect tab.value("Price") == "5.00" and tab.is_visible("Cooking 3 trays is the recommendation.")
+}
+
+test "a price that's typed just before switching goes to the dish that it was typed for" {
+  tab = open_stew()
+  add_dish(tab, "Pie")
+  tab.type("Price", "9")
+  tab.click(role(:tab, "Stew"))
+  expect tab.value("Price") == "5.00"
+  tab.click(role(:tab, "Pie"))
+  expect tab.value("Price") == "9.00"
+}
+
+test "a dish can be renamed, but not to nothing" {
+  tab = open_stew()
+  choose(tab, "Rename")
+  enter(tab, "Name", "  ")
+  expect tab.is_disabled("Save")
+  enter(tab, "Name", "Goulash")
+  expect tab.texts(role(:tab)) == ["Goulash"]
+}
+
+test "removing a dish asks first" {
+  tab = open_stew()
+  choose(tab, "Remove")
+  tab.click("Cancel")
+  expect tab.is_visible("Cook 3 trays")
+  choose(tab, "Remove")
+  tab.click("Remove dish")
+  expect tab.has_text(css("main"), "nothing on the menu")
+}
+
+test "a removed dish's day can't be brought back into a new dish" {
+  tab = open_stew()
+  tab.click("Remove Jan 4, 2020")
+  choose(tab, "Remove")
+  tab.click("Remove dish")
+  add_dish(tab, "Pie")
+  tab.click(role(:button, "Undo"))
+  expect tab.has_text(css(".history"), "Add a day or two")
+}
