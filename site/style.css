@@ -22,10 +22,11 @@ h2 { margin: 0; font-family: var(--font-heading); overflow-wrap: anywhere }
 .masthead > svg { flex: none; width: 2.75rem; height: 2.75rem; color: var(--primary-text) }
 .masthead h1 { font-size: clamp(1.4rem, 4vw, 1.9rem) }
 
-.planner { display: grid; grid-template-columns: 19rem minmax(0, 1fr); align-items: start; gap: 1.25rem }
+.planner { margin-top: 1.25rem; display: grid; grid-template-columns: 19rem minmax(0, 1fr); align-items: start; gap: 1.25rem }
 .results { display: grid; grid-template-columns: minmax(0, 1fr); gap: 1.25rem }
 
 .panel {
+  --background: var(--card);
   display: grid;
   grid-template-columns: minmax(0, 1fr);
   gap: 1.25rem;
@@ -49,6 +50,9 @@ h2 { margin: 0; font-family: var(--font-heading); overflow-wrap: anywhere }
 .input input { width: 100%; min-width: 0 }
 .input:has(:invalid:not(:placeholder-shown)) { border-color: var(--destructive); outline-color: var(--destructive) }
 .unit { color: var(--muted-foreground); font-size: 0.8rem; font-weight: 400; white-space: nowrap }
+
+.day-buttons { display: inline-flex; gap: 0.25rem; vertical-align: middle }
+.day-buttons button { margin-inline: 0 }
 
 @media (max-width: 62rem) {
   .planner { grid-template-columns: minmax(0, 1fr) }

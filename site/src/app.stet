@@ -22,7 +22,7 @@ view Page() {
       <Icon name={icons.chef_hat}/>
       <hgroup>
         <h1>"How Many Lunches to Cook"</h1>
-        <p>"Find the balance between a full bin and an empty counter."</p>
+        <p class="wide-only">"Find the balance between a full bin and an empty counter."</p>
       </hgroup>
       <NewDishButton/>
     </header>

@@ -71,3 +71,10 @@ test "the oven's picture has each portion, as bright as its chance of selling" {
   counts = [100, 75, 50, 25].map(chance => tab.count(css("circle[fill-opacity='{chance}%']")))
   expect counts == [15, 5, 8, 2]
 }
+
+test "the page fits a small phone" {
+  tab = open_tab("/")
+  tab.resize(340, 700)
+  enter(tab, "Oven space", "40")
+  expect not tab.overflows_horizontally(css("html"))
+}

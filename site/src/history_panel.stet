@@ -3,7 +3,7 @@ import fields
 import icons { Icon }
 import locale
 import time { Date }
-import extra/data_table { column }
+import extra/data_table { Query, column }
 import ./day_form { DayForm }
 import ./history { Day }
 import ./kitchen { Dish }
@@ -56,6 +56,8 @@ fn summary(days: [Day]) -> Text {
 }
 
 view DayTable(dish: Dish, on.correct: Date) {
+  var query = Query { page_size: 10 }
+
   live rows = dish.past.days.map(row_for)
   live columns = [
     column("date", "Day"),
@@ -65,10 +67,16 @@ view DayTable(dish: Dish, on.correct: Date) {
     column("sold_out", "Outcome"),
     data_table.actions_column("Change", width: 104),
   ]
-  live table =
-    data_table.table(@rows, row => "{row.date}", @columns, default_sort: "-date", is_paged: false)
+  live table = data_table.table(
+    @rows,
+    row => "{row.date}",
+    @columns,
+    query: @query,
+    default_sort: "-date",
+    on.query: @query = value,
+  )
 
-  <data_table.Table table={@table} label="Sales on past days" style.max-height="28rem">
+  <data_table.Table table={@table} label="Sales on past days">
     view cell(row, field) {
       date = locale.date(row.date)
       match field {
@@ -86,24 +94,25 @@ view DayTable(dish: Dish, on.correct: Date) {
         } else {
           <span class="muted">"Had enough"</span>
         }
-        "actions" => {
-          <button
-            class="ghost icon small"
-            aria-label="Correct {date}"
-            on.click={on.correct(row.date)}
-          >
-            <Icon name={icons.pencil}/>
-          </button>
-          <button
-            class="ghost icon small"
-            aria-label="Remove {date}"
-            on.click={state.remove_day(dish.id, row.date)}
-          >
-            <Icon name={icons.trash}/>
-          </button>
-        }
+        "actions" => <DayButtons
+          date={date}
+          on.correct={on.correct(row.date)}
+          on.remove={state.remove_day(dish.id, row.date)}
+        />
         else => "{@table.cell_text(row, field)}"
       }
     }
   </data_table.Table>
+  <data_table.Footer table={@table}/>
+}
+
+view DayButtons(date: Str, on.correct, on.remove) {
+  <span class="day-buttons">
+    <button class="ghost icon small" aria-label="Correct {date}" on.click={on.correct()}>
+      <Icon name={icons.pencil}/>
+    </button>
+    <button class="ghost icon small" aria-label="Remove {date}" on.click={on.remove()}>
+      <Icon name={icons.trash}/>
+    </button>
+  </span>
 }

@@ -19,6 +19,7 @@ dl {
   display: grid;
   grid-template-columns: repeat(4, auto);
   gap: 1rem;
+  margin: 0;
   padding-top: 1.25rem;
   border-top: 1px solid color-mix(in srgb, currentColor 20%, transparent);
 }
