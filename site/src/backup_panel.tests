@@ -47,3 +47,11 @@ test "a backup that's dear or late is worth nothing" {
   enter(tab, "Service lasts", "70")
   expect tab.is_visible("It wouldn’t be ready before service ends.")
 }
+
+test "the offer of a backup says if it would sell out more often" {
+  expect not open_quiet_or_busy().has_text(css(".offer"), "sell out more often")
+
+  // Four trays feed everyone, but two trays leave the 21st diner without.
+  tab = open_kitchen(stew_kitchen([(21, false), (40, false)]))
+  expect tab.has_text(css(".offer"), "sell out more often")
+}

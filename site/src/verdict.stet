@@ -31,6 +31,9 @@ pub view Verdict(dish: Dish, spread: Spread, advice: Advice, backed: Plan) {
       <p class="offer">
         "Can you cook during service? Start with {words.trays(backed.trays)} and keep a backup, "
         "for {money(backed.gain_over(advice.best))} more. "
+        if backed.outlook.sellout_chance > advice.best.outlook.sellout_chance {
+          "You’d sell out more often, though. "
+        }
         <a href="#backup">"See how"</a>
       </p>
     }
