@@ -3,6 +3,7 @@ import time { Date }
 import widgets/dialog
 import ./history { Day, Diners, Sold }
 import ./inputs { Field }
+import ./kitchen { Dish }
 import ./spread { rounded }
 import ./state
 import ./words
@@ -18,8 +19,8 @@ fn sold_from(percent: Percent?, diners: Diners?) -> Sold? {
   Sold.of(rounded((try percent).units * (try diners), 1000))
 }
 
-pub view DayForm(dish_id: Int, original: Day?, on.close) {
-  var date: Date? = original?.date else state.today()
+pub view DayForm(dish: Dish, original: Day?, on.close) {
+  var date: Date? = original?.date else dish.past.latest_gap(state.today())
   var diners: Diners? = original?.diners else state.kitchen.headcount
   var sold = original?.sold
   var percent = percent_from(original?.sold, original?.diners)
@@ -52,7 +53,7 @@ pub view DayForm(dish_id: Int, original: Day?, on.close) {
     if date > state.today() { return "That day hasn’t happened yet." }
     if sold > diners { return "That’s more portions than there were diners." }
     day = Day { date, diners, sold, sold_out: @sold_out }
-    state.save_day(dish_id, day, replacing: original?.date) catch refusal {
+    state.save_day(dish.id, day, replacing: original?.date) catch refusal {
       return words.refusal(refusal)
     }
 

@@ -39,6 +39,13 @@ pub fn History.new() -> History { History { days: [] } }
 
 pub fn History.has(self, date: Date) -> Bool { @days.any(day => day.date == date) }
 
+// The latest date that has no day yet, on or before this one.
+pub fn History.latest_gap(self, date: Date) -> Date? {
+  var gap = date
+  while @has(gap) { gap = try gap.plus_days(-1) }
+  gap
+}
+
 pub fn History.add(edit self, day: Day) {
   claim succeeds == (not old @has(day.date) and old @days.size < max_days)
   claim if fails { identical(self, old self) } else { @days == old @days + [day] }

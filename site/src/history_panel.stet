@@ -40,10 +40,10 @@ pub view HistoryPanel(dish: Dish) {
     }
   </section>
   if @is_adding {
-    <DayForm dish_id={dish.id} original={none} on.close={@is_adding = false}/>
+    <DayForm dish={dish} original={none} on.close={@is_adding = false}/>
   }
   if @correcting is some(day) {
-    <DayForm dish_id={dish.id} original={day} on.close={@correcting = none}/>
+    <DayForm dish={dish} original={day} on.close={@correcting = none}/>
   }
 }
 

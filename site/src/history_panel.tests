@@ -1,5 +1,5 @@
 import test_tabs { BrowserTab, css, open_tab, role }
-import ./page_helpers { open_kitchen, open_stew, stew_kitchen }
+import ./page_helpers { enter, open_kitchen, open_stew, stew_kitchen }
 
 with test_tabs
 
@@ -85,4 +85,15 @@ test "two tabs that add days at once keep both" {
   add_day(second, "2020-02-03", "40")
   first.click("Save")
   expect shares(first) == ["10.0%", "40.0%"] and shares(second) == shares(first)
+}
+
+test "a run of shares can be entered without typing any dates" {
+  tab = open_kitchen(stew_kitchen([]))
+  for share in ["31", "27.5", "35"] {
+    tab.click("Add a day")
+    enter(tab, "Or share of diners", share)
+  }
+
+  // A share is kept as whole portions, and there were 100 diners.
+  expect shares(tab) == ["31.0%", "28.0%", "35.0%"]
 }
