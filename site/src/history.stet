@@ -71,3 +71,18 @@ pub fn History.correct(edit self, date: Date, day: Day) {
   corrected.add(day)
   self = corrected
 }
+
+// Adds the days whose dates are new, and returns how many there were.
+pub fn History.merge(edit self, days: [Day]) -> Int {
+  claim if fails { identical(self, old self) }
+  claim every day in old @days { @days.has(day) }
+
+  var merged = copy self
+  for day in days {
+    if not merged.has(day.date) { merged.add(day) }
+  }
+
+  added = merged.days.size - @days.size
+  self = merged
+  added
+}

@@ -9,6 +9,7 @@ import ./history { Day }
 import ./kitchen { Dish }
 import ./spread { rounded }
 import ./state
+import ./transfer { TransferButtons }
 import ./words
 
 // The share is in tenths of a percent.
@@ -30,6 +31,7 @@ pub view HistoryPanel(dish: Dish) {
     <header>
       <hgroup><h2 id="past">"Past days"</h2><p>{summary(@days)}</p></hgroup>
       <div class="row">
+        <TransferButtons dish={dish}/>
         <button class="primary" on.click={@is_adding = true}>
           <Icon name={icons.plus}/>"Add a day"
         </button>

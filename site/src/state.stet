@@ -61,6 +61,11 @@ pub fn save_day(id: Int, day: Day, replacing: Date? = none) {
   })
 }
 
+// Returns how many of the days were new.
+pub fn import_days(id: Int, days: [Day]) -> Int {
+  @saved.change(it => if edit it.dish(id) is some(dish) { dish.past.merge(days) } else { 0 })
+}
+
 pub action remove_day(id: Int, date: Date) {
   overlap if running
 

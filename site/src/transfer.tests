@@ -1,0 +1,33 @@
+import test_tabs { BrowserTab, css }
+import ./page_helpers { open_kitchen, open_stew, stew_kitchen }
+
+with test_tabs
+
+fn import_rows(tab: BrowserTab, rows: Str) {
+  tab.add_file("days.csv", "text/csv", "date,diners,sold,sold out\n{rows}".bytes)
+  tab.click("Import")
+  tab.drop_files(css(".drop-zone"), ["days.csv"])
+}
+
+test "an import adds the new days, and leaves the others alone" {
+  tab = open_stew()
+  import_rows(tab, "2020-01-04,100,99,no\n2020-01-05,100,30,yes")
+  expect tab.is_visible("Added 1 of the file’s 2 days")
+  expect tab.is_visible("5 days, of which 1 sold out.") and tab.is_visible("45.0%")
+}
+
+test "a file with a bad row adds nothing" {
+  tab = open_stew()
+  import_rows(tab, "2020-01-05,100,30,no\n2020-01-06,100,lots,no")
+  expect tab.is_visible("Line 3: sold must be a whole number. Nothing was added.")
+  tab.click("Cancel")
+  expect tab.is_visible("4 days, of which 0 sold out.")
+}
+
+test "an export has every day" {
+  tab = open_kitchen(stew_kitchen([(20, false), (40, true)]))
+  tab.click("Export")
+  expect tab.downloads().map(file => file.name) == ["Stew.csv"]
+  expect tab.downloads()[0].text().lines()
+    == ["date,diners,sold,sold out", "2020-01-01,100,20,no", "2020-01-02,100,40,yes"]
+}
