@@ -1,5 +1,10 @@
 import test_tabs { css, open_tab, role }
-import ./page_helpers { enter, open_stew }
+import ./helpers { history_of }
+import ./history { Sold }
+import ./kitchen { Kitchen }
+import ./page_helpers { enter, open_kitchen, open_stew, stew_kitchen }
+import ./rush { Terms }
+import ./service { Recipe }
 
 with test_tabs
 
@@ -77,4 +82,27 @@ test "the page fits a small phone" {
   tab.resize(340, 700)
   enter(tab, "Oven space", "40")
   expect not tab.overflows_horizontally(css("html"))
+}
+
+// Everything is at its limit, and demand could be anything.
+fn largest_kitchen() -> Kitchen {
+  past = history_of(List.filled_by(1000, day => (Sold(day * 10), false)), diners: 10_000)
+  backup = Terms { fee: 1000, pace_leeway: 50 }
+  var kitchen = Kitchen { headcount: 10_000, headcount_leeway: 50, oven: 40, backup }
+  _ = kitchen.add_dish("Caviar", Recipe { cost: 500, price: 1000, tray_size: 500 }, past)
+  kitchen
+}
+
+test "the largest kitchen gets a recommendation" {
+  set_time_limit(120s)
+
+  // When the cost is half the price, it's best to cook the median demand, which is about 4,730.
+  tab = open_kitchen(largest_kitchen())
+  expect tab.is_visible("Cook 9 trays") and tab.has_text(css("#backup"), "is worth")
+}
+
+test "clicking and typing at random breaks nothing" {
+  set_time_limit(120s)
+
+  open_tab("/").run_random_steps(60)
 }

@@ -74,18 +74,21 @@ fn follow(rule: Rule, trays: Size, lunches: [Lunch], recipe: Recipe, fee: Amount
 fn best_rule(first: Size, lunches: [Lunch], recipe: Recipe, oven: OvenSize, fee: Amount) -> Rule? {
   claim if result is some(rule) { rule.trays <= oven }
 
+  // A tray that no lunch would touch needn't be tried.
+  most_unfed = lunches.map(lunch => lunch.unfed(first)).max() else 0
+  most_trays = min(oven, most_unfed.ceil_div(recipe.tray_size))
   var best: Rule? = none, best_score = (0, 0)
-  var needed = 0, sold = List.filled(oven + 1, 0)
+  var needed = 0, sold = List.filled(most_trays + 1, 0)
   for at, lunch in lunches {
     needed += lunch.weight
-    unfed = max(0, lunch.demand - max(first, lunch.by_ready))
-    for trays in 1..=oven {
+    unfed = lunch.unfed(first)
+    for trays in 1..=most_trays {
       sold[trays] += min(unfed, trays * recipe.tray_size) * lunch.weight
     }
 
     trigger = trigger_between(lunch.counted(first), lunches.get(at + 1)?.counted(first) else 0)
       else continue
-    for trays in 1..=oven {
+    for trays in 1..=most_trays {
       cooked = trays * recipe.tray_size * needed
       gain = sold[trays] * recipe.price.units - cooked * recipe.cost.units - needed * fee.units
       score = (gain, sold[trays] - cooked)

@@ -54,6 +54,9 @@ pub fn likely_lunches(spread: Spread, terms: Terms) -> List<Lunch> {
 // What the chef can see at the count. Diners who found the counter empty aren't in it.
 pub fn Lunch.counted(self, first: Size) -> Size { min(@by_count, first) }
 
+// The diners that `first` portions won't feed, and a backup could.
+pub fn Lunch.unfed(self, first: Size) -> Int { max(0, @demand - max(first, @by_ready)) }
+
 // Serves a lunch from `first` portions, and from `backup` more once those are ready.
 pub fn Lunch.serve(self, first: Size, backup: Size) -> Service {
   claim result.cooked == first + backup and result.sold + result.missed == @demand
