@@ -51,6 +51,8 @@ h2 { margin: 0; font-family: var(--font-heading); overflow-wrap: anywhere }
 .input:has(:invalid:not(:placeholder-shown)) { border-color: var(--destructive); outline-color: var(--destructive) }
 .unit { color: var(--muted-foreground); font-size: 0.8rem; font-weight: 400; white-space: nowrap }
 
+.method { margin: 0 1.5rem; border: 0 }
+
 .day-buttons { display: inline-flex; gap: 0.25rem; vertical-align: middle }
 .day-buttons button { margin-inline: 0 }
 

@@ -11,6 +11,7 @@ import ./dishes { DishTabs, NewDishButton }
 import ./history_panel { HistoryPanel }
 import ./inputs { DishFields, TodayFields }
 import ./kitchen { Dish }
+import ./method { Method }
 import ./spread { Spread, forecast }
 import ./state
 import ./tray_chart { TrayChart }
@@ -53,6 +54,7 @@ view Planner(dish: Dish) {
     <div class="results">
       if @spread is some(spread) { <Results dish={dish} spread={spread}/> }
       <HistoryPanel dish={dish}/>
+      <Method/>
     </div>
   </div>
 }
