@@ -26,7 +26,6 @@ h2 { margin: 0; font-family: var(--font-heading); overflow-wrap: anywhere }
 .results { display: grid; grid-template-columns: minmax(0, 1fr); gap: 1.25rem }
 
 .panel {
-  --background: var(--card);
   display: grid;
   grid-template-columns: minmax(0, 1fr);
   gap: 1.25rem;
@@ -39,6 +38,8 @@ h2 { margin: 0; font-family: var(--font-heading); overflow-wrap: anywhere }
 .panel h2 { font-size: 1.4rem }
 .panel > * { margin: 0 }
 .panel > header { display: flex; flex-wrap: wrap; align-items: center; justify-content: space-between; gap: 0.75rem }
+.panel tr:not(:hover) { --row-background: var(--card) }
+.panel thead th { background: var(--card) }
 .panel details { margin-block: -0.5rem; border: 0 }
 .settings { position: sticky; top: 1rem; gap: 1.75rem; padding: 1.25rem }
 
@@ -47,9 +48,10 @@ h2 { margin: 0; font-family: var(--font-heading); overflow-wrap: anywhere }
 .fields > header { display: flex; align-items: center; justify-content: space-between }
 .in-a-row { grid-template-columns: repeat(auto-fit, minmax(max(8rem, 18%), 1fr)); padding-top: 1.25rem; border-top: 1px solid var(--border) }
 .lead input { height: 3.25rem; font-size: 1.75rem; font-weight: 600 }
-.input input { width: 100%; min-width: 0 }
-.input:has(:invalid:not(:placeholder-shown)) { border-color: var(--destructive); outline-color: var(--destructive) }
-.unit { color: var(--muted-foreground); font-size: 0.8rem; font-weight: 400; white-space: nowrap }
+.input input { width: 100%; min-width: 0; appearance: textfield }
+.input input::-webkit-inner-spin-button { display: none }
+.input:has(:invalid) { border-color: var(--destructive); outline-color: var(--destructive) }
+[data-unit]::after { content: attr(data-unit); padding-inline-end: 0.5rem; color: var(--muted-foreground); font-size: 0.8rem; font-weight: 400; white-space: nowrap }
 
 .method { margin: 0 1.5rem; border: 0 }
 

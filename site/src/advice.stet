@@ -2,7 +2,9 @@
 import ./service { Outlook, Recipe, Tally, serve }
 import ./spread { Outcome, Spread }
 
-pub type OvenSize = Int where 1 <= it <= 40, "Enter from 1 to 40 trays."
+pub const max_oven = 40
+
+pub type OvenSize = Int where 1 <= it <= max_oven
 
 // Cook this many more trays, if at least `trigger` portions have sold by the count.
 pub data Rule { trigger: Int, trays: Size }

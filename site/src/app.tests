@@ -21,9 +21,9 @@ test "the recommendation shows an average day" {
 
 test "a larger headcount fills the oven, and no more" {
   tab = open_stew()
-  enter(tab, "Expected headcount", "200")
+  enter(tab, "Expected headcount diners", "200")
   expect tab.is_visible("Cook 5 trays")
-  enter(tab, "Oven space", "4")
+  enter(tab, "Oven space trays", "4")
   expect tab.is_visible("Cook 4 trays")
   expect tab.has_text(css(".reason"), "With room for another tray, you’d earn $5.00 more.")
 }
@@ -32,32 +32,39 @@ test "a tie goes to the less wasteful count" {
   tab = open_stew()
 
   // The third tray sells 4.5 portions on average, for $22.50.
-  enter(tab, "Cost", "2.25")
+  enter(tab, "Cost each", "2.25")
   expect tab.is_visible("Cook 2 trays")
   expect tab.has_text(css(".reason"), "Another tray would earn the same, and waste more.")
 }
 
 test "a dish that can't pay says why" {
   tab = open_stew()
-  enter(tab, "A tray holds", "100")
+  enter(tab, "A tray holds portions", "100")
   expect tab.is_visible("Don’t cook it")
   expect tab.is_visible("Too few diners want it for even one tray to make a profit.")
-  enter(tab, "Price", "1.50")
+  enter(tab, "Price each", "1.50")
   expect tab.is_visible("The price is no more than the cost, so no tray can earn anything.")
 }
 
 test "a mistyped headcount changes nothing" {
   tab = open_stew()
   for text in ["", "0", "-5", "12.5", "lots", "10001"] {
-    enter(tab, "Expected headcount", text)
-    tab.focus("Cost")
-    expect tab.value("Expected headcount") == "100" and tab.is_visible("Cook 3 trays")
+    enter(tab, "Expected headcount diners", text)
+    tab.focus("Cost each")
+    expect tab.value("Expected headcount diners") == "100" and tab.is_visible("Cook 3 trays")
   }
+}
+
+test "a refused entry is explained" {
+  tab = open_stew()
+  tab.type("Oven space trays", "41")
+  tab.focus("Cost each")
+  expect tab.has_text(css("body"), "Oven space: Value must be less than or equal to 40.")
 }
 
 test "what's entered outlasts a reload" {
   tab = open_stew()
-  enter(tab, "Price", "6")
+  enter(tab, "Price each", "6")
   tab.type("Currency", "£ Pounds")
   tab.reload()
   expect tab.texts(css(".verdict dd"))[0] == "£79.50"
@@ -80,7 +87,7 @@ test "the oven's picture has each portion, as bright as its chance of selling" {
 test "the page fits a small phone" {
   tab = open_tab("/")
   tab.resize(340, 700)
-  enter(tab, "Oven space", "40")
+  enter(tab, "Oven space trays", "40")
   expect not tab.overflows_horizontally(css("html"))
 }
 

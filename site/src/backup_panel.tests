@@ -9,7 +9,7 @@ fn open_quiet_or_busy() -> BrowserTab { open_kitchen(stew_kitchen([(20, false), 
 test "the backup has a price, a rule and a comparison" {
   tab = open_quiet_or_busy()
   expect tab.is_visible("Cook 4 trays") and tab.is_visible("A backup batch is worth $18.00 a day")
-  expect tab.has_text(css(".offer"), "Start with 2 trays and keep a backup, for $18.00 more.")
+  expect tab.has_text(css(".offer"), "Start with 2 trays and keep a backup, to earn $18.00 more.")
   expect tab.texts(css("#backup li > *")) == [
     "Before service", "Start with 2 trays", "Keep 2 more ready to cook.",
     "40 minutes in", "Sold 13 or more?", "Then put 2 trays in the oven.",
@@ -34,17 +34,17 @@ test "a slow backup needs a larger first batch" {
   tab = open_quiet_or_busy()
 
   // On a busy day, 30 diners come before it's ready.
-  enter(tab, "Cooking takes", "35")
+  enter(tab, "Cooking takes min", "35")
   expect tab.is_visible("Start with 3 trays") and tab.is_visible("Then put 1 tray in the oven.")
   expect tab.is_visible("A backup batch is worth $8.00 a day")
 }
 
 test "a backup that's dear or late is worth nothing" {
   tab = open_quiet_or_busy()
-  enter(tab, "Extra cost", "50")
+  enter(tab, "Extra cost a batch", "50")
   expect tab.is_visible("A backup batch wouldn’t pay") and tab.count(css(".offer")) == 0
-  enter(tab, "Count sales after", "60")
-  enter(tab, "Service lasts", "70")
+  enter(tab, "Count sales after min", "60")
+  enter(tab, "Service lasts min", "70")
   expect tab.is_visible("It wouldn’t be ready before service ends.")
 }
 

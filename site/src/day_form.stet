@@ -1,7 +1,7 @@
 // The dialog that records a past day, or corrects one.
 import time { Date }
 import widgets/dialog
-import ./history { Day, Diners, Sold }
+import ./history { Day, Diners, Sold, max_diners }
 import ./inputs { Field }
 import ./kitchen { Dish }
 import ./spread { rounded }
@@ -9,7 +9,7 @@ import ./state
 import ./words
 
 type Tenths = Decimal(1)
-type Percent = Tenths where 0 <= it <= 100, "Enter from 0 to 100 percent."
+type Percent = Tenths where 0 <= it <= 100
 
 fn percent_from(sold: Sold?, diners: Diners?) -> Percent? {
   Percent.of(Tenths.units(rounded((try sold) * 1000, try diners)))
@@ -67,13 +67,33 @@ pub view DayForm(dish: Dish, original: Day?, on.close) {
       <h2>{@title}</h2>
       <label>"Date" <input type="date" value={edit @date}/></label>
       <Field label="Diners that day" unit="in all">
-        <input inputmode="numeric" value={edit @diners} on.input={link_fields(@has_typed_share)}/>
+        <input
+          type="number"
+          min="1"
+          max={max_diners}
+          value={edit @diners}
+          on.input={link_fields(@has_typed_share)}
+        />
       </Field>
       <Field label="How many you sold" unit="portions">
-        <input inputmode="numeric" autofocus value={edit @sold} on.input={link_fields(false)}/>
+        <input
+          type="number"
+          min="0"
+          max={max_diners}
+          autofocus
+          value={edit @sold}
+          on.input={link_fields(false)}
+        />
       </Field>
       <Field label="Or share of diners" unit="%">
-        <input inputmode="decimal" value={edit @percent} on.input={link_fields(true)}/>
+        <input
+          type="number"
+          min="0"
+          max="100"
+          step="0.1"
+          value={edit @percent}
+          on.input={link_fields(true)}
+        />
       </Field>
       <div>
         <label><input type="checkbox" checked={edit @sold_out}/>"It sold out"</label>

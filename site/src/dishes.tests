@@ -17,22 +17,23 @@ test "each dish has its own recipe and days" {
   tab = open_stew()
   tab.click("Try 5 trays")
   add_dish(tab, " Pie ")
-  enter(tab, "Price", "9")
+  enter(tab, "Price each", "9")
   tab.reload()
   expect tab.texts(role(:tab)) == ["Stew", "Pie"]
-  expect tab.value("Price") == "9.00" and tab.count(css(".verdict")) == 0
+  expect tab.value("Price each") == "9.00" and tab.count(css(".verdict")) == 0
   tab.click(role(:tab, "Stew"))
-  expect tab.value("Price") == "5.00" and tab.is_visible("Cooking 3 trays is the recommendation.")
+  expect tab.value("Price each") == "5.00"
+    and tab.is_visible("Cooking 3 trays is the recommendation.")
 }
 
 test "a price that's typed just before switching goes to the dish that it was typed for" {
   tab = open_stew()
   add_dish(tab, "Pie")
-  tab.type("Price", "9")
+  tab.type("Price each", "9")
   tab.click(role(:tab, "Stew"))
-  expect tab.value("Price") == "5.00"
+  expect tab.value("Price each") == "5.00"
   tab.click(role(:tab, "Pie"))
-  expect tab.value("Price") == "9.00"
+  expect tab.value("Price each") == "9.00"
 }
 
 test "a dish can be renamed, but not to nothing" {

@@ -10,8 +10,8 @@ pub const max_days = 1_000
 // Shares are counted in millionths, so that all of the arithmetic is in whole numbers.
 pub const everyone = 1_000_000
 
-pub type Diners = Int where 1 <= it <= max_diners, "Enter from 1 to 10,000 diners."
-pub type Sold = Int where 0 <= it <= max_diners, "Enter from 0 to 10,000 portions."
+pub type Diners = Int where 1 <= it <= max_diners
+pub type Sold = Int where 0 <= it <= max_diners
 pub type Share = Int where 0 <= it <= everyone
 
 pub data Day { date: Date, diners: Diners, sold: Sold, sold_out: Bool = false } where sold <= diners

@@ -37,7 +37,15 @@ pub view HistoryPanel(dish: Dish) {
         </button>
       </div>
     </header>
-    if not @days.is_empty() {
+    if @days.is_empty() {
+      <div class="empty">
+        <Icon name={icons.cooking_pot}/>
+        <h3>"Add a day or two to get a recommendation"</h3>
+        <p>
+          "For a dish that you haven’t served yet, a guess will do. Check its cost, price and tray size too."
+        </p>
+      </div>
+    } else {
       <DayTable dish={dish} on.correct={@correcting = @days.first_where(day => day.date == value)}/>
     }
   </section>
@@ -50,9 +58,7 @@ pub view HistoryPanel(dish: Dish) {
 }
 
 fn summary(days: [Day]) -> Text {
-  if days.is_empty() {
-    return "Add a day or two to get a recommendation. For a new dish, a guess will do."
-  }
+  if days.is_empty() { return "What share of diners chose this dish?" }
 
   "{words.days(days.size)}, of which {days.count(day => day.sold_out)} sold out."
 }

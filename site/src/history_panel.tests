@@ -8,7 +8,7 @@ fn shares(tab: BrowserTab) -> List<Text> { tab.texts(css(".history tbody tr > :n
 fn add_day(tab: BrowserTab, date: Str, sold: Str) {
   tab.click("Add a day")
   tab.type("Date", date)
-  tab.type("How many you sold", sold)
+  tab.type("How many you sold portions", sold)
   tab.click("Save")
 }
 
@@ -24,11 +24,11 @@ test "a dish gets a recommendation with its first day" {
 test "a day can be entered as a share, which then follows the diners" {
   tab = open_kitchen(stew_kitchen([]))
   tab.click("Add a day")
-  tab.type("How many you sold", "7")
-  expect tab.value("Or share of diners") == "7.0"
-  tab.type("Or share of diners", "20")
-  tab.type("Diners that day", "250")
-  expect tab.value("How many you sold") == "50"
+  tab.type("How many you sold portions", "7")
+  expect tab.value("Or share of diners %") == "7.0"
+  tab.type("Or share of diners %", "20")
+  tab.type("Diners that day in all", "250")
+  expect tab.value("How many you sold portions") == "50"
   tab.click("Save")
   expect shares(tab) == ["20.0%"] and tab.is_visible("Cook 2 trays")
 }
@@ -63,10 +63,10 @@ test "a day that can't be right is refused, with the reason" {
 test "a correction that's abandoned leaves nothing behind" {
   tab = open_stew()
   tab.click("Correct Jan 3, 2020")
-  tab.type("How many you sold", "99")
+  tab.type("How many you sold portions", "99")
   tab.press("escape")
   tab.click("Correct Jan 3, 2020")
-  expect tab.value("How many you sold") == "28"
+  expect tab.value("How many you sold portions") == "28"
 }
 
 test "a removed day can be brought back" {
@@ -80,7 +80,7 @@ test "a removed day can be brought back" {
 test "two tabs that add days at once keep both" {
   first = open_kitchen(stew_kitchen([]))
   first.click("Add a day")
-  first.type("How many you sold", "10")
+  first.type("How many you sold portions", "10")
   second = open_tab("/")
   add_day(second, "2020-02-03", "40")
   first.click("Save")
@@ -91,7 +91,7 @@ test "a run of shares can be entered without typing any dates" {
   tab = open_kitchen(stew_kitchen([]))
   for share in ["31", "27.5", "35"] {
     tab.click("Add a day")
-    enter(tab, "Or share of diners", share)
+    enter(tab, "Or share of diners %", share)
   }
 
   // A share is kept as whole portions, and there were 100 diners.

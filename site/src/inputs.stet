@@ -1,8 +1,11 @@
 // The fields for today's lunch, the dish and the backup batch.
+import ./advice { max_oven }
 import ./dishes { DishMenu }
+import ./history { max_diners }
 import ./kitchen { Currency, Dish }
-import ./rush { Terms }
-import ./service { Recipe }
+import ./rush { Terms, max_minutes }
+import ./service { Recipe, max_amount, max_tray_size }
+import ./spread { max_leeway }
 import ./state
 
 pub view TodayFields() {
@@ -10,20 +13,30 @@ pub view TodayFields() {
     <h2 id="today">"Today"</h2>
     <Field label="Expected headcount" unit="diners" class="lead">
       <input
-        inputmode="numeric"
+        type="number"
+        min="1"
+        max={max_diners}
         value={state.kitchen.headcount}
         on.change={state.set_headcount(value)}
       />
     </Field>
     <Field label="Give or take" unit="%">
       <input
-        inputmode="numeric"
+        type="number"
+        min="0"
+        max={max_leeway}
         value={state.kitchen.headcount_leeway}
         on.change={state.set_headcount_leeway(value)}
       />
     </Field>
     <Field label="Oven space" unit="trays">
-      <input inputmode="numeric" value={state.kitchen.oven} on.change={state.set_oven(value)}/>
+      <input
+        type="number"
+        min="1"
+        max={max_oven}
+        value={state.kitchen.oven}
+        on.change={state.set_oven(value)}
+      />
     </Field>
   </section>
 }
@@ -37,21 +50,29 @@ pub view DishFields(dish: Dish) {
     <header><h2 id="dish">{dish.name}</h2><DishMenu dish={dish}/></header>
     <Field label="Cost" unit="each">
       <input
-        inputmode="decimal"
+        type="number"
+        min="0"
+        max={max_amount}
+        step="0.01"
         value={@recipe.cost}
         on.change={save(Recipe { ..@recipe, cost: value })}
       />
     </Field>
     <Field label="Price" unit="each">
       <input
-        inputmode="decimal"
+        type="number"
+        min="0"
+        max={max_amount}
+        step="0.01"
         value={@recipe.price}
         on.change={save(Recipe { ..@recipe, price: value })}
       />
     </Field>
     <Field label="A tray holds" unit="portions">
       <input
-        inputmode="numeric"
+        type="number"
+        min="1"
+        max={max_tray_size}
         value={@recipe.tray_size}
         on.change={save(Recipe { ..@recipe, tray_size: value })}
       />
@@ -74,35 +95,46 @@ pub view BackupFields(terms: Terms) {
   <div class="fields in-a-row">
     <Field label="Service lasts" unit="min">
       <input
-        inputmode="numeric"
+        type="number"
+        min="1"
+        max={max_minutes}
         value={terms.service}
         on.change={state.set_backup(Terms { ..terms, service: value })}
       />
     </Field>
     <Field label="Count sales after" unit="min">
       <input
-        inputmode="numeric"
+        type="number"
+        min="1"
+        max={max_minutes}
         value={terms.count_after}
         on.change={state.set_backup(Terms { ..terms, count_after: value })}
       />
     </Field>
     <Field label="Cooking takes" unit="min">
       <input
-        inputmode="numeric"
+        type="number"
+        min="1"
+        max={max_minutes}
         value={terms.cooking}
         on.change={state.set_backup(Terms { ..terms, cooking: value })}
       />
     </Field>
     <Field label="Extra cost" unit="a batch">
       <input
-        inputmode="decimal"
+        type="number"
+        min="0"
+        max={max_amount}
+        step="0.01"
         value={terms.fee}
         on.change={state.set_backup(Terms { ..terms, fee: value })}
       />
     </Field>
     <Field label="Pace varies by" unit="%">
       <input
-        inputmode="numeric"
+        type="number"
+        min="0"
+        max={max_leeway}
         value={terms.pace_leeway}
         on.change={state.set_backup(Terms { ..terms, pace_leeway: value })}
       />
@@ -117,6 +149,6 @@ pub view BackupFields(terms: Terms) {
 pub view Field(label: Str, unit: Str, children: view(), ...label) {
   <label ...>
     {label}
-    <span class="input">children() <span class="unit" aria-hidden="true">{unit}</span></span>
+    <span class="input" data-unit={unit}>children()</span>
   </label>
 }

@@ -28,7 +28,7 @@ pub view Rack(spread: Spread, trays: Int, tray_size: Int, oven: Int) {
 
 view Tray(spread: Spread, served_before: Int, size: Int) {
   live dots = min(size, max_dots)
-  live rows = (F64(@dots) / 1.5).sqrt().round().to_int_clamped(1, max_dots)
+  live rows = F64(@dots).sqrt().floor().to_int_clamped(1, max_dots)
   live columns = @dots.ceil_div(@rows)
 
   <svg class="tray" viewBox="0 0 {@columns * 10} {@rows * 10}" aria-hidden="true">

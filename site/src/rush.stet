@@ -3,7 +3,9 @@ import json { Json }
 import ./service { Amount, Service, serve }
 import ./spread { Leeway, Spread, rounded, triangle }
 
-pub type Minutes = Int where 1 <= it <= 720, "Enter from 1 to 720 minutes."
+pub const max_minutes = 720
+
+pub type Minutes = Int where 1 <= it <= max_minutes
 
 // The pace of the first part of service is tried at this many steps on each side of an even one.
 const pace_steps = 2

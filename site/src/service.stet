@@ -2,9 +2,12 @@
 import json { Json }
 import ./spread { chance, rounded }
 
+pub const max_amount = 1_000
+pub const max_tray_size = 500
+
 pub type Money = Decimal(2)
-pub type Amount = Money where 0 <= it <= 1_000, "Enter an amount from 0 to 1,000."
-pub type TraySize = Int where 1 <= it <= 500, "Enter from 1 to 500 portions."
+pub type Amount = Money where 0 <= it <= max_amount
+pub type TraySize = Int where 1 <= it <= max_tray_size
 
 // The cost and the price are those of one portion.
 pub data Recipe { cost: Amount, price: Amount, tray_size: TraySize }

@@ -3,8 +3,10 @@
 import ./history { Diners, History, portions_for }
 import ./shares { likely_shares }
 
+pub const max_leeway = 50
+
 // How many percent a guess may be off by, either way.
-pub type Leeway = Int where 0 <= it <= 50, "Enter from 0 to 50 percent."
+pub type Leeway = Int where 0 <= it <= max_leeway
 
 // The headcount is tried at this many steps on each side of the expected one.
 const headcount_steps = 10

@@ -24,6 +24,7 @@
 
 /* Where the columns are narrow, only the one that's picked has room for its figures. */
 @container (max-width: 2.9rem) { .figure { display: none } }
+@container (max-width: 1.4rem) { .plan:not(.numbered) b { visibility: hidden } }
 
 .readout { display: grid; padding: 0.75rem 1rem; border-radius: 0.6rem; background: var(--selected) }
 
@@ -37,5 +38,4 @@
   .titles { position: absolute; z-index: 2; pointer-events: none }
   .titles span { align-self: start; padding-top: 0.6rem }
   .titles .count { visibility: hidden }
-  .crowded .plan:not(:nth-child(5n + 1), .best, [aria-pressed="true"]) b { visibility: hidden }
 }

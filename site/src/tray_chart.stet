@@ -22,7 +22,7 @@ pub view TrayChart(advice: Advice, picked: Plan, on.pick: Int) {
       <h2 id="trays">"Tray by tray"</h2>
       <p>"An average day, if you cook just one batch. Pick a column to try it."</p>
     </hgroup>
-    <div class="chart" class.crowded={advice.plans.size > 16}>
+    <div class="chart">
       <div class="titles" aria-hidden="true">
         <span class="count">"Trays"</span>
         <span class="profit">"Profit"</span>
@@ -35,6 +35,7 @@ pub view TrayChart(advice: Advice, picked: Plan, on.pick: Int) {
           <button
             class="plain plan"
             class.best={plan.trays == advice.best.trays}
+            class.numbered={keeps_number(plan.trays, [advice.best.trays, picked.trays])}
             aria-pressed={plan.trays == picked.trays}
             aria-label="Try {words.trays(plan.trays)}"
             on.click={on.pick(plan.trays)}
@@ -63,6 +64,11 @@ pub view TrayChart(advice: Advice, picked: Plan, on.pick: Int) {
     </p>
     <details><summary>"Show the exact figures"</summary><TrayTable advice={advice}/></details>
   </section>
+}
+
+// A crowded chart numbers the columns that stand out, and every fifth one that's clear of those.
+fn keeps_number(trays: Int, marked: [Int]) -> Bool {
+  marked.has(trays) or (trays % 5 == 0 and marked.all(mark => (mark - trays).abs() > 2))
 }
 
 view Bar(scale: Scale, amount: Int, label: Str, ...span) {

@@ -16,7 +16,7 @@ test "a loss hangs below the line" {
   tab = open_stew()
 
   // Profits now run from -$15 for five trays, up to $33.75 for two. That's 4 parts to 9.
-  enter(tab, "Cost", "3")
+  enter(tab, "Cost each", "3")
   expect tab.count(css(".loss")) == 1
   expect tab.attribute(css(".loss"), "style")?.starts_with("bottom: 0%; height: 30.76") == true
   expect tab.attribute(css(".best .profit .bar"), "style")?.starts_with("bottom: 30.76") == true
@@ -33,7 +33,7 @@ test "trying another count compares it with the recommendation" {
 test "a count that no longer fits the oven isn't tried" {
   tab = open_stew()
   tab.click("Try 5 trays")
-  enter(tab, "Oven space", "2")
+  enter(tab, "Oven space trays", "2")
   expect tab.is_visible("Cooking 2 trays is the recommendation.")
 }
 
@@ -41,7 +41,7 @@ test "going back to the recommendation follows it again" {
   tab = open_stew()
   tab.click("Try 5 trays")
   tab.click("Try 3 trays")
-  enter(tab, "Cost", "2.25")
+  enter(tab, "Cost each", "2.25")
   expect tab.is_visible("Cooking 2 trays is the recommendation.")
   tab.click("Try 3 trays")
   expect tab.is_visible("Cooking 3 trays earns the same as 2, but wastes more.")
@@ -50,7 +50,7 @@ test "going back to the recommendation follows it again" {
 test "the table has the exact figures" {
   tab = open_stew()
   tab.click("Show the exact figures")
-  cells = tab.texts(css(".tray-table tbody :is(td, th)")).filter(cell => not cell.is_empty())
+  cells = tab.texts(css(".tray-table tbody :is(td, th)"))
   expect cells.size == 6 * 7
   expect cells[14..21] == ["2", "20", "18.8", "1.2", "8.3", "50%", "$53.75"]
 }

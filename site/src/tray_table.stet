@@ -1,6 +1,6 @@
 // The figures behind the chart of trays.
 import fields
-import extra/data_table { column }
+import extra/data_table { Query, column }
 import ./advice { Advice }
 import ./words { money, tenths }
 
@@ -8,6 +8,9 @@ data Row { trays: Int, cooked: Int, sold: Int, left: Int, missed: Int, chance: I
 Row is fields.Fields
 
 pub view TrayTable(advice: Advice) {
+  // One page holds the largest oven's rows.
+  var query = Query { page_size: 50 }
+
   live rows = advice.plans.map(plan => {
     day = plan.outlook
     Row {
@@ -26,14 +29,14 @@ pub view TrayTable(advice: Advice) {
     column("left", "Left"), column("missed", "Turned away"), column("chance", "Sells out"),
     column("profit", "Profit"),
   ]
-  live table = data_table.table(@rows, row => "{row.trays}", @columns, is_paged: false)
+  live table =
+    data_table.table(@rows, row => "{row.trays}", @columns, query: @query, on.query: @query = value)
 
   <data_table.Table
     table={@table}
     label="Each number of trays"
     class="tray-table pin-first"
     cards={false}
-    style.max-height="70vh"
   >
     view cell(row, field) {
       match field {

@@ -30,7 +30,7 @@ pub view Verdict(dish: Dish, spread: Spread, advice: Advice, backed: Plan) {
     if backed.backup is not none {
       <p class="offer">
         "Can you cook during service? Start with {words.trays(backed.trays)} and keep a backup, "
-        "for {money(backed.gain_over(advice.best))} more. "
+        "to earn {money(backed.gain_over(advice.best))} more. "
         if backed.outlook.sellout_chance > advice.best.outlook.sellout_chance {
           "You’d sell out more often, though. "
         }
