@@ -47,8 +47,10 @@ pub fn advise(spread: Spread, recipe: Recipe, oven: OvenSize) -> Advice {
   claim every trays in 0..=oven { result.plans[trays].trays == trays }
 
   claim every trays in 0..=oven { result.plans[trays] == one_batch(spread, recipe, trays) }
+
   // The chef is never told to cook at a loss.
   claim result.best.outlook.profit >= 0
+
   // The recommendation is whole trays that fit in the oven.
   claim result.best.trays <= oven
   claim result.best.outlook.cooked == result.best.trays * recipe.tray_size * 10

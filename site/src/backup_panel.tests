@@ -55,3 +55,13 @@ test "the offer of a backup says if it would sell out more often" {
   tab = open_kitchen(stew_kitchen([(21, false), (40, false)]))
   expect tab.has_text(css(".offer"), "sell out more often")
 }
+
+test "a backup is worth less if the count can mislead" {
+  tab = open_quiet_or_busy()
+
+  // A quiet day now counts from 4 to 12, and a busy one from 8 to 24.
+  enter(tab, "Pace varies by %", "50")
+  expect tab.is_visible("A backup batch is worth $8.83 a day")
+    and tab.is_visible("Sold 12 or more?")
+  expect tab.texts(css("#backup .after")) == ["$78.83", "28.2", "1.8", "22%"]
+}

@@ -1,5 +1,5 @@
 import test_tabs { css }
-import ./page_helpers { open_kitchen, open_stew, stew_kitchen }
+import ./page_helpers { enter, open_kitchen, open_stew, stew_kitchen }
 
 with test_tabs
 
@@ -29,4 +29,14 @@ test "a sold-out day is marked at its sales, and counted above them" {
 test "the page admits to a guess if the best day sold out" {
   tab = open_kitchen(stew_kitchen(List.filled(5, (30, true))))
   expect tab.count(css(".alert")) == 1 and tab.has_text(css(".alert"), "is a guess")
+}
+
+test "the spread and the past days follow today's headcount" {
+  tab = open_kitchen(stew_kitchen([(50, false)]))
+  enter(tab, "Expected headcount diners", "200")
+  enter(tab, "Give or take %", "10")
+  expect tab.is_visible("Eight days in ten, diners will ask for 94 to 106 portions.")
+
+  // The day is at 100, on a chart from 88 to 111.
+  expect tab.attribute(css(".past .day"), "style")?.starts_with("left: 52.17") == true
 }

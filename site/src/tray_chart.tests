@@ -10,6 +10,9 @@ test "the chart has profit, waste and the chance of selling out for each count" 
   expect tab.texts(css(".sellout .figure")) == ["100%", "100%", "50%", "25%", "25%", "0%"]
   expect tab.texts(css(".best .count")) == ["3"]
   expect tab.attribute(css(".best .sellout .bar"), "style") == "bottom: 0%; height: 25%;"
+
+  // The best count wastes 6.7 portions, and a full oven 23.
+  expect tab.attribute(css(".best .waste .bar"), "style")?.contains("height: 29.13") == true
 }
 
 test "a loss hangs below the line" {
