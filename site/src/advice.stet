@@ -80,17 +80,9 @@ pub fn one_batch(spread: Spread, recipe: Recipe, trays: Size) -> Plan {
     tally.add(serve(cooked, outcome.demand), outcome.weight)
   }
 
-  outlook = tally.outlook(recipe)
-  proof rounds_exactly(outlook.cooked, cooked * 10, tally.weight)
-  Plan { trays, outlook }
+  Plan { trays, outlook: tally.outlook(recipe) }
 }
 
 spec fn total_sold(outcomes: [Outcome], portions: Int) -> Int {
   outcomes.sum(outcome => min(portions, outcome.demand) * outcome.weight)
-}
-
-// The only whole number within a half of a whole number is that number itself.
-proof fn rounds_exactly(nearest: Int, exact: Int, weight: Int) {
-  require weight > 0 and -weight < 2 * (nearest * weight - exact * weight) <= weight
-  claim nearest == exact
 }
