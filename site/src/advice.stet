@@ -17,8 +17,21 @@ pub data Plan { key trays: Size, backup: Backup? = none, outlook: Outlook }
 
 pub fn Plan.gain_over(self, other: Plan) -> Int { @outlook.profit - other.outlook.profit }
 
+pub fn Plan.fits(self, oven: Int) -> Bool {
+  @trays <= oven and (@backup?.rule.trays else 0) <= oven
+}
+
 // `plans` has one plan for each number of trays, from none to a full oven.
-pub type Advice { pub readonly plans: List<Plan>, pub readonly best: Plan }
+pub type Advice {
+  pub readonly oven: OvenSize,
+  pub readonly plans: List<Plan>,
+  pub readonly best: Plan,
+}
+  claim @plans.size == @oven + 1 and every trays, plan in @plans { plan.trays == trays }
+  // A backup fits in the same oven as the first batch.
+  claim every plan in @plans {
+    if plan.backup is some(backup) { backup.rule.trays <= @oven }
+  }
   claim @plans.has(@best)
   claim every plan in @plans { plan.outlook.profit <= @best.outlook.profit }
   // Of two plans that earn the same, to the cent, the less wasteful one wins.
@@ -26,16 +39,17 @@ pub type Advice { pub readonly plans: List<Plan>, pub readonly best: Plan }
     if plan.outlook.profit == @best.outlook.profit { @best.outlook.left <= plan.outlook.left }
   }
 
-pub fn Advice.new(take plans: List<Plan>) -> Advice {
-  require plans.size > 0
-  claim result.plans == plans
+pub fn Advice.new(oven: OvenSize, take plans: List<Plan>) -> Advice {
+  proved require plans.size == oven + 1
+  proved require every trays, plan in plans { plan.trays == trays and plan.fits(oven) }
+  claim result.oven == oven and result.plans == plans
 
   var best = plans[0]
   for plan in plans {
     if is_better(plan.outlook, best.outlook) { best = plan }
   }
 
-  Advice { plans, best }
+  Advice { oven, plans, best }
 }
 
 pub fn is_better(outlook: Outlook, other: Outlook) -> Bool {
@@ -43,7 +57,7 @@ pub fn is_better(outlook: Outlook, other: Outlook) -> Bool {
 }
 
 pub fn advise(spread: Spread, recipe: Recipe, oven: OvenSize) -> Advice {
-  claim result.plans.size == oven + 1
+  claim result.oven == oven and result.plans.size == oven + 1
   claim every trays in 0..=oven { result.plans[trays].trays == trays }
 
   claim every trays in 0..=oven { result.plans[trays] == one_batch(spread, recipe, trays) }
@@ -58,7 +72,7 @@ pub fn advise(spread: Spread, recipe: Recipe, oven: OvenSize) -> Advice {
   var plans = List<Plan>()
   for trays in 0..oven + 1 { plans.push(one_batch(spread, recipe, trays)) }
 
-  Advice(plans)
+  Advice(oven, plans)
 }
 
 pub fn one_batch(spread: Spread, recipe: Recipe, trays: Size) -> Plan {

@@ -64,7 +64,7 @@ view Results(dish: Dish, spread: Spread) {
   var trying: Int? = none
 
   live advice = advise(spread, dish.recipe, state.kitchen.oven)
-  live backed = with_backups(@advice, spread, dish.recipe, state.kitchen.oven, state.kitchen.backup)
+  live backed = with_backups(@advice, spread, dish.recipe, state.kitchen.backup)
   live picked = @advice.plans.first_where(plan => plan.trays == @trying) else @advice.best
 
   fn pick(trays: Int) {

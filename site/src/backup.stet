@@ -8,17 +8,9 @@ import ./service { Amount, Recipe, Tally }
 import ./spread { Spread, chance }
 
 // Gives each of the plans in `single` its best backup, if any backup improves on it.
-pub fn with_backups(
-  single: Advice,
-  spread: Spread,
-  recipe: Recipe,
-  oven: OvenSize,
-  terms: Terms,
-) -> Advice {
-  require every plan in single.plans { fits(plan, oven) }
-
+pub fn with_backups(single: Advice, spread: Spread, recipe: Recipe, terms: Terms) -> Advice {
   // Both batches are whole trays that fit in the oven.
-  claim every plan in result.plans { fits(plan, oven) }
+  claim result.oven == single.oven and every plan in result.plans { plan.fits(single.oven) }
 
   // Having the option never leaves the chef worse off.
   claim result.plans.size == single.plans.size
@@ -28,13 +20,11 @@ pub fn with_backups(
   if terms.is_too_late() { return single }
   lunches = likely_lunches(spread, terms)
   var plans = List<Plan>()
-  for plan in single.plans { plans.push(improved(plan, lunches, recipe, oven, terms.fee)) }
+  for plan in single.plans {
+    plans.push(improved(plan, lunches, recipe, single.oven, terms.fee))
+  }
 
-  Advice(plans)
-}
-
-fn fits(plan: Plan, oven: Int) -> Bool {
-  plan.trays <= oven and (plan.backup?.rule.trays else 0) <= oven
+  Advice(single.oven, plans)
 }
 
 spec fn improves(plan: Plan, before: Plan) -> Bool {
@@ -43,7 +33,7 @@ spec fn improves(plan: Plan, before: Plan) -> Bool {
 
 fn improved(plan: Plan, lunches: [Lunch], recipe: Recipe, oven: OvenSize, fee: Amount) -> Plan {
   claim improves(result, plan)
-  claim if fits(plan, oven) { fits(result, oven) }
+  claim if plan.fits(oven) { result.fits(oven) }
 
   rule = best_rule(plan.trays * recipe.tray_size, lunches, recipe, oven, fee) else return plan
   backed = follow(rule, plan.trays, lunches, recipe, fee)

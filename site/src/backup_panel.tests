@@ -1,4 +1,5 @@
 import test_tabs { BrowserTab, css }
+import ./kitchen { Kitchen }
 import ./page_helpers { enter, open_kitchen, stew_kitchen }
 
 with test_tabs
@@ -64,4 +65,16 @@ test "a backup is worth less if the count can mislead" {
   expect tab.is_visible("A backup batch is worth $8.83 a day")
     and tab.is_visible("Sold 12 or more?")
   expect tab.texts(css("#backup .after")) == ["$78.83", "28.2", "1.8", "22%"]
+}
+
+test "the backup that's offered fits the oven" {
+  tab = open_kitchen(Kitchen { ..stew_kitchen([(90, false)]), oven: 3 })
+
+  // 45 diners come after it's ready, so a fourth tray would sell out too.
+  expect tab.is_visible("Start with 3 trays") and tab.is_visible("Then put 3 trays in the oven.")
+  expect tab.is_visible("A backup batch is worth $86.00 a day")
+  tab.click("Try 1 tray")
+  expect tab.has_text(css(".alternative"), "a backup adds $86.00: cook 3 more")
+  enter(tab, "Oven space trays", "2")
+  expect tab.is_visible("Start with 2 trays") and tab.is_visible("Then put 2 trays in the oven.")
 }
