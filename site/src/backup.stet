@@ -5,7 +5,7 @@
 import ./advice { Advice, Backup, OvenSize, Plan, Rule, is_better }
 import ./rush { Lunch, Terms, likely_lunches }
 import ./service { Amount, Recipe, Tally }
-import ./spread { Spread, chance }
+import ./spread { Spread, chance, rounded }
 
 // Gives each of the plans in `single` its best backup, if any backup improves on it.
 pub fn with_backups(single: Advice, spread: Spread, recipe: Recipe, terms: Terms) -> Advice {
@@ -60,14 +60,17 @@ fn follow(rule: Rule, trays: Size, lunches: [Lunch], recipe: Recipe, fee: Amount
 
 // Finds the rule that gains most, if any gains at all. The busiest lunches come first, so lowering
 // the trigger only adds lunches, and one pass with running totals tries every rule. Of rules that
-// gain the same, the one that adds the least waste wins.
+// earn the same, to the cent, the one that adds the least waste wins.
 fn best_rule(first: Size, lunches: [Lunch], recipe: Recipe, oven: OvenSize, fee: Amount) -> Rule? {
   claim if result is some(rule) { rule.trays <= oven }
 
   // A tray that no lunch would touch needn't be tried.
   most_unfed = lunches.map(lunch => lunch.unfed(first)).max() else 0
   most_trays = min(oven, most_unfed.ceil_div(recipe.tray_size))
-  var best: Rule? = none, best_score = (0, 0)
+  weight = lunches.sum(lunch => lunch.weight)
+  earned = lunches.sum(lunch => min(first, lunch.demand) * lunch.weight) * recipe.price.units
+    - first * weight * recipe.cost.units
+  var best: Rule? = none, best_score = (rounded(earned, weight), 0), best_gain = 0
   var needed = 0, sold = List.filled(most_trays + 1, 0)
   for at, lunch in lunches {
     needed += lunch.weight
@@ -81,8 +84,13 @@ fn best_rule(first: Size, lunches: [Lunch], recipe: Recipe, oven: OvenSize, fee:
     for trays in 1..=most_trays {
       cooked = trays * recipe.tray_size * needed
       gain = sold[trays] * recipe.price.units - cooked * recipe.cost.units - needed * fee.units
-      score = (gain, sold[trays] - cooked)
-      if score > best_score { (best, best_score) = (Rule { trigger, trays }, score) }
+
+      // A rule that's a whole cent behind can't win, and rounding every one would be slow.
+      if gain <= best_gain - weight { continue }
+      score = (rounded(earned + gain, weight), sold[trays] - cooked)
+      if score > best_score {
+        (best, best_score, best_gain) = (Rule { trigger, trays }, score, gain)
+      }
     }
   }
 

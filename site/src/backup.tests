@@ -35,36 +35,98 @@ test "a backup that only breaks even isn't planned" {
   expect backed(spread_of([20, 40]), Terms { ..steady, fee: 60 }).plans[2].backup is none
 }
 
+test "of backups that earn the same, the least wasteful wins" {
+  // One tray has gone by the count on both days, and 20 or 30 diners come once the backup is ready.
+  // So its third tray sells on half of the days, at twice its cost.
+  plan = backed(spread_of([40, 60]), steady, recipe: Recipe { ..stew, price: 4 }).plans[1]
+  expect plan.backup?.rule.trays == 2 and plan.outlook.profit == 5600 and plan.outlook.left == 0
+}
+
+test "a fraction of a cent is no reason for a more wasteful backup" {
+  // The third tray costs $10, and sells one portion on a third of the days, for $30.01.
+  recipe = Recipe { cost: 1, price: 30.01, tray_size: 10 }
+  plan = backed(spread_of([40, 40, 42]), steady, recipe: recipe).plans[1]
+  expect plan.backup?.rule.trays == 2 and plan.outlook.profit == 86_630 and plan.outlook.left == 0
+}
+
 test "the second batch has to fit in the oven too" {
   best = backed(spread_of([100]), steady, oven: 2).best
   expect best.trays == 2 and best.backup?.rule.trays == 2
 }
 
-// Follows a rule one diner at a time, and returns the average profit in cents.
-fn slow_profit(lunches: [Lunch], first: Int, rule: Rule, recipe: Recipe, fee: Amount) -> Int {
-  var total = 0
-  for lunch in lunches {
-    var stock = first, profit = -first * recipe.cost.units, is_cooking = false
-    for diner in 0..=lunch.demand {
-      if diner == lunch.by_count { is_cooking = first - stock >= rule.trigger }
-      if diner == lunch.by_ready and is_cooking {
-        stock += rule.trays * recipe.tray_size
-        profit -= rule.trays * recipe.tray_size * recipe.cost.units + fee.units
-      }
-
-      if diner < lunch.demand and stock > 0 {
-        stock -= 1
-        profit += recipe.price.units
-      }
-    }
-
-    total += profit * lunch.weight
-  }
-
-  rounded(total, lunches.sum(lunch => lunch.weight))
+// What the slow model counts. Each lunch is multiplied by its weight.
+data Totals {
+  weight: Int = 0,
+  backups: Int = 0,
+  sellouts: Int = 0,
+  cooked: Int = 0,
+  sold: Int = 0,
+  left: Int = 0,
+  missed: Int = 0,
+  cents: Int = 0,
 }
 
-test "no rule earns more than the one that's found" (
+fn Totals.profit(self) -> Int { rounded(@cents, @weight) }
+
+// Follows a rule one diner at a time.
+fn slow_totals(lunches: [Lunch], first: Int, rule: Rule, recipe: Recipe, fee: Amount) -> Totals {
+  var totals = Totals {}
+  for lunch in lunches {
+    var stock = first, cooked = first, sold = 0, missed = 0, is_cooking = false
+    for diner in 0..=lunch.demand {
+      if diner == lunch.by_count { is_cooking = sold >= rule.trigger }
+      if diner == lunch.by_ready and is_cooking {
+        stock += rule.trays * recipe.tray_size
+        cooked += rule.trays * recipe.tray_size
+      }
+
+      if diner == lunch.demand { break }
+      if stock > 0 { (stock, sold) = (stock - 1, sold + 1) } else { missed += 1 }
+    }
+
+    paid = cooked * recipe.cost.units + (if is_cooking { fee.units } else { 0 })
+    totals.weight += lunch.weight
+    if is_cooking { totals.backups += lunch.weight }
+    if missed > 0 { totals.sellouts += lunch.weight }
+    totals.cooked += cooked * lunch.weight
+    totals.sold += sold * lunch.weight
+    totals.left += stock * lunch.weight
+    totals.missed += missed * lunch.weight
+    totals.cents += (sold * recipe.price.units - paid) * lunch.weight
+  }
+
+  totals
+}
+
+// Compares each plan's figures with the slow model's, and its rule with every other rule.
+fn expect_best_rules(spread: Spread, recipe: Recipe, terms: Terms) {
+  lunches = likely_lunches(spread, terms)
+  never_cook = Rule { trigger: 99, trays: 0 }
+  for plan in backed(spread, terms, oven: 3, recipe: recipe).plans {
+    first = plan.trays * recipe.tray_size
+    slow = slow_totals(lunches, first, plan.backup?.rule else never_cook, recipe, terms.fee)
+    day = plan.outlook
+    expect day.profit == slow.profit()
+    expect [day.cooked, day.sold, day.missed]
+      == [slow.cooked, slow.sold, slow.missed].map(total => rounded(total * 10, slow.weight))
+
+    // What's left is the difference of two rounded figures.
+    expect (day.left * slow.weight - slow.left * 10).abs() < slow.weight
+    expect day.sellout_chance == chance(slow.sellouts, slow.weight)
+    expect (plan.backup?.chance else 0) == chance(slow.backups, slow.weight)
+
+    // The last trigger can't be reached, so it stands for cooking no backup.
+    for trigger in 1..=first + 1 {
+      for trays in 1..=3 {
+        other = slow_totals(lunches, first, Rule { trigger, trays }, recipe, terms.fee)
+        expect other.profit() <= day.profit
+        if other.profit() == day.profit { expect slow.left <= other.left }
+      }
+    }
+  }
+}
+
+test "no rule earns more than the one that's found, or the same with less waste" (
   a: Demand,
   b: Demand,
   c: Demand,
@@ -83,18 +145,18 @@ test "no rule earns more than the one that's found" (
     pace_leeway,
   }
 
-  spread = spread_of([a, b, c])
-  lunches = likely_lunches(spread, terms)
-  never_cook = Rule { trigger: 99, trays: 0 }
-  for plan in backed(spread, terms, oven: 3, recipe: recipe).plans {
-    first = plan.trays * size
-    rule = plan.backup?.rule else never_cook
-    expect plan.outlook.profit == slow_profit(lunches, first, rule, recipe, terms.fee)
-    for trigger in 1..=first {
-      for trays in 1..=3 {
-        expect plan.outlook.profit
-          >= slow_profit(lunches, first, Rule { trigger, trays }, recipe, terms.fee)
-      }
+  expect_best_rules(spread_of([a, b, c]), recipe, terms)
+}
+
+// Generated prices seldom tie. These do, exactly when the price is twice the cost, and to the cent
+// when a portion is worth only a few.
+test "the least wasteful rule is found in small kitchens that are full of ties" {
+  (cost, price) = each((200, 400), (100, 300), (0, 1), (1, 3), (2, 5))
+  recipe = Recipe { cost: Money.units(cost), price: Money.units(price), tray_size: 2 }
+  terms = Terms { service: 12, count_after: 3, cooking: 1, fee: 0, pace_leeway: each(0, 50) }
+  for quiet in 0..=8 {
+    for busy in quiet..=8 {
+      expect_best_rules(spread_of([quiet, busy, 9]), recipe, terms)
     }
   }
 }
