@@ -79,8 +79,8 @@ fn best_rule(first: Size, lunches: [Lunch], recipe: Recipe, oven: OvenSize, fee:
       sold[trays] += min(unfed, trays * recipe.tray_size) * lunch.weight
     }
 
-    trigger = trigger_between(lunch.counted(first), lunches.get(at + 1)?.counted(first) else 0)
-      else continue
+    trigger =
+      trigger_between(lunch.counted(first), lunches.get(at + 1)?.counted(first)) else continue
     for trays in 1..=most_trays {
       cooked = trays * recipe.tray_size * needed
       gain = sold[trays] * recipe.price.units - cooked * recipe.cost.units - needed * fee.units
@@ -98,6 +98,8 @@ fn best_rule(first: Size, lunches: [Lunch], recipe: Recipe, oven: OvenSize, fee:
 }
 
 // The trigger that's halfway between two counts. No trigger can tell equal counts apart.
-fn trigger_between(busier: Int, quieter: Int) -> Int? {
+fn trigger_between(busier: Size, next: Size?) -> Int? {
+  // The quietest lunch's trigger takes in every lunch, even if that one has sold nothing yet.
+  quieter = next else return min(busier, busier / 2 + 1)
   if busier > quieter { (busier + quieter) / 2 + 1 } else { none }
 }

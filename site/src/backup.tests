@@ -115,8 +115,8 @@ fn expect_best_rules(spread: Spread, recipe: Recipe, terms: Terms) {
     expect day.sellout_chance == chance(slow.sellouts, slow.weight)
     expect (plan.backup?.chance else 0) == chance(slow.backups, slow.weight)
 
-    // The last trigger can't be reached, so it stands for cooking no backup.
-    for trigger in 1..=first + 1 {
+    // The first trigger always cooks the backup, and the last never does.
+    for trigger in 0..=first + 1 {
       for trays in 1..=3 {
         other = slow_totals(lunches, first, Rule { trigger, trays }, recipe, terms.fee)
         expect other.profit() <= day.profit

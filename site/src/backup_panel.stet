@@ -47,8 +47,13 @@ view Steps(first: Int, backup: Backup, terms: Terms) {
     </li>
     <li>
       <small>"{words.minutes(terms.count_after)} in"</small>
-      <strong>"Sold {backup.rule.trigger} or more?"</strong>
-      <span>"Then put {words.trays(backup.rule.trays)} in the oven."</span>
+      if backup.rule.trigger == 0 {
+        <strong>"No need to count"</strong>
+        <span>"Put {words.trays(backup.rule.trays)} in the oven."</span>
+      } else {
+        <strong>"Sold {backup.rule.trigger} or more?"</strong>
+        <span>"Then put {words.trays(backup.rule.trays)} in the oven."</span>
+      }
     </li>
     <li>
       <small>"{words.minutes(terms.ready_after())} in"</small>
@@ -80,5 +85,7 @@ view Change(label: Str, before: Str, after: Str) {
 fn alternative(plan: Plan, without: Plan) -> Text {
   start = "If you start with {words.trays(plan.trays)} instead"
   rule = plan.backup?.rule else return "{start}, a backup adds nothing."
-  "{start}, a backup adds {money(plan.gain_over(without))}: cook {rule.trays} more if you’ve sold {rule.trigger} by the count."
+  offer = "{start}, a backup adds {money(plan.gain_over(without))}: cook {rule.trays} more"
+  if rule.trigger == 0 { return "{offer}, whatever you’ve sold." }
+  "{offer} if you’ve sold {rule.trigger} by the count."
 }

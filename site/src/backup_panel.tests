@@ -78,3 +78,13 @@ test "the backup that's offered fits the oven" {
   enter(tab, "Oven space trays", "2")
   expect tab.is_visible("Start with 2 trays") and tab.is_visible("Then put 2 trays in the oven.")
 }
+
+test "a backup can pay even if the count comes before any sales" {
+  tab = open_kitchen(Kitchen { ..stew_kitchen([(40, false)]), oven: 2 })
+  enter(tab, "Count sales after min", "1")
+  expect tab.is_visible("A backup batch is worth $56.00 a day")
+  expect tab.texts(css("#backup li > *"))[3..6]
+    == ["1 minute in", "No need to count", "Put 2 trays in the oven."]
+  tab.click("Try 1 tray")
+  expect tab.has_text(css(".alternative"), "adds $56.00: cook 2 more, whatever you’ve sold.")
+}
