@@ -12,7 +12,8 @@ pub view Method() {
       <p>
         <strong>"Sold-out days. "</strong>
         "These only show that demand was higher than sales, so they pass their weight to the days "
-        "with a higher share. If there are none, the page guesses 5 to 20% more than the best day."
+        "with a higher share. If there are none, the page guesses 5 to 20% more than the best day. "
+        "Either way, it counts at least one diner who missed out."
       </p>
       <p>
         <strong>"Profit. "</strong>

@@ -3,7 +3,7 @@
 // A day that sold out only says that demand was higher than its sales. Taking it at face value
 // would teach a kitchen that ran short to go on running short. So such a day passes its weight on,
 // in equal parts, to the days with a higher share. This is the Kaplan-Meier estimate.
-import ./history { Day, History, Share, everyone }
+import ./history { Day, History, Share, everyone, portions_for }
 
 // Each day starts with this weight, which splits evenly in up to eight ways.
 pub const day_weight = 840
@@ -12,7 +12,16 @@ pub const day_weight = 840
 // split among guesses that are this many percent higher.
 const guesses = [5, 10, 15, 20]
 
-pub data LikelyShare { share: Share, weight: Size }
+// If the weight was passed on by sold-out days, `sold_out_at` is the highest of their shares.
+pub data LikelyShare { share: Share, weight: Size, sold_out_at: Share? = none }
+
+// How many of these diners want the dish. A higher share can round to the very portions that sold
+// out, and then it's one more, unless that's more than there are diners.
+pub fn LikelyShare.demand(self, diners: Int) -> Int {
+  nearest = portions_for(@share, diners)
+  too_few = portions_for(@sold_out_at else return nearest, diners)
+  max(nearest, min(too_few + 1, diners))
+}
 
 pub fn likely_shares(past: History) -> List<LikelyShare> {
   // No day is lost, not even one that sold out.
@@ -27,13 +36,22 @@ pub fn likely_shares(past: History) -> List<LikelyShare> {
   days = past.days.sorted_by(rank)
   best = days.last() else return []
   var shares = List<LikelyShare>(), unplaced = days.size * day_weight
+  var sold_out_at: Share? = none
   for at, day in days {
     invariant shares.sum(likely => likely.weight) + unplaced == days.size * day_weight
     invariant at < days.size or best.sold_out or unplaced == 0
 
-    if day.sold_out { continue }
+    if day.sold_out {
+      sold_out_at = day.share()
+      continue
+    }
+
     weight = unplaced / (days.size - at)
-    shares.push(LikelyShare { share: day.share(), weight })
+    shares.push(LikelyShare { share: day.share(), weight: day_weight })
+    if weight > day_weight {
+      shares.push(LikelyShare { share: day.share(), weight: weight - day_weight, sold_out_at })
+    }
+
     unplaced -= weight
   }
 
@@ -65,7 +83,7 @@ fn guesses_above(share: Share, weight: Size) -> List<LikelyShare> {
   for at, percent in guesses {
     part = unplaced / (guesses.size - at)
     higher = share + max(1, share * percent / 100)
-    shares.push(LikelyShare { share: min(higher, everyone), weight: part })
+    shares.push(LikelyShare { share: min(higher, everyone), weight: part, sold_out_at: share })
     unplaced -= part
   }
 

@@ -19,7 +19,8 @@ test "days that had enough count equally" {
 
 test "a sold-out day passes its weight to the higher days alone" {
   sales: List<(Sold, Bool)> = [(40, false), (30, true), (30, false), (50, false)]
-  expect weights(sales) == [(300_000, 840), (400_000, 1260), (500_000, 1260)]
+  expect weights(sales)
+    == [(300_000, 840), (400_000, 840), (400_000, 420), (500_000, 840), (500_000, 420)]
   expect not has_unknown_peak(history_of(sales))
 }
 

@@ -1,6 +1,6 @@
 // The spread of likely demand: how many portions diners may ask for today, and how likely each
 // number is.
-import ./history { Diners, History, portions_for }
+import ./history { Diners, History }
 import ./shares { likely_shares }
 
 pub const max_leeway = 50
@@ -24,7 +24,7 @@ pub fn forecast(past: History, headcount: Diners, leeway: Leeway) -> Spread? {
   for likely in likely_shares(past) {
     for (step, weight) in triangle(headcount_steps) {
       diners = rounded(headcount * (100 * headcount_steps + step * leeway), 100 * headcount_steps)
-      weights[portions_for(likely.share, diners)] += likely.weight * weight
+      weights[likely.demand(diners)] += likely.weight * weight
     }
   }
 

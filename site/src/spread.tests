@@ -1,4 +1,5 @@
-import ./helpers { history_of, spread_of }
+import ./helpers { date, history_of, spread_of }
+import ./history { Day, Sold }
 
 expect forecast(History(), 100, 10) is none
 expect [rounded(14, 10), rounded(15, 10), rounded(-15, 10), rounded(-16, 10)] == [1, 2, -1, -2]
@@ -27,4 +28,33 @@ test "the smallest and largest headcounts have a spread" {
   everyone_ate = history_of([(100, true)])
   expect forecast(everyone_ate, 1, 50)?.percentile(100) == 2
   expect forecast(everyone_ate, 10_000, 50)?.percentile(100) == 15_000
+}
+
+test "what sold out isn't enough for the same diners again" (day: Day) {
+  var past = History()
+  past.add(Day { ..day, sold_out: true })
+  spread = forecast(past, day.diners, 0) else panic("it has days")
+  expect spread.chance_above(day.sold) == if day.sold < day.diners { 100 } else { 0 }
+}
+
+test "a guess that would round down to the sales is one portion more" {
+  demands = [0, 1, 5, 9].map(sold => {
+    spread = forecast(history_of([(Sold(sold), true)]), 100, 0) else panic("it has days")
+    spread.outcomes.map(outcome => Int(outcome.demand))
+  })
+
+  expect demands == [[1], [2], [6], [10, 11]]
+}
+
+test "a day that sold out at nothing has some demand at any headcount" (
+  headcount: Diners,
+  leeway: Leeway,
+) {
+  expect forecast(history_of([(0, true)]), headcount, leeway)?.chance_above(0) == 100
+}
+
+test "a sold-out day stays above its sales, even if a higher day rounds to the same portions" {
+  past = history_of([(300, true), (301, false)], diners: 1000)
+  spread = forecast(past, 100, 0) else panic("it has days")
+  expect [29, 30, 31].map(portions => spread.chance_above(portions)) == [100, 50, 0]
 }

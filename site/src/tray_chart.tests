@@ -1,5 +1,5 @@
 import test_tabs { css }
-import ./page_helpers { enter, open_stew }
+import ./page_helpers { enter, open_kitchen, open_stew, stew_kitchen }
 
 with test_tabs
 
@@ -56,4 +56,10 @@ test "the table has the exact figures" {
   cells = tab.texts(css(".tray-table tbody :is(td, th)"))
   expect cells.size == 6 * 7
   expect cells[14..21] == ["2", "20", "18.8", "1.2", "8.3", "50%", "$53.75"]
+}
+
+test "cooking nothing sells out, if the only day sold out at nothing" {
+  tab = open_kitchen(stew_kitchen([(0, true)]))
+  expect tab.texts(css(".sellout .figure")) == ["100%", "0%", "0%", "0%", "0%", "0%"]
+  expect tab.texts(css(".verdict dd")) == ["$0.00", "0.0", "0.0", "100%"]
 }
