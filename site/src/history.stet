@@ -18,10 +18,21 @@ pub data Day { date: Date, diners: Diners, sold: Sold, sold_out: Bool = false } 
 pub Day is Json
 
 // The share of diners who got the dish. If it sold out, more than this wanted it.
-pub fn Day.share(self) -> Share { @sold * everyone / @diners }
+pub fn Day.share(self) -> Share {
+  // At the day's own headcount, the share comes to just what was sold.
+  claim portions_for(result, @diners) == @sold
+
+  @sold * everyone / @diners
+}
 
 // How many of these diners a share comes to, to the nearest person.
-pub fn portions_for(share: Share, diners: Int) -> Int { (share * diners + everyone / 2) / everyone }
+pub fn portions_for(share: Share, diners: Int) -> Int {
+  claim if diners >= 0 {
+    -everyone < 2 * (result * everyone - share * diners) <= everyone
+  }
+
+  (share * diners + everyone / 2) / everyone
+}
 
 pub type Refusal = date_taken | full
 

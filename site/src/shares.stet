@@ -39,6 +39,7 @@ pub fn likely_shares(past: History) -> List<LikelyShare> {
   var sold_out_at: Share? = none
   for at, day in days {
     invariant shares.sum(likely => likely.weight) + unplaced == days.size * day_weight
+    invariant unplaced >= (days.size - at) * day_weight
     invariant at < days.size or best.sold_out or unplaced == 0
 
     if day.sold_out {

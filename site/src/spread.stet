@@ -1,7 +1,7 @@
 // The spread of likely demand: how many portions diners may ask for today, and how likely each
 // number is.
-import ./history { Diners, History }
-import ./shares { likely_shares }
+import ./history { Diners, History, max_diners }
+import ./shares { LikelyShare, day_weight, likely_shares }
 
 pub const max_leeway = 50
 
@@ -11,30 +11,111 @@ pub type Leeway = Int where 0 <= it <= max_leeway
 // The headcount is tried at this many steps on each side of the expected one.
 const headcount_steps = 10
 
+// The weights of the headcounts add up to this.
+const headcount_weight = 121
+
+type Turnout = Int where 1 <= it <= 2 * max_diners
+data LikelyHeadcount { diners: Turnout, weight: Size }
+
 // The chance of an outcome is its weight divided by the whole spread's.
 pub data Outcome { demand: Size, weight: Size }
 
-// The outcomes are in order of demand.
 pub type Spread { pub readonly outcomes: List<Outcome>, pub readonly weight: Int }
   claim @weight == @outcomes.sum(outcome => outcome.weight) and @weight > 0
+  // The outcomes are in order of demand.
+  claim every later in 0..@outcomes.size {
+    every earlier in 0..later { @outcomes[earlier].demand < @outcomes[later].demand }
+  }
+
+// The weight of the outcomes in which diners ask for more than this many portions.
+pub spec fn weight_above(outcomes: [Outcome], portions: Int) -> Int {
+  outcomes.sum(outcome => if outcome.demand > portions { outcome.weight } else { 0 })
+}
 
 // Pairs each likely share with each likely headcount. There's no spread without any past days.
 pub fn forecast(past: History, headcount: Diners, leeway: Leeway) -> Spread? {
-  var weights = List.filled(headcount * 2 + 1, 0)
-  for likely in likely_shares(past) {
-    for (step, weight) in triangle(headcount_steps) {
-      diners = rounded(headcount * (100 * headcount_steps + step * leeway), 100 * headcount_steps)
-      weights[likely.demand(diners)] += likely.weight * weight
+  claim (result is none) == past.days.is_empty()
+  claim if result is some(spread) {
+    spread.weight == past.days.size * day_weight * headcount_weight
+  }
+
+  // This fixes the weight of each demand, which is the difference between two of these.
+  claim if result is some(spread) {
+    every portions: Int {
+      weight_above(spread.outcomes, portions)
+        == pairs_above(likely_shares(past), likely_headcounts(headcount, leeway), portions)
     }
   }
 
-  var outcomes = List<Outcome>()
-  for demand, weight in weights {
-    if weight > 0 { outcomes.push(Outcome { demand, weight }) }
-  }
-
+  outcomes = paired(likely_shares(past), likely_headcounts(headcount, leeway), headcount * 2)
   weight = outcomes.sum(outcome => outcome.weight)
   if weight > 0 { Spread { outcomes, weight } } else { none }
+}
+
+// The weight of the pairs of a share and a headcount that come to more than this many portions.
+spec fn pairs_above(shares: [LikelyShare], headcounts: [LikelyHeadcount], portions: Int) -> Int {
+  shares.sum(likely => likely.weight * headcounts_above(likely, headcounts, portions))
+}
+
+spec fn headcounts_above(likely: LikelyShare, headcounts: [LikelyHeadcount], portions: Int) -> Int {
+  headcounts.sum(count => if likely.demand(count.diners) > portions { count.weight } else { 0 })
+}
+
+// No pair may come to more than `most` portions.
+fn paired(shares: [LikelyShare], headcounts: [LikelyHeadcount], most: Turnout) -> List<Outcome> {
+  claim result.sum(outcome => outcome.weight)
+    == shares.sum(likely => likely.weight) * headcounts.sum(count => count.weight)
+  claim every portions: Int {
+    weight_above(result, portions) == pairs_above(shares, headcounts, portions)
+  }
+
+  claim every later in 0..result.size {
+    every earlier in 0..later { result[earlier].demand < result[later].demand }
+  }
+
+  var outcomes = List.filled_by(most + 1, demand => Outcome { demand, weight: 0 })
+  for at, likely in shares {
+    invariant every demand, outcome in outcomes { outcome.demand == demand }
+    invariant outcomes.sum(outcome => outcome.weight)
+      == shares[..at].sum(done => done.weight) * headcounts.sum(count => count.weight)
+    invariant every portions: Int {
+      weight_above(outcomes, portions) == pairs_above(shares[..at], headcounts, portions)
+    }
+
+    for step, count in headcounts {
+      invariant every demand, outcome in outcomes { outcome.demand == demand }
+      invariant outcomes.sum(outcome => outcome.weight)
+        == shares[..at].sum(done => done.weight) * headcounts.sum(done => done.weight)
+          + likely.weight * headcounts[..step].sum(done => done.weight)
+      invariant every portions: Int {
+        weight_above(outcomes, portions)
+          == pairs_above(shares[..at], headcounts, portions)
+            + likely.weight * headcounts_above(likely, headcounts[..step], portions)
+      }
+
+      outcomes[likely.demand(count.diners)].weight += likely.weight * count.weight
+    }
+  }
+
+  outcomes.filter(outcome => outcome.weight > 0)
+}
+
+// The headcount is tried in even steps across the leeway, and the middle counts most.
+fn likely_headcounts(headcount: Diners, leeway: Leeway) -> List<LikelyHeadcount> {
+  claim result.size == 21 and result.sum(count => count.weight) == headcount_weight
+  claim result[10].diners == headcount
+
+  // Each step is a tenth of the leeway, and each headcount is to the nearest diner.
+  claim every at, count in result {
+    count.weight == 11 - (at - 10).abs()
+      and -500 < 1000 * (count.diners - headcount) - headcount * (at - 10) * leeway <= 500
+  }
+
+  scale = 100 * headcount_steps
+  triangle(headcount_steps).map(((step, weight)) => LikelyHeadcount {
+    diners: rounded(headcount * (scale + step * leeway), scale),
+    weight,
+  })
 }
 
 // The steps from -steps to steps, with weights that peak in the middle: 1, 2, 3, 2, 1.
@@ -52,8 +133,18 @@ pub fn rounded(amount: Int, parts: Int) -> Int {
 
 // The fewest portions that are enough on at least this many percent of days.
 pub fn Spread.percentile(self, percent: Int) -> Int {
+  spec allowed = (100 - percent) * @weight
+  claim weight_above(@outcomes, result) * 100 <= allowed
+  claim if percent > 0 { weight_above(@outcomes, result - 1) * 100 > allowed }
+
   var covered = 0
-  for outcome in @outcomes {
+  for at, outcome in @outcomes {
+    invariant covered == @outcomes[..at].sum(done => done.weight)
+    invariant percent <= 0 or covered * 100 < percent * @weight
+
+    prove weight_above(@outcomes[..at], outcome.demand - 1) == 0
+    prove weight_above(@outcomes[at..], outcome.demand - 1)
+      == @outcomes[at..].sum(rest => rest.weight)
     covered += outcome.weight
     if covered * 100 >= percent * @weight { return outcome.demand }
   }
@@ -63,6 +154,8 @@ pub fn Spread.percentile(self, percent: Int) -> Int {
 
 // The chance, in percent, that diners ask for more than this many portions.
 pub fn Spread.chance_above(self, portions: Int) -> Int {
+  claim is_chance(result, weight_above(@outcomes, portions), @weight)
+
   chance(
     @outcomes.sum(outcome => if outcome.demand > portions { outcome.weight } else { 0 }),
     @weight,
@@ -74,8 +167,16 @@ pub fn chance(weight: Int, whole: Int) -> Int {
   require 0 <= weight <= whole and whole > 0
   claim (result == 0) == (weight == 0) and (result == 100) == (weight == whole)
   claim -whole < result * whole - 100 * weight < whole
+  claim is_chance(result, weight, whole)
 
   if weight == 0 { return 0 }
   if weight == whole { return 100 }
   rounded(weight * 100, whole).clamp(1, 99)
+}
+
+// Whether `percent` is the nearest to this chance, of those that don't overstate how sure it is.
+pub spec fn is_chance(percent: Int, weight: Int, whole: Int) -> Bool {
+  if weight == 0 or weight == whole { return percent * whole == 100 * weight }
+  error = 2 * (percent * whole - 100 * weight)
+  1 <= percent <= 99 and (percent == 99 or -whole < error) and (percent == 1 or error <= whole)
 }
