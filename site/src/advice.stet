@@ -1,6 +1,6 @@
 // Weighs each number of trays, and recommends one.
 import ./service { Outlook, Recipe, Tally, serve }
-import ./spread { Outcome, Spread }
+import ./spread { Outcome, Spread, is_chance, is_rounded, weight_above }
 
 pub const max_oven = 40
 
@@ -70,19 +70,45 @@ pub fn advise(spread: Spread, recipe: Recipe, oven: OvenSize) -> Advice {
   claim result.best.outlook.cooked == result.best.trays * recipe.tray_size * 10
 
   var plans = List<Plan>()
-  for trays in 0..oven + 1 { plans.push(one_batch(spread, recipe, trays)) }
+  for trays in 0..oven + 1 {
+    invariant plans.size == trays
+    invariant every at in 0..trays { plans[at] == one_batch(spread, recipe, at) }
+    invariant every at, plan in plans {
+      plan.trays == at and plan.backup is none and plan.outlook.cooked == at * recipe.tray_size * 10
+    }
+
+    invariant trays == 0 or plans[0].outlook.profit == 0
+
+    plans.push(one_batch(spread, recipe, trays))
+  }
 
   Advice(oven, plans)
 }
 
 pub fn one_batch(spread: Spread, recipe: Recipe, trays: Size) -> Plan {
   spec portions = trays * recipe.tray_size
-  claim result.trays == trays and result.outlook.cooked == portions * 10
+  claim result.trays == trays and result.backup is none and result.outlook.cooked == portions * 10
 
   // The profit is the average takings less the cost of all that's cooked, to the nearest cent.
   spec earned = total_sold(spread.outcomes, portions) * recipe.price.units
     - portions * spread.weight * recipe.cost.units
-  claim -spread.weight < 2 * (result.outlook.profit * spread.weight - earned) <= spread.weight
+  claim is_rounded(result.outlook.profit, earned, spread.weight)
+  claim if trays == 0 { result.outlook.profit == 0 }
+
+  // The portions sold and the diners turned away are averages too, to the nearest tenth.
+  claim is_rounded(result.outlook.sold, 10 * total_sold(spread.outcomes, portions), spread.weight)
+  claim is_rounded(
+    result.outlook.missed,
+    10 * total_missed(spread.outcomes, portions),
+    spread.weight,
+  )
+
+  // It sells out whenever demand is more than what's cooked.
+  claim is_chance(
+    result.outlook.sellout_chance,
+    weight_above(spread.outcomes, portions),
+    spread.weight,
+  )
 
   cooked = trays * recipe.tray_size
   var tally = Tally()
@@ -90,6 +116,8 @@ pub fn one_batch(spread: Spread, recipe: Recipe, trays: Size) -> Plan {
     invariant tally.weight == spread.outcomes[..at].sum(done => done.weight)
     invariant tally.cooked == cooked * tally.weight
     invariant tally.sold == total_sold(spread.outcomes[..at], cooked)
+    invariant tally.missed == total_missed(spread.outcomes[..at], cooked)
+    invariant tally.short == weight_above(spread.outcomes[..at], cooked)
 
     tally.add(serve(cooked, outcome.demand), outcome.weight)
   }
@@ -99,4 +127,8 @@ pub fn one_batch(spread: Spread, recipe: Recipe, trays: Size) -> Plan {
 
 spec fn total_sold(outcomes: [Outcome], portions: Int) -> Int {
   outcomes.sum(outcome => min(portions, outcome.demand) * outcome.weight)
+}
+
+spec fn total_missed(outcomes: [Outcome], portions: Int) -> Int {
+  outcomes.sum(outcome => max(0, outcome.demand - portions) * outcome.weight)
 }

@@ -126,9 +126,13 @@ pub fn triangle(steps: Int) -> List<(Int, Int)> {
 // Divides to the nearest whole number, and rounds a half up.
 pub fn rounded(amount: Int, parts: Int) -> Int {
   require parts > 0
-  claim -parts < 2 * (result * parts - amount) <= parts
+  claim is_rounded(result, amount, parts)
 
   (amount + parts / 2).floor_div(parts)
+}
+
+pub spec fn is_rounded(figure: Int, amount: Int, parts: Int) -> Bool {
+  -parts < 2 * (figure * parts - amount) <= parts
 }
 
 // The fewest portions that are enough on at least this many percent of days.
