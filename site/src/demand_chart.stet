@@ -1,6 +1,6 @@
 // Charts the spread of demand, above the past days that it came from.
 import ./histogram { Bar, Histogram, histogram }
-import ./history { Day, History, portions_for }
+import ./history { Day, Diners, History, portions_for }
 import ./shares { has_unknown_peak }
 import ./spread { Spread, chance }
 import ./words
@@ -8,7 +8,7 @@ import ./words
 // With fewer days than this, the page warns that the spread is likely to be too narrow.
 const enough_days = 5
 
-pub view DemandChart(spread: Spread, past: History, headcount: Int, cooked: Int) {
+pub view DemandChart(spread: Spread, past: History, headcount: Diners, cooked: Int) {
   live sales = past.days.map(day => portions_for(day.share(), headcount))
   live chart = histogram(spread, cooked, @sales)
   live likely = words.portion_range(spread.percentile(10), spread.percentile(90))
@@ -72,7 +72,7 @@ fn describe(bar: Bar, whole: Int) -> Text? {
   "{words.portion_range(max(0, bar.from + 1), bar.to)}: {percent}% of days"
 }
 
-view PastDays(chart: Histogram, days: [Day], headcount: Int) {
+view PastDays(chart: Histogram, days: [Day], headcount: Diners) {
   <div class="past">
     for day in days key day.date {
       <i

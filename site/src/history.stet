@@ -14,6 +14,9 @@ pub type Diners = Int where 1 <= it <= max_diners
 pub type Sold = Int where 0 <= it <= max_diners
 pub type Share = Int where 0 <= it <= everyone
 
+// How many diners may come today, which can be more than were expected.
+pub type Turnout = Int where 1 <= it <= 2 * max_diners
+
 pub data Day { date: Date, diners: Diners, sold: Sold, sold_out: Bool = false } where sold <= diners
 pub Day is Json
 
@@ -26,10 +29,8 @@ pub fn Day.share(self) -> Share {
 }
 
 // How many of these diners a share comes to, to the nearest person.
-pub fn portions_for(share: Share, diners: Int) -> Int {
-  claim if diners >= 0 {
-    -everyone < 2 * (result * everyone - share * diners) <= everyone
-  }
+pub fn portions_for(share: Share, diners: Turnout) -> Int {
+  claim -everyone < 2 * (result * everyone - share * diners) <= everyone
 
   (share * diners + everyone / 2) / everyone
 }

@@ -3,7 +3,7 @@
 // A day that sold out only says that demand was higher than its sales. Taking it at face value
 // would teach a kitchen that ran short to go on running short. So such a day passes its weight on,
 // in equal parts, to the days with a higher share. This is the Kaplan-Meier estimate.
-import ./history { Day, History, Share, everyone, portions_for }
+import ./history { Day, History, Share, Turnout, everyone, portions_for }
 
 // Each day starts with this weight, which splits evenly in up to eight ways.
 pub const day_weight = 840
@@ -17,7 +17,7 @@ pub data LikelyShare { share: Share, weight: Size, sold_out_at: Share? = none }
 
 // How many of these diners want the dish. A higher share can round to the very portions that sold
 // out, and then it's one more, unless that's more than there are diners.
-pub fn LikelyShare.demand(self, diners: Int) -> Int {
+pub fn LikelyShare.demand(self, diners: Turnout) -> Int {
   nearest = portions_for(@share, diners)
   too_few = portions_for(@sold_out_at else return nearest, diners)
   max(nearest, min(too_few + 1, diners))
@@ -33,6 +33,23 @@ pub fn likely_shares(past: History) -> List<LikelyShare> {
     was_seen(past.days, likely.share) or is_above(past.days, likely.share)
   }
 
+  // That outlasts the rounding to portions, however many diners come. Demand is above a number of
+  // portions at least as often as the past days' surely was, and no more often than it may have
+  // been.
+  claim every diners: Turnout {
+    every portions: Int {
+      day_weight * surely_above(past.days, diners, portions)
+        <= shares_above(result, diners, portions)
+    }
+  }
+
+  claim every diners: Turnout {
+    every portions: Int {
+      shares_above(result, diners, portions)
+        <= day_weight * maybe_above(past.days, diners, portions)
+    }
+  }
+
   days = past.days.sorted_by(rank)
   best = days.last() else return []
   var shares = List<LikelyShare>(), unplaced = days.size * day_weight
@@ -41,6 +58,26 @@ pub fn likely_shares(past: History) -> List<LikelyShare> {
     invariant shares.sum(likely => likely.weight) + unplaced == days.size * day_weight
     invariant unplaced >= (days.size - at) * day_weight
     invariant at < days.size or best.sold_out or unplaced == 0
+    invariant sold_out_at is not none or unplaced == (days.size - at) * day_weight
+    invariant if sold_out_at is some(share) { at > 0 and share <= days[at - 1].share() }
+    invariant every diners: Turnout {
+      every portions: Int {
+        day_weight * surely_above(days[..at], diners, portions)
+          <= shares_above(shares, diners, portions)
+            + (if sold_out_at is some(share) and one_more(share, diners) > portions {
+              unplaced - (days.size - at) * day_weight
+            } else {
+              0
+            })
+      }
+    }
+
+    invariant every diners: Turnout {
+      every portions: Int {
+        shares_above(shares, diners, portions) + unplaced - (days.size - at) * day_weight
+          <= day_weight * maybe_above(days[..at], diners, portions)
+      }
+    }
 
     if day.sold_out {
       sold_out_at = day.share()
@@ -58,6 +95,29 @@ pub fn likely_shares(past: History) -> List<LikelyShare> {
 
   if best.sold_out { shares.append(guesses_above(best.share(), unplaced)) }
   shares
+}
+
+// The weight of the shares that come to more than this many portions.
+pub spec fn shares_above(shares: [LikelyShare], diners: Turnout, portions: Int) -> Int {
+  shares.sum(likely => if likely.demand(diners) > portions { likely.weight } else { 0 })
+}
+
+// On how many past days these portions would surely have been too few for this many diners.
+pub spec fn surely_above(days: [Day], diners: Turnout, portions: Int) -> Int {
+  days.count(day => least_demand(day, diners) > portions)
+}
+
+pub spec fn maybe_above(days: [Day], diners: Turnout, portions: Int) -> Int {
+  days.count(day => day.sold_out or portions_for(day.share(), diners) > portions)
+}
+
+// A day that sold out turned at least one diner away, unless it fed them all.
+pub spec fn least_demand(day: Day, diners: Turnout) -> Int {
+  if day.sold_out { one_more(day.share(), diners) } else { portions_for(day.share(), diners) }
+}
+
+spec fn one_more(share: Share, diners: Turnout) -> Int {
+  min(portions_for(share, diners) + 1, diners)
 }
 
 spec fn was_seen(days: [Day], share: Int) -> Bool {
@@ -79,6 +139,10 @@ fn rank(day: Day) -> Int {
 fn guesses_above(share: Share, weight: Size) -> List<LikelyShare> {
   claim result.sum(likely => likely.weight) == weight
   claim every likely in result { likely.share > share or likely.share == everyone }
+  claim every likely in result { likely.sold_out_at == share }
+  claim every diners: Turnout {
+    every portions: Int { shares_above(result, diners, portions) <= weight }
+  }
 
   var shares = List<LikelyShare>(), unplaced: Int = weight
   for at, percent in guesses {

@@ -50,3 +50,23 @@ test "marking a day as sold out never lowers demand" (
     expect weight_above(after, sold) > weight_above(before, sold)
   }
 }
+
+// The textbook's product: at each share, the chance of going higher is that of outlasting the days
+// that stopped there. It says nothing of the guesses, which are all above the best day.
+test "the weights are the Kaplan-Meier estimate" (days: List<(Percent, Bool)>) {
+  var sales = List<(Sold, Bool)>()
+  for (sold, sold_out) in days { sales.push((sold, sold_out)) }
+  var above = F64(sales.size * day_weight)
+  for level in 0..=(sales.map(day => Int(day.0)).max() else 0) {
+    stopped = sales.count(((sold, sold_out)) => sold == level and not sold_out)
+    if stopped > 0 {
+      above *= 1.0 - F64(stopped) / F64(sales.count(day => day.0 >= level))
+    }
+
+    // No more than everyone can want it, even if it sold out then.
+    if level == 100 { above = 0.0 }
+
+    // Each day's weight is rounded down to a whole number.
+    expect (F64(weight_above(sales, level)) - above).abs() <= F64(sales.size)
+  }
+}

@@ -1,7 +1,7 @@
 // The spread of likely demand: how many portions diners may ask for today, and how likely each
 // number is.
-import ./history { Diners, History, max_diners }
-import ./shares { LikelyShare, day_weight, likely_shares }
+import ./history { Day, Diners, History, Turnout, everyone, portions_for }
+import ./shares { LikelyShare, day_weight, least_demand, likely_shares, shares_above, surely_above }
 
 pub const max_leeway = 50
 
@@ -14,7 +14,6 @@ const headcount_steps = 10
 // The weights of the headcounts add up to this.
 const headcount_weight = 121
 
-type Turnout = Int where 1 <= it <= 2 * max_diners
 data LikelyHeadcount { diners: Turnout, weight: Size }
 
 // The chance of an outcome is its weight divided by the whole spread's.
@@ -52,13 +51,57 @@ pub fn forecast(past: History, headcount: Diners, leeway: Leeway) -> Spread? {
   if weight > 0 { Spread { outcomes, weight } } else { none }
 }
 
-// The weight of the pairs of a share and a headcount that come to more than this many portions.
-spec fn pairs_above(shares: [LikelyShare], headcounts: [LikelyHeadcount], portions: Int) -> Int {
-  shares.sum(likely => likely.weight * headcounts_above(likely, headcounts, portions))
+// The harm: a kitchen that ran short is told that the same again is sure to be enough. Here that's
+// cooking no more for each expected diner than a day sold out at, and too few to feed them all.
+pub proof fn what_sold_out_can_sell_out_again(
+  past: History,
+  headcount: Diners,
+  leeway: Leeway,
+  day: Day,
+  cooked: Size,
+) {
+  require past.days.has(day) and day.sold_out
+  require cooked * day.diners <= day.sold * headcount and cooked < headcount
+  claim if forecast(past, headcount, leeway) returns some(spread) {
+    weight_above(spread.outcomes, cooked) > 0
+  }
+
+  prove least_demand(day, headcount) > cooked by { sales_are_scaled(day, headcount, cooked) }
+  prove surely_above(past.days, headcount, cooked) > 0
+
+  if forecast(past, headcount, leeway) returns some(_) {
+    shares = likely_shares(past)
+    headcounts = likely_headcounts(headcount, leeway)
+    prove shares_above(shares, headcount, cooked) > 0
+    one_pair_is_enough(shares, headcounts, 10, cooked)
+  }
 }
 
-spec fn headcounts_above(likely: LikelyShare, headcounts: [LikelyHeadcount], portions: Int) -> Int {
-  headcounts.sum(count => if likely.demand(count.diners) > portions { count.weight } else { 0 })
+proof fn sales_are_scaled(day: Day, headcount: Diners, cooked: Size) {
+  require cooked * day.diners <= day.sold * headcount
+  claim cooked <= portions_for(day.share(), headcount)
+
+  prove day.sold * everyone < (day.share() + 1) * day.diners
+  prove day.sold * everyone * headcount < (day.share() + 1) * day.diners * headcount
+  prove cooked * everyone < (day.share() + 1) * headcount
+}
+
+proof fn one_pair_is_enough(
+  shares: [LikelyShare],
+  headcounts: [LikelyHeadcount],
+  at: Size,
+  portions: Int,
+) {
+  require at < headcounts.size and headcounts[at].weight > 0
+  require shares_above(shares, headcounts[at].diners, portions) > 0
+  claim pairs_above(shares, headcounts, portions) > 0
+
+  prove every count in headcounts { shares_above(shares, count.diners, portions) >= 0 }
+}
+
+// The weight of the pairs of a share and a headcount that come to more than this many portions.
+spec fn pairs_above(shares: [LikelyShare], headcounts: [LikelyHeadcount], portions: Int) -> Int {
+  headcounts.sum(count => count.weight * shares_above(shares, count.diners, portions))
 }
 
 // No pair may come to more than `most` portions.
@@ -74,23 +117,24 @@ fn paired(shares: [LikelyShare], headcounts: [LikelyHeadcount], most: Turnout) -
   }
 
   var outcomes = List.filled_by(most + 1, demand => Outcome { demand, weight: 0 })
-  for at, likely in shares {
+  for step, count in headcounts {
     invariant every demand, outcome in outcomes { outcome.demand == demand }
     invariant outcomes.sum(outcome => outcome.weight)
-      == shares[..at].sum(done => done.weight) * headcounts.sum(count => count.weight)
+      == shares.sum(done => done.weight) * headcounts[..step].sum(done => done.weight)
     invariant every portions: Int {
-      weight_above(outcomes, portions) == pairs_above(shares[..at], headcounts, portions)
+      weight_above(outcomes, portions) == pairs_above(shares, headcounts[..step], portions)
     }
 
-    for step, count in headcounts {
+    spec before = outcomes
+    for at, likely in shares {
       invariant every demand, outcome in outcomes { outcome.demand == demand }
       invariant outcomes.sum(outcome => outcome.weight)
-        == shares[..at].sum(done => done.weight) * headcounts.sum(done => done.weight)
-          + likely.weight * headcounts[..step].sum(done => done.weight)
+        == before.sum(outcome => outcome.weight)
+          + count.weight * shares[..at].sum(done => done.weight)
       invariant every portions: Int {
         weight_above(outcomes, portions)
-          == pairs_above(shares[..at], headcounts, portions)
-            + likely.weight * headcounts_above(likely, headcounts[..step], portions)
+          == weight_above(before, portions)
+            + count.weight * shares_above(shares[..at], count.diners, portions)
       }
 
       outcomes[likely.demand(count.diners)].weight += likely.weight * count.weight
