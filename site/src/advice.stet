@@ -125,7 +125,7 @@ pub fn one_batch(spread: Spread, recipe: Recipe, trays: Size) -> Plan {
   Plan { trays, outlook: tally.outlook(recipe) }
 }
 
-spec fn total_sold(outcomes: [Outcome], portions: Int) -> Int {
+pub spec fn total_sold(outcomes: [Outcome], portions: Int) -> Int {
   outcomes.sum(outcome => min(portions, outcome.demand) * outcome.weight)
 }
 

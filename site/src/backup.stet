@@ -3,9 +3,9 @@
 // The chef can't know the day's demand in time, so a backup is priced as a rule that a chef can
 // follow: if this many portions have sold by the count, cook this many more trays.
 import ./advice { Advice, Backup, OvenSize, Plan, Rule, is_better }
-import ./rush { Lunch, Terms, likely_lunches }
+import ./rush { Lunch, Terms, likely_lunches, sold_from, total_weight }
 import ./service { Amount, Recipe, Tally }
-import ./spread { Spread, chance, rounded }
+import ./spread { Spread, chance, is_chance, is_rounded, rounded }
 
 // Gives each of the plans in `single` its best backup, if any backup improves on it.
 pub fn with_backups(single: Advice, spread: Spread, recipe: Recipe, terms: Terms) -> Advice {
@@ -16,6 +16,13 @@ pub fn with_backups(single: Advice, spread: Spread, recipe: Recipe, terms: Terms
   claim result.plans.size == single.plans.size
   claim every at in 0..single.plans.size { improves(result.plans[at], single.plans[at]) }
   claim result.best.outlook.profit >= single.best.outlook.profit
+
+  // A plan either stays as it was, or has the figures that keeping to its rule would give.
+  claim every at, plan in result.plans {
+    plan == single.plans[at]
+      or (not terms.is_too_late()
+        and is_followed(plan, likely_lunches(spread, terms), recipe, terms.fee))
+  }
 
   if terms.is_too_late() { return single }
   lunches = likely_lunches(spread, terms)
@@ -34,6 +41,7 @@ spec fn improves(plan: Plan, before: Plan) -> Bool {
 fn improved(plan: Plan, lunches: [Lunch], recipe: Recipe, oven: OvenSize, fee: Amount) -> Plan {
   claim improves(result, plan)
   claim if plan.fits(oven) { result.fits(oven) }
+  claim result == plan or is_followed(result, lunches, recipe, fee)
 
   rule = best_rule(plan.trays * recipe.tray_size, lunches, recipe, oven, fee) else return plan
   backed = follow(rule, plan.trays, lunches, recipe, fee)
@@ -42,9 +50,21 @@ fn improved(plan: Plan, lunches: [Lunch], recipe: Recipe, oven: OvenSize, fee: A
 
 // Serves every likely lunch, starting with `trays` and keeping to the rule.
 fn follow(rule: Rule, trays: Size, lunches: [Lunch], recipe: Recipe, fee: Amount) -> Plan {
+  claim result.trays == trays and result.backup?.rule == rule
+  claim is_followed(result, lunches, recipe, fee)
+
   first = trays * recipe.tray_size
+  spec more = rule.trays * recipe.tray_size
   var tally = Tally(), needed = 0
-  for lunch in lunches {
+  for at, lunch in lunches {
+    invariant tally.weight == total_weight(lunches[..at])
+    invariant needed == triggered(lunches[..at], first, rule.trigger)
+    invariant tally.cooked == first * tally.weight + more * needed
+    invariant tally.sold
+      == sold_from(lunches[..at], first) + backup_sold(lunches[..at], first, rule.trigger, more)
+    invariant tally.sold + tally.missed == total_demand(lunches[..at])
+    invariant tally.short == sellouts(lunches[..at], first, rule.trigger, more)
+
     is_needed = lunch.counted(first) >= rule.trigger
     if is_needed { needed += lunch.weight }
     second = if is_needed { rule.trays * recipe.tray_size } else { 0 }
@@ -102,4 +122,55 @@ fn trigger_between(busier: Size, next: Size?) -> Int? {
   // The quietest lunch's trigger takes in every lunch, even if that one has sold nothing yet.
   quieter = next else return min(busier, busier / 2 + 1)
   if busier > quieter { (busier + quieter) / 2 + 1 } else { none }
+}
+
+// The rest says what keeping to a rule comes to. It starts with `first` portions, and may cook
+// `more`. Each lunch is multiplied by its weight.
+
+spec fn is_triggered(lunch: Lunch, first: Int, trigger: Int) -> Bool {
+  min(lunch.by_count, first) >= trigger
+}
+
+// A backup feeds those who come after it's ready, and after the first batch has gone.
+spec fn fed_by_backup(lunch: Lunch, first: Int, trigger: Int, more: Int) -> Int {
+  if is_triggered(lunch, first, trigger) {
+    min(max(0, lunch.demand - max(first, lunch.by_ready)), more)
+  } else {
+    0
+  }
+}
+
+spec fn triggered(lunches: [Lunch], first: Int, trigger: Int) -> Int {
+  lunches.sum(lunch => if is_triggered(lunch, first, trigger) { lunch.weight } else { 0 })
+}
+
+spec fn backup_sold(lunches: [Lunch], first: Int, trigger: Int, more: Int) -> Int {
+  lunches.sum(lunch => fed_by_backup(lunch, first, trigger, more) * lunch.weight)
+}
+
+spec fn sellouts(lunches: [Lunch], first: Int, trigger: Int, more: Int) -> Int {
+  lunches.sum(lunch => if first + fed_by_backup(lunch, first, trigger, more) < lunch.demand {
+    lunch.weight
+  } else {
+    0
+  })
+}
+
+spec fn total_demand(lunches: [Lunch]) -> Int { lunches.sum(lunch => lunch.demand * lunch.weight) }
+
+// Whether the plan has a backup, and each of its figures is the average of keeping to its rule.
+spec fn is_followed(plan: Plan, lunches: [Lunch], recipe: Recipe, fee: Amount) -> Bool {
+  backup = plan.backup else return false
+  (first, more) = (plan.trays * recipe.tray_size, backup.rule.trays * recipe.tray_size)
+  (day, trigger, weight) = (plan.outlook, backup.rule.trigger, total_weight(lunches))
+  needed = triggered(lunches, first, trigger)
+  cooked = first * weight + more * needed
+  sold = sold_from(lunches, first) + backup_sold(lunches, first, trigger, more)
+  earned = sold * recipe.price.units - cooked * recipe.cost.units - needed * fee.units
+  is_rounded(day.profit, earned, weight)
+    and is_rounded(day.cooked, 10 * cooked, weight)
+    and is_rounded(day.sold, 10 * sold, weight)
+    and is_rounded(day.missed, 10 * (total_demand(lunches) - sold), weight)
+    and is_chance(day.sellout_chance, sellouts(lunches, first, trigger, more), weight)
+    and is_chance(backup.chance, needed, weight)
 }

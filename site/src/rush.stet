@@ -1,5 +1,6 @@
 // When diners arrive during service, and so what a late batch can still sell.
 import json { Json }
+import ./advice { total_sold }
 import ./service { Amount, Service, serve }
 import ./spread { Leeway, Spread, rounded, triangle }
 
@@ -9,6 +10,9 @@ pub type Minutes = Int where 1 <= it <= max_minutes
 
 // The pace of the first part of service is tried at this many steps on each side of an even one.
 const pace_steps = 2
+
+// The weights of the paces add up to this.
+pub const pace_weight = 9
 
 // What a second batch takes. The chef counts sales `count_after` minutes into service, and can then
 // cook more, for a `fee` on top of the ingredients.
@@ -35,14 +39,38 @@ pub data Lunch { by_count: Size, by_ready: Size, demand: Size, weight: Size }
 // count, the remaining diners arrive evenly. The lunches with the busiest starts come first.
 pub fn likely_lunches(spread: Spread, terms: Terms) -> List<Lunch> {
   require not terms.is_too_late()
+  claim is_busiest_first(result)
+
+  // Timing doesn't change how likely a demand is, so any one batch sells what it would by the
+  // spread.
+  claim total_weight(result) == pace_weight * spread.weight
+  claim every portions: Int {
+    sold_from(result, portions) == pace_weight * total_sold(spread.outcomes, portions)
+  }
 
   (before, after) = (terms.count_after, terms.service - terms.count_after)
   scale = 100 * pace_steps
   var lunches = List<Lunch>()
-  for (step, weight) in triangle(pace_steps) {
+  paces = triangle(pace_steps)
+  for tried, (step, weight) in paces {
+    invariant total_weight(lunches) == paces[..tried].sum(pace => pace.1) * spread.weight
+    invariant every portions: Int {
+      sold_from(lunches, portions)
+        == paces[..tried].sum(pace => pace.1) * total_sold(spread.outcomes, portions)
+    }
+
+    spec others = lunches
+
     // The leeway applies to the shorter part of service, so that the other can always make it up.
     early = before * scale + min(before, after) * step * terms.pace_leeway
-    for outcome in spread.outcomes {
+    for at, outcome in spread.outcomes {
+      invariant total_weight(lunches)
+        == total_weight(others) + weight * spread.outcomes[..at].sum(done => done.weight)
+      invariant every portions: Int {
+        sold_from(lunches, portions)
+          == sold_from(others, portions) + weight * total_sold(spread.outcomes[..at], portions)
+      }
+
       demand = outcome.demand
       by_count = rounded(demand * early, terms.service * scale)
       by_ready = by_count + rounded((demand - by_count) * terms.cooking, after)
@@ -53,8 +81,25 @@ pub fn likely_lunches(spread: Spread, terms: Terms) -> List<Lunch> {
   lunches.sorted_by(lunch => -lunch.by_count)
 }
 
+pub spec fn is_busiest_first(lunches: [Lunch]) -> Bool {
+  every later in 0..lunches.size {
+    every earlier in 0..later { lunches[earlier].by_count >= lunches[later].by_count }
+  }
+}
+
+pub spec fn total_weight(lunches: [Lunch]) -> Int { lunches.sum(lunch => lunch.weight) }
+
+// What these portions sell without a backup, with each lunch multiplied by its weight.
+pub spec fn sold_from(lunches: [Lunch], portions: Int) -> Int {
+  lunches.sum(lunch => min(portions, lunch.demand) * lunch.weight)
+}
+
 // What the chef can see at the count. Diners who found the counter empty aren't in it.
-pub fn Lunch.counted(self, first: Size) -> Size { min(@by_count, first) }
+pub fn Lunch.counted(self, first: Size) -> Size {
+  claim result == serve(first, @by_count).sold
+
+  min(@by_count, first)
+}
 
 // The diners that `first` portions won't feed, and a backup could.
 pub fn Lunch.unfed(self, first: Size) -> Int { max(0, @demand - max(first, @by_ready)) }
@@ -68,6 +113,7 @@ pub fn Lunch.serve(self, first: Size, backup: Size) -> Service {
 
   // Nobody else is turned away while there's food.
   claim result.left == 0 or result.missed == max(0, @by_ready - first)
+  claim result.sold == min(first, @demand) + min(@unfed(first), backup)
 
   serve(first, @by_ready).continued(backup, @demand - @by_ready)
 }

@@ -1,6 +1,6 @@
 // What becomes of the portions at one lunch, and on average over all the likely lunches.
 import json { Json }
-import ./spread { chance, rounded }
+import ./spread { chance, is_chance, is_rounded, rounded }
 
 pub const max_amount = 1_000
 pub const max_tray_size = 500
@@ -81,6 +81,12 @@ pub type Outlook {
 // `fees` is what was paid besides ingredients, in cents, multiplied by its weight.
 pub fn Tally.outlook(self, recipe: Recipe, fees: Int = 0) -> Outlook {
   require @weight > 0
+  claim is_rounded(result.cooked, 10 * @cooked, @weight)
+  claim is_rounded(result.sold, 10 * @sold, @weight)
+  claim is_rounded(result.missed, 10 * @missed, @weight)
+  claim is_chance(result.sellout_chance, @short, @weight)
+  spec earned = @sold * recipe.price.units - @cooked * recipe.cost.units - fees
+  claim is_rounded(result.profit, earned, @weight)
 
   // The waste is within a tenth of a portion of its true average.
   claim -@weight < result.left * @weight - 10 * @left < @weight
