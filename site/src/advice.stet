@@ -61,6 +61,7 @@ pub fn advise(spread: Spread, recipe: Recipe, oven: OvenSize) -> Advice {
   claim every trays in 0..=oven { result.plans[trays].trays == trays }
 
   claim every trays in 0..=oven { result.plans[trays] == one_batch(spread, recipe, trays) }
+  claim every plan in result.plans { is_priced(plan, spread, recipe) }
 
   // The chef is never told to cook at a loss.
   claim result.best.outlook.profit >= 0
@@ -90,9 +91,7 @@ pub fn one_batch(spread: Spread, recipe: Recipe, trays: Size) -> Plan {
   claim result.trays == trays and result.backup is none and result.outlook.cooked == portions * 10
 
   // The profit is the average takings less the cost of all that's cooked, to the nearest cent.
-  spec earned = total_sold(spread.outcomes, portions) * recipe.price.units
-    - portions * spread.weight * recipe.cost.units
-  claim is_rounded(result.outlook.profit, earned, spread.weight)
+  claim is_priced(result, spread, recipe)
   claim if trays == 0 { result.outlook.profit == 0 }
 
   // The portions sold and the diners turned away are averages too, to the nearest tenth.
@@ -123,6 +122,14 @@ pub fn one_batch(spread: Spread, recipe: Recipe, trays: Size) -> Plan {
   }
 
   Plan { trays, outlook: tally.outlook(recipe) }
+}
+
+// Whether the plan is a single batch, with the profit that it would make.
+pub spec fn is_priced(plan: Plan, spread: Spread, recipe: Recipe) -> Bool {
+  portions = plan.trays * recipe.tray_size
+  earned = total_sold(spread.outcomes, portions) * recipe.price.units
+    - portions * spread.weight * recipe.cost.units
+  plan.backup is none and is_rounded(plan.outlook.profit, earned, spread.weight)
 }
 
 pub spec fn total_sold(outcomes: [Outcome], portions: Int) -> Int {

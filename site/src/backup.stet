@@ -2,10 +2,14 @@
 //
 // The chef can't know the day's demand in time, so a backup is priced as a rule that a chef can
 // follow: if this many portions have sold by the count, cook this many more trays.
-import ./advice { Advice, Backup, OvenSize, Plan, Rule, is_better }
-import ./rush { Lunch, Terms, likely_lunches, sold_from, total_weight }
+import ./advice { Advice, Backup, OvenSize, Plan, Rule, is_better, is_priced, total_sold }
+import ./rush {
+  Lunch, Terms, is_busiest_first, likely_lunches, pace_weight, sold_from, total_weight,
+}
 import ./service { Amount, Recipe, Tally }
-import ./spread { Spread, chance, is_chance, is_rounded, rounded }
+import ./spread { Spread, chance, is_chance, is_rounded, nearest, rounded }
+
+part proofs/backup
 
 // Gives each of the plans in `single` its best backup, if any backup improves on it.
 pub fn with_backups(single: Advice, spread: Spread, recipe: Recipe, terms: Terms) -> Advice {
@@ -24,10 +28,29 @@ pub fn with_backups(single: Advice, spread: Spread, recipe: Recipe, terms: Terms
         and is_followed(plan, likely_lunches(spread, terms), recipe, terms.fee))
   }
 
+  // No other rule would earn more, or earn the same with less waste. That's if `single` is for
+  // this spread and recipe, as `advise` makes it.
+  spec is_matched = every plan in single.plans { is_priced(plan, spread, recipe) }
+  claim if is_matched and not terms.is_too_late() {
+    every plan in result.plans {
+      has_best_rule(plan, likely_lunches(spread, terms), recipe, single.oven, terms.fee)
+    }
+  }
+
   if terms.is_too_late() { return single }
   lunches = likely_lunches(spread, terms)
+  prove every plan in single.plans {
+    if is_priced(plan, spread, recipe) { goes_without(plan, lunches, recipe) }
+  } by {
+    timing_keeps_the_profit(plan, spread, lunches, recipe)
+  }
+
   var plans = List<Plan>()
   for plan in single.plans {
+    invariant if is_matched {
+      every done in plans { has_best_rule(done, lunches, recipe, single.oven, terms.fee) }
+    }
+
     plans.push(improved(plan, lunches, recipe, single.oven, terms.fee))
   }
 
@@ -39,12 +62,15 @@ spec fn improves(plan: Plan, before: Plan) -> Bool {
 }
 
 fn improved(plan: Plan, lunches: [Lunch], recipe: Recipe, oven: OvenSize, fee: Amount) -> Plan {
+  proved require is_busiest_first(lunches)
   claim improves(result, plan)
   claim if plan.fits(oven) { result.fits(oven) }
   claim result == plan or is_followed(result, lunches, recipe, fee)
+  claim if goes_without(plan, lunches, recipe) { has_best_rule(result, lunches, recipe, oven, fee) }
 
   rule = best_rule(plan.trays * recipe.tray_size, lunches, recipe, oven, fee) else return plan
   backed = follow(rule, plan.trays, lunches, recipe, fee)
+  proof profit_is_merit(backed, rule, lunches, recipe, fee)
   if is_better(backed.outlook, plan.outlook) { backed } else { plan }
 }
 
@@ -82,7 +108,11 @@ fn follow(rule: Rule, trays: Size, lunches: [Lunch], recipe: Recipe, fee: Amount
 // the trigger only adds lunches, and one pass with running totals tries every rule. Of rules that
 // earn the same, to the cent, the one that adds the least waste wins.
 fn best_rule(first: Size, lunches: [Lunch], recipe: Recipe, oven: OvenSize, fee: Amount) -> Rule? {
+  proved require is_busiest_first(lunches)
   claim if result is some(rule) { rule.trays <= oven }
+  claim is_best(result, first, lunches, recipe, oven, fee)
+  claim result is none
+    or merit(none, first, lunches, recipe, fee) < merit(result, first, lunches, recipe, fee)
 
   // A tray that no lunch would touch needn't be tried.
   most_unfed = lunches.map(lunch => lunch.unfed(first)).max() else 0
@@ -90,31 +120,67 @@ fn best_rule(first: Size, lunches: [Lunch], recipe: Recipe, oven: OvenSize, fee:
   weight = lunches.sum(lunch => lunch.weight)
   earned = lunches.sum(lunch => min(first, lunch.demand) * lunch.weight) * recipe.price.units
     - first * weight * recipe.cost.units
-  var best: Rule? = none, best_score = (rounded(earned, weight), 0), best_gain = 0
+  stakes = Stakes { recipe, fee, weight, earned }
+  var best = Choice { rule: none, score: (rounded(earned, weight), 0) }
   var needed = 0, sold = List.filled(most_trays + 1, 0)
+  proof unreached_triggers_tie(most_trays, first, lunches, recipe, fee)
   for at, lunch in lunches {
-    needed += lunch.weight
-    unfed = lunch.unfed(first)
-    for trays in 1..=most_trays {
-      sold[trays] += min(unfed, trays * recipe.tray_size) * lunch.weight
-    }
+    invariant sold.size == most_trays + 1 and are_totals(needed, sold, first, lunches[..at], recipe)
+    invariant is_scored(best, most_trays, first, lunches, recipe, fee)
+    invariant is_unbeaten(best.score, at, most_trays, first, lunches, recipe, fee)
 
+    needed += lunch.weight
+    add_sales(edit sold, lunch.unfed(first), lunch.weight, recipe.tray_size)
+    prove are_totals(needed, sold, first, lunches[..at + 1], recipe)
     trigger =
       trigger_between(lunch.counted(first), lunches.get(at + 1)?.counted(first)) else continue
-    for trays in 1..=most_trays {
-      cooked = trays * recipe.tray_size * needed
-      gain = sold[trays] * recipe.price.units - cooked * recipe.cost.units - needed * fee.units
-
-      // A rule that's a whole cent behind can't win, and rounding every one would be slow.
-      if gain <= best_gain - weight { continue }
-      score = (rounded(earned + gain, weight), sold[trays] - cooked)
-      if score > best_score {
-        (best, best_score, best_gain) = (Rule { trigger, trays }, score, gain)
-      }
-    }
+    proof triggers_in_a_gap_tie(at, needed, sold, first, lunches, stakes)
+    best.try_sizes(trigger, needed, sold, stakes)
   }
 
-  best
+  proof untried_sizes_lose(best.rule, most_trays, first, lunches, recipe, oven, fee)
+  best.rule
+}
+
+// `earned` is what the first batch earns alone, in cents, multiplied by the lunches' `weight`.
+data Stakes { recipe: Recipe, fee: Amount, weight: Int, earned: Int } where weight > 0
+
+// The best rule so far, and its merit.
+data Choice { rule: Rule?, score: (Int, Int) }
+
+// Adds a lunch to what a backup of each number of trays would sell.
+fn add_sales(edit sold: List<Int>, unfed: Int, weight: Size, tray_size: Int) {
+  claim sold.size == old sold.size
+  claim every trays in 1..sold.size {
+    sold[trays] == old sold[trays] + min(unfed, trays * tray_size) * weight
+  }
+
+  for trays in 1..sold.size { sold[trays] += min(unfed, trays * tray_size) * weight }
+}
+
+// Tries a trigger with each number of trays. `needed` is the weight of the lunches that reach it.
+fn Choice.try_sizes(edit self, trigger: Int, needed: Int, sold: [Int], stakes: Stakes) {
+  claim every trays in 1..sold.size { scored(trays, needed, sold[trays], stakes) <= @score }
+  claim self == old self or (@score > old @score and is_among(self, trigger, needed, sold, stakes))
+
+  Stakes { recipe, fee, weight, earned } = stakes
+
+  // A rule that's a whole cent behind can't win, and rounding every one would be slow.
+  too_little = (@score.0 - 1) * weight - earned
+  for trays in 1..sold.size {
+    invariant every tried in 1..trays { scored(tried, needed, sold[tried], stakes) <= @score }
+    invariant self == old self
+      or (@score > old @score and is_among(self, trigger, needed, sold, stakes))
+
+    cooked = trays * recipe.tray_size * needed
+    gain = sold[trays] * recipe.price.units - cooked * recipe.cost.units - needed * fee.units
+    prove scored(trays, needed, sold[trays], stakes)
+      == (nearest(earned + gain, weight), sold[trays] - cooked)
+    prove if gain <= too_little { nearest(earned + gain, weight) < old @score.0 }
+    if gain <= too_little { continue }
+    score = (rounded(earned + gain, weight), sold[trays] - cooked)
+    if score > @score { self = Choice { rule: Rule { trigger, trays }, score } }
+  }
 }
 
 // The trigger that's halfway between two counts. No trigger can tell equal counts apart.
@@ -173,4 +239,67 @@ spec fn is_followed(plan: Plan, lunches: [Lunch], recipe: Recipe, fee: Amount) -
     and is_rounded(day.missed, 10 * (total_demand(lunches) - sold), weight)
     and is_chance(day.sellout_chance, sellouts(lunches, first, trigger, more), weight)
     and is_chance(backup.chance, needed, weight)
+}
+
+spec fn has_best_rule(
+  plan: Plan,
+  lunches: [Lunch],
+  recipe: Recipe,
+  oven: Int,
+  fee: Amount,
+) -> Bool {
+  opaque
+  (rule, first) = (plan.backup?.rule, plan.trays * recipe.tray_size)
+  is_best(rule, first, lunches, recipe, oven, fee)
+    and plan.outlook.profit == merit(rule, first, lunches, recipe, fee).0
+}
+
+// Whether no rule that fits the oven has more merit, and nor has going without.
+spec fn is_best(
+  rule: Rule?,
+  first: Int,
+  lunches: [Lunch],
+  recipe: Recipe,
+  oven: Int,
+  fee: Amount,
+) -> Bool {
+  own = merit(rule, first, lunches, recipe, fee)
+  merit(none, first, lunches, recipe, fee) <= own and every other: Rule {
+    if other.trays <= oven { merit(other, first, lunches, recipe, fee) <= own }
+  }
+}
+
+// The average profit, to the cent, and then how little the backup adds to the waste.
+spec fn merit(
+  rule: Rule?,
+  first: Int,
+  lunches: [Lunch],
+  recipe: Recipe,
+  fee: Amount,
+) -> (Int, Int) {
+  kept = rule else return (nearest(earned_alone(first, lunches, recipe), total_weight(lunches)), 0)
+  score_of(kept.trigger, kept.trays, first, lunches, recipe, fee)
+}
+
+spec fn score_of(
+  trigger: Int,
+  trays: Int,
+  first: Int,
+  lunches: [Lunch],
+  recipe: Recipe,
+  fee: Amount,
+) -> (Int, Int) {
+  opaque
+  more = trays * recipe.tray_size
+  (needed, sold) = (triggered(lunches, first, trigger), backup_sold(lunches, first, trigger, more))
+  earned = earned_alone(first, lunches, recipe) + gain_from(more, needed, sold, recipe, fee)
+  (nearest(earned, total_weight(lunches)), sold - more * needed)
+}
+
+spec fn earned_alone(first: Int, lunches: [Lunch], recipe: Recipe) -> Int {
+  sold_from(lunches, first) * recipe.price.units - first * total_weight(lunches) * recipe.cost.units
+}
+
+spec fn gain_from(more: Int, needed: Int, sold: Int, recipe: Recipe, fee: Amount) -> Int {
+  sold * recipe.price.units - more * needed * recipe.cost.units - needed * fee.units
 }

@@ -170,9 +170,18 @@ pub fn triangle(steps: Int) -> List<(Int, Int)> {
 // Divides to the nearest whole number, and rounds a half up.
 pub fn rounded(amount: Int, parts: Int) -> Int {
   require parts > 0
-  claim is_rounded(result, amount, parts)
+  claim is_rounded(result, amount, parts) and result == nearest(amount, parts)
 
   (amount + parts / 2).floor_div(parts)
+}
+
+// The same for claims, whose numbers may be too large for code.
+pub spec fn nearest(amount: Int, parts: Int) -> Int {
+  opaque
+
+  claim if parts > 0 { is_rounded(result, amount, parts) }
+
+  if parts > 0 { (amount + parts / 2).floor_div(parts) } else { 0 }
 }
 
 pub spec fn is_rounded(figure: Int, amount: Int, parts: Int) -> Bool {
