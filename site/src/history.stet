@@ -77,6 +77,9 @@ pub fn History.remove(edit self, date: Date) {
 pub fn History.correct(edit self, date: Date, day: Day) {
   claim if fails { identical(self, old self) } else { @days.has(day) }
   claim every other in old @days { other.date == date or @days.has(other) }
+  spec others = (old @days).filter(other => other.date != date)
+  claim succeeds == (others.all(other => other.date != day.date) and others.size < max_days)
+  claim if succeeds { @days == others + [day] }
 
   var corrected = copy self
   corrected.remove(date)
@@ -88,9 +91,19 @@ pub fn History.correct(edit self, date: Date, day: Day) {
 pub fn History.merge(edit self, days: [Day]) -> Int {
   claim if fails { identical(self, old self) }
   claim every day in old @days { @days.has(day) }
+  claim if old @days.size + days.count(day => not old @has(day.date)) <= max_days { succeeds }
+  claim if succeeds { result == @days.size - old @days.size }
+  claim if succeeds {
+    every day in days { @has(day.date) }
+  }
+
+  claim every day in @days { old @days.has(day) or days.has(day) }
 
   var merged = copy self
-  for day in days {
+  for at, day in days {
+    invariant every kept in @days { merged.days.has(kept) }
+    invariant merged.days.size <= @days.size + days[..at].count(done => not @has(done.date))
+
     if not merged.has(day.date) { merged.add(day) }
   }
 

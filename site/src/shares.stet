@@ -129,7 +129,13 @@ spec fn is_above(days: [Day], share: Int) -> Bool {
 }
 
 // Whether the top of the spread is a guess.
-pub fn has_unknown_peak(past: History) -> Bool { past.days.max_by(rank)?.sold_out else false }
+pub fn has_unknown_peak(past: History) -> Bool {
+  claim result == any best in past.days {
+    best.sold_out and every day in past.days { day.share() <= best.share() }
+  }
+
+  past.days.max_by(rank)?.sold_out else false
+}
 
 // Of two days with the same share, demand was higher on the one that sold out.
 fn rank(day: Day) -> Int {
