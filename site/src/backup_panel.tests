@@ -88,3 +88,17 @@ test "a backup can pay even if the count comes before any sales" {
   tab.click("Try 1 tray")
   expect tab.has_text(css(".alternative"), "adds $56.00: cook 2 more, whatever you’ve sold.")
 }
+
+test "the two batches and their figures aren't mixed up" {
+  tab = open_kitchen(stew_kitchen([(28, false), (28, false), (28, false), (49, false)]))
+
+  // A quiet day has sold 11 by the count, and the busy one 20.
+  expect tab.texts(css("#backup li > *")) == [
+    "Before service", "Start with 3 trays", "Keep 2 more ready to cook.",
+    "40 minutes in", "Sold 16 or more?", "Then put 2 trays in the oven.",
+    "50 minutes in", "Serve the backup", "You’ll cook it on 25% of days.",
+  ]
+  expect tab.texts(css("#backup .after")) == ["$95.25", "33.3", "1.7", "0%"]
+  expect tab.texts(css("#backup .before"))
+    == ["$82.50", "28.5", "1.5", "25%"].map(it => "{it} with one batch")
+}

@@ -40,3 +40,14 @@ test "the spread and the past days follow today's headcount" {
   // The day is at 100, on a chart from 88 to 111.
   expect tab.attribute(css(".past .day"), "style")?.starts_with("left: 52.17") == true
 }
+
+test "four days are too few to go without a warning" {
+  expect open_stew().has_text(css(".alert"), "This rests on only 4 days.")
+}
+
+test "the chart reaches down to a sold-out day that's below all of the spread" {
+  tab = open_kitchen(stew_kitchen([(20, true), (37, false)]))
+
+  // The chart runs from 18 to 38.
+  expect tab.attribute(css(".past .sold-out"), "style") == "left: 10%;"
+}

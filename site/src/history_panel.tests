@@ -97,3 +97,24 @@ test "a run of shares can be entered without typing any dates" {
   // A share is kept as whole portions, and there were 100 diners.
   expect shares(tab) == ["31.0%", "28.0%", "35.0%"]
 }
+
+test "a sold-out day keeps its mark and its diners through a correction and an undo" {
+  tab = open_kitchen(stew_kitchen([(30, true)]))
+  enter(tab, "Expected headcount diners", "200")
+  tab.click("Correct Jan 1, 2020")
+  tab.type("How many you sold portions", "40")
+  tab.click("Save")
+  expect shares(tab) == ["over 40.0%"]
+  tab.click("Remove Jan 1, 2020")
+  tab.click(role(:button, "Undo"))
+  tab.reload()
+  expect shares(tab) == ["over 40.0%"]
+}
+
+test "an undo doesn't replace a day that has since taken the date" {
+  tab = open_kitchen(stew_kitchen([(30, false)]))
+  tab.click("Remove Jan 1, 2020")
+  add_day(tab, "2020-01-01", "40")
+  tab.click(role(:button, "Undo"))
+  expect shares(tab) == ["40.0%"] and tab.is_visible("This dish already has a day with that date.")
+}

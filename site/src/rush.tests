@@ -19,3 +19,10 @@ test "timing doesn't change how likely a demand is" (terms: Terms) {
   busy = lunches.filter(lunch => lunch.demand == 99)
   expect busy.sum(lunch => lunch.weight) * 2 == lunches.sum(lunch => lunch.weight)
 }
+
+test "a late count varies by a share of the diners who are still to come" {
+  terms = Terms { service: 10, count_after: 8, cooking: 1, pace_leeway: 40 }
+  lunches = likely_lunches(spread_of([100]), terms)
+  expect lunches.map(lunch => lunch.by_count) == [88, 84, 80, 76, 72]
+  expect lunches.map(lunch => lunch.by_ready) == [94, 92, 90, 88, 86]
+}

@@ -32,3 +32,10 @@ test "a bad row is named by its line" {
     == "Line 3: that date is in the file twice."
   expect problem_with("2020-01-02,90") == "Line 2 can’t be read as CSV."
 }
+
+test "a day can be marked as sold out in the ways that spreadsheets write it" {
+  yes = ["yes", "Y", "TRUE", "1"]
+  mark = each("yes", "Y", "TRUE", "1", "no", "N", "FALSE", "0", "")
+  days = read_days("date,diners,sold,sold out\n2020-01-02,90,30,{mark}", date(31))
+  expect days.map(day => day.sold_out) == [yes.has(mark)]
+}

@@ -31,3 +31,10 @@ test "an export has every day" {
   expect tab.downloads()[0].text().lines()
     == ["date,diners,sold,sold out", "2020-01-01,100,20,no", "2020-01-02,100,40,yes"]
 }
+
+test "an export is in order of date, however the days were added" {
+  tab = open_kitchen(stew_kitchen([(20, false)]))
+  import_rows(tab, "2019-12-31,90,30,no")
+  tab.click("Export")
+  expect tab.downloads()[0].text().lines()[1..] == ["2019-12-31,90,30,no", "2020-01-01,100,20,no"]
+}
