@@ -90,6 +90,10 @@ fn comparison(plan: Plan, best: Plan) -> Text {
   trays = words.trays(plan.trays)
   loss = best.gain_over(plan)
   if plan.trays == best.trays { return "Cooking {trays} is the recommendation." }
+  if loss == 0 and plan.outlook.left == best.outlook.left {
+    return "Cooking {trays} earns and wastes the same as {best.trays}."
+  }
+
   if loss == 0 {
     return "Cooking {trays} earns the same as {best.trays}, but wastes more."
   }

@@ -63,3 +63,10 @@ test "cooking nothing sells out, if the only day sold out at nothing" {
   expect tab.texts(css(".sellout .figure")) == ["100%", "0%", "0%", "0%", "0%", "0%"]
   expect tab.texts(css(".verdict dd")) == ["$0.00", "0.0", "0.0", "100%"]
 }
+
+test "a count that ties on waste too isn't said to waste more" {
+  tab = open_stew()
+  enter(tab, "Cost each", "5")
+  tab.click("Try 1 tray")
+  expect tab.texts(css(".readout strong")) == ["Cooking 1 tray earns and wastes the same as 0."]
+}
