@@ -18,6 +18,10 @@ pub data LikelyShare { share: Share, weight: Size, sold_out_at: Share? = none }
 // How many of these diners want the dish. A higher share can round to the very portions that sold
 // out, and then it's one more, unless that's more than there are diners.
 pub fn LikelyShare.demand(self, diners: Turnout) -> Int {
+  spec extra = result - portions_for(@share, diners)
+  claim result <= diners and if @sold_out_at is none { extra == 0 }
+  claim if @sold_out_at is some(lower) and lower <= @share { 0 <= extra <= 1 }
+
   nearest = portions_for(@share, diners)
   too_few = portions_for(@sold_out_at else return nearest, diners)
   max(nearest, min(too_few + 1, diners))
@@ -32,6 +36,9 @@ pub fn likely_shares(past: History) -> List<LikelyShare> {
   claim every likely in result {
     was_seen(past.days, likely.share) or is_above(past.days, likely.share)
   }
+
+  // Its weight never goes to a lower share.
+  claim every likely in result { (likely.sold_out_at else 0) <= likely.share }
 
   // That outlasts the rounding to portions, however many diners come. Demand is above a number of
   // portions at least as often as the past days' surely was, and no more often than it may have
