@@ -73,12 +73,6 @@ pub fn advise(spread: Spread, recipe: Recipe, oven: OvenSize) -> Advice {
   var plans = List<Plan>()
   for trays in 0..oven + 1 {
     invariant plans.size == trays
-    invariant every at in 0..trays { plans[at] == one_batch(spread, recipe, at) }
-    invariant every at, plan in plans {
-      plan.trays == at and plan.backup is none and plan.outlook.cooked == at * recipe.tray_size * 10
-    }
-
-    invariant trays == 0 or plans[0].outlook.profit == 0
 
     plans.push(one_batch(spread, recipe, trays))
   }

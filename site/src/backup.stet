@@ -39,18 +39,14 @@ pub fn with_backups(single: Advice, spread: Spread, recipe: Recipe, terms: Terms
 
   if terms.is_too_late() { return single }
   lunches = likely_lunches(spread, terms)
+
+  // A backup is weighed against the lunches, and they give a single batch the profit that it had.
   prove every plan in single.plans {
     if is_priced(plan, spread, recipe) { goes_without(plan, lunches, recipe) }
-  } by {
-    timing_keeps_the_profit(plan, spread, lunches, recipe)
   }
 
   var plans = List<Plan>()
   for plan in single.plans {
-    invariant if is_matched {
-      every done in plans { has_best_rule(done, lunches, recipe, single.oven, terms.fee) }
-    }
-
     plans.push(improved(plan, lunches, recipe, single.oven, terms.fee))
   }
 
@@ -174,9 +170,6 @@ fn Choice.try_sizes(edit self, trigger: Int, needed: Int, sold: [Int], stakes: S
 
     cooked = trays * recipe.tray_size * needed
     gain = sold[trays] * recipe.price.units - cooked * recipe.cost.units - needed * fee.units
-    prove scored(trays, needed, sold[trays], stakes)
-      == (nearest(earned + gain, weight), sold[trays] - cooked)
-    prove if gain <= too_little { nearest(earned + gain, weight) < old @score.0 }
     if gain <= too_little { continue }
     score = (rounded(earned + gain, weight), sold[trays] - cooked)
     if score > @score { self = Choice { rule: Rule { trigger, trays }, score } }

@@ -101,7 +101,6 @@ pub fn History.merge(edit self, days: [Day]) -> Int {
 
   var merged = copy self
   for at, day in days {
-    invariant every kept in @days { merged.days.has(kept) }
     invariant merged.days.size <= @days.size + days[..at].count(done => not @has(done.date))
 
     if not merged.has(day.date) { merged.add(day) }

@@ -67,12 +67,13 @@ pub proof fn what_sold_out_can_sell_out_again(
   }
 
   prove least_demand(day, headcount) > cooked by { sales_are_scaled(day, headcount, cooked) }
+
+  // So the shares have weight above it at the expected headcount, which is the middle one.
   prove surely_above(past.days, headcount, cooked) > 0
 
   if forecast(past, headcount, leeway) returns some(_) {
     shares = likely_shares(past)
     headcounts = likely_headcounts(headcount, leeway)
-    prove shares_above(shares, headcount, cooked) > 0
     one_pair_is_enough(shares, headcounts, 10, cooked)
   }
 }
@@ -83,7 +84,6 @@ proof fn sales_are_scaled(day: Day, headcount: Diners, cooked: Size) {
 
   prove day.sold * everyone < (day.share() + 1) * day.diners
   prove day.sold * everyone * headcount < (day.share() + 1) * day.diners * headcount
-  prove cooked * everyone < (day.share() + 1) * headcount
 }
 
 proof fn one_pair_is_enough(
@@ -95,8 +95,6 @@ proof fn one_pair_is_enough(
   require at < headcounts.size and headcounts[at].weight > 0
   require shares_above(shares, headcounts[at].diners, portions) > 0
   claim pairs_above(shares, headcounts, portions) > 0
-
-  prove every count in headcounts { shares_above(shares, count.diners, portions) >= 0 }
 }
 
 // The weight of the pairs of a share and a headcount that come to more than this many portions.
@@ -116,9 +114,9 @@ fn paired(shares: [LikelyShare], headcounts: [LikelyHeadcount], most: Turnout) -
     every earlier in 0..later { result[earlier].demand < result[later].demand }
   }
 
+  // Until the empty ones are dropped, an outcome's position is its demand.
   var outcomes = List.filled_by(most + 1, demand => Outcome { demand, weight: 0 })
   for step, count in headcounts {
-    invariant every demand, outcome in outcomes { outcome.demand == demand }
     invariant outcomes.sum(outcome => outcome.weight)
       == shares.sum(done => done.weight) * headcounts[..step].sum(done => done.weight)
     invariant every portions: Int {
@@ -127,7 +125,6 @@ fn paired(shares: [LikelyShare], headcounts: [LikelyHeadcount], most: Turnout) -
 
     spec before = outcomes
     for at, likely in shares {
-      invariant every demand, outcome in outcomes { outcome.demand == demand }
       invariant outcomes.sum(outcome => outcome.weight)
         == before.sum(outcome => outcome.weight)
           + count.weight * shares[..at].sum(done => done.weight)

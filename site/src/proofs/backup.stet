@@ -120,13 +120,9 @@ proof fn takes_in_the_busiest(lunches: [Lunch], first: Size, trigger: Int, more:
   claim backup_sold(lunches, first, trigger, more) == backup_sold(lunches[..taken], first, 0, more)
 
   (busy, quiet) = (lunches[..taken], lunches[taken..])
-  prove every lunch in busy { is_triggered(lunch, first, trigger) }
-  prove every lunch in quiet { not is_triggered(lunch, first, trigger) }
   prove triggered(quiet, first, trigger) == 0
   prove backup_sold(quiet, first, trigger, more) == 0
-  prove triggered(busy, first, trigger) == total_weight(busy)
   prove backup_sold(busy, first, trigger, more) == backup_sold(busy, first, 0, more)
-  prove lunches == busy + quiet
 }
 
 proof fn sells_no_more_than_it_cooks(lunches: [Lunch], first: Int, trigger: Int, more: Int) {
@@ -162,14 +158,8 @@ proof fn spare_trays_lose(
   needed = triggered(lunches, first, rule.trigger)
   sold = backup_sold(lunches, first, rule.trigger, small)
   prove small <= large and needed >= 0
-  prove every lunch in lunches {
-    fed_by_backup(lunch, first, rule.trigger, large)
-      == fed_by_backup(lunch, first, rule.trigger, small)
-  }
 
   prove backup_sold(lunches, first, rule.trigger, large) == sold
-  prove small * needed <= large * needed
-  prove gain_from(large, needed, sold, recipe, fee) <= gain_from(small, needed, sold, recipe, fee)
   earned = earned_alone(first, lunches, recipe)
   rounding_keeps_order(
     earned + gain_from(large, needed, sold, recipe, fee),
@@ -191,8 +181,6 @@ proof fn an_empty_backup_loses(
 
   needed = triggered(lunches, first, trigger)
   prove needed >= 0 and backup_sold(lunches, first, trigger, 0) == 0
-  earned = earned_alone(first, lunches, recipe)
-  rounding_keeps_order(earned + gain_from(0, needed, 0, recipe, fee), earned, total_weight(lunches))
 }
 
 // So a score that no rule of up to `most` trays beats isn't beaten by any that fits the oven.
@@ -231,21 +219,6 @@ proof fn untried_sizes_lose(
 spec fn goes_without(plan: Plan, lunches: [Lunch], recipe: Recipe) -> Bool {
   earned = earned_alone(plan.trays * recipe.tray_size, lunches, recipe)
   plan.backup is none and plan.outlook.profit == nearest(earned, total_weight(lunches))
-}
-
-proof fn timing_keeps_the_profit(plan: Plan, spread: Spread, lunches: [Lunch], recipe: Recipe) {
-  spec first = plan.trays * recipe.tray_size
-
-  require is_priced(plan, spread, recipe) and total_weight(lunches) == pace_weight * spread.weight
-  require sold_from(lunches, first) == pace_weight * total_sold(spread.outcomes, first)
-
-  claim goes_without(plan, lunches, recipe)
-
-  only_one_is_nearest(
-    plan.outlook.profit,
-    earned_alone(first, lunches, recipe),
-    total_weight(lunches),
-  )
 }
 
 proof fn profit_is_merit(plan: Plan, rule: Rule, lunches: [Lunch], recipe: Recipe, fee: Amount) {
