@@ -27,10 +27,13 @@ Stet, whose pages are experimental.
   typed is kept as whole portions.
 - A sold-out day passes its weight to the days with a higher share (the Kaplan-Meier estimate). If
   there are none, demand is guessed to be 5 to 20% above the best day, and the page says so.
+  Either way, its weight lands at least one portion above its sales, scaled to today's diners, unless
+  that's more portions than diners.
 - The chance of selling out is the chance that at least one diner is turned away.
 - Each dish is planned by itself, with all of the oven's space. Each batch may fill the oven.
 - A backup has one size, and is decided from one count of sales, which can mislead. Diners don't
-  wait for it. Its worth is the best plan with a backup, less the best plan without.
+  wait for it. Its worth is the best plan with a backup, less the best plan without. Its rule may
+  be to cook it whatever has sold, as when the oven is full and the count comes before any sales.
 - The page takes up to 10,000 diners, 1,000 days for a dish, 40 trays of 500 portions, and amounts of
   1,000. With all of those at once, it takes about two seconds to work out.
 
@@ -38,33 +41,59 @@ Stet, whose pages are experimental.
 
 **Proved,** for every input on which the code returns an answer:
 
-- A recommendation is whole trays that fit in the oven, and so is a backup batch.
+Demand
+- The spread is exactly each likely share paired with each of 21 headcounts, which go evenly across
+  the "give or take" and count most in the middle. There's a spread whenever there's a past day.
+- The shares never take a sold-out day's sales for its demand. Each comes from a day that had enough,
+  or is above every day's, or is 100%. The sold-out days' weight isn't dropped.
+- That outlasts the rounding to portions. At any headcount, demand is above a number at least as
+  often as the past days' sales were, with one more portion for a day that sold out without feeding
+  everyone. If no day sold out, it's exactly as often.
+- So cooking no more for each diner than a past day sold out at never has a 0% chance of selling out,
+  unless it feeds all who are expected.
+
+One batch
+- A recommendation is whole trays that fit in the oven.
 - Portions sold plus portions left equal portions cooked. That holds for each possible lunch, with
   or without a backup, and for the averages after they're rounded.
 - No tray count that fits the oven earns more than the recommended one. Of counts that earn the same
-  to the cent, the one that wastes least wins. A loss is never recommended.
-- A single batch's profit is its average takings over the spread of demand, less the cost of all
-  that's cooked, to the nearest cent.
-- The shares behind the forecast never take a sold-out day's sales for its demand. Each comes from a
-  day that had enough, or is above every day's, or is 100%. The sold-out days' weight isn't dropped.
-- Having the option of a backup never lowers the profit. A backup never feeds a diner who came
-  before it was ready.
-- A dish has one day for each date, and a day or an import that its history refuses changes nothing.
+  to the cent, the one that wastes least, in tenths of a portion, wins. A loss is never recommended.
+- The profit is the average takings over the spread, less the cost of all that's cooked, to the
+  nearest cent. Portions sold and diners turned away are the spread's averages, to the nearest tenth.
+- The chance of selling out is the part of the spread that's above what's cooked, to the nearest
+  percent, except that it's only 0% or 100% if that's exact.
 
-**Only tested:**
+A backup
+- It's whole trays that fit in the same oven as the first batch.
+- Having the option never lowers the profit, and it never feeds a diner who came before it was ready.
+- Its profit, portions, chance of selling out and chance of being cooked are those of keeping to its
+  rule at every likely lunch.
+- For each first batch, no other number to count to and no other size earns more to the cent, or
+  earns the same with less waste. Nor does going without.
 
-- That a sold-out day's weight goes only to higher shares, and that the page marks such a day.
-- Turning the shares and the headcount into the spread of demand, and the chance of selling out.
-- When diners arrive, a backup's profit, and that its rule is the best one. The last two are compared
-  with a slow model that tries every rule, one diner at a time.
-- That the sums don't overflow at the page's limits.
-- Reading and writing CSV, saving, the forms, and all that's drawn.
+Past days
+- A dish has one day for each date. A day or a correction is refused only if its date is taken or the
+  history is full, and an import's days only if they don't fit. A refusal changes nothing.
+- An import keeps the days that were there, adds each new date, and adds nothing else.
+
+**Only tested,** which is where those proofs stop:
+
+- How a sold-out day's weight is split among the higher days, which is compared with the textbook's
+  formula, and that the guesses are 5 to 20% higher.
+- When diners arrive during service, and whether a backup would be ready before the end. The proofs
+  about a backup take both as given.
+- That the page hands the rules what the chef entered, and gives the backup the same spread and
+  recipe as the single batch.
+- That the sums don't overflow at the page's limits. Each is also checked as it runs.
+- Reading and writing CSV, saving, the forms, and all that's drawn, such as a sold-out day's mark.
+
+A slow model also serves each lunch one diner at a time, and checks a backup's figures and its rule.
 
 ## The code
 
 It's all in site/src. The rules have no vars or views, and are best read in this order: `history`,
 `shares`, `spread`, `service`, `advice`, `rush`, `backup`. `kitchen` is what's saved, `state` changes
-it, and `app` puts the views together.
+it, and `app` puts the views together. `proofs/backup` has the lemmas behind the best rule.
 
 The page uses Stet's look, icons, data tables, dialogs, toasts, tabs, menus, tooltips and uploads.
 There's no part for charts, so those are drawn here. It leaves out:
