@@ -101,7 +101,9 @@ proof fn triggers_in_a_gap_tie(
       }
     }
   } by {
-    takes_in_the_busiest(lunches, first, trigger, trays * stakes.recipe.tray_size, at + 1)
+    if is_in_gap(trigger, at, first, lunches) {
+      takes_in_the_busiest(lunches, first, trigger, trays * stakes.recipe.tray_size, at + 1)
+    }
   }
 }
 
