@@ -102,3 +102,20 @@ test "the two batches and their figures aren't mixed up" {
   expect tab.texts(css("#backup .before"))
     == ["$82.50", "28.5", "1.5", "25%"].map(it => "{it} with one batch")
 }
+
+test "a backup that only splits the same batch in two isn't offered" {
+  tab = open_kitchen(stew_kitchen([(40, false)]))
+  enter(tab, "Extra cost a batch", "0")
+  expect tab.texts(css("#backup h2")) == ["A backup batch wouldn’t pay"]
+  expect tab.is_visible("Cook 4 trays") and tab.count(css(".offer")) == 0
+}
+
+test "a backup that earns the same is offered for the waste that it saves" {
+  tab = open_quiet_or_busy()
+
+  // The fee on a busy day is just what the two trays save on a quiet one.
+  enter(tab, "Extra cost a batch", "40")
+  expect tab.texts(css("#backup h2")) == ["A backup batch earns the same, with less waste"]
+  expect tab.has_text(css(".offer"), "keep a backup, to earn the same with less waste.")
+  expect tab.texts(css("#backup .after")) == ["$70.00", "30.0", "0.0", "0%"]
+}
