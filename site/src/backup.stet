@@ -21,6 +21,12 @@ pub fn with_backups(single: Advice, spread: Spread, recipe: Recipe, terms: Terms
   claim every at in 0..single.plans.size { improves(result.plans[at], single.plans[at]) }
   claim result.best.outlook.profit >= single.best.outlook.profit
 
+  // The chef is never sent to cook during service for nothing.
+  claim if result.best.backup is not none and single.best.backup is none {
+    result.best.outlook.profit > single.best.outlook.profit
+      or result.best.outlook.left < single.best.outlook.left
+  }
+
   // A plan either stays as it was, or has the figures that keeping to its rule would give.
   claim every at, plan in result.plans {
     plan == single.plans[at]
