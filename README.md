@@ -66,6 +66,7 @@ One batch
 A backup
 - It's whole trays that fit in the same oven as the first batch.
 - Having the option never lowers the profit, and it never feeds a diner who came before it was ready.
+- It's only recommended if it earns more than the best single batch, or the same with less waste.
 - Its profit, portions, chance of selling out and chance of being cooked are those of keeping to its
   rule at every likely lunch.
 - For each first batch, no other number to count to and no other size earns more to the cent, or

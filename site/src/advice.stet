@@ -38,6 +38,14 @@ pub type Advice {
   claim every plan in @plans {
     if plan.outlook.profit == @best.outlook.profit { @best.outlook.left <= plan.outlook.left }
   }
+  // If they waste the same too, one batch wins over two.
+  claim every plan in @plans {
+    if plan.ties_with(@best) and plan.backup is none { @best.backup is none }
+  }
+
+spec fn Plan.ties_with(self, other: Plan) -> Bool {
+  @outlook.profit == other.outlook.profit and @outlook.left == other.outlook.left
+}
 
 pub fn Advice.new(oven: OvenSize, take plans: List<Plan>) -> Advice {
   proved require plans.size == oven + 1
@@ -46,14 +54,17 @@ pub fn Advice.new(oven: OvenSize, take plans: List<Plan>) -> Advice {
 
   var best = plans[0]
   for plan in plans {
-    if is_better(plan.outlook, best.outlook) { best = plan }
+    if is_better(plan, best) { best = plan }
   }
 
   Advice { oven, plans, best }
 }
 
-pub fn is_better(outlook: Outlook, other: Outlook) -> Bool {
-  outlook.profit > other.profit or (outlook.profit == other.profit and outlook.left < other.left)
+pub fn is_better(plan: Plan, other: Plan) -> Bool {
+  (day, other_day) = (plan.outlook, other.outlook)
+  if day.profit != other_day.profit { return day.profit > other_day.profit }
+  if day.left != other_day.left { return day.left < other_day.left }
+  plan.backup is none and other.backup is not none
 }
 
 pub fn advise(spread: Spread, recipe: Recipe, oven: OvenSize) -> Advice {

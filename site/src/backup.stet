@@ -23,8 +23,7 @@ pub fn with_backups(single: Advice, spread: Spread, recipe: Recipe, terms: Terms
 
   // The chef is never sent to cook during service for nothing.
   claim if result.best.backup is not none and single.best.backup is none {
-    result.best.outlook.profit > single.best.outlook.profit
-      or result.best.outlook.left < single.best.outlook.left
+    gains(result.best, single.best)
   }
 
   // A plan either stays as it was, or has the figures that keeping to its rule would give.
@@ -60,7 +59,13 @@ pub fn with_backups(single: Advice, spread: Spread, recipe: Recipe, terms: Terms
 }
 
 spec fn improves(plan: Plan, before: Plan) -> Bool {
-  plan.trays == before.trays and plan.outlook.profit >= before.outlook.profit
+  plan == before or (plan.trays == before.trays and gains(plan, before))
+}
+
+// Whether the plan earns more, or the same with less waste.
+spec fn gains(plan: Plan, before: Plan) -> Bool {
+  plan.outlook.profit > before.outlook.profit
+    or (plan.outlook.profit == before.outlook.profit and plan.outlook.left < before.outlook.left)
 }
 
 fn improved(plan: Plan, lunches: [Lunch], recipe: Recipe, oven: OvenSize, fee: Amount) -> Plan {
@@ -73,7 +78,7 @@ fn improved(plan: Plan, lunches: [Lunch], recipe: Recipe, oven: OvenSize, fee: A
   rule = best_rule(plan.trays * recipe.tray_size, lunches, recipe, oven, fee) else return plan
   backed = follow(rule, plan.trays, lunches, recipe, fee)
   proof profit_is_merit(backed, rule, lunches, recipe, fee)
-  if is_better(backed.outlook, plan.outlook) { backed } else { plan }
+  if is_better(backed, plan) { backed } else { plan }
 }
 
 // Serves every likely lunch, starting with `trays` and keeping to the rule.

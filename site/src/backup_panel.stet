@@ -12,7 +12,13 @@ pub view BackupPanel(single: Advice, backed: Advice, picked: Plan, terms: Terms)
   <section id="backup" class="panel" aria-label="Backup batch">
     if backed.best.backup is some(backup) {
       <hgroup>
-        <h2>"A backup batch is worth {money(@worth)} a day"</h2>
+        <h2>
+          if @worth > 0 {
+            "A backup batch is worth {money(@worth)} a day"
+          } else {
+            "A backup batch earns the same, with less waste"
+          }
+        </h2>
         <p>"That’s on average, after paying for it. Here’s how to run it."</p>
       </hgroup>
       <Steps first={backed.best.trays} backup={backup} terms={terms}/>

@@ -8,6 +8,7 @@ import ./words { money, tenths }
 
 pub view Verdict(dish: Dish, spread: Spread, advice: Advice, backed: Plan) {
   live trays = advice.best.trays
+  live worth = backed.gain_over(advice.best)
 
   <section class="verdict" aria-label="Recommendation">
     <div role="status">
@@ -30,7 +31,11 @@ pub view Verdict(dish: Dish, spread: Spread, advice: Advice, backed: Plan) {
     if backed.backup is not none {
       <p class="offer">
         "Can you cook during service? Start with {words.trays(backed.trays)} and keep a backup, "
-        "to earn {money(backed.gain_over(advice.best))} more. "
+        if @worth > 0 {
+          "to earn {money(@worth)} more. "
+        } else {
+          "to earn the same with less waste. "
+        }
         if backed.outlook.sellout_chance > advice.best.outlook.sellout_chance {
           "You’d sell out more often, though. "
         }
