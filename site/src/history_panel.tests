@@ -118,3 +118,30 @@ test "an undo doesn't replace a day that has since taken the date" {
   tab.click(role(:button, "Undo"))
   expect shares(tab) == ["40.0%"] and tab.is_visible("This dish already has a day with that date.")
 }
+
+test "a correction doesn't wipe out a sold-out mark that another tab has made since" {
+  first = open_kitchen(stew_kitchen([(30, false)]))
+  first.click("Correct Jan 1, 2020")
+  second = open_tab("/")
+  second.click("Correct Jan 1, 2020")
+  second.click("It sold out")
+  second.click("Save")
+  enter(first, "How many you sold portions", "31")
+  expect shares(second) == ["over 30.0%"]
+  expect first.has_text(css("dialog .alert"), "has changed since")
+  expect first.value("How many you sold portions") == "31"
+}
+
+test "a correction doesn't count a day twice, if another tab has moved it" {
+  first = open_kitchen(stew_kitchen([(30, false)]))
+  first.click("Correct Jan 1, 2020")
+  second = open_tab("/")
+  second.click("Correct Jan 1, 2020")
+  enter(second, "Date", "2020-01-09")
+  enter(first, "How many you sold portions", "31")
+  expect shares(second) == ["30.0%"]
+  first.click("Cancel")
+  first.click("Correct Jan 9, 2020")
+  enter(first, "How many you sold portions", "31")
+  expect shares(second) == ["31.0%"]
+}
