@@ -53,7 +53,7 @@ pub view DayForm(dish: Dish, original: Day?, on.close) {
     if date > state.today() { return "That day hasn’t happened yet." }
     if sold > diners { return "That’s more portions than there were diners." }
     day = Day { date, diners, sold, sold_out: @sold_out }
-    state.save_day(dish.id, day, replacing: original?.date) catch refusal {
+    state.save_day(dish.id, day, replacing: original) catch refusal {
       return words.refusal(refusal)
     }
 

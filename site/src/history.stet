@@ -73,16 +73,19 @@ pub fn History.remove(edit self, date: Date) {
   @days.retain(day => day.date != date)
 }
 
-// Puts `day` in place of the one that was on `date`. The two dates may differ.
-pub fn History.correct(edit self, date: Date, day: Day) {
+// Puts `day` in place of the `original` that the chef saw. The two dates may differ.
+pub fn History.correct(edit self, original: Day, day: Day) {
   claim if fails { identical(self, old self) } else { @days.has(day) }
-  claim every other in old @days { other.date == date or @days.has(other) }
-  spec others = (old @days).filter(other => other.date != date)
+  spec others = (old @days).filter(other => other.date != original.date)
   claim succeeds == (others.all(other => other.date != day.date) and others.size < max_days)
   claim if succeeds { @days == others + [day] }
 
+  // Nothing is lost but what the chef saw, and no day comes to be counted twice.
+  claim every other in old @days { other == original or @days.has(other) }
+  claim @days.size <= old @days.size
+
   var corrected = copy self
-  corrected.remove(date)
+  corrected.remove(original.date)
   corrected.add(day)
   self = corrected
 }

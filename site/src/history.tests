@@ -13,15 +13,17 @@ test "a date is only recorded once" {
 
 test "a correction can move a day, but not onto another" {
   var past = history_of([(30, false), (40, false)])
-  expect past.correct(date(1), Day { date: date(2), diners: 90, sold: 5 }) fails Refusal.date_taken
-  past.correct(date(1), Day { date: date(3), diners: 90, sold: 5 })
+  first = past.days[0]
+  expect past.correct(first, Day { date: date(2), diners: 90, sold: 5 }) fails Refusal.date_taken
+  past.correct(first, Day { date: date(3), diners: 90, sold: 5 })
   expect past.days.map(day => (day.date, day.sold)) == [(date(2), 40), (date(3), 5)]
 }
 
 test "a full history takes corrections, but no more days" {
   var past = history_of(List.filled(max_days, (30, false)))
+  first = past.days[0]
   expect past.add(Day { date: date(0), diners: 90, sold: 5 }) fails Refusal.full
-  past.correct(date(1), Day { date: date(1), diners: 90, sold: 5 })
+  past.correct(first, Day { date: date(1), diners: 90, sold: 5 })
   expect past.days.size == max_days
 }
 

@@ -54,10 +54,10 @@ pub fn set_recipe(id: Int, recipe: Recipe) {
   @saved.change(it => if edit it.dish(id) is some(dish) { dish.recipe = recipe })
 }
 
-pub fn save_day(id: Int, day: Day, replacing: Date? = none) {
+pub fn save_day(id: Int, day: Day, replacing: Day? = none) {
   @saved.change(it => {
     edit dish = it.dish(id) else return
-    if replacing is some(date) { dish.past.correct(date, day) } else { dish.past.add(day) }
+    if replacing is some(original) { dish.past.correct(original, day) } else { dish.past.add(day) }
   })
 }
 
