@@ -73,8 +73,10 @@ A backup
   earns the same with less waste. Nor does going without.
 
 Past days
-- A dish has one day for each date. A day or a correction is refused only if its date is taken or the
-  history is full, and an import's days only if they don't fit. A refusal changes nothing.
+- A dish has one day for each date. A day is refused only if its date is taken or the history is
+  full, and an import's days only if they don't fit. A refusal changes nothing.
+- A correction replaces just the day that the chef saw. It's refused only if another day has its date,
+  or if the day has changed since its form was opened, as in another tab.
 - An import keeps the days that were there, adds each new date, and adds nothing else.
 
 **Only tested,** which is where those proofs stop:

@@ -35,7 +35,7 @@ pub fn portions_for(share: Share, diners: Turnout) -> Int {
   (share * diners + everyone / 2) / everyone
 }
 
-pub type Refusal = date_taken | full
+pub type Refusal = date_taken | full | changed
 
 pub type History { pub readonly days: List<Day> }
   claim @days.size <= max_days
@@ -77,13 +77,15 @@ pub fn History.remove(edit self, date: Date) {
 pub fn History.correct(edit self, original: Day, day: Day) {
   claim if fails { identical(self, old self) } else { @days.has(day) }
   spec others = (old @days).filter(other => other.date != original.date)
-  claim succeeds == (others.all(other => other.date != day.date) and others.size < max_days)
+  claim succeeds == (old @days.has(original) and others.all(other => other.date != day.date))
   claim if succeeds { @days == others + [day] }
 
   // Nothing is lost but what the chef saw, and no day comes to be counted twice.
   claim every other in old @days { other == original or @days.has(other) }
   claim @days.size <= old @days.size
 
+  // Another tab may have changed it while the form was open.
+  if not @days.has(original) { fail Refusal.changed }
   var corrected = copy self
   corrected.remove(original.date)
   corrected.add(day)

@@ -28,5 +28,6 @@ pub fn refusal(reason: Refusal) -> Text {
   match reason {
     :date_taken => "This dish already has a day with that date."
     :full => "A dish can have at most {days(max_days)}."
+    :changed => "This day has changed since you opened it. Cancel to see how it stands now."
   }
 }
