@@ -1,4 +1,4 @@
-import test_tabs { BrowserTab, css, role }
+import test_tabs { BrowserTab, css, open_tab, role }
 import ./page_helpers { enter, open_stew }
 
 with test_tabs
@@ -63,4 +63,14 @@ test "a removed dish's day can't be brought back into a new dish" {
   add_dish(tab, "Pie")
   tab.click(role(:button, "Undo"))
   expect tab.has_text(css(".history"), "Add a day or two")
+}
+
+test "a sample that's renamed still says that its sales were made up" {
+  tab = open_tab("/")
+  choose(tab, "Rename")
+  enter(tab, "Name", "Goulash")
+  expect tab.is_visible("15 days, of which 3 sold out.")
+  expect tab.has_text(css(".settings"), "made-up sales")
+  add_dish(tab, "Pie")
+  expect not tab.has_text(css(".settings"), "made-up sales")
 }
