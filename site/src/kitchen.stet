@@ -14,7 +14,15 @@ pub table Currency | code: Str | label: Str {
 
 pub Currency is Json
 
-pub data Dish { key id: Int, name: Text, recipe: Recipe, past: History, is_sample: Bool = false }
+pub type Dish {
+  pub key id: Int,
+  pub name: Text,
+  pub recipe: Recipe,
+  pub past: History,
+  // Whether it began with made-up days. Those look like any others, so no edit may clear this.
+  pub readonly is_sample: Bool = false,
+}
+
 pub Dish is Json
 
 pub data Kitchen {

@@ -10,9 +10,10 @@ import ./service { Recipe }
 // day, so the demands are just the past sales.
 pub fn stew_kitchen(sales: [(Sold, Bool)]) -> Kitchen {
   recipe = Recipe { cost: 2, price: 5, tray_size: 10 }
-  stew = Dish { id: 1, name: "Stew", recipe, past: history_of(sales) }
   backup = Terms { service: 100, count_after: 40, cooking: 10, fee: 4, pace_leeway: 0 }
-  Kitchen { headcount: 100, headcount_leeway: 0, oven: 5, backup, dishes: [stew], last_id: 1 }
+  var kitchen = Kitchen { headcount: 100, headcount_leeway: 0, oven: 5, backup }
+  _ = kitchen.add_dish("Stew", recipe, history_of(sales))
+  kitchen
 }
 
 pub fn open_kitchen(kitchen: Kitchen) -> BrowserTab {
