@@ -70,6 +70,17 @@ test "what's entered outlasts a reload" {
   expect tab.texts(css(".verdict dd"))[0] == "£79.50"
 }
 
+test "a kitchen in the first saved layout still opens" {
+  day = `{"date":"2020-01-01","diners":100,"sold":40,"sold_out":false}`
+  recipe = `{"cost":2.00,"price":5.00,"tray_size":10}`
+  dish =
+    `{"id":1,"name":"Pie","is_sample":true,"recipe":` + recipe + `,"past":{"days":[` + day + "]}}"
+  tab = open_stew()
+  tab.store(:local, "kitchen", `{"headcount":100,"last_id":1,"dishes":[` + dish + "]}")
+  tab.reload()
+  expect tab.is_visible("Cook 4 trays") and tab.has_text(css(".settings"), "made-up sales")
+}
+
 test "the page says so if it can't read what was saved" {
   tab = open_stew()
   tab.store(:local, "kitchen", `{"headcount":-1}`)

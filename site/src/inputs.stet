@@ -85,7 +85,7 @@ pub view DishFields(dish: Dish) {
     </label>
     if dish.is_sample {
       <small class="muted">
-        "This is a sample with made-up sales. Choose New dish to plan your own."
+        "This dish began as a sample, with made-up sales. Choose New dish to plan your own."
       </small>
     }
   </section>

@@ -43,9 +43,7 @@ pub fn add_dish(name: Str) {
 }
 
 pub fn rename_dish(id: Int, name: Str) {
-  @saved.change(it => if edit it.dish(id) is some(dish) {
-    (dish.name, dish.is_sample) = (name, false)
-  })
+  @saved.change(it => if edit it.dish(id) is some(dish) { dish.name = name })
 }
 
 pub fn remove_dish(id: Int) { @saved.change(it => it.dishes.retain(dish => dish.id != id)) }
