@@ -124,3 +124,22 @@ test "clicking and typing at random breaks nothing" {
 
   open_tab("/").run_random_steps(60)
 }
+
+test "a stray click beside a form keeps what was typed, and Escape still closes it" {
+  tab = open_stew()
+  forms = [
+    ("Add a day", "How many you sold portions"),
+    ("Correct Jan 3, 2020", "How many you sold portions"),
+    ("New dish", "Name"),
+  ]
+  for (button, field) in forms {
+    tab.click(button)
+    tab.type(field, "29")
+    tab.point_at(css("dialog[open]"), -30.0, -30.0)
+    tab.pointer_down()
+    tab.pointer_up()
+    expect tab.count(css("dialog form")) == 1 and tab.value(field) == "29"
+    tab.press("escape")
+    expect tab.count(css("dialog form")) == 0
+  }
+}
