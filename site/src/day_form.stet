@@ -62,7 +62,7 @@ pub view DayForm(dish: Dish, original: Day?, on.close) {
 
   live title = if original is none { "Add a past day" } else { "Correct a day" }
 
-  <dialog.Dialog aria-label={@title} on.close={on.close()}>
+  <dialog.AlertDialog aria-label={@title} on.close={on.close()}>
     <form class="fields" on.submit={submit()} on.input={@problem = none}>
       <h2>{@title}</h2>
       <label>"Date" <input type="date" value={edit @date}/></label>
@@ -105,5 +105,5 @@ pub view DayForm(dish: Dish, original: Day?, on.close) {
         <button type="button" on.click={on.close()}>"Cancel"</button>
       </footer>
     </form>
-  </dialog.Dialog>
+  </dialog.AlertDialog>
 }

@@ -76,7 +76,7 @@ view NameForm(title: Str, initial: Str, on.name: Text, on.close) {
     on.close()
   }
 
-  <dialog.Dialog aria-label={title} on.close={on.close()}>
+  <dialog.AlertDialog aria-label={title} on.close={on.close()}>
     <form on.submit={submit()}>
       <h2>{title}</h2>
       <label>"Name" <input autofocus maxlength="60" value={edit @name}/></label>
@@ -85,5 +85,5 @@ view NameForm(title: Str, initial: Str, on.name: Text, on.close) {
         <button type="button" on.click={on.close()}>"Cancel"</button>
       </footer>
     </form>
-  </dialog.Dialog>
+  </dialog.AlertDialog>
 }
