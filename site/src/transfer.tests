@@ -38,3 +38,14 @@ test "an export is in order of date, however the days were added" {
   tab.click("Export")
   expect tab.downloads()[0].text().lines()[1..] == ["2019-12-31,90,30,no", "2020-01-01,100,20,no"]
 }
+
+test "two files that are dropped together are refused" {
+  tab = open_stew()
+  tab.add_file("a.csv", "text/csv", "date,diners,sold,sold out\n2020-02-01,100,30,no".bytes)
+  tab.add_file("b.csv", "text/csv", "date,diners,sold,sold out\n2020-03-01,100,60,yes".bytes)
+  tab.click("Import")
+  tab.drop_files(css(".drop-zone"), ["a.csv", "b.csv"])
+  expect tab.is_visible("Import one file at a time. Nothing was added.")
+  tab.drop_files(css(".drop-zone"), ["b.csv"])
+  expect tab.is_visible("5 days, of which 1 sold out.")
+}
