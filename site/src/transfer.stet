@@ -31,6 +31,11 @@ view ImportDialog(dish_id: Int, on.close) {
   action open(files: List<File>) {
     skip if running
 
+    if files.size > 1 {
+      @problem = "Import one file at a time."
+      return
+    }
+
     file = files.first() else return
     @problem = try_importing(await Files.read_text(file))
     if @problem is none { await on.close() }

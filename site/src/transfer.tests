@@ -50,27 +50,21 @@ test "two files that are dropped together are refused" {
   expect tab.is_visible("5 days, of which 1 sold out.")
 }
 
-type Rows = List<Bool> where 1 <= it.size <= 3
-type Sheets = List<Rows> where 1 <= it.size <= 3
-
-// Each Bool says whether a row can be read.
-test "an import adds every day that was dropped, or says that it added none" (sheets: Sheets) {
+test "an import adds every day that was dropped, or says that it added none" {
+  // Each file has two days, and the one at `spoiled` has a row that can't be read.
+  files = each(1..4)
+  spoiled = each(0..files + 1)
   tab = open_kitchen(stew_kitchen([]))
-  var names = List<Text>()
-  for month, rows in sheets {
-    var text = "date,diners,sold,sold out"
-    for day, is_good in rows {
-      text.add("\n2020-0{month + 1}-0{day + 1},100,{if is_good { "30" } else { "lots" }},no")
-    }
-
-    tab.add_file("{month}.csv", "text/csv", text.bytes)
-    names.push("{month}.csv")
+  names = List.filled_by(files, at => "{at}.csv")
+  for at, name in names {
+    sold = if at == spoiled { "lots" } else { "30" }
+    rows = "2020-0{at + 1}-01,100,20,no\n2020-0{at + 1}-02,100,{sold},no"
+    tab.add_file(name, "text/csv", "date,diners,sold,sold out\n{rows}".bytes)
   }
 
   tab.click("Import")
   tab.drop_files(css(".drop-zone"), names)
   is_refused = tab.has_text(css("body"), "Nothing was added.")
-  if sheets.size == 1 { expect is_refused == sheets[0].has(false) }
-  expect tab.count(css(".day-buttons"))
-    == if is_refused { 0 } else { sheets.sum(rows => rows.size) }
+  if files == 1 { expect is_refused == (spoiled == 0) }
+  expect tab.count(css(".day-buttons")) == if is_refused { 0 } else { 2 * files }
 }
