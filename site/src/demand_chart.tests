@@ -51,3 +51,10 @@ test "the chart reaches down to a sold-out day that's below all of the spread" {
   // The chart runs from 18 to 38.
   expect tab.attribute(css(".past .sold-out"), "style") == "left: 10%;"
 }
+
+test "a bar's chance can be read with the keyboard alone" {
+  tab = open_stew()
+  expect not tab.is_visible("45 to 46 portions: 25% of days")
+  tab.press_in("Show each bar’s chance", "enter")
+  expect tab.is_visible("45 to 46 portions: 25% of days")
+}
