@@ -143,3 +143,21 @@ test "a stray click beside a form keeps what was typed, and Escape still closes 
     expect tab.count(css("dialog form")) == 0
   }
 }
+
+test "whatever a tooltip says, the keyboard can bring it up too" {
+  tab = open_tab("/")
+  tab.click(role(:tab, each("Chicken curry", "Spinach lasagne", "Fish tacos")))
+  for summary in tab.texts(css("summary")) { tab.press_in(summary, "enter") }
+
+  // A control shows its own tooltip when it has the focus.
+  unreachable = "[data-tip]:not(button, a, input, select, [tabindex='0'])"
+  var found = 0
+  for position in 1..=30 {
+    element = css("{unreachable}:nth-child({position})")
+    if tab.count(element) == 0 { continue }
+    expect tab.is_visible(tab.attribute(element, "data-tip") else panic("it has a tooltip"))
+    found += 1
+  }
+
+  expect found == tab.count(css(unreachable))
+}
