@@ -21,6 +21,9 @@ i { width: 0.75rem; height: 0.75rem; border-radius: 2px }
 .legend { display: flex; flex-wrap: wrap; gap: 0.3rem 1.5rem; margin: 0; padding: 0; font-size: 0.85rem }
 .legend li { display: flex; align-items: center; gap: 0.4rem; margin: 0 }
 
+.chances { columns: 18rem; padding: 0; list-style: none }
+.chances li { margin: 0 }
+
 @media (prefers-reduced-motion: no-preference) {
   .bin div, .cooked { transition: height 0.25s, left 0.25s }
 }

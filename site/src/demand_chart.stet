@@ -42,6 +42,12 @@ pub view DemandChart(spread: Spread, past: History, headcount: Diners, cooked: I
         "This rests on only {words.days(past.days.size)}. Real demand probably varies more."
       </p>
     }
+    <details>
+      <summary>"Show each bar’s chance"</summary>
+      <ul class="chances">
+        for line in @chart.bars.filter_map(bar => describe(bar, spread.weight)) { <li>{line}</li> }
+      </ul>
+    </details>
   </section>
 }
 
