@@ -74,3 +74,11 @@ test "a sample that's renamed still says that its sales were made up" {
   add_dish(tab, "Pie")
   expect not tab.has_text(css(".settings"), "made-up sales")
 }
+
+test "a long name fits a phone" {
+  tab = open_stew()
+  tab.resize(390, 700)
+  choose(tab, "Rename")
+  enter(tab, "Name", "Rindergeschnetzeltes/Champignonrahmsauce")
+  expect not tab.overflows_horizontally(css("html"))
+}
