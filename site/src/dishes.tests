@@ -82,3 +82,16 @@ test "a long name fits a phone" {
   enter(tab, "Name", "Rindergeschnetzeltes/Champignonrahmsauce")
   expect not tab.overflows_horizontally(css("html"))
 }
+
+test "the widest name fits wherever it's shown" {
+  tab = open_stew()
+  tab.resize(each(340, 700, 1280), 700)
+  choose(tab, "Rename")
+  enter(tab, "Name", "W".repeat(60))
+  for part in ["html", ".settings", ".verdict [role=status]"] {
+    expect not tab.overflows_horizontally(css(part))
+  }
+
+  choose(tab, "Remove")
+  expect not tab.overflows_horizontally(css("dialog[open]"))
+}
