@@ -13,7 +13,7 @@
   --sellout: light-dark(#cb452b, #f2836b);
 }
 
-html { background: var(--paper) }
+html { background: var(--paper); overflow-wrap: break-word }
 h2 { margin: 0; font-family: var(--font-heading); overflow-wrap: anywhere }
 
 .page { display: grid; grid-template-columns: minmax(0, 1fr); gap: 1.25rem; max-width: 80rem; margin: auto; padding: 1.5rem 1.5rem 4rem }
