@@ -58,3 +58,9 @@ test "a bar's chance can be read with the keyboard alone" {
   tab.press_in("Show each bar’s chance", "enter")
   expect tab.is_visible("45 to 46 portions: 25% of days")
 }
+
+test "a range that has every day isn't said to miss two days in ten" {
+  tab = open_kitchen(stew_kitchen([(40, false)]))
+  expect tab.is_visible("40 cooked") and tab.is_visible("Sells out: 0%")
+  expect tab.is_visible("At least eight days in ten, diners will ask for 40 portions.")
+}
