@@ -1,4 +1,5 @@
 import test_tabs { css }
+import ./history { Sold }
 import ./page_helpers { enter, open_kitchen, open_stew, stew_kitchen }
 
 with test_tabs
@@ -63,4 +64,19 @@ test "a range that has every day isn't said to miss two days in ten" {
   tab = open_kitchen(stew_kitchen([(40, false)]))
   expect tab.is_visible("40 cooked") and tab.is_visible("Sells out: 0%")
   expect tab.is_visible("At least eight days in ten, diners will ask for 40 portions.")
+}
+
+test "the usual range is the middle of the days, and has as many of them as it says" {
+  days = each(1, 2, 9, 10, 11, 19, 20, 21)
+  tab = open_kitchen(stew_kitchen(List.filled_by(days, at => (Sold(at + 10), false))))
+  sentence = tab.texts(css("#demand + p"))[0]
+  ends = sentence.words().list().filter_map(word => word.to_int())
+  (low, high) = (ends[0], ends[ends.size - 1])
+  expect low == 10 + (days - 1) / 10 and high == 9 + days - days / 10
+  inside = high - low + 1
+  if sentence.starts_with("At least eight") {
+    expect inside * 10 >= days * 8
+  } else {
+    expect inside * 10 == days * 8
+  }
 }
