@@ -17,7 +17,7 @@ pub view DemandChart(spread: Spread, past: History, headcount: Diners, cooked: I
   <section class="panel" aria-labelledby="demand">
     <hgroup>
       <h2 id="demand">"How many will want it"</h2>
-      <p>"Eight days in ten, diners will ask for {@likely}."</p>
+      <p>"At least eight days in ten, diners will ask for {@likely}."</p>
     </hgroup>
     <div class="plot" role="img" aria-label="The spread of demand, in portions">
       <Bars chart={@chart} whole={spread.weight} cooked={cooked}/>

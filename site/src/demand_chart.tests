@@ -6,7 +6,7 @@ with test_tabs
 
 test "the line and the chances follow the count that's tried" {
   tab = open_stew()
-  expect tab.is_visible("Eight days in ten, diners will ask for 15 to 45 portions.")
+  expect tab.is_visible("At least eight days in ten, diners will ask for 15 to 45 portions.")
   expect tab.is_visible("Enough: 75%") and tab.is_visible("Sells out: 25%")
 
   // The chart runs from 12 to 48.
@@ -36,7 +36,7 @@ test "the spread and the past days follow today's headcount" {
   tab = open_kitchen(stew_kitchen([(50, false)]))
   enter(tab, "Expected headcount diners", "200")
   enter(tab, "Give or take %", "10")
-  expect tab.is_visible("Eight days in ten, diners will ask for 94 to 106 portions.")
+  expect tab.is_visible("At least eight days in ten, diners will ask for 94 to 106 portions.")
 
   // The day is at 100, on a chart from 88 to 111.
   expect tab.attribute(css(".past .day"), "style")?.starts_with("left: 52.17") == true
@@ -73,10 +73,5 @@ test "the usual range is the middle of the days, and has as many of them as it s
   ends = sentence.words().list().filter_map(word => word.to_int())
   (low, high) = (ends[0], ends[ends.size - 1])
   expect low == 10 + (days - 1) / 10 and high == 9 + days - days / 10
-  inside = high - low + 1
-  if sentence.starts_with("At least eight") {
-    expect inside * 10 >= days * 8
-  } else {
-    expect inside * 10 == days * 8
-  }
+  expect sentence.starts_with("At least eight days in ten") and (high - low + 1) * 10 >= days * 8
 }
