@@ -42,6 +42,10 @@ pub type Advice {
   claim every plan in @plans {
     if plan.ties_with(@best) and plan.backup is none { @best.backup is none }
   }
+  // And then fewer trays win, since more may add waste that's too little to show in tenths.
+  claim every plan in @plans {
+    if plan.ties_with(@best) and plan.backup is none { @best.trays <= plan.trays }
+  }
 
 spec fn Plan.ties_with(self, other: Plan) -> Bool {
   @outlook.profit == other.outlook.profit and @outlook.left == other.outlook.left

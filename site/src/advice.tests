@@ -1,4 +1,5 @@
 import ./helpers { spread_of }
+import ./history { Sold }
 
 const stew = Recipe { cost: 2, price: 5, tray_size: 10 }
 
@@ -29,4 +30,12 @@ test "a dish that can't earn anything isn't cooked" {
 
 test "free ingredients are no reason to cook what nobody will eat" {
   expect advise(spread_of([15, 28]), Recipe { ..stew, cost: 0 }, 9).best.trays == 3
+}
+
+test "waste that's too little to show still breaks a tie" {
+  // The one portion is left over on one day in a hundred.
+  spread = spread_of(List.filled_by(100, day => Sold(min(day, 1))))
+  advice = advise(spread, Recipe { cost: 0.99, price: 1, tray_size: 1 }, 1)
+  expect advice.plans.map(plan => (plan.outlook.profit, plan.outlook.left)) == [(0, 0), (0, 0)]
+  expect advice.best.trays == 0
 }

@@ -26,17 +26,19 @@ pub fn with_backups(single: Advice, spread: Spread, recipe: Recipe, terms: Terms
     gains(result.best, single.best)
   }
 
+  spec is_in_time = terms.count_after + terms.cooking < terms.service
+
   // A plan either stays as it was, or has the figures that keeping to its rule would give.
   claim every at, plan in result.plans {
     plan == single.plans[at]
-      or (not terms.is_too_late()
+      or (is_in_time
         and is_followed(plan, likely_lunches(spread, terms), recipe, terms.fee))
   }
 
   // No other rule would earn more, or earn the same with less waste. That's if `single` is for
   // this spread and recipe, as `advise` makes it.
   spec is_matched = every plan in single.plans { is_priced(plan, spread, recipe) }
-  claim if is_matched and not terms.is_too_late() {
+  claim if is_matched and is_in_time {
     every plan in result.plans {
       has_best_rule(plan, likely_lunches(spread, terms), recipe, single.oven, terms.fee)
     }
