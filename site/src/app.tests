@@ -161,3 +161,27 @@ test "whatever a tooltip says, the keyboard can bring it up too" {
 
   expect found == tab.count(css(unreachable))
 }
+
+// These figures were worked out by a separate program, which tried every count and every rule.
+test "a sample's figures take in the leeway, the sold-out days and the pace" {
+  tab = open_tab("/")
+  figures = css(
+    ".verdict h2, .verdict dl > :first-child dd, #backup h2, #backup li:not(:last-child) strong"
+  )
+  tab.click(role(:tab, "Spinach lasagne"))
+  expect tab.texts(figures) == [
+    "Cook 7 trays",
+    "$264.07",
+    "A backup batch is worth $15.95 a day",
+    "Start with 6 trays",
+    "Sold 33 or more?",
+  ]
+  tab.click(role(:tab, "Fish tacos"))
+  expect tab.texts(figures) == [
+    "Cook 5 trays",
+    "$459.90",
+    "A backup batch is worth $21.92 a day",
+    "Start with 5 trays",
+    "Sold 70 or more?",
+  ]
+}

@@ -31,8 +31,7 @@ pub fn with_backups(single: Advice, spread: Spread, recipe: Recipe, terms: Terms
   // A plan either stays as it was, or has the figures that keeping to its rule would give.
   claim every at, plan in result.plans {
     plan == single.plans[at]
-      or (is_in_time
-        and is_followed(plan, likely_lunches(spread, terms), recipe, terms.fee))
+      or (is_in_time and is_followed(plan, likely_lunches(spread, terms), recipe, terms.fee))
   }
 
   // No other rule would earn more, or earn the same with less waste. That's if `single` is for

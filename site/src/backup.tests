@@ -1,7 +1,7 @@
 import ./advice { advise }
-import ./helpers { spread_of }
+import ./helpers { history_of, spread_of }
 import ./service { Money }
-import ./spread { Leeway, rounded }
+import ./spread { Leeway, forecast, rounded }
 
 type Demand = Int where 0 <= it <= 40
 type Small = Int where 1 <= it <= 9
@@ -52,6 +52,17 @@ test "a fraction of a cent is no reason for a more wasteful backup" {
 test "the second batch has to fit in the oven too" {
   best = backed(spread_of([100]), steady, oven: 2).best
   expect best.trays == 2 and best.backup?.rule.trays == 2
+}
+
+test "the largest takings and the largest loss don't overflow" {
+  past = history_of(List.filled(1000, (10_000, true)), diners: 10_000)
+  spread = forecast(past, 10_000, 50) else panic("it has days")
+  (cost, price) = each((0, 1000), (1000, 0), (1000, 1000))
+  recipe = Recipe { cost: Money.units(cost * 100), price: Money.units(price * 100), tray_size: 500 }
+  terms = Terms { service: 720, count_after: 1, cooking: 1, fee: 1000, pace_leeway: 50 }
+  advice = backed(spread, terms, oven: 40, recipe: recipe)
+  expect advice.plans[40].outlook.profit == (10_000 * price - 20_000 * cost) * 100
+  expect advice.best.outlook.profit == 10_000 * max(0, price - cost) * 100
 }
 
 // What the slow model counts. Each lunch is multiplied by its weight.
