@@ -9,6 +9,20 @@ Stet, whose pages are experimental.
     stet prove
     stet release        # writes the site to site/dist
 
+## Questions for the owner
+
+- Should the page warn when one day carries many sold-out days? Five days that sold out at 30 and one
+  that sold 31 give a demand of exactly 31. It only warns if the very best day sold out.
+- Should a typed share be kept exactly? It's kept as whole portions, so 27.5% of 100 diners becomes
+  28%, and 0.3% becomes none.
+- Should a sold-out day add a whole portion at a tiny headcount? A day that sold out at 2 of 100 makes
+  one portion a sure sale for 3 diners. The alternative is to let it round away.
+- Should dishes share the oven? Each is given all of it, so the three samples get 19 trays between
+  them, in an oven of 10.
+- Should saving be sturdier? A browser that's killed can lose its last minute of saves, and a reload
+  loses a half-filled form or field. If what's saved can't be read, the next edit sets it aside under
+  `kitchen.unread`, where the chef can't reach it. Only a dish's past days can be exported.
+
 ## Using it
 
 1. Try a sample dish, or choose **New dish**. Enter today's headcount, the oven's space, a portion's
@@ -34,6 +48,9 @@ Stet, whose pages are experimental.
 - A backup has one size, and is decided from one count of sales, which can mislead. Diners don't
   wait for it. Its worth is the best plan with a backup, less the best plan without. Its rule may
   be to cook it whatever has sold, as when the oven is full and the count comes before any sales.
+- If a backup earns and wastes the same as one batch, the one batch wins.
+- A dish that began as a sample always says so, even once it's renamed or its days are replaced.
+- An import takes one file, and all of it or none. A day can't be in the future.
 - The page takes up to 10,000 diners, 1,000 days for a dish, 40 trays of 500 portions, and amounts of
   1,000. With all of those at once, it takes about two seconds to work out.
 
@@ -57,7 +74,8 @@ One batch
 - Portions sold plus portions left equal portions cooked. That holds for each possible lunch, with
   or without a backup, and for the averages after they're rounded.
 - No tray count that fits the oven earns more than the recommended one. Of counts that earn the same
-  to the cent, the one that wastes least, in tenths of a portion, wins. A loss is never recommended.
+  to the cent, the one that wastes least, in tenths of a portion, wins, and then the one with fewest
+  trays. A loss is never recommended.
 - The profit is the average takings over the spread, less the cost of all that's cooked, to the
   nearest cent. Portions sold and diners turned away are the spread's averages, to the nearest tenth.
 - The chance of selling out is the part of the spread that's above what's cooked, to the nearest
@@ -69,22 +87,22 @@ A backup
 - It's only recommended if it earns more than the best single batch, or the same with less waste.
 - Its profit, portions, chance of selling out and chance of being cooked are those of keeping to its
   rule at every likely lunch.
-- For each first batch, no other number to count to and no other size earns more to the cent, or
-  earns the same with less waste. Nor does going without.
+- If it can be ready before service ends, then for each first batch, no other number to count to and
+  no other size earns more to the cent, or earns the same with less waste. Nor does going without.
 
-Past days
+Past days, once the form or the file has been read
 - A dish has one day for each date. A day is refused only if its date is taken or the history is
   full, and an import's days only if they don't fit. A refusal changes nothing.
-- A correction replaces just the day that the chef saw. It's refused only if another day has its date,
-  or if the day has changed since its form was opened, as in another tab.
+- A correction replaces just the day that it was made from. It's refused only if another day has its
+  date, or if that day has changed since, as in another tab.
 - An import keeps the days that were there, adds each new date, and adds nothing else.
 
 **Only tested,** which is where those proofs stop:
 
 - How a sold-out day's weight is split among the higher days, which is compared with the textbook's
   formula, and that the guesses are 5 to 20% higher.
-- When diners arrive during service, and whether a backup would be ready before the end. The proofs
-  about a backup take both as given.
+- When diners arrive during service, which the proofs about a backup take as given.
+- The subtraction that gives a backup's worth, and what another count would gain or lose.
 - That the page hands the rules what the chef entered, and gives the backup the same spread and
   recipe as the single batch.
 - That the sums don't overflow at the page's limits. Each is also checked as it runs.
