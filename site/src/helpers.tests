@@ -8,8 +8,13 @@ pub fn date(number: Int) -> Date {
 
 // Makes a history of consecutive days from (portions sold, whether it sold out).
 pub fn history_of(sales: [(Sold, Bool)], diners: Diners = 100) -> History {
+  history_from(sales.map(((sold, sold_out)) => (sold, diners, sold_out)))
+}
+
+// The same, where each day has its own number of diners.
+pub fn history_from(days: [(Sold, Diners, Bool)]) -> History {
   var past = History()
-  for index, (sold, sold_out) in sales {
+  for index, (sold, diners, sold_out) in days {
     past.add(Day { date: date(index + 1), diners, sold, sold_out }) catch _ { panic("it fits") }
   }
 
