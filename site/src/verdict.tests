@@ -83,3 +83,40 @@ test "a day that fed every diner is no reason to warn" {
   expect tab.texts(css(".alert"))
     == ["This rests on only 2 days. Real demand probably varies more."]
 }
+
+// With so few diners, days often have equal shares, or feed everyone.
+type FewDiners = Int where 3 <= it <= 6
+type Portions = Int where 0 <= it <= 6
+type Days = List<(Portions, FewDiners, Bool)> where 1 <= it.size <= 12
+
+// A slow model, from the rule's words. It picks out the highest day that's left, five times.
+fn expected_warnings(take days: List<(Sold, Diners, Bool)>) -> List<Text> {
+  var marks = List<Bool>()
+  while marks.size < 5 and not days.is_empty() {
+    var best = 0
+    for at, (sold, diners, sold_out) in days {
+      lead = sold * days[best].1 - days[best].0 * diners
+      if lead > 0 or (lead == 0 and sold_out) { best = at }
+    }
+
+    marks.push(days[best].2 and days[best].0 != days[best].1)
+    days.remove(best)
+  }
+
+  if marks[0] { return warning_that("The most popular day") }
+  sold_out = marks.count(mark => mark)
+  if sold_out <= marks.size - sold_out { return [] }
+  warning_that("{sold_out} of the {marks.size} most popular days")
+}
+
+test "the recommendation warns just when the rule says, and no other panel does" (drawn: Days) {
+  set_time_limit(120s)
+
+  var days = List<(Sold, Diners, Bool)>()
+  for (sold, diners, sold_out) in drawn { days.push((min(sold, diners), diners, sold_out)) }
+  var kitchen = stew_kitchen([])
+  kitchen.dishes[0].past = history_from(days)
+  tab = open_kitchen(kitchen)
+  expect warnings(tab) == expected_warnings(days)
+  expect tab.texts(css(".alert")).filter(alert => alert.contains("sold out")) == warnings(tab)
+}
