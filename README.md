@@ -11,8 +11,6 @@ Stet, whose pages are experimental.
 
 ## Questions for the owner
 
-- Should the page warn when one day carries many sold-out days? Five days that sold out at 30 and one
-  that sold 31 give a demand of exactly 31. It only warns if the very best day sold out.
 - Should a typed share be kept exactly? It's kept as whole portions, so 27.5% of 100 diners becomes
   28%, and 0.3% becomes none.
 - Should a sold-out day add a whole portion at a tiny headcount? A day that sold out at 2 of 100 makes
@@ -40,9 +38,13 @@ Stet, whose pages are experimental.
 - Today's share may be that of any past day, and old days count as much as new ones. A share that's
   typed is kept as whole portions.
 - A sold-out day passes its weight to the days with a higher share (the Kaplan-Meier estimate). If
-  there are none, demand is guessed to be 5 to 20% above the best day, and the page says so.
-  Either way, its weight lands at least one portion above its sales, scaled to today's diners, unless
-  that's more portions than diners.
+  there are none, demand is guessed to be 5 to 20% above the best day. Either way, its weight lands
+  at least one portion above its sales, scaled to today's diners, unless that's more portions than
+  diners.
+- The recommendation warns if the most popular day sold out, or else if more than half of the five
+  most popular did (of all the days, if there are fewer). Days rank by their exact share, and at an
+  equal share a sold-out day ranks higher. For this warning alone, a day that fed every diner counts
+  as having enough.
 - The chance of selling out is the chance that at least one diner is turned away.
 - Each dish is planned by itself, with all of the oven's space. Each batch may fill the oven.
 - A backup has one size, and is decided from one count of sales, which can mislead. Diners don't
@@ -68,6 +70,10 @@ Demand
   everyone. If no day sold out, it's exactly as often.
 - So cooking no more for each diner than a past day sold out at never has a 0% chance of selling out,
   unless it feeds all who are expected.
+
+The warning
+- It's called for exactly when its rule above says so, with the right reason and the right count of
+  days. A dish that ran short on every day always gets it, and one that never did never does.
 
 One batch
 - A recommendation is whole trays that fit in the oven.
@@ -106,15 +112,16 @@ Past days, once the form or the file has been read
 - That the page hands the rules what the chef entered, and gives the backup the same spread and
   recipe as the single batch.
 - That the sums don't overflow at the page's limits. Each is also checked as it runs.
-- Reading and writing CSV, saving, the forms, and all that's drawn, such as a sold-out day's mark.
+- Reading and writing CSV, saving, the forms, and all that's drawn, such as the warning and a
+  sold-out day's mark.
 
 A slow model also serves each lunch one diner at a time, and checks a backup's figures and its rule.
 
 ## The code
 
 It's all in site/src. The rules have no vars or views, and are best read in this order: `history`,
-`shares`, `spread`, `service`, `advice`, `rush`, `backup`. `kitchen` is what's saved, `state` changes
-it, and `app` puts the views together. `proofs/backup` has the lemmas behind the best rule.
+`shares`, `doubt`, `spread`, `service`, `advice`, `rush`, `backup`. `kitchen` is what's saved, `state`
+changes it, and `app` puts the views together. `proofs/backup` has the lemmas behind the best rule.
 
 The page uses Stet's look, icons, data tables, dialogs, toasts, tabs, menus, tooltips and uploads.
 There's no part for charts, so those are drawn here. It leaves out:

@@ -1,7 +1,6 @@
 // Charts the spread of demand, above the past days that it came from.
 import ./histogram { Bar, Histogram, histogram }
 import ./history { Day, Diners, History, portions_for }
-import ./shares { has_unknown_peak }
 import ./spread { Spread, chance }
 import ./words
 
@@ -32,11 +31,6 @@ pub view DemandChart(spread: Spread, past: History, headcount: Diners, cooked: I
       <li><i class="day"></i>"A past day, at today’s headcount"</li>
       <li><i class="day sold-out"></i>"Sold out, so demand was higher"</li>
     </ul>
-    if has_unknown_peak(past) {
-      <p class="alert warning">
-        "The dish sold out on its most popular day, so the top of this spread is a guess. Cook extra once to find out."
-      </p>
-    }
     if past.days.size < enough_days {
       <p class="alert warning">
         "This rests on only {words.days(past.days.size)}. Real demand probably varies more."

@@ -27,11 +27,6 @@ test "a sold-out day is marked at its sales, and counted above them" {
     == ["This rests on only 3 days. Real demand probably varies more."]
 }
 
-test "the page admits to a guess if the best day sold out" {
-  tab = open_kitchen(stew_kitchen(List.filled(5, (30, true))))
-  expect tab.count(css(".alert")) == 1 and tab.has_text(css(".alert"), "is a guess")
-}
-
 test "the spread and the past days follow today's headcount" {
   tab = open_kitchen(stew_kitchen([(50, false)]))
   enter(tab, "Expected headcount diners", "200")

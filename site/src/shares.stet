@@ -135,15 +135,6 @@ spec fn is_above(days: [Day], share: Int) -> Bool {
   share == everyone or every day in days { day.share() < share }
 }
 
-// Whether the top of the spread is a guess.
-pub fn has_unknown_peak(past: History) -> Bool {
-  claim result == any best in past.days {
-    best.sold_out and every day in past.days { day.share() <= best.share() }
-  }
-
-  past.days.max_by(rank)?.sold_out else false
-}
-
 // Of two days with the same share, demand was higher on the one that sold out.
 fn rank(day: Day) -> Int {
   day.share() * 2 + (if day.sold_out { 1 } else { 0 })

@@ -1,3 +1,4 @@
+import ./doubt { doubt_about }
 import ./helpers { history_of }
 import ./history { Sold }
 
@@ -21,14 +22,14 @@ test "a sold-out day passes its weight to the higher days alone" {
   sales: List<(Sold, Bool)> = [(40, false), (30, true), (30, false), (50, false)]
   expect weights(sales)
     == [(300_000, 840), (400_000, 840), (400_000, 420), (500_000, 840), (500_000, 420)]
-  expect not has_unknown_peak(history_of(sales))
+  expect doubt_about(history_of(sales)) is none
 }
 
 test "if the best day sold out, demand is guessed to be higher" {
   sales: List<(Sold, Bool)> = [(40, true), (40, false)]
   expect weights(sales)
     == [(400_000, 840), (420_000, 210), (440_000, 210), (460_000, 210), (480_000, 210)]
-  expect has_unknown_peak(history_of(sales))
+  expect doubt_about(history_of(sales)) == :top_day_sold_out
 }
 
 test "no guess is that more than everyone wants the dish" {

@@ -1,5 +1,6 @@
 // The recommendation, at the top of the page.
 import ./advice { Advice, Plan, one_batch }
+import ./doubt { Doubt, doubt_about }
 import ./kitchen { Dish }
 import ./rack { Rack }
 import ./service { Outlook, Recipe }
@@ -9,6 +10,7 @@ import ./words { money, tenths }
 pub view Verdict(dish: Dish, spread: Spread, advice: Advice, backed: Plan) {
   live trays = advice.best.trays
   live worth = backed.gain_over(advice.best)
+  live doubt = doubt_about(dish.past)
 
   <section class="verdict" aria-label="Recommendation">
     <div role="status">
@@ -20,6 +22,7 @@ pub view Verdict(dish: Dish, spread: Spread, advice: Advice, backed: Plan) {
         if @trays > 0 { "That’s {words.portions(@trays * dish.recipe.tray_size)}. " }
         {reason(spread, dish.recipe, advice)}
       </p>
+      if @doubt is some(doubt) { <p class="alert warning">{warning(doubt)}</p> }
     </div>
     <Rack
       spread={spread}
@@ -63,6 +66,15 @@ fn reason(spread: Spread, recipe: Recipe, advice: Advice) -> Text {
 
   if gain == 0 { return "Another tray would earn the same, and waste more." }
   "Another tray would lose {money(-gain)} on an average day."
+}
+
+fn warning(doubt: Doubt) -> Text {
+  days: Text = match doubt {
+    :top_day_sold_out => "The most popular day"
+    :most_sold_out(sold_out, among) => "{sold_out} of the {among} most popular days"
+  }
+
+  "{days} sold out, so real demand may be quite different. Cook extra once to find out."
 }
 
 view AverageDay(day: Outlook) {
