@@ -18,8 +18,7 @@ Stet, whose pages are experimental.
 - Should dishes share the oven? Each is given all of it, so the three samples get 19 trays between
   them, in an oven of 10.
 - Should saving be sturdier? A browser that's killed can lose its last minute of saves, and a reload
-  loses a half-filled form or field. If what's saved can't be read, the next edit sets it aside under
-  `kitchen.unread`, where the chef can't reach it. Only a dish's past days can be exported.
+  loses a half-filled form or field.
 
 ## Using it
 
@@ -52,6 +51,9 @@ Stet, whose pages are experimental.
   be to cook it whatever has sold, as when the oven is full and the count comes before any sales.
 - If a backup earns and wastes the same as one batch, the one batch wins.
 - A dish that began as a sample always says so, even once it's renamed or its days are replaced.
+- If what's saved can't be read, the page begins again with the sample kitchen, and a notice offers
+  the text as a download, exactly as it was saved. The offer stays until the chef discards the text
+  and confirms it. If it happens again, each text has a notice of its own.
 - An import takes one file, and all of it or none. A day can't be in the future.
 - The page takes up to 10,000 diners, 1,000 days for a dish, 40 trays of 500 portions, and amounts of
   1,000. With all of those at once, it takes about two seconds to work out.
@@ -103,6 +105,9 @@ Past days, once the form or the file has been read
   date, or if that day has changed since, as in another tab.
 - An import keeps the days that were there, adds each new date, and adds nothing else.
 
+Saved text that can't be read
+- The page never removes it from the browser unless the chef has just confirmed a question.
+
 **Only tested,** which is where those proofs stop:
 
 - How a sold-out day's weight is split among the higher days, which is compared with the textbook's
@@ -112,6 +117,8 @@ Past days, once the form or the file has been read
 - That the page hands the rules what the chef entered, and gives the backup the same spread and
   recipe as the single batch.
 - That the sums don't overflow at the page's limits. Each is also checked as it runs.
+- That unreadable text is set aside before a save, that it's offered, and that a discard removes just
+  that text.
 - Reading and writing CSV, saving, the forms, and all that's drawn, such as the warning and a
   sold-out day's mark.
 

@@ -15,7 +15,11 @@ import ./method { Method }
 import ./spread { Spread, forecast }
 import ./state
 import ./tray_chart { TrayChart }
+import ./unread { UnreadNotices }
 import ./verdict { Verdict }
+
+// The page only erases saved text once the chef has confirmed it.
+claim before Storage.set(_, _, value) { value is not none or dialog.confirm returned true }
 
 view Page() {
   <div class="page">
@@ -27,11 +31,7 @@ view Page() {
       </hgroup>
       <NewDishButton/>
     </header>
-    if state.is_unreadable {
-      <p class="alert warning" role="alert">
-        "What this browser had saved couldn’t be read, so this is the sample kitchen."
-      </p>
-    }
+    <UnreadNotices/>
     <main>
       if state.open_dish is some(dish) {
         <DishTabs open={dish.id}/>

@@ -1,11 +1,12 @@
 // The saved kitchen, and the changes that the page can make to it.
+import json
 import locale
 import storage
 import time { Date }
 import widgets/toasts
 import ./advice { OvenSize }
 import ./history { Day, Diners, History }
-import ./kitchen { Currency }
+import ./kitchen { Currency, Kitchen }
 import ./rush { Terms }
 import ./sample { sample_kitchen }
 import ./service { Recipe }
@@ -19,8 +20,53 @@ live saved = storage.slot("kitchen", @sample)
 live open_id = storage.slot("open-dish", 0, area: :session)
 
 pub live kitchen = @saved.value
-pub live is_unreadable = @saved.is_unreadable
 pub live open_dish = @kitchen.dish(@open_id.value) else @kitchen.dishes.first()
+
+// Each saved text that couldn't be read, and that the chef hasn't discarded.
+pub var unread = List<Text>()
+
+live other_tabs = storage.watch("kitchen", on.outside_change: find_unread())
+
+task follow_unread {
+  restart on @kitchen, @saved.is_unreadable
+
+  find_unread()
+}
+
+// Before the slot saves over such a text, it copies it to "kitchen.unread", or if that's taken to
+// "kitchen.unread.2" and so on.
+fn unread_keys() -> List<Text> {
+  // The slot can be out of date, but reading a large kitchen again would slow every edit.
+  is_damaged = (@saved.is_unreadable or @saved.has_failed) and stored_kitchen() is none
+  Storage.keys(:local).filter(key => {
+    key.starts_with("kitchen.unread") or (key == "kitchen" and is_damaged)
+  })
+}
+
+fn stored_kitchen() -> Kitchen? { json.try_decode<Kitchen>(try Storage.get(:local, "kitchen")) }
+
+fn find_unread() {
+  keys = unread_keys()
+  @unread.clear()
+  for text in keys.filter_map(key => Storage.get(:local, key)) {
+    if not @unread.has(text) { @unread.push(text) }
+  }
+
+  // A slot that failed to save over such a text holds on to it, even once it's gone. It would then
+  // bring the text back at each edit, and save nothing.
+  if @saved.has_failed and @saved.is_unreadable and not keys.has("kitchen") {
+    @saved.set(stored_kitchen() else @kitchen)
+  }
+}
+
+// This goes by the text, since another tab may have saved a kitchen under its key meanwhile.
+pub fn discard_unread(text: Str) {
+  for key in unread_keys() {
+    if Storage.get(:local, key) == text { _ = Storage.set(:local, key, none) }
+  }
+
+  find_unread()
+}
 
 pub fn today() -> Date {
   locale.local_date(Clock.now()) else panic("the device knows its date")

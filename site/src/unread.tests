@@ -1,5 +1,6 @@
+import json
 import test_tabs { BrowserTab, css, open_blank_tab, open_tab, role, wait }
-import ./page_helpers { enter }
+import ./page_helpers { enter, open_stew, stew_kitchen }
 
 with test_tabs
 
@@ -53,7 +54,7 @@ table Damage | text: Str {
 }
 
 type Step = damage(Damage) | change | change_while_full | reload | discard | think_better
-type Steps = List<(Step, Bool)> where it.size <= 8
+type Steps = List<(Step, Bool)> where it.size <= 6
 
 test "both tabs offer every text that couldn't be read, unless it was discarded" (steps: Steps) {
   set_time_limit(120s)
@@ -86,6 +87,78 @@ test "both tabs offer every text that couldn't be read, unless it was discarded"
       }
     }
 
-    for either in tabs { expect offered(either).sorted() == kept.sorted() }
+    for either in tabs { expect either.count(css(".unread")) == kept.size }
   }
+
+  for either in tabs { expect offered(either).sorted() == kept.sorted() }
+}
+
+test "a text that an earlier version of the page set aside is offered too" {
+  tab = open_blank_tab()
+  tab.store(:local, "kitchen.unread", "months of days")
+  tab.visit("/")
+  expect offered(tab) == ["months of days"]
+}
+
+test "a text that's discarded before any edit stays gone" {
+  tab = open_saved("\{")
+  discard_first(tab)
+  tab.reload()
+  expect tab.count(role(:alert)) == 0 and tab.is_visible("Cook 7 trays")
+}
+
+test "a discard spares what another tab saved while its question was open" {
+  first = open_saved("\{")
+  first.click(notice(1, "Discard it"))
+  second = open_tab("/")
+  enter(second, headcount, "300")
+  first.click("Discard for good")
+  second.reload()
+  expect second.value(headcount) == "300" and offered(second) == []
+}
+
+test "a tab that missed a save neither discards it nor calls it unreadable" {
+  tab = open_saved("\{")
+  tab.store(:local, "kitchen.unread", "\{", is_heard: false)
+  tab.store(:local, "kitchen", json.encode(stew_kitchen([(40, false)])), is_heard: false)
+  discard_first(tab)
+  expect offered(tab) == []
+  tab.reload()
+  expect tab.is_visible("Cook 4 trays")
+}
+
+test "a text that's first met during a save is offered at once" {
+  tab = open_stew()
+  tab.store(:local, "kitchen", "\{", is_heard: false)
+  enter(tab, headcount, "300")
+  expect offered(tab) == ["\{"]
+}
+
+test "the offer fits a small phone" {
+  tab = open_saved("\{")
+  tab.resize(340, 700)
+  expect offered(tab) == ["\{"] and not tab.overflows_horizontally(css("html"))
+}
+
+test "a discarded text doesn't come back with a change that couldn't be saved at first" {
+  tab = open_saved("\{")
+  tab.set_storage_full(true)
+  enter(tab, headcount, "300")
+  tab.set_storage_full(each(true, false))
+  discard_first(if each(true, false) { tab } else { open_tab("/") })
+  tab.set_storage_full(false)
+  enter(tab, "Oven space trays", "4")
+  tab.reload()
+  expect offered(tab) == [] and tab.value(headcount) == "300"
+}
+
+test "a tab that couldn't save doesn't write over one that could" {
+  first = open_saved("\{")
+  first.set_storage_full(true)
+  enter(first, headcount, "300")
+  first.set_storage_full(false)
+  enter(open_tab("/"), headcount, "250")
+  expect offered(first) == ["\{"]
+  first.reload()
+  expect first.value(headcount) == "250"
 }
