@@ -68,3 +68,34 @@ test "an import adds every day that was dropped, or says that it added none" {
   if files == 1 { expect is_refused == (spoiled == 0) }
   expect tab.count(css(".day-buttons")) == if is_refused { 0 } else { 2 * files }
 }
+
+// Each line ends in a carriage return alone, and the third is only spaces.
+fn import_old_mac_file(second_line: Str, last_line: Str) -> BrowserTab {
+  tab = open_kitchen(stew_kitchen([]))
+  text = "date,diners,sold,sold out\r{second_line}\r   \r{last_line}\r"
+  tab.add_file("days.csv", "text/csv", text.bytes)
+  tab.click("Import")
+  tab.drop_files(css(".drop-zone"), ["days.csv"])
+  tab
+}
+
+test "carriage returns, a line of spaces and a comma in a thousand are all accepted" {
+  tab = import_old_mac_file(`2020-02-01,"1,200",300,no`, "2020-02-02,100,35,yes")
+  expect tab.is_visible("Added 2 of the file’s 2 days")
+  cells = tab.texts(css(".history tbody tr:has(button) > *"))
+  expect cells[..5]
+    == ["Feb 2, 2020 Sun", "100", "35", "over 35.0%", "Sold out: understates demand"]
+  expect cells[6..11] == ["Feb 1, 2020 Sat", "1,200", "300", "25.0%", "Had enough"]
+}
+
+test "a comma that doesn't mark a thousand is refused" {
+  tab = import_old_mac_file(`2020-02-01,"12,00",300,no`, "2020-02-02,100,35,yes")
+  expect tab.is_visible("Line 2: diners must be a whole number. Nothing was added.")
+  expect tab.count(css(".day-buttons")) == 0
+}
+
+test "a row that has lost a cell is refused, with both counts" {
+  tab = import_old_mac_file(`2020-02-01,"1,200",300,no`, "2020-02-02,100,35")
+  expect tab.is_visible("Line 4 has 3 cells, but the heading has 4. Nothing was added.")
+  expect tab.count(css(".day-buttons")) == 0
+}
