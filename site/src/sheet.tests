@@ -39,3 +39,85 @@ test "a day can be marked as sold out in the ways that spreadsheets write it" {
   days = read_days("date,diners,sold,sold out\n2020-01-02,90,30,{mark}", date(31))
   expect days.map(day => day.sold_out) == [yes.has(mark)]
 }
+
+table Ending | text: Str {
+  lf         | "\n"
+  crlf       | "\r\n"
+  cr         | "\r"
+}
+
+table Separator | text: Str {
+  comma         | ","
+  semicolon     | ";"
+  tab           | "\t"
+}
+
+type Spaces = Int where 0 <= it <= 3
+type Cells = Int where 1 <= it <= 7
+
+// How a line is written, and the lines of spaces that come before it.
+data Layout { skipped: List<Spaces>, ending: Ending, is_grouped: Bool }
+
+fn lines_for(cells: [Text], separator: Separator, layout: Layout) -> Text {
+  // An empty line can't end in LF here, since after a CR those two would be one ending.
+  gap = layout.skipped.map(
+    spaces => " ".repeat(spaces) + if spaces == 0 { "\r\n" } else { layout.ending.text }
+  )
+  gap.join("") + cells.join(separator.text) + layout.ending.text
+}
+
+fn cells_for(day: Day, layout: Layout) -> List<Text> {
+  [diners, sold] = [Int(day.diners), Int(day.sold)].map(number => {
+    if layout.is_grouped { "\"{number.with_commas()}\"" } else { "{number}" }
+  }) else panic("there are two")
+
+  ["{day.date}", diners, sold, if day.sold_out { "yes" } else { "no" }]
+}
+
+test "however a sheet is laid out, it gives every day, or names the row with the wrong cells" (
+  separator: Separator,
+  heading: Layout,
+  rows: List<(Day, Layout)>,
+  last: (Day, Layout),
+  last_cells: Cells,
+) {
+  var text = lines_for(columns, separator, heading), lines = heading.skipped.size + 1
+  var days = List<Day>()
+  for at, (drawn, layout) in rows + [last] {
+    day = Day { ..drawn, date: date(at + 1) }
+    var cells = cells_for(day, layout)
+    if at == rows.size { cells = (cells + ["", "rain", ""])[..last_cells].list() }
+    text.add(lines_for(cells, separator, layout))
+    lines += layout.skipped.size + 1
+    days.push(day)
+  }
+
+  today = date(days.size)
+  if last_cells == 4 {
+    expect read_days(text, today) == days
+  } else {
+    message = "Line {lines} has {last_cells.with_noun("cell", "cells")}, but the heading has 4."
+    expect read_days(text, today) fails BadSheet { message }
+  }
+}
+
+test "of all the places for commas in a number, only the one before the hundreds is accepted" {
+  digits = each("7", "70", "700", "7000", "10000")
+  var cell = "", commas = List<Int>()
+  for at in 0..=digits.size {
+    for _ in 0..each(0..3) {
+      cell.add(",")
+      commas.push(digits.size - at)
+    }
+
+    if at < digits.size { cell.add(digits[at..at + 1]) }
+  }
+
+  row = "2020-01-02,10000,\"{cell}\",no"
+  if commas.is_empty() or (commas == [3] and digits.size > 3) {
+    expect read_days("date,diners,sold,sold out\n{row}", date(31)).map(day => "{day.sold}")
+      == [digits]
+  } else {
+    expect problem_with(row) == "Line 2: sold must be a whole number."
+  }
+}
