@@ -55,6 +55,9 @@ Stet, whose pages are experimental.
   the text as a download, exactly as it was saved. The offer stays until the chef discards the text
   and confirms it. If it happens again, each text has a notice of its own.
 - An import takes one file, and all of it or none. A day can't be in the future.
+- An imported line may end in LF, CR LF or CR alone, and one that's empty or only spaces is skipped.
+  Commas in a number have to group its digits in threes, as in "1,200". A row needs as many cells as
+  the heading, or it may have lost its sold-out mark. A message's line number counts every line.
 - The page takes up to 10,000 diners, 1,000 days for a dish, 40 trays of 500 portions, and amounts of
   1,000. With all of those at once, it takes about two seconds to work out.
 

@@ -24,13 +24,21 @@ pub fn write_days(days: [Day]) -> Text {
 
 // One bad row fails the whole sheet, since a forecast from part of it would look just as sure.
 pub fn read_days(text: Str, today: Date) -> List<Day> fails BadSheet {
-  read_rows(text, today) catch csv.ParseError(error) {
+  read_rows(with_plain_lines(text), today) catch csv.ParseError(error) {
     fail BadSheet { message: "Line {error.line} can’t be read as CSV." }
   }
 }
 
+// Ends every line in LF, and empties those that are only spaces, so each keeps its number.
+// csv.repair won't do, since it leaves a file alone if just some of its lines end in CR.
+fn with_plain_lines(text: Str) -> Text {
+  lines = text.replace("\r\n", "\n").replace("\r", "\n").lines()
+  lines.map(line => if line.bytes.all(byte => byte == ' ') { "" } else { line }).join("\n")
+}
+
 fn read_rows(text: Str, today: Date) -> List<Day> {
-  var row = csv.named_reader(text, csv.guess_separator(text))
+  separator = csv.guess_separator(text)
+  var row = csv.named_reader(text, separator)
   row.rename_columns(name => name.trim().lower_ascii().replace("_", " "))
   for name in columns {
     if not row.names.has(name) {
@@ -39,7 +47,7 @@ fn read_rows(text: Str, today: Date) -> List<Day> {
   }
 
   var days = List<Day>(), dates = Set<Date>()
-  while row.next() {
+  while next_row(edit row, text, separator) {
     if row.row.all(cell => cell.is_blank()) { continue }
     day = read_day(row)
     if day.date > today { fail bad_row(row, "that day hasn’t happened yet") }
@@ -49,6 +57,19 @@ fn read_rows(text: Str, today: Date) -> List<Day> {
   }
 
   days
+}
+
+// A named reader refuses a row with the wrong number of cells, but only a plain one can count them.
+fn next_row(edit row: csv.Reader, text: Str, separator: csv.Separator) -> Bool {
+  row.next() catch error {
+    if error.kind != :wrong_cell_count { fail error }
+    var plain = csv.reader(text, separator)
+    while plain.next() and plain.row.size == row.names.size {}
+    cells = plain.row.size.with_noun("cell", "cells")
+    fail BadSheet {
+      message: "Line {plain.line} has {cells}, but the heading has {row.names.size}.",
+    }
+  }
 }
 
 fn read_day(row: csv.Reader) -> Day {
@@ -74,7 +95,19 @@ fn cell_in(row: csv.Reader, column: Str) -> Text {
 }
 
 fn number_in(row: csv.Reader, column: Str) -> Int {
-  cell_in(row, column).to_int() else fail bad_row(row, "{column} must be a whole number")
+  whole_number(cell_in(row, column)) else fail bad_row(row, "{column} must be a whole number")
+}
+
+// Commas may group the digits in threes, as in 1,200. Any other may be a decimal comma or a slip.
+fn whole_number(cell: Str) -> Int? {
+  (first, rest) = cell.cut(',')
+  groups = rest else return cell.to_int()
+  if first.bytes.count(byte => byte.is_digit()) is not 1..=3 { return none }
+  for group in groups.split(',') {
+    if group.size != 3 { return none }
+  }
+
+  cell.replace(",", "").to_int()
 }
 
 fn bad_row(row: csv.Reader, problem: Str) -> BadSheet {

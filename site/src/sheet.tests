@@ -30,7 +30,28 @@ test "a bad row is named by its line" {
   expect problem_with("2020-01-02,90,30,nearly") == "Line 2: sold out must be yes or no."
   expect problem_with("2020-01-02,9,3,\n2020-01-02,9,4,")
     == "Line 3: that date is in the file twice."
-  expect problem_with("2020-01-02,90") == "Line 2 can’t be read as CSV."
+  expect problem_with("2020-01-02,90") == "Line 2 has 2 cells, but the heading has 4."
+  expect problem_with("2020-01-02,1,200,30,no") == "Line 2 has 5 cells, but the heading has 4."
+  expect problem_with("2020-01-02,90,3\"0,no") == "Line 2 can’t be read as CSV."
+}
+
+test "a line's number counts those that are skipped, and those inside a cell" {
+  text = " \rdate,diners,sold,sold out,note\r\r2020-01-02,9,3,no,\"rain\r \rall day\"\r,,,,\r"
+  expect read_days("{text}2020-01-03,9,x,no,", date(31)) fails BadSheet {
+    message: "Line 8: sold must be a whole number.",
+  }
+
+  expect read_days("{text}2020-01-03,9,3,\"no\r\"", date(31)) fails BadSheet {
+    message: "Line 8 has 4 cells, but the heading has 5.",
+  }
+}
+
+test "a grouped number still has to be whole, and in range" {
+  expect problem_with(`2020-01-02,"1,000,000",3,no`) == "Line 2: diners must be from 1 to 10,000."
+  expect problem_with(`2020-01-02,"-1,200",3,no`) == "Line 2: diners must be from 1 to 10,000."
+  for cell in ["1,200.5", "1,2.0", "1,-20", "-,200", "1, 200", "1,20,000"] {
+    expect problem_with("2020-01-02,\"{cell}\",3,no") == "Line 2: diners must be a whole number."
+  }
 }
 
 test "a day can be marked as sold out in the ways that spreadsheets write it" {
@@ -66,12 +87,13 @@ fn lines_for(cells: [Text], separator: Separator, layout: Layout) -> Text {
   gap.join("") + cells.join(separator.text) + layout.ending.text
 }
 
-fn cells_for(day: Day, layout: Layout) -> List<Text> {
-  [diners, sold] = [Int(day.diners), Int(day.sold)].map(number => {
-    if layout.is_grouped { "\"{number.with_commas()}\"" } else { "{number}" }
-  }) else panic("there are two")
+fn cells_for(day: Day, separator: Separator, layout: Layout) -> List<Text> {
+  quote = if separator == :comma { "\"" } else { "" }
+  numbers = [Int(day.diners), Int(day.sold)].map(number => {
+    if layout.is_grouped { "{quote}{number.with_commas()}{quote}" } else { "{number}" }
+  })
 
-  ["{day.date}", diners, sold, if day.sold_out { "yes" } else { "no" }]
+  ["{day.date}", numbers[0], numbers[1], if day.sold_out { "yes" } else { "no" }]
 }
 
 test "however a sheet is laid out, it gives every day, or names the row with the wrong cells" (
@@ -85,7 +107,7 @@ test "however a sheet is laid out, it gives every day, or names the row with the
   var days = List<Day>()
   for at, (drawn, layout) in rows + [last] {
     day = Day { ..drawn, date: date(at + 1) }
-    var cells = cells_for(day, layout)
+    var cells = cells_for(day, separator, layout)
     if at == rows.size { cells = (cells + ["", "rain", ""])[..last_cells].list() }
     text.add(lines_for(cells, separator, layout))
     lines += layout.skipped.size + 1

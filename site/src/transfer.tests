@@ -85,7 +85,7 @@ test "carriage returns, a line of spaces and a comma in a thousand are all accep
   cells = tab.texts(css(".history tbody tr:has(button) > *"))
   expect cells[..5]
     == ["Feb 2, 2020 Sun", "100", "35", "over 35.0%", "Sold out: understates demand"]
-  expect cells[6..11] == ["Feb 1, 2020 Sat", "1,200", "300", "25.0%", "Had enough"]
+  expect cells[6..11] == ["Feb 1, 2020 Sat", "1200", "300", "25.0%", "Had enough"]
 }
 
 test "a comma that doesn't mark a thousand is refused" {
