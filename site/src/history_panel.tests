@@ -145,3 +145,14 @@ test "a correction doesn't count a day twice, if another tab has moved it" {
   enter(first, "How many you sold portions", "31")
   expect shares(second) == ["31.0%"]
 }
+
+test "a sold-out day whose share shows as 100.0% isn't over that, and keeps its mark" {
+  tab = open_kitchen(stew_kitchen([(100, true), (40, false), (20, true)]))
+  tab.click("Add a day")
+  tab.type("Diners that day in all", "10000")
+  tab.type("How many you sold portions", "9999")
+  tab.click("It sold out")
+  tab.click("Save")
+  expect shares(tab) == ["100.0%", "over 20.0%", "40.0%", "100.0%"]
+  expect tab.texts(css(".history .badge")) == List.filled(3, "Sold out: understates demand")
+}
