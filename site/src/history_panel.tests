@@ -1,4 +1,6 @@
 import test_tabs { BrowserTab, css, open_tab, role }
+import ./helpers { history_of }
+import ./history { Diners, Sold }
 import ./page_helpers { enter, open_kitchen, open_stew, stew_kitchen }
 
 with test_tabs
@@ -155,4 +157,18 @@ test "a sold-out day whose share shows as 100.0% isn't over that, and keeps its 
   tab.click("Save")
   expect shares(tab) == ["100.0%", "over 20.0%", "40.0%", "100.0%"]
   expect tab.texts(css(".history .badge")) == List.filled(3, "Sold out: understates demand")
+}
+
+test "a share is over its figure just when the day sold out and that figure is under 100" {
+  diners: Diners = each(9, 1999, 2000, 10_000)
+  sold_out = each(true, false)
+  var kitchen = stew_kitchen([])
+  kitchen.dishes[0].past =
+    history_of(List.filled_by(8, at => (Sold(diners - at), sold_out)), diners: diners)
+  tab = open_kitchen(kitchen)
+  expect shares(tab).size == 8 and tab.count(css(".history .badge")) == if sold_out { 8 } else { 0 }
+  for share in shares(tab) {
+    figure = share.replace("over ", "").replace("%", "").to_float() else panic("it's a number")
+    expect share.starts_with("over ") == (sold_out and figure < 100.0)
+  }
 }
