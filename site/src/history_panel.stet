@@ -92,7 +92,7 @@ view DayTable(dish: Dish, on.correct: Date) {
           {date}" "
           <small class="muted">{locale.weekday_name(row.date.weekday(), short: true)}</small>
         </span>
-        "share" => if row.sold_out {
+        "share" => if row.sold_out and row.share < 1000 {
           "over {words.tenths(row.share)}%"
         } else {
           "{words.tenths(row.share)}%"
