@@ -162,3 +162,9 @@ test "a tab that couldn't save doesn't write over one that could" {
   first.reload()
   expect first.value(headcount) == "250"
 }
+
+test "the question's heading doesn't run into its text" {
+  tab = open_saved("\{")
+  tab.click(notice(1, "Discard it"))
+  expect not tab.bounding_box(css("dialog h2")).overlaps(tab.bounding_box(css("dialog p")))
+}
