@@ -185,3 +185,15 @@ test "a sample's figures take in the leeway, the sold-out days and the pace" {
     "Sold 70 or more?",
   ]
 }
+
+test "in every dialog, the heading is clear of what follows it" {
+  tab = open_stew()
+  tab.resize(each(340, 1280), 800)
+  tab.store(:local, "kitchen.unread", "\{")
+  for button in ["Remove", "Rename", "Discard it", "Import", "Add a day", "New dish"] {
+    if button is "Remove" | "Rename" { tab.click("Rename or remove") }
+    tab.click(button)
+    expect not tab.bounding_box(css("dialog h2")).overlaps(tab.bounding_box(css("dialog h2 + *")))
+    tab.press("escape")
+  }
+}
