@@ -15,6 +15,7 @@
 
 html { background: var(--paper); overflow-wrap: break-word }
 h2 { margin: 0; font-family: var(--font-heading); overflow-wrap: anywhere }
+dialog > h2 + p { margin-top: 0.5rem }
 
 .page { display: grid; grid-template-columns: minmax(0, 1fr); gap: 1.25rem; max-width: 80rem; margin: auto; padding: 1.5rem 1.5rem 4rem }
 
