@@ -9,17 +9,6 @@ Stet, whose pages are experimental.
     stet prove
     stet release        # writes the site to site/dist
 
-## Questions for the owner
-
-- Should a typed share be kept exactly? It's kept as whole portions, so 27.5% of 100 diners becomes
-  28%, and 0.3% becomes none.
-- Should a sold-out day add a whole portion at a tiny headcount? A day that sold out at 2 of 100 makes
-  one portion a sure sale for 3 diners. The alternative is to let it round away.
-- Should dishes share the oven? Each is given all of it, so the three samples get 19 trays between
-  them, in an oven of 10.
-- Should saving be sturdier? A browser that's killed can lose its last minute of saves, and a reload
-  loses a half-filled form or field.
-
 ## Using it
 
 1. Try a sample dish, or choose **New dish**. Enter today's headcount, the oven's space, a portion's
@@ -34,18 +23,18 @@ Stet, whose pages are experimental.
 
 - Leftovers earn nothing, and a diner who misses the dish costs just that sale. So a dish whose
   price is no more than its cost gets no trays. A subsidized kitchen should add the subsidy to the price.
-- Today's share may be that of any past day, and old days count as much as new ones. A share that's
-  typed is kept as whole portions.
+- Today's share may be that of any past day, and old days count as much as new ones.
 - A sold-out day passes its weight to the days with a higher share (the Kaplan-Meier estimate). If
   there are none, demand is guessed to be 5 to 20% above the best day. Either way, its weight lands
   at least one portion above its sales, scaled to today's diners, unless that's more portions than
   diners.
+- A sold-out day's share reads as "over 20.0%", except where it shows as 100.0%.
 - The recommendation warns if the most popular day sold out, or else if more than half of the five
   most popular did (of all the days, if there are fewer). Days rank by their exact share, and at an
   equal share a sold-out day ranks higher. For this warning alone, a day that fed every diner counts
   as having enough.
 - The chance of selling out is the chance that at least one diner is turned away.
-- Each dish is planned by itself, with all of the oven's space. Each batch may fill the oven.
+- Each batch may fill the oven.
 - A backup has one size, and is decided from one count of sales, which can mislead. Diners don't
   wait for it. Its worth is the best plan with a backup, less the best plan without. Its rule may
   be to cook it whatever has sold, as when the oven is full and the count comes before any sales.
@@ -58,6 +47,15 @@ Stet, whose pages are experimental.
 - An imported line may end in LF, CR LF or CR alone, and one that's empty or only spaces is skipped.
   Commas in a number have to group its digits in threes, as in "1,200". A row needs as many cells as
   the heading, or it may have lost its sold-out mark. A message's line number counts every line.
+
+## Limits
+
+- A typed share is kept as whole portions.
+- A sold-out day adds a whole portion, however small the headcount.
+- Every past day counts the same, however few its diners, so an odd day is best removed.
+- Each dish is planned by itself, with the whole oven.
+- A reload loses a half-filled form, and a killed browser can lose its last minute of saves.
+- An imported date is written like 2027-01-31, since 1/5/2026 could be either of two days.
 - The page takes up to 10,000 diners, 1,000 days for a dish, 40 trays of 500 portions, and amounts of
   1,000. With all of those at once, it takes about two seconds to work out.
 
@@ -77,8 +75,8 @@ Demand
   unless it feeds all who are expected.
 
 The warning
-- It's called for exactly when its rule above says so, with the right reason and the right count of
-  days. A dish that ran short on every day always gets it, and one that never did never does.
+- A dish's past days call for it exactly when its rule above says so, with the right reason and the
+  right count of days. They always do if every day ran short, and never do if none did.
 
 One batch
 - A recommendation is whole trays that fit in the oven.
@@ -108,8 +106,8 @@ Past days, once the form or the file has been read
   date, or if that day has changed since, as in another tab.
 - An import keeps the days that were there, adds each new date, and adds nothing else.
 
-Saved text that can't be read
-- The page never removes it from the browser unless the chef has just confirmed a question.
+Saved text
+- The page deletes none from the browser unless the chef has just said yes to a question.
 
 **Only tested,** which is where those proofs stop:
 
@@ -120,12 +118,13 @@ Saved text that can't be read
 - That the page hands the rules what the chef entered, and gives the backup the same spread and
   recipe as the single batch.
 - That the sums don't overflow at the page's limits. Each is also checked as it runs.
-- That unreadable text is set aside before a save, that it's offered, and that a discard removes just
-  that text.
+- That unreadable text is set aside before a save writes over it, that it's offered, and that a
+  discard deletes just the text that was asked about.
 - Reading and writing CSV, saving, the forms, and all that's drawn, such as the warning and a
   sold-out day's mark.
 
 A slow model also serves each lunch one diner at a time, and checks a backup's figures and its rule.
+Another ranks drawn days, and checks the warning that the page shows.
 
 ## The code
 
