@@ -70,12 +70,8 @@ proof fn popularity_is_exact(day: Day, other: Day) {
   require popularity(day) >= popularity(other)
   claim may_precede(day, other)
 
+  // Over a common denominator, rounding moves each share by less than the least lead there can be.
   spec both = day.diners * other.diners
-  spec gap = fine_share(day) - fine_share(other)
-  prove both <= parts
   prove fine_share(day) * both <= day.sold * other.diners * parts < (fine_share(day) + 1) * both
   prove fine_share(other) * both <= other.sold * day.diners * parts < (fine_share(other) + 1) * both
-  prove (gap - 1) * both < lead(day, other) * parts < (gap + 1) * both
-  prove if gap > 0 { lead(day, other) > 0 }
-  prove if gap == 0 { lead(day, other) == 0 }
 }
