@@ -18,6 +18,34 @@ Stet, whose pages are experimental.
 3. Read the recommendation. Pick another column of the chart to see what that count would do.
 4. If you can cook during service, follow the backup's rule, such as "Start with 5 trays. If you've
    sold 49 after 50 minutes, cook 2 more."
+5. Open **Today's menu** to choose the dishes that share the oven, and the least trays of each. It
+   splits the oven between them, and prints as a sheet for the kitchen.
+
+## Today's menu
+
+- A dish is on the menu or off it, and has a least count of 0 to 40 trays, which applies only on the
+  menu. A dish that's off it is planned by itself, with the whole oven, and takes no space from the
+  others. New dishes start off it, and so do those that were saved before there was a menu.
+- Each of the menu's dishes gets at least its least count, even at a loss. The split with the most
+  total profit wins. Ties go to less total waste, then to fewer trays in all, then to more trays for
+  the earliest dish that differs. Totals are sums of the figures as they're shown.
+- A dish with no past days gets exactly its least count, and no backup or figures. The totals leave
+  it out. If the least counts exceed the oven, there's no plan.
+- In a second plan, any dish may have a backup, and pays its own extra cost. The first batches keep
+  their least counts and fit the oven together, and the backups fit it together too. It's chosen as
+  the split is, except that fewer backups comes just after less waste, and is only offered if it has
+  a backup. The backups' worth is its total profit, less the split's.
+- A dish's own tab agrees with the sheet. Its chart marks the counts that its least count or the
+  other dishes' trays rule out, and only the backup plan's own steps may call for one of those. The
+  sold-out warning still says to cook extra once, even when the oven is full.
+
+The ticket left these open:
+
+- In the backup plan's ties, "fewer backups" counts the dishes that have one, and "trays" are those
+  cooked before service, as for a dish by itself. If two plans still tie, the one with fewer backup
+  trays wins, and then the one with the larger backup for the earliest dish that differs.
+- What the least counts cost is the best split without any, less the split. So it includes the space
+  that a dish with no past days takes, and not what that dish would earn.
 
 ## Where the brief was silent
 
@@ -53,7 +81,7 @@ Stet, whose pages are experimental.
 - A typed share is kept as whole portions.
 - A sold-out day adds a whole portion, however small the headcount.
 - Every past day counts the same, however few its diners, so an odd day is best removed.
-- Each dish is planned by itself, with the whole oven.
+- Diners who miss a dish don't switch to another.
 - A reload loses a half-filled form, and a killed browser can lose its last minute of saves.
 - An imported date is written like 2027-01-31, since 1/5/2026 could be either of two days.
 - The page takes up to 10,000 diners, 1,000 days for a dish, 40 trays of 500 portions, and amounts of
