@@ -47,6 +47,9 @@ dialog > h2 + p { margin-top: 0.5rem }
 .fields { display: grid; grid-template-columns: repeat(2, minmax(0, 1fr)); align-content: start; gap: 0.75rem }
 .fields > :not(label), .fields .lead { grid-column: 1 / -1 }
 .fields > header { display: flex; align-items: center; justify-content: space-between }
+.menu-fields { display: grid; grid-template-columns: minmax(0, 1fr) 5.5rem; align-items: end; gap: 0.75rem }
+.menu-fields > :first-child { padding-bottom: 0.45rem; overflow-wrap: anywhere }
+.unused { color: var(--muted-foreground) }
 .in-a-row { grid-template-columns: repeat(auto-fit, minmax(max(8rem, 18%), 1fr)); padding-top: 1.25rem; border-top: 1px solid var(--border) }
 .lead input { height: 3.25rem; font-size: 1.75rem; font-weight: 600 }
 .input input { width: 100%; min-width: 0; appearance: textfield }

@@ -95,3 +95,25 @@ test "the widest name fits wherever it's shown" {
   choose(tab, "Remove")
   expect not tab.overflows_horizontally(css("dialog[open]"))
 }
+
+test "a dish starts off the menu with no least count, and keeps its own two settings" {
+  tab = open_stew()
+  expect not tab.is_checked("On today’s menu") and tab.value("At least, for Stew") == "0"
+  tab.click("On today’s menu")
+  enter(tab, "At least, for Stew", "40")
+  add_dish(tab, "Pie")
+  tab.reload()
+  expect not tab.is_checked("On today’s menu") and tab.value("At least, for Pie") == "0"
+  tab.click(role(:tab, "Stew"))
+  expect tab.is_checked("On today’s menu") and tab.value("At least, for Stew") == "40"
+}
+
+test "a mistyped least count changes nothing" {
+  tab = open_stew()
+  enter(tab, "At least, for Stew", "2")
+  for text in ["", "-1", "1.5", "41"] {
+    enter(tab, "At least, for Stew", text)
+    tab.focus("Cost each")
+    expect tab.value("At least, for Stew") == "2"
+  }
+}

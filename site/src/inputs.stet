@@ -83,12 +83,36 @@ pub view DishFields(dish: Dish) {
         for currency in Currency.all { <option value={currency.name}>{currency.label}</option> }
       </select>
     </label>
+    <MenuFields dish={dish} label="On today’s menu"/>
     if dish.is_sample {
       <small class="muted">
         "This dish began as a sample, with made-up sales. Choose New dish to plan your own."
       </small>
     }
   </section>
+}
+
+pub view MenuFields(dish: Dish, label: Str) {
+  <div class="menu-fields">
+    <label>
+      <input
+        type="checkbox"
+        checked={dish.is_on_menu}
+        on.change={state.set_on_menu(dish.id, checked)}
+      />
+      <span>{label}</span>
+    </label>
+    <Field label="At least" unit="trays" class.unused={not dish.is_on_menu}>
+      <input
+        type="number"
+        min="0"
+        max={max_oven}
+        aria-label="At least, for {dish.name}"
+        value={dish.least_trays}
+        on.change={state.set_least_trays(dish.id, value)}
+      />
+    </Field>
+  </div>
 }
 
 pub view BackupFields(terms: Terms) {

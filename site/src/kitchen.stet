@@ -1,6 +1,6 @@
 // All that the chef enters, and the browser keeps.
 import json { Json }
-import ./advice { OvenSize }
+import ./advice { OvenSize, max_oven }
 import ./history { Diners, History }
 import ./rush { Terms }
 import ./service { Recipe }
@@ -14,6 +14,8 @@ pub table Currency | code: Str | label: Str {
 
 pub Currency is Json
 
+pub type LeastTrays = Int where 0 <= it <= max_oven
+
 pub type Dish {
   pub key id: Int,
   pub name: Text,
@@ -21,6 +23,9 @@ pub type Dish {
   pub past: History,
   // Whether it began with made-up days. Those look like any others, so no edit may clear this.
   pub readonly is_sample: Bool = false,
+  pub is_on_menu: Bool = false,
+  // The least to cook before service. It applies only on the menu.
+  pub least_trays: LeastTrays = 0,
 }
 
 pub Dish is Json

@@ -6,7 +6,7 @@ import time { Date }
 import widgets/toasts
 import ./advice { OvenSize }
 import ./history { Day, Diners, History }
-import ./kitchen { Currency, Kitchen }
+import ./kitchen { Currency, Kitchen, LeastTrays }
 import ./rush { Terms }
 import ./sample { sample_kitchen }
 import ./service { Recipe }
@@ -96,6 +96,14 @@ pub fn remove_dish(id: Int) { @saved.change(it => it.dishes.retain(dish => dish.
 
 pub fn set_recipe(id: Int, recipe: Recipe) {
   @saved.change(it => if edit it.dish(id) is some(dish) { dish.recipe = recipe })
+}
+
+pub fn set_on_menu(id: Int, is_on_menu: Bool) {
+  @saved.change(it => if edit it.dish(id) is some(dish) { dish.is_on_menu = is_on_menu })
+}
+
+pub fn set_least_trays(id: Int, trays: LeastTrays) {
+  @saved.change(it => if edit it.dish(id) is some(dish) { dish.least_trays = trays })
 }
 
 pub fn save_day(id: Int, day: Day, replacing: Day? = none) {
