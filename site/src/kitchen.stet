@@ -59,3 +59,6 @@ pub fn Kitchen.add_dish(
   @dishes.push(Dish { id: @last_id, name, recipe, past, is_sample })
   @last_id
 }
+
+// The dishes that are on today's menu, in the order of the tabs.
+pub fn Kitchen.menu(self) -> List<Dish> { @dishes.filter(dish => dish.is_on_menu) }

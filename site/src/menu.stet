@@ -1,0 +1,82 @@
+// Plans today's menu, whose dishes share one oven.
+import ./advice { Advice, Backup, OvenSize, Plan, advise }
+import ./kitchen { Dish, Kitchen, LeastTrays }
+import ./service { Outlook }
+import ./split { Way, best_split }
+import ./spread { Spread, forecast }
+
+// What a dish does in one of the menu's plans. It has no outlook if it has no past days.
+pub data Part { key id: Int, trays: Size, backup: Backup? = none, outlook: Outlook? = none }
+
+pub fn Part.backup_trays(self) -> Size { @backup?.rule.trays else 0 }
+
+// `parts` is in the order of the tabs.
+pub type MenuPlan { pub readonly oven: OvenSize, pub readonly parts: List<Part> }
+  // The first batches fit the oven together, and so do the backups.
+  claim @parts.sum(part => part.trays) <= @oven
+  claim @parts.sum(part => part.backup_trays()) <= @oven
+
+pub fn MenuPlan.part(self, id: Int) -> Part? { @parts.first_where(part => part.id == id) }
+
+pub fn MenuPlan.trays(self) -> Int { @parts.sum(part => part.trays) }
+
+// The totals are sums of the figures as they're shown, and leave out a dish that has none.
+pub fn MenuPlan.profit(self) -> Int { @parts.sum(part => part.outlook?.profit else 0) }
+
+pub fn MenuPlan.sold(self) -> Int { @parts.sum(part => part.outlook?.sold else 0) }
+
+pub fn MenuPlan.left(self) -> Int { @parts.sum(part => part.outlook?.left else 0) }
+
+// `least_cost` is how much more the split could earn, if there were no least counts.
+pub data Plans { split: MenuPlan, least_cost: Int }
+
+// If the least counts are over what the oven holds, there's no plan.
+pub type Menu = over(trays: Int) | planned(Plans)
+
+pub fn plan_menu(kitchen: Kitchen) -> Menu {
+  entries = entries_of(kitchen)
+  excess = entries.sum(entry => entry.least) - kitchen.oven
+  if excess > 0 { return :over(excess) }
+  split = split_oven(entries, kitchen.oven)
+  unbound = split_oven(entries.map(entry => Entry { ..entry, least: 0 }), kitchen.oven)
+  :planned(Plans { split, least_cost: unbound.profit() - split.profit() })
+}
+
+// A dish that's on the menu. It has no prospect if it has no past days.
+data Entry { id: Int, least: LeastTrays, prospect: Prospect? }
+
+// A dish's likely demand, and what each number of trays would make of it.
+data Prospect { spread: Spread, advice: Advice }
+
+fn entries_of(kitchen: Kitchen) -> List<Entry> {
+  kitchen.menu().map(dish => Entry {
+    id: dish.id,
+    least: dish.least_trays,
+    prospect: prospect_of(dish, kitchen),
+  })
+}
+
+fn prospect_of(dish: Dish, kitchen: Kitchen) -> Prospect? {
+  spread = try forecast(dish.past, kitchen.headcount, kitchen.headcount_leeway)
+  Prospect { spread, advice: advise(spread, dish.recipe, kitchen.oven) }
+}
+
+fn split_oven(entries: [Entry], oven: OvenSize) -> MenuPlan {
+  ways = best_split(entries.map(single_batches), oven) else panic("the least counts fit")
+  var parts = List<Part>()
+  for at, entry in entries {
+    trays = ways[at].trays
+    parts.push(Part { id: entry.id, trays, outlook: entry.prospect?.advice.plans[trays].outlook })
+  }
+
+  MenuPlan { oven, parts }
+}
+
+fn single_batches(entry: Entry) -> List<Way> {
+  prospect = entry.prospect else return [Way { trays: entry.least }]
+  prospect.advice.plans[entry.least..].map(way_for)
+}
+
+fn way_for(plan: Plan) -> Way {
+  Way { trays: plan.trays, profit: plan.outlook.profit, left: plan.outlook.left }
+}

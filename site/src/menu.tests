@@ -1,0 +1,109 @@
+import ./advice { one_batch }
+import ./helpers { Course, fruit, menu_kitchen, pie, soup, spread_of, stew, untried }
+import ./history { Sold }
+import ./service { Money, Recipe }
+
+fn plans_for(kitchen: Kitchen) -> Plans {
+  :planned(plans) = plan_menu(kitchen) else panic("the least counts fit")
+  plans
+}
+
+// Each dish's trays, the total profit, and what the least counts cost.
+fn summary(courses: [Course], oven: OvenSize = 5) -> (List<Int>, Int, Int) {
+  plans = plans_for(menu_kitchen(courses, oven: oven))
+  (plans.split.parts.map(part => Int(part.trays)), plans.split.profit(), plans.least_cost)
+}
+
+test "the dishes share the oven, and needn't fill it" {
+  expect summary([stew, pie]) == ([2, 3], 13_000, 0)
+  expect summary([stew, pie], oven: 10) == ([4, 3], 14_000, 0)
+  expect summary([]) == ([], 0, 0)
+  split = plans_for(menu_kitchen([stew, pie])).split
+  expect (split.sold(), split.left()) == (400, 100)
+}
+
+test "a dish that's off the menu takes no space, whatever its least count" {
+  var kitchen = menu_kitchen([pie.at_least(40), stew])
+  kitchen.dishes[0].is_on_menu = false
+  split = plans_for(kitchen).split
+  expect split.parts.map(part => (part.id, part.trays)) == [(2, 4)] and split.profit() == 7000
+}
+
+test "a tie goes to less waste, then to fewer trays, then to the earliest dish" {
+  expect summary([pie, soup], oven: 3) == ([1, 2], 7000, 0)
+  at_cost = Course { ..soup, recipe: Recipe { ..soup.recipe, price: 1 } }
+  expect summary([at_cost, pie]) == ([0, 3], 7000, 0)
+  expect summary([stew, stew], oven: 3) == ([2, 1], 9000, 0)
+}
+
+test "a least count is kept, even at a loss" {
+  expect summary([stew.at_least(4), pie]) == ([4, 1], 11_000, 2000)
+  expect summary([stew, pie, fruit.at_least(1)]) == ([2, 2, 1], 10_500, 2500)
+}
+
+test "a dish with no past days gets just its least count, and no figures" {
+  expect summary([stew, pie, untried.at_least(1)]) == ([2, 2, 1], 11_500, 1500)
+  expect plans_for(menu_kitchen([untried.at_least(2)])).split.parts == [Part { id: 1, trays: 2 }]
+}
+
+test "least counts may fill the oven, but there's no plan if they exceed it" {
+  expect summary([stew.at_least(4), pie.at_least(1)]) == ([4, 1], 11_000, 2000)
+  expect plan_menu(menu_kitchen([stew.at_least(4), pie.at_least(2)])) == :over(1)
+  expect plan_menu(menu_kitchen([stew.at_least(40), untried.at_least(40)])) == :over(75)
+}
+
+// With portions worth so few cents, splits often tie once they're rounded.
+type Cents = Int where 0 <= it <= 6
+type Few = Int where 0 <= it <= 2
+type Demand = Int where 0 <= it <= 12
+type Sales = List<Demand> where it.size <= 3
+data Drawn { cost: Few, price: Cents, size: Few, sales: Sales, least: Few }
+type DrawnMenu = List<Drawn> where 1 <= it.size <= 3
+type SmallOven = Int where 1 <= it <= 5
+
+fn Drawn.course(self) -> Course {
+  recipe = Recipe { cost: Money.units(@cost), price: Money.units(@price), tray_size: @size + 2 }
+  Course { name: "Dish", recipe, sales: @sales.map(sold => Sold(sold)), least: @least }
+}
+
+// A slow model, from the rule's words. It tries every split, and gives the best one's trays and
+// profit.
+fn slow_split(courses: [Course], oven: Int) -> (List<Int>, Int)? {
+  var splits: List<(Int, Int, Int, List<Int>)> = [(0, 0, 0, [])]
+  for course in courses {
+    var longer = List<(Int, Int, Int, List<Int>)>()
+    for (profit, saved, spare, counts) in splits {
+      for trays in course.least..=oven + spare {
+        if course.sales.is_empty() {
+          if trays == course.least {
+            longer.push((profit, saved, spare - trays, counts + [trays]))
+          }
+
+          continue
+        }
+
+        day = one_batch(spread_of(course.sales), course.recipe, trays).outlook
+        longer.push((profit + day.profit, saved - day.left, spare - trays, counts + [trays]))
+      }
+    }
+
+    splits = longer
+  }
+
+  splits.max().map(best => (best.3, best.0))
+}
+
+test "the split and the least counts' cost are those found by trying every split" (
+  drawn: DrawnMenu,
+  oven: SmallOven,
+) {
+  courses = drawn.map(dish => dish.course())
+  (trays, profit) = slow_split(courses, oven) else {
+    expect plan_menu(menu_kitchen(courses, oven: oven))
+      == :over(courses.sum(course => course.least) - oven)
+    return
+  }
+
+  (_, most) = slow_split(courses.map(course => course.at_least(0)), oven) else panic("none fits")
+  expect summary(courses, oven: oven) == (trays, profit, most - profit)
+}
