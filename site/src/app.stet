@@ -11,6 +11,7 @@ import ./dishes { DishTabs, NewDishButton }
 import ./history_panel { HistoryPanel }
 import ./inputs { DishFields, TodayFields }
 import ./kitchen { Dish }
+import ./menu_sheet { MenuSheet }
 import ./method { Method }
 import ./spread { Spread, forecast }
 import ./state
@@ -35,7 +36,9 @@ view Page() {
     <main>
       if state.open_dish is some(dish) {
         <DishTabs open={dish.id}/>
-        <tabs.Panel id="dishes"><Planner key={dish.id} dish={dish}/></tabs.Panel>
+        <tabs.Panel id="dishes">
+          if state.is_menu_open { <MenuSheet/> } else { <Planner key={dish.id} dish={dish}/> }
+        </tabs.Panel>
       } else {
         <p class="empty">"There’s nothing on the menu. Choose New dish to begin."</p>
       }

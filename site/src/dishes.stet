@@ -1,4 +1,4 @@
-// The tabs that choose a dish, and the controls that add, rename and remove one.
+// The tabs that choose the menu or a dish, and the controls that add, rename and remove a dish.
 import icons { Icon }
 import unicode
 import widgets/dialog
@@ -8,15 +8,22 @@ import ./kitchen { Dish }
 import ./state
 import ./words
 
+type Tab = menu | dish(Int)
+
 pub view DishTabs(open: Int) {
   <tabs.Tabs
     id="dishes"
     aria-label="Dishes"
-    items={state.kitchen.dishes.map(dish => dish.id)}
-    selected={open}
-    on.select={state.open(value)}
+    items={[Tab.menu] + state.kitchen.dishes.map(dish => Tab.dish(dish.id))}
+    selected={if state.is_menu_open { Tab.menu } else { Tab.dish(open) }}
+    on.select={if value is :dish(id) { state.open(id) } else { state.open_menu() }}
   >
-    view label(id) { {state.kitchen.dish(id)?.name else ""} }
+    view label(tab) {
+      match tab {
+        :menu => { <Icon name={icons.clipboard_list}/>"Today’s menu" }
+        :dish(id) => "{state.name(id)}"
+      }
+    }
   </tabs.Tabs>
 }
 

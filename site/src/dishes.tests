@@ -19,7 +19,7 @@ test "each dish has its own recipe and days" {
   add_dish(tab, " Pie ")
   enter(tab, "Price each", "9")
   tab.reload()
-  expect tab.texts(role(:tab)) == ["Stew", "Pie"]
+  expect tab.texts(role(:tab)) == ["Today’s menu", "Stew", "Pie"]
   expect tab.value("Price each") == "9.00" and tab.count(css(".verdict")) == 0
   tab.click(role(:tab, "Stew"))
   expect tab.value("Price each") == "5.00"
@@ -42,7 +42,7 @@ test "a dish can be renamed, but not to nothing" {
   enter(tab, "Name", "  ")
   expect tab.is_disabled("Save")
   enter(tab, "Name", "Goulash")
-  expect tab.texts(role(:tab)) == ["Goulash"]
+  expect tab.texts(role(:tab)) == ["Today’s menu", "Goulash"]
 }
 
 test "removing a dish asks first" {

@@ -1,6 +1,7 @@
 import json
-import test_tabs { BrowserTab, open_blank_tab }
-import ./helpers { history_of }
+import test_tabs { BrowserTab, open_blank_tab, role }
+import ./advice { OvenSize }
+import ./helpers { Course, history_of, menu_kitchen }
 import ./history { Sold }
 import ./kitchen { Dish, Kitchen }
 import ./rush { Terms }
@@ -30,4 +31,13 @@ pub fn open_stew() -> BrowserTab {
 pub fn enter(tab: BrowserTab, field: Str, text: Str) {
   tab.type(field, text)
   tab.press("enter")
+}
+
+pub fn go_to(tab: BrowserTab, name: Str) { tab.click(role(:tab, name)) }
+
+// Opens the sheet, with these dishes on the menu.
+pub fn open_menu(courses: [Course], oven: OvenSize = 5) -> BrowserTab {
+  tab = open_kitchen(menu_kitchen(courses, oven: oven))
+  go_to(tab, "Today’s menu")
+  tab
 }

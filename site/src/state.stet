@@ -7,6 +7,7 @@ import widgets/toasts
 import ./advice { OvenSize }
 import ./history { Day, Diners, History }
 import ./kitchen { Currency, Kitchen, LeastTrays }
+import ./menu { plan_menu }
 import ./rush { Terms }
 import ./sample { sample_kitchen }
 import ./service { Recipe }
@@ -18,9 +19,16 @@ const first_recipe = Recipe { cost: 2.50, price: 6, tray_size: 20 }
 var sample = sample_kitchen(today())
 live saved = storage.slot("kitchen", @sample)
 live open_id = storage.slot("open-dish", 0, area: :session)
+live shows_menu = storage.slot("menu-open", false, area: :session)
 
 pub live kitchen = @saved.value
 pub live open_dish = @kitchen.dish(@open_id.value) else @kitchen.dishes.first()
+pub live is_menu_open = @shows_menu.value
+
+// This is only worked out while the sheet, or one of the menu's dishes, is showing.
+pub live menu = plan_menu(@kitchen)
+
+pub fn name(id: Int) -> Text { @kitchen.dish(id)?.name else "" }
 
 // Each saved text that couldn't be read, and that the chef hasn't discarded.
 pub var unread = List<Text>()
@@ -82,7 +90,12 @@ pub fn set_currency(currency: Currency) { @saved.change(it => it.currency = curr
 
 pub fn set_backup(terms: Terms) { @saved.change(it => it.backup = terms) }
 
-pub fn open(id: Int) { @open_id.set(id) }
+pub fn open(id: Int) {
+  @open_id.set(id)
+  @shows_menu.set(false)
+}
+
+pub fn open_menu() { @shows_menu.set(true) }
 
 pub fn add_dish(name: Str) {
   open(@saved.change(it => it.add_dish(name, first_recipe, History())))

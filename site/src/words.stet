@@ -24,6 +24,10 @@ pub fn days(count: Int) -> Text { count.with_noun("day", "days") }
 
 pub fn minutes(count: Int) -> Text { count.with_noun("minute", "minutes") }
 
+pub fn excess(over: Int) -> Text {
+  "The least counts are {trays(over)} over the oven’s space. Lower one, or take a dish off the menu."
+}
+
 pub fn refusal(reason: Refusal) -> Text {
   match reason {
     :date_taken => "This dish already has a day with that date."

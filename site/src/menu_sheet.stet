@@ -1,0 +1,74 @@
+// Today's menu on one sheet, beside the settings that choose it.
+import icons { Icon }
+import ./inputs { MenuFields, TodayFields }
+import ./menu { MenuPlan, Plans }
+import ./menu_table { MenuTable }
+import ./oven_picture { OvenPicture }
+import ./state
+import ./words { money, tenths }
+
+pub view MenuSheet() {
+  <div class="planner">
+    <div class="settings panel">
+      <TodayFields/>
+      <section class="fields" aria-labelledby="choose">
+        <h2 id="choose">"On the menu"</h2>
+        for dish in state.kitchen.dishes { <MenuFields dish={dish} label={dish.name}/> }
+      </section>
+    </div>
+    <div class="results">
+      if state.kitchen.menu().is_empty() {
+        <section class="panel sheet" aria-label="Today’s menu">
+          <div class="empty">
+            <Icon name={icons.clipboard_list}/>
+            <h2>"Nothing is on today’s menu yet"</h2>
+            <p>"To begin, tick today’s dishes under On the menu. They’ll share the oven."</p>
+          </div>
+        </section>
+      } else {
+        match state.menu {
+          :over(trays) => <section class="panel sheet" aria-label="Today’s menu">
+            <h2>"There’s no plan"</h2>
+            <p class="alert warning" role="status">{words.excess(trays)}</p>
+          </section>
+          :planned(plans) => <Split plans={plans}/>
+        }
+      }
+    </div>
+  </div>
+}
+
+view Split(plans: Plans) {
+  live kitchen = state.kitchen
+
+  <section class="panel sheet" aria-labelledby="sheet">
+    <header>
+      <hgroup>
+        <h2 id="sheet">"Today’s menu"</h2>
+        <p>
+          "An average day with {@kitchen.headcount.with_noun("diner", "diners")}, "
+          "if you cook just one batch."
+        </p>
+      </hgroup>
+    </header>
+    <MenuTable split={plans.split}/>
+    <div class="totals" role="status">
+      <Totals split={plans.split}/>
+      if plans.least_cost > 0 { <p>"The least counts cost {money(plans.least_cost)}."</p> }
+    </div>
+    <OvenPicture split={plans.split}/>
+  </section>
+}
+
+view Totals(split: MenuPlan) {
+  live left_out = split.parts.filter(part => part.outlook is none).map(part => state.name(part.id))
+
+  <dl>
+    <div><dt>"Total profit"</dt><dd>{money(split.profit())}</dd></div>
+    <div><dt>"Portions sold"</dt><dd>{tenths(split.sold())}</dd></div>
+    <div><dt>"Portions left"</dt><dd>{tenths(split.left())}</dd></div>
+  </dl>
+  if not @left_out.is_empty() {
+    <p>"The totals leave out what has no past days: {@left_out.join(", ")}."</p>
+  }
+}

@@ -1,0 +1,128 @@
+import test_tabs { BrowserTab, css, open_tab, role }
+import ./helpers { Course, fruit, pie, soup, stew, untried }
+import ./page_helpers { enter, go_to, open_menu }
+
+with test_tabs
+
+fn rows(tab: BrowserTab) -> List<Text> {
+  tab.texts(css(".menu-table tbody :is(td, th)")).chunks(7).list().map(row => row.join(" | "))
+}
+
+fn trays(tab: BrowserTab) -> List<Text> { tab.texts(css(".menu-table tbody tr > :nth-child(2)")) }
+
+// The profit, the portions sold and left, and any notes.
+fn totals(tab: BrowserTab) -> List<Text> { tab.texts(css(".totals :is(dd, p)")) }
+
+fn toggle(tab: BrowserTab, name: Str) { tab.click(role(:checkbox, name)) }
+
+test "the sheet has each dish's figures, and their totals" {
+  tab = open_menu([stew, pie])
+  expect rows(tab)
+    == ["Stew | 2 | 20 | $60.00 | 20.0 | 0.0 | 50%", "Pie | 3 | 30 | $70.00 | 20.0 | 10.0 | 0%"]
+  expect totals(tab) == ["$130.00", "40.0", "10.0"]
+  expect tab.texts(css(".shelves > *")) == ["A", "A", "B", "B", "B"]
+}
+
+test "a large oven has spaces that stay empty" {
+  tab = open_menu([stew, pie])
+  enter(tab, "Oven space trays", "10")
+  expect trays(tab) == ["4", "3"] and totals(tab)[0] == "$140.00"
+  expect tab.count(css(".shelves b")) == 7 and tab.count(css(".shelves .free")) == 3
+  expect tab.texts(css(".oven li > :last-child"))
+    == ["Stew: 4 trays", "Pie: 3 trays", "Empty: 3 spaces"]
+}
+
+test "a dish that's taken off the menu leaves its space, and an empty menu says how to begin" {
+  tab = open_menu([stew, pie])
+  toggle(tab, "Pie")
+  expect rows(tab) == ["Stew | 4 | 40 | $70.00 | 30.0 | 10.0 | 0%"] and totals(tab)[0] == "$70.00"
+  toggle(tab, "Stew")
+  expect tab.has_text(css(".sheet"), "To begin, tick today’s dishes") and totals(tab) == []
+}
+
+test "ties go to less waste, and then to the earlier tab" {
+  tab = open_menu([pie, soup], oven: 3)
+  expect trays(tab) == ["1", "2"] and totals(tab) == ["$70.00", "30.0", "0.0"]
+  twins = open_menu([stew, Course { ..stew, name: "Twin" }], oven: 3)
+  expect trays(twins) == ["2", "1"] and totals(twins)[0] == "$90.00"
+}
+
+test "least counts have a cost, and leave no plan if they exceed the oven" {
+  tab = open_menu([stew, pie])
+  enter(tab, "At least, for Stew", "4")
+  expect trays(tab) == ["4", "1"]
+  expect totals(tab) == ["$110.00", "40.0", "10.0", "The least counts cost $20.00."]
+  enter(tab, "At least, for Pie", "2")
+  for _ in 0..2 {
+    expect tab.has_text(css(".sheet"), "The least counts are 1 tray over the oven’s space.")
+    expect rows(tab) == [] and totals(tab) == [] and tab.count(css(".oven")) == 0
+    tab.reload()
+  }
+
+  toggle(tab, "Pie")
+  expect trays(tab) == ["4"] and totals(tab) == ["$70.00", "30.0", "10.0"]
+}
+
+test "a least count is cooked at a loss" {
+  tab = open_menu([stew, pie, fruit.at_least(1)])
+  expect trays(tab) == ["2", "2", "1"]
+  expect rows(tab)[2] == "Fruit | 1 | 10 | -$10.00 | 10.0 | 0.0 | 0%"
+  expect totals(tab) == ["$105.00", "45.0", "5.0", "The least counts cost $25.00."]
+}
+
+test "the totals say that they leave out a dish with no past days" {
+  tab = open_menu([stew, pie, untried.at_least(1)])
+  expect trays(tab) == ["2", "2", "1"]
+  expect rows(tab)[2] == "Salad No past days | 1 | 10 | – | – | – | –"
+  expect totals(tab) == [
+    "$115.00",
+    "35.0",
+    "5.0",
+    "The totals leave out what has no past days: Salad.",
+    "The least counts cost $15.00.",
+  ]
+}
+
+test "a long menu is all on the sheet" {
+  tab = open_menu(List.filled(60, stew), oven: 2)
+  expect trays(tab) == ["2"] + List.filled(59, Text("0"))
+}
+
+test "the sheet follows a dish that's removed in another tab" {
+  tab = open_menu([stew, pie])
+  other = open_tab("/")
+  other.click("Rename or remove")
+  other.click(role(:menuitem, "Remove"))
+  other.click("Remove dish")
+  expect rows(tab) == ["Pie | 3 | 30 | $70.00 | 20.0 | 10.0 | 0%"]
+}
+
+// Stew and Pie, just as the page saved them before there was a menu.
+const old_kitchen = `{"headcount":100,"headcount_leeway":0,"oven":5,"currency":"dollars","backup":`
+  + `{"service":100,"count_after":40,"cooking":10,"fee":4.00,"pace_leeway":0},"dishes":[`
+  + `{"id":1,"name":"Stew","recipe":{"cost":2.00,"price":5.00,"tray_size":10},"past":{"days":[`
+  + `{"date":"2020-01-01","diners":100,"sold":20,"sold_out":false},`
+  + `{"date":"2020-01-02","diners":100,"sold":40,"sold_out":false}]},"is_sample":false},`
+  + `{"id":2,"name":"Pie","recipe":{"cost":1.00,"price":5.00,"tray_size":10},"past":{"days":[`
+  + `{"date":"2020-01-01","diners":100,"sold":10,"sold_out":false},`
+  + `{"date":"2020-01-02","diners":100,"sold":30,"sold_out":false}]},"is_sample":false}],`
+  + `"last_id":2}`
+
+test "a kitchen that was saved before there was a menu opens with an empty one" {
+  tab = open_tab("/")
+  tab.store(:local, "kitchen", old_kitchen)
+  tab.reload()
+  expect tab.is_visible("Cook 4 trays") and tab.is_visible("A backup batch is worth $18.00 a day")
+  go_to(tab, "Pie")
+  expect tab.is_visible("Cook 3 trays") and tab.is_visible("A backup batch is worth $3.00 a day")
+  go_to(tab, "Today’s menu")
+  expect tab.is_visible("Nothing is on today’s menu yet")
+  toggle(tab, "Pie")
+  toggle(tab, "Stew")
+  expect trays(tab) == ["2", "3"] and totals(tab) == ["$130.00", "40.0", "10.0"]
+  tab.click("New dish")
+  enter(tab, "Name", "Salad")
+  expect tab.has_text(css(".history"), "Add a day or two")
+  go_to(tab, "Today’s menu")
+  expect trays(tab) == ["2", "3"] and totals(tab) == ["$130.00", "40.0", "10.0"]
+}
