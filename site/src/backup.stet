@@ -7,6 +7,7 @@ import ./rush {
   Lunch, Terms, is_busiest_first, likely_lunches, pace_weight, sold_from, total_weight,
 }
 import ./service { Amount, Recipe, Tally }
+import ./split { Way }
 import ./spread { Spread, chance, is_chance, is_rounded, nearest, rounded }
 
 part proofs/backup
@@ -69,14 +70,50 @@ spec fn gains(plan: Plan, before: Plan) -> Bool {
     or (plan.outlook.profit == before.outlook.profit and plan.outlook.left < before.outlook.left)
 }
 
-fn improved(plan: Plan, lunches: [Lunch], recipe: Recipe, oven: OvenSize, fee: Amount) -> Plan {
+// Gives one plan its best backup of at most `room` trays, if any backup improves on it.
+pub fn with_backup(plan: Plan, spread: Spread, recipe: Recipe, terms: Terms, room: Size) -> Plan {
+  if terms.is_too_late() { return plan }
+  improved(plan, likely_lunches(spread, terms), recipe, room, terms.fee)
+}
+
+// The backups that each of these first batches could have. A larger one is only listed if it beats
+// all the smaller ones. Their figures are those that `with_backup` would give, but come from the
+// search's totals, since serving every lunch for each would be slow.
+pub fn backup_ways(
+  plans: [Plan],
+  spread: Spread,
+  recipe: Recipe,
+  terms: Terms,
+  oven: OvenSize,
+) -> List<Way> {
+  var ways = List<Way>()
+  if terms.is_too_late() { return ways }
+  lunches = likely_lunches(spread, terms)
+  weight = lunches.sum(lunch => lunch.weight)
+  for plan in plans {
+    first = plan.trays * recipe.tray_size
+    sold_alone = lunches.sum(lunch => min(first, lunch.demand) * lunch.weight)
+    for room, choice in best_rules(first, lunches, recipe, oven, terms.fee) {
+      if choice.rule?.trays != room { continue }
+      (profit, unwasted) = choice.score
+      cooked = rounded(10 * (first * weight + choice.cooked), weight)
+      sold = rounded(10 * (sold_alone + choice.cooked + unwasted), weight)
+      ways.push(Way { trays: plan.trays, backup_trays: room, profit, left: cooked - sold })
+    }
+  }
+
+  ways
+}
+
+fn improved(plan: Plan, lunches: [Lunch], recipe: Recipe, room: Size, fee: Amount) -> Plan {
   proved require is_busiest_first(lunches)
   claim improves(result, plan)
-  claim if plan.fits(oven) { result.fits(oven) }
+  claim result == plan or (result.backup is some(backup) and backup.rule.trays <= room)
   claim result == plan or is_followed(result, lunches, recipe, fee)
-  claim if goes_without(plan, lunches, recipe) { has_best_rule(result, lunches, recipe, oven, fee) }
+  claim if goes_without(plan, lunches, recipe) { has_best_rule(result, lunches, recipe, room, fee) }
 
-  rule = best_rule(plan.trays * recipe.tray_size, lunches, recipe, oven, fee) else return plan
+  choices = best_rules(plan.trays * recipe.tray_size, lunches, recipe, room, fee)
+  rule = choices[choices.size - 1].rule else return plan
   backed = follow(rule, plan.trays, lunches, recipe, fee)
   proof profit_is_merit(backed, rule, lunches, recipe, fee)
   if is_better(backed, plan) { backed } else { plan }
@@ -112,15 +149,25 @@ fn follow(rule: Rule, trays: Size, lunches: [Lunch], recipe: Recipe, fee: Amount
   }
 }
 
-// Finds the rule that gains most, if any gains at all. The busiest lunches come first, so lowering
-// the trigger only adds lunches, and one pass with running totals tries every rule. Of rules that
-// earn the same, to the cent, the one that adds the least waste wins.
-fn best_rule(first: Size, lunches: [Lunch], recipe: Recipe, oven: OvenSize, fee: Amount) -> Rule? {
+// For each amount of room, from none up, finds the rule that gains most, if any gains at all. The
+// list ends once more room would be no use. The busiest lunches come first, so lowering the trigger
+// only adds lunches, and one pass with running totals tries every rule. Of rules that earn the
+// same, to the cent, the one that adds the least waste wins.
+fn best_rules(
+  first: Size,
+  lunches: [Lunch],
+  recipe: Recipe,
+  oven: Size,
+  fee: Amount,
+) -> List<Choice> {
   proved require is_busiest_first(lunches)
-  claim if result is some(rule) { rule.trays <= oven }
-  claim is_best(result, first, lunches, recipe, oven, fee)
-  claim result is none
-    or merit(none, first, lunches, recipe, fee) < merit(result, first, lunches, recipe, fee)
+  claim 1 <= result.size <= oven + 1
+  claim every room, choice in result {
+    is_scored(choice, room, first, lunches, recipe, fee)
+      and is_best(choice.rule, first, lunches, recipe, room, fee)
+  }
+
+  claim is_best(result[result.size - 1].rule, first, lunches, recipe, oven, fee)
 
   // A tray that no lunch would touch needn't be tried.
   most_unfed = lunches.map(lunch => lunch.unfed(first)).max() else 0
@@ -129,13 +176,16 @@ fn best_rule(first: Size, lunches: [Lunch], recipe: Recipe, oven: OvenSize, fee:
   earned = lunches.sum(lunch => min(first, lunch.demand) * lunch.weight) * recipe.price.units
     - first * weight * recipe.cost.units
   stakes = Stakes { recipe, fee, weight, earned }
-  var best = Choice { rule: none, score: (rounded(earned, weight), 0) }
+  var best = List.filled(most_trays + 1, Choice { rule: none, score: (rounded(earned, weight), 0) })
   var needed = 0, sold = List.filled(most_trays + 1, 0)
   proof unreached_triggers_tie(most_trays, first, lunches, recipe, fee)
   for at, lunch in lunches {
     invariant sold.size == most_trays + 1 and are_totals(needed, sold, first, lunches[..at], recipe)
-    invariant is_scored(best, most_trays, first, lunches, recipe, fee)
-    invariant is_unbeaten(best.score, at, most_trays, first, lunches, recipe, fee)
+    invariant best.size == most_trays + 1 and gain_with_room(best)
+    invariant every room, choice in best {
+      is_scored(choice, room, first, lunches, recipe, fee)
+        and is_unbeaten(choice.score, at, room, first, lunches, recipe, fee)
+    }
 
     needed += lunch.weight
     add_sales(edit sold, lunch.unfed(first), lunch.weight, recipe.tray_size)
@@ -143,18 +193,19 @@ fn best_rule(first: Size, lunches: [Lunch], recipe: Recipe, oven: OvenSize, fee:
     trigger =
       trigger_between(lunch.counted(first), lunches.get(at + 1)?.counted(first)) else continue
     proof triggers_in_a_gap_tie(at, needed, sold, first, lunches, stakes)
-    best.try_sizes(trigger, needed, sold, stakes)
+    try_sizes(edit best, trigger, needed, sold, stakes)
   }
 
-  proof untried_sizes_lose(best.rule, most_trays, first, lunches, recipe, oven, fee)
-  best.rule
+  proof untried_sizes_lose(best[most_trays].rule, most_trays, first, lunches, recipe, oven, fee)
+  best
 }
 
 // `earned` is what the first batch earns alone, in cents, multiplied by the lunches' `weight`.
 data Stakes { recipe: Recipe, fee: Amount, weight: Int, earned: Int } where weight > 0
 
-// The best rule so far, and its merit.
-data Choice { rule: Rule?, score: (Int, Int) }
+// The best rule so far, and its merit. `cooked` is its backup's portions, multiplied by the weight
+// of the lunches that call for it.
+data Choice { rule: Rule?, score: (Int, Int), cooked: Int = 0 }
 
 // Adds a lunch to what a backup of each number of trays would sell.
 fn add_sales(edit sold: List<Int>, unfed: Int, weight: Size, tray_size: Int) {
@@ -167,24 +218,32 @@ fn add_sales(edit sold: List<Int>, unfed: Int, weight: Size, tray_size: Int) {
 }
 
 // Tries a trigger with each number of trays. `needed` is the weight of the lunches that reach it.
-fn Choice.try_sizes(edit self, trigger: Int, needed: Int, sold: [Int], stakes: Stakes) {
-  claim every trays in 1..sold.size { scored(trays, needed, sold[trays], stakes) <= @score }
-  claim self == old self or (@score > old @score and is_among(self, trigger, needed, sold, stakes))
+fn try_sizes(edit best: List<Choice>, trigger: Int, needed: Int, sold: [Int], stakes: Stakes) {
+  proved require best.size == sold.size and gain_with_room(best)
+  claim best.size == old best.size and gain_with_room(best)
+  claim every room, choice in best {
+    has_tried(choice, (old best)[room], room, trigger, needed, sold, stakes)
+  }
 
   Stakes { recipe, fee, weight, earned } = stakes
-
-  // A rule that's a whole cent behind can't win, and rounding every one would be slow.
-  too_little = (@score.0 - 1) * weight - earned
   for trays in 1..sold.size {
-    invariant every tried in 1..trays { scored(tried, needed, sold[tried], stakes) <= @score }
-    invariant self == old self
-      or (@score > old @score and is_among(self, trigger, needed, sold, stakes))
+    invariant best.size == sold.size and gain_with_room(best[..trays])
+    invariant every room in trays..best.size { best[room] == (old best)[room] }
+    invariant every room in 0..trays {
+      has_tried(best[room], (old best)[room], room, trigger, needed, sold, stakes)
+    }
 
+    // What's best in less room fits here too.
+    if best[trays - 1].score > best[trays].score { best[trays] = best[trays - 1] }
     cooked = trays * recipe.tray_size * needed
     gain = sold[trays] * recipe.price.units - cooked * recipe.cost.units - needed * fee.units
-    if gain <= too_little { continue }
+
+    // A rule that's a whole cent behind can't win, and rounding every one would be slow.
+    if earned + gain <= (best[trays].score.0 - 1) * weight { continue }
     score = (rounded(earned + gain, weight), sold[trays] - cooked)
-    if score > @score { self = Choice { rule: Rule { trigger, trays }, score } }
+    if score > best[trays].score {
+      best[trays] = Choice { rule: Rule { trigger, trays }, score, cooked }
+    }
   }
 }
 

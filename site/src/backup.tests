@@ -54,6 +54,17 @@ test "the second batch has to fit in the oven too" {
   expect best.trays == 2 and best.backup?.rule.trays == 2
 }
 
+test "with less room, a backup is the best of those that fit" {
+  spread = spread_of([20, 40])
+  plan = advise(spread, stew, 5).plans[2]
+  expect [0, 1, 2, 3].map(room => with_backup(plan, spread, stew, steady, room).outlook.profit)
+    == [6000, 7300, 8800, 8800]
+  expect backup_ways([plan], spread, stew, steady, 5) == [
+    Way { trays: 2, backup_trays: 1, profit: 7300 },
+    Way { trays: 2, backup_trays: 2, profit: 8800 },
+  ]
+}
+
 test "the largest takings and the largest loss don't overflow" {
   past = history_of(List.filled(1000, (10_000, true)), diners: 10_000)
   spread = forecast(past, 10_000, 50) else panic("it has days")
@@ -109,8 +120,32 @@ fn slow_totals(lunches: [Lunch], first: Int, rule: Rule, recipe: Recipe, fee: Am
   totals
 }
 
+// For each amount of room, the last way that fits has the figures of the best backup that does.
+fn expect_ways_match(spread: Spread, recipe: Recipe, terms: Terms) {
+  for plan in advise(spread, recipe, 3).plans {
+    ways = backup_ways([plan], spread, recipe, terms, 3)
+    for room in 0..=3 {
+      best = with_backup(plan, spread, recipe, terms, room)
+      if room >= max(1, plan.trays) {
+        expect best == backed(spread, terms, oven: room, recipe: recipe).plans[plan.trays]
+      }
+
+      backup = best.backup else continue
+      (profit, left) = (best.outlook.profit, best.outlook.left)
+      expect ways.last_where(way => way.backup_trays <= room)
+        == Way { trays: plan.trays, backup_trays: backup.rule.trays, profit, left }
+    }
+
+    for way in ways {
+      best = with_backup(plan, spread, recipe, terms, way.backup_trays).outlook
+      expect (way.profit, -way.left) <= (best.profit, -best.left)
+    }
+  }
+}
+
 // Compares each plan's figures with the slow model's, and its rule with every other rule.
 fn expect_best_rules(spread: Spread, recipe: Recipe, terms: Terms) {
+  expect_ways_match(spread, recipe, terms)
   lunches = likely_lunches(spread, terms)
   never_cook = Rule { trigger: 99, trays: 0 }
   for plan in backed(spread, terms, oven: 3, recipe: recipe).plans {

@@ -3,12 +3,10 @@
 // Profit to the cent needn't rise evenly with trays, and a backup's doesn't at all, so handing out
 // a tray at a time could miss the best split. This works back from the last dish instead, and keeps
 // the best split of the dishes so far for every amount of room.
-import ./advice { OvenSize, Rule }
+import ./advice { OvenSize }
 
 // One way to cook a dish. Its profit is in cents, and the portions left are in tenths.
-pub data Way { trays: Size, rule: Rule? = none, profit: Int = 0, left: Int = 0 }
-
-pub fn Way.backup_trays(self) -> Size { @rule?.trays else 0 }
+pub data Way { trays: Size, backup_trays: Size = 0, profit: Int = 0, left: Int = 0 }
 
 // A way for each of the dishes so far.
 type Split { ways: List<Way>, profit: Int }
@@ -42,8 +40,8 @@ fn with_dish(ways: [Way], rest: Splits, oven: OvenSize) -> Splits {
 fn best_within(first: Size, later: Size, ways: [Way], rest: Splits) -> Split? {
   var best: Split? = none
   for way in ways {
-    if way.trays > first or way.backup_trays() > later { continue }
-    others = rest[first - way.trays][later - way.backup_trays()] else continue
+    if way.trays > first or way.backup_trays > later { continue }
+    others = rest[first - way.trays][later - way.backup_trays] else continue
     profit = way.profit + others.profit
 
     // Most are behind on profit, and ranking every one would be slow.
@@ -61,11 +59,11 @@ fn rank(ways: [Way]) -> (Int, Int, Int, Int, List<Size>, Int, List<Size>) {
   (
     ways.sum(way => way.profit),
     -ways.sum(way => way.left),
-    -ways.count(way => way.rule is not none),
+    -ways.count(way => way.backup_trays > 0),
     -ways.sum(way => way.trays),
     ways.map(way => way.trays),
-    -ways.sum(way => way.backup_trays()),
-    ways.map(way => way.backup_trays()),
+    -ways.sum(way => way.backup_trays),
+    ways.map(way => way.backup_trays),
   )
 }
 
@@ -74,7 +72,7 @@ pub spec fn is_possible(split: [Way], dishes: [List<Way>], first: Int, later: In
   split.size == dishes.size
     and (every at, way in split { dishes[at].has(way) })
     and split.sum(way => way.trays) <= first
-    and split.sum(way => way.backup_trays()) <= later
+    and split.sum(way => way.backup_trays) <= later
 }
 
 // More profit comes first, then less waste, fewer backups and fewer trays.
@@ -82,7 +80,7 @@ pub spec fn standing(split: [Way]) -> (Int, Int, Int, Int) {
   (
     split.sum(way => way.profit),
     -split.sum(way => way.left),
-    -split.count(way => way.rule is not none),
+    -split.count(way => way.backup_trays > 0),
     -split.sum(way => way.trays),
   )
 }

@@ -1,13 +1,13 @@
 fn single(trays: Size, profit: Int, left: Int = 0) -> Way { Way { trays, profit, left } }
 
 fn backed(trays: Size, more: Size, profit: Int, left: Int = 0) -> Way {
-  Way { trays, rule: Rule { trigger: 1, trays: more }, profit, left }
+  Way { trays, backup_trays: more, profit, left }
 }
 
 // The trays of each dish's first batch, and of its backup.
 fn trays_for(dishes: List<List<Way>>, oven: OvenSize) -> List<(Int, Int)> {
   split = best_split(dishes, oven) else panic("a split fits")
-  split.map(way => (Int(way.trays), Int(way.backup_trays())))
+  split.map(way => (Int(way.trays), Int(way.backup_trays)))
 }
 
 test "no dishes need no room, and dishes that can't fit have no split" {
@@ -58,11 +58,11 @@ fn demerits(split: [Way]) -> List<Int> {
   for way in split {
     figures[0] -= way.profit
     figures[1] += way.left
-    if way.backup_trays() > 0 { figures[2] += 1 }
+    if way.backup_trays > 0 { figures[2] += 1 }
     figures[3] += way.trays
     figures.push(-way.trays)
-    backups[0] += way.backup_trays()
-    backups.push(-way.backup_trays())
+    backups[0] += way.backup_trays
+    backups.push(-way.backup_trays)
   }
 
   figures + backups
@@ -83,7 +83,7 @@ test "the split is the best of all that fit" (drawn: DrawnDishes, oven: SmallOve
   }
 
   splits.retain(split => split.sum(way => way.trays) <= oven)
-  splits.retain(split => split.sum(way => way.backup_trays()) <= oven)
+  splits.retain(split => split.sum(way => way.backup_trays) <= oven)
   expect best_split(dishes, oven).map(split => demerits(split))
     == splits.map(split => demerits(split)).min()
 }

@@ -1,4 +1,4 @@
-// Why best_rule's one pass finds the best of all rules.
+// Why the one pass of best_rules finds the best of all rules.
 part of backup
 
 // Whether these are the running totals of cooking a backup at each of the lunches.
@@ -22,6 +22,28 @@ spec fn is_among(choice: Choice, trigger: Int, needed: Int, sold: [Int], stakes:
   rule.trigger == trigger
     and 1 <= rule.trays < sold.size
     and choice.score == scored(rule.trays, needed, sold[rule.trays], stakes)
+}
+
+// Whether the choice is the best of the one before, and this trigger's rules that fit the room.
+spec fn has_tried(
+  choice: Choice,
+  before: Choice,
+  room: Int,
+  trigger: Int,
+  needed: Int,
+  sold: [Int],
+  stakes: Stakes,
+) -> Bool {
+  is_new = choice.score > before.score
+    and is_among(choice, trigger, needed, sold, stakes)
+    and (choice.rule?.trays else 0) <= room
+  (choice == before or is_new) and every trays in 1..min(room + 1, sold.size) {
+    scored(trays, needed, sold[trays], stakes) <= choice.score
+  }
+}
+
+spec fn gain_with_room(best: [Choice]) -> Bool {
+  every room in 1..best.size { best[room - 1].score <= best[room].score }
 }
 
 // Whether the choice's score is its merit, and any rule that it has beats going without.
@@ -192,7 +214,7 @@ proof fn untried_sizes_lose(
   first: Size,
   lunches: [Lunch],
   recipe: Recipe,
-  oven: OvenSize,
+  oven: Size,
   fee: Amount,
 ) {
   require total_weight(lunches) > 0
