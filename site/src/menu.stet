@@ -1,7 +1,9 @@
 // Plans today's menu, whose dishes share one oven.
 import ./advice { Advice, Backup, OvenSize, Plan, advise }
+import ./backup { backup_ways, with_backup }
 import ./kitchen { Dish, Kitchen, LeastTrays }
-import ./service { Outlook }
+import ./rush { Terms }
+import ./service { Outlook, Recipe }
 import ./split { Way, best_split }
 import ./spread { Spread, forecast }
 
@@ -27,8 +29,11 @@ pub fn MenuPlan.sold(self) -> Int { @parts.sum(part => part.outlook?.sold else 0
 
 pub fn MenuPlan.left(self) -> Int { @parts.sum(part => part.outlook?.left else 0) }
 
-// `least_cost` is how much more the split could earn, if there were no least counts.
-pub data Plans { split: MenuPlan, least_cost: Int }
+// `least_cost` is how much more the split could earn, if there were no least counts. `backed` is
+// the plan in which any dish may have a backup, and is none unless one does.
+pub data Plans { split: MenuPlan, least_cost: Int, backed: MenuPlan? }
+
+pub fn Plans.backups_worth(self) -> Int { (@backed else @split).profit() - @split.profit() }
 
 // If the least counts are over what the oven holds, there's no plan.
 pub type Menu = over(trays: Int) | planned(Plans)
@@ -39,14 +44,19 @@ pub fn plan_menu(kitchen: Kitchen) -> Menu {
   if excess > 0 { return :over(excess) }
   split = split_oven(entries, kitchen.oven)
   unbound = split_oven(entries.map(entry => Entry { ..entry, least: 0 }), kitchen.oven)
-  :planned(Plans { split, least_cost: unbound.profit() - split.profit() })
+  backed = split_with_backups(entries, kitchen.oven, kitchen.backup)
+  :planned(Plans {
+    split,
+    least_cost: unbound.profit() - split.profit(),
+    backed: if backed.parts.any(part => part.backup is not none) { backed } else { none },
+  })
 }
 
 // A dish that's on the menu. It has no prospect if it has no past days.
 data Entry { id: Int, least: LeastTrays, prospect: Prospect? }
 
 // A dish's likely demand, and what each number of trays would make of it.
-data Prospect { spread: Spread, advice: Advice }
+data Prospect { spread: Spread, recipe: Recipe, advice: Advice }
 
 fn entries_of(kitchen: Kitchen) -> List<Entry> {
   kitchen.menu().map(dish => Entry {
@@ -58,17 +68,21 @@ fn entries_of(kitchen: Kitchen) -> List<Entry> {
 
 fn prospect_of(dish: Dish, kitchen: Kitchen) -> Prospect? {
   spread = try forecast(dish.past, kitchen.headcount, kitchen.headcount_leeway)
-  Prospect { spread, advice: advise(spread, dish.recipe, kitchen.oven) }
+  Prospect { spread, recipe: dish.recipe, advice: advise(spread, dish.recipe, kitchen.oven) }
 }
 
 fn split_oven(entries: [Entry], oven: OvenSize) -> MenuPlan {
   ways = best_split(entries.map(single_batches), oven) else panic("the least counts fit")
   var parts = List<Part>()
-  for at, entry in entries {
-    trays = ways[at].trays
-    parts.push(Part { id: entry.id, trays, outlook: entry.prospect?.advice.plans[trays].outlook })
-  }
+  for at, entry in entries { parts.push(single_part(entry, ways[at].trays)) }
+  MenuPlan { oven, parts }
+}
 
+fn split_with_backups(entries: [Entry], oven: OvenSize, terms: Terms) -> MenuPlan {
+  dishes = entries.map(entry => single_batches(entry) + backups(entry, oven, terms))
+  ways = best_split(dishes, oven) else panic("the least counts fit")
+  var parts = List<Part>()
+  for at, entry in entries { parts.push(backed_part(entry, ways[at], terms)) }
   MenuPlan { oven, parts }
 }
 
@@ -79,4 +93,20 @@ fn single_batches(entry: Entry) -> List<Way> {
 
 fn way_for(plan: Plan) -> Way {
   Way { trays: plan.trays, profit: plan.outlook.profit, left: plan.outlook.left }
+}
+
+fn backups(entry: Entry, oven: OvenSize, terms: Terms) -> List<Way> {
+  Prospect { spread, recipe, advice } = entry.prospect else return []
+  backup_ways(advice.plans[entry.least..], spread, recipe, terms, oven)
+}
+
+fn single_part(entry: Entry, trays: Size) -> Part {
+  Part { id: entry.id, trays, outlook: entry.prospect?.advice.plans[trays].outlook }
+}
+
+fn backed_part(entry: Entry, way: Way, terms: Terms) -> Part {
+  if way.backup_trays == 0 { return single_part(entry, way.trays) }
+  Prospect { spread, recipe, advice } = entry.prospect else panic("a backup needs past days")
+  plan = with_backup(advice.plans[way.trays], spread, recipe, terms, way.backup_trays)
+  Part { id: entry.id, trays: plan.trays, backup: plan.backup, outlook: plan.outlook }
 }

@@ -1,7 +1,9 @@
 import ./advice { one_batch }
+import ./backup { with_backups }
 import ./helpers { Course, fruit, menu_kitchen, pie, soup, spread_of, stew, untried }
 import ./history { Sold }
-import ./service { Money, Recipe }
+import ./service { Money }
+import ./spread { Leeway }
 
 fn plans_for(kitchen: Kitchen) -> Plans {
   :planned(plans) = plan_menu(kitchen) else panic("the least counts fit")
@@ -50,6 +52,53 @@ test "least counts may fill the oven, but there's no plan if they exceed it" {
   expect summary([stew.at_least(4), pie.at_least(1)]) == ([4, 1], 11_000, 2000)
   expect plan_menu(menu_kitchen([stew.at_least(4), pie.at_least(2)])) == :over(1)
   expect plan_menu(menu_kitchen([stew.at_least(40), untried.at_least(40)])) == :over(75)
+}
+
+// Each dish's first batch, backup and profit in the backup plan, and the backups' worth.
+fn backup_summary(kitchen: Kitchen) -> (List<(Int, Int, Int)>, Int)? {
+  plans = plans_for(kitchen)
+  parts = (try plans.backed).parts
+  figures =
+    parts.map(part => (Int(part.trays), Int(part.backup_trays()), part.outlook?.profit else 0))
+  (figures, plans.backups_worth())
+}
+
+test "each dish may have a backup, and pays its own extra cost" {
+  expect backup_summary(menu_kitchen([stew, pie])) == some(([(2, 2, 8800), (2, 1, 7300)], 3100))
+}
+
+test "the backups fit the oven together" {
+  // Pie would earn $65.50 by keeping 2.
+  expect backup_summary(menu_kitchen([stew, pie], oven: 3))
+    == some(([(2, 2, 8800), (1, 1, 5800)], 4600))
+}
+
+test "space that a backup frees goes to another dish" {
+  var kitchen =
+    menu_kitchen([stew, Course { ..soup, recipe: Recipe { ..soup.recipe, price: 1.40 } }])
+  kitchen.backup.fee = 44
+
+  // By itself, Stew would do better with its four trays. Soup earns $4 a tray.
+  expect plans_for(kitchen).split.parts.map(part => part.trays) == [4, 1]
+  expect backup_summary(kitchen) == some(([(2, 2, 6800), (3, 0, 1200)], 600))
+}
+
+test "first batches keep their least counts, and a dish with no past days has no backup" {
+  expect backup_summary(menu_kitchen([stew.at_least(3), untried.at_least(2)]))
+    == some(([(3, 1, 7800), (2, 0, 0)], 1300))
+}
+
+test "a plan that has no backup isn't offered" {
+  var kitchen = menu_kitchen([stew, pie], oven: 3)
+  kitchen.backup =
+    each(Terms { ..kitchen.backup, cooking: 60 }, Terms { ..kitchen.backup, fee: 999 })
+  expect plans_for(kitchen).backed is none and plans_for(kitchen).backups_worth() == 0
+}
+
+test "a backup that only splits the same batch in two isn't offered" {
+  var kitchen = menu_kitchen([soup, soup], oven: 6)
+  kitchen.backup.fee = 0
+  expect plans_for(kitchen).backed is none
 }
 
 // With portions worth so few cents, splits often tie once they're rounded.
@@ -106,4 +155,74 @@ test "the split and the least counts' cost are those found by trying every split
 
   (_, most) = slow_split(courses.map(course => course.at_least(0)), oven) else panic("none fits")
   expect summary(courses, oven: oven) == (trays, profit, most - profit)
+}
+
+// Every part that a dish could have. Each backup is the one that it would have in a smaller oven.
+fn slow_parts(id: Int, course: Course, kitchen: Kitchen) -> List<Part> {
+  if course.sales.is_empty() { return [Part { id, trays: course.least }] }
+  spread = spread_of(course.sales)
+  var parts = List<Part>()
+  for trays in course.least..=kitchen.oven {
+    for room in 0..=kitchen.oven {
+      single = one_batch(spread, course.recipe, trays)
+      plan = with_backup(single, spread, course.recipe, kitchen.backup, room)
+      part = Part { id, trays, backup: plan.backup, outlook: plan.outlook }
+      if not parts.has(part) { parts.push(part) }
+    }
+  }
+
+  parts
+}
+
+// Of two plans, the one whose list is earlier in order wins.
+fn demerits(parts: [Part]) -> List<Int> {
+  totals = [
+    -parts.sum(part => part.outlook?.profit else 0),
+    parts.sum(part => part.outlook?.left else 0),
+    parts.count(part => part.backup is not none),
+    parts.sum(part => part.trays),
+  ]
+  totals + parts.map(part => -part.trays)
+}
+
+test "the backup plan is the best of all that fit" (
+  drawn: DrawnMenu,
+  oven: SmallOven,
+  fee: Few,
+  pace_leeway: Leeway,
+) {
+  courses = drawn.map(dish => dish.course())
+  var kitchen = menu_kitchen(courses, oven: oven)
+  kitchen.backup = Terms { ..kitchen.backup, fee: Money.units(fee), pace_leeway }
+  var all: List<List<Part>> = [[]]
+  for at, course in courses {
+    choices = slow_parts(at + 1, course, kitchen)
+    all = all.flat_map(parts => choices.map(part => parts + [part]))
+    all.retain(parts => parts.sum(part => part.trays) <= oven)
+    all.retain(parts => parts.sum(part => part.backup?.rule.trays else 0) <= oven)
+  }
+
+  best = all.min_by(parts => demerits(parts)) else {
+    expect plan_menu(kitchen) is :over(_)
+    return
+  }
+
+  plans = plans_for(kitchen)
+  parts = (plans.backed else plans.split).parts
+  expect all.has(parts) and demerits(parts) == demerits(best)
+  expect (plans.backed is none) == best.all(part => part.backup is none)
+}
+
+test "a menu of one dish is planned as the dish is by itself" (dish: Drawn, oven: SmallOven) {
+  course = dish.course().at_least(0)
+  if course.sales.is_empty() { return }
+  var kitchen = menu_kitchen([course], oven: oven)
+  kitchen.backup.fee = 0.01
+  spread = spread_of(course.sales)
+  single = advise(spread, course.recipe, oven)
+  backed = with_backups(single, spread, course.recipe, kitchen.backup).best
+  plans = plans_for(kitchen)
+  part = (plans.backed else plans.split).parts[0]
+  expect plans.split.parts[0].outlook == single.best.outlook
+  expect part.trays == backed.trays and plans.backups_worth() == backed.gain_over(single.best)
 }
