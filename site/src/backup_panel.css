@@ -5,6 +5,11 @@ li::before { content: ""; position: absolute; top: -9px; left: 0; width: 15px; h
 /* The backup is in the oven during the second step. */
 li:nth-child(2) { border-top-style: dotted }
 
+article { display: grid; gap: 0.6rem; break-inside: avoid }
+h3 { margin: 0; overflow-wrap: anywhere }
+h3 span { font-weight: 400 }
+.no-backup { display: grid; gap: 0.15rem; padding: 1.25rem 1.5rem; border-radius: 0.9rem; background: var(--paper) }
+
 small { font-weight: 600; letter-spacing: 0.06em; text-transform: uppercase; color: var(--muted-foreground) }
 strong { font-size: 1.2rem }
 

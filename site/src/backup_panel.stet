@@ -1,8 +1,10 @@
 // What a backup batch is worth, and how to run one.
 import ./advice { Advice, Backup, Plan }
 import ./inputs { BackupFields }
+import ./menu { Part, Plans }
 import ./rush { Terms }
 import ./service { Outlook }
+import ./state
 import ./words { money, tenths }
 
 // `single` has the plans without a backup, and `backed` has the same plans with one.
@@ -24,16 +26,7 @@ pub view BackupPanel(single: Advice, backed: Advice, picked: Plan, terms: Terms)
       <Steps first={backed.best.trays} backup={backup} terms={terms}/>
       <Changes before={single.best.outlook} after={backed.best.outlook}/>
     } else {
-      <hgroup>
-        <h2>"A backup batch wouldn’t pay"</h2>
-        <p>
-          if terms.is_too_late() {
-            "It wouldn’t be ready before service ends."
-          } else {
-            "No way of cooking one beats the recommended single batch."
-          }
-        </p>
-      </hgroup>
+      <NoBackup terms={terms} rival="the recommended single batch"/>
     }
     if picked.trays > 0
         and picked.trays != backed.best.trays
@@ -42,6 +35,75 @@ pub view BackupPanel(single: Advice, backed: Advice, picked: Plan, terms: Terms)
     }
     <BackupFields terms={terms}/>
   </section>
+}
+
+// The sheet's panel, which has every dish's part in the menu's backup plan.
+pub view MenuBackups(plans: Plans, terms: Terms) {
+  <section id="backup" class="panel" aria-label="Backup batches">
+    <MenuWorth plans={plans} terms={terms}/>
+    if plans.backed is some(backed) {
+      for part in backed.parts {
+        <article>
+          <h3>
+            {state.name(part.id)}
+            if part.outlook is some(day) {
+              " " <span class="muted">"earns {money(day.profit)}"</span>
+            }
+          </h3>
+          <PartSteps part={part} terms={terms}/>
+        </article>
+      }
+    }
+    <BackupFields terms={terms}/>
+  </section>
+}
+
+view MenuWorth(plans: Plans, terms: Terms) {
+  live worth = plans.backups_worth()
+
+  if plans.backed is none {
+    <NoBackup terms={terms} rival="the menu’s single batches"/>
+  } else {
+    <hgroup>
+      <h2>
+        if @worth > 0 {
+          "Backups are worth {money(@worth)} a day to the whole menu"
+        } else {
+          "Backups earn the whole menu the same, with less waste"
+        }
+      </h2>
+      <p>
+        "That’s on average, after paying for them, if every dish keeps to its steps in this plan."
+      </p>
+    </hgroup>
+  }
+}
+
+view NoBackup(terms: Terms, rival: Str) {
+  <hgroup>
+    <h2>"A backup batch wouldn’t pay"</h2>
+    <p>
+      if terms.is_too_late() {
+        "It wouldn’t be ready before service ends."
+      } else {
+        "No way of cooking one beats {rival}."
+      }
+    </p>
+  </hgroup>
+}
+
+view PartSteps(part: Part, terms: Terms) {
+  if part.backup is some(backup) {
+    <Steps first={part.trays} backup={backup} terms={terms}/>
+  } else {
+    <p class="no-backup">
+      <small>"Before service"</small>
+      <strong>
+        if part.trays == 0 { "Don’t cook it" } else { "Start with {words.trays(part.trays)}" }
+      </strong>
+      <span>"It has no backup in this plan."</span>
+    </p>
+  }
 }
 
 view Steps(first: Int, backup: Backup, terms: Terms) {

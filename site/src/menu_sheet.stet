@@ -1,5 +1,6 @@
 // Today's menu on one sheet, beside the settings that choose it.
 import icons { Icon }
+import ./backup_panel { MenuBackups }
 import ./inputs { MenuFields, TodayFields }
 import ./menu { MenuPlan, Plans }
 import ./menu_table { MenuTable }
@@ -31,7 +32,10 @@ pub view MenuSheet() {
             <h2>"There’s no plan"</h2>
             <p class="alert warning" role="status">{words.excess(trays)}</p>
           </section>
-          :planned(plans) => <Split plans={plans}/>
+          :planned(plans) => {
+            <Split plans={plans}/>
+            <MenuBackups plans={plans} terms={state.kitchen.backup}/>
+          }
         }
       }
     </div>

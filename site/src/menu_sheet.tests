@@ -55,7 +55,7 @@ test "least counts have a cost, and leave no plan if they exceed the oven" {
   enter(tab, "At least, for Pie", "2")
   for _ in 0..2 {
     expect tab.has_text(css(".sheet"), "The least counts are 1 tray over the oven’s space.")
-    expect rows(tab) == [] and totals(tab) == [] and tab.count(css(".oven")) == 0
+    expect rows(tab) == [] and totals(tab) == [] and tab.count(css(".oven, #backup")) == 0
     tab.reload()
   }
 
@@ -81,6 +81,68 @@ test "the totals say that they leave out a dish with no past days" {
     "The totals leave out what has no past days: Salad.",
     "The least counts cost $15.00.",
   ]
+}
+
+// The backups' worth, and then each dish's name and steps.
+fn backups(tab: BrowserTab) -> List<Text> {
+  tab.texts(css("#backup :is(h2, h3, li > *, .no-backup > *):not(small)"))
+}
+
+test "the sheet has the backups' worth, and each dish's steps" {
+  expect backups(open_menu([stew, pie])) == [
+    "Backups are worth $31.00 a day to the whole menu",
+    "Stew earns $88.00",
+    "Start with 2 trays",
+    "Keep 2 more ready to cook.",
+    "Sold 13 or more?",
+    "Then put 2 trays in the oven.",
+    "Serve the backup",
+    "You’ll cook it on 50% of days.",
+    "Pie earns $73.00",
+    "Start with 2 trays",
+    "Keep 1 more ready to cook.",
+    "Sold 9 or more?",
+    "Then put 1 tray in the oven.",
+    "Serve the backup",
+    "You’ll cook it on 50% of days.",
+  ]
+}
+
+test "the backups fit the oven together, and aren't offered if they'd be late" {
+  tab = open_menu([stew, pie], oven: 3)
+  expect trays(tab) == ["2", "1"] and totals(tab)[0] == "$100.00"
+  expect tab.texts(css("#backup :is(h2, h3, li:first-child > :not(small))")) == [
+    "Backups are worth $46.00 a day to the whole menu",
+    "Stew earns $88.00",
+    "Start with 2 trays",
+    "Keep 2 more ready to cook.",
+    "Pie earns $58.00",
+    "Start with 1 tray",
+    "Keep 1 more ready to cook.",
+  ]
+  enter(tab, "Cooking takes min", "60")
+  expect backups(tab) == ["A backup batch wouldn’t pay"]
+  expect tab.is_visible("It wouldn’t be ready before service ends.")
+}
+
+test "a dish that has no backup still has its step in the plan" {
+  expect backups(open_menu([fruit, untried.at_least(1), stew]))[..7] == [
+    "Backups are worth $18.00 a day to the whole menu",
+    "Fruit earns $0.00",
+    "Don’t cook it",
+    "It has no backup in this plan.",
+    "Salad",
+    "Start with 1 tray",
+    "It has no backup in this plan.",
+  ]
+}
+
+test "backups that earn the same are offered for the waste that they save" {
+  tab = open_menu([stew])
+  enter(tab, "Extra cost a batch", "40")
+  expect backups(tab)[0] == "Backups earn the whole menu the same, with less waste"
+  enter(tab, "Extra cost a batch", "41")
+  expect tab.is_visible("No way of cooking one beats the menu’s single batches.")
 }
 
 test "a long menu is all on the sheet" {
