@@ -11,13 +11,14 @@ import ./dishes { DishTabs, NewDishButton }
 import ./history_panel { HistoryPanel }
 import ./inputs { DishFields, TodayFields }
 import ./kitchen { Dish }
+import ./menu { Limits, Menu }
 import ./menu_sheet { MenuSheet }
 import ./method { Method }
 import ./spread { Spread, forecast }
 import ./state
 import ./tray_chart { TrayChart }
 import ./unread { UnreadNotices }
-import ./verdict { Verdict }
+import ./verdict { BareVerdict, Offer, Verdict }
 
 // The page only erases saved text once the chef has confirmed it.
 claim before Storage.set(_, _, value) { value is not none or dialog.confirm returned true }
@@ -51,36 +52,59 @@ view Page() {
 
 view Planner(dish: Dish) {
   live spread = forecast(dish.past, state.kitchen.headcount, state.kitchen.headcount_leeway)
+  live menu: Menu? = if dish.is_on_menu { state.menu } else { none }
 
   <div class="planner">
     <div class="settings panel"><TodayFields/><DishFields dish={dish}/></div>
     <div class="results">
-      if @spread is some(spread) { <Results dish={dish} spread={spread}/> }
+      if @spread is some(spread) {
+        <Results dish={dish} spread={spread} menu={@menu}/>
+      } else if @menu is some(menu) {
+        <BareVerdict dish={dish} menu={menu}/>
+      }
       <HistoryPanel dish={dish}/>
       <Method/>
     </div>
   </div>
 }
 
-view Results(dish: Dish, spread: Spread) {
+view Results(dish: Dish, spread: Spread, menu: Menu?) {
   // The number of trays that the chef is trying. While it's none, the charts follow the advice.
   var trying: Int? = none
 
   live advice = advise(spread, dish.recipe, state.kitchen.oven)
   live backed = with_backups(@advice, spread, dish.recipe, state.kitchen.backup)
-  live picked = @advice.plans.first_where(plan => plan.trays == @trying) else @advice.best
-
-  fn pick(trays: Int) {
-    @trying = if trays == @advice.best.trays { none } else { trays }
+  live limits = menu?.limits_for(dish) else Limits { least: 0, most: @advice.oven }
+  live trays = if menu is none {
+    @advice.best.trays
+  } else {
+    menu?.plans()?.split.part(dish.id)?.trays
   }
 
-  <Verdict dish={dish} spread={spread} advice={@advice} backed={@backed.best}/>
-  <TrayChart advice={@advice} picked={@picked} on.pick={pick(value)}/>
+  // Nothing is recommended while the menu has no plan.
+  live best = @advice.plans.first_where(plan => plan.trays == @trays)
+  live picked =
+    @advice.plans.first_where(plan => plan.trays == @trying) else @best else @advice.plans[0]
+
+  fn pick(trays: Int) {
+    @trying = if trays == @best?.trays { none } else { trays }
+  }
+
+  if @best is some(best) {
+    <Verdict dish={dish} spread={spread} advice={@advice} best={best} room={@limits.most}>
+      if menu is none { <Offer single={best} backed={@backed.best}/> }
+    </Verdict>
+  } else if menu is some(on_menu) {
+    <BareVerdict dish={dish} menu={on_menu}/>
+  }
+  <TrayChart advice={@advice} best={@best} limits={@limits} picked={@picked} on.pick={pick(value)}/>
   <DemandChart
     spread={spread}
     past={dish.past}
     headcount={state.kitchen.headcount}
     cooked={@picked.trays * dish.recipe.tray_size}
   />
-  <BackupPanel single={@advice} backed={@backed} picked={@picked} terms={state.kitchen.backup}/>
+  if menu is none {
+    <BackupPanel single={@advice} backed={@backed} picked={@picked} terms={state.kitchen.backup}/>
+  }
 }

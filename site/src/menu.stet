@@ -22,6 +22,11 @@ pub fn MenuPlan.part(self, id: Int) -> Part? { @parts.first_where(part => part.i
 
 pub fn MenuPlan.trays(self) -> Int { @parts.sum(part => part.trays) }
 
+// The space that the other dishes leave this one before service.
+pub fn MenuPlan.room_for(self, id: Int) -> Int {
+  @oven - @parts.sum(part => if part.id == id { 0 } else { part.trays })
+}
+
 // The totals are sums of the figures as they're shown, and leave out a dish that has none.
 pub fn MenuPlan.profit(self) -> Int { @parts.sum(part => part.outlook?.profit else 0) }
 
@@ -37,6 +42,25 @@ pub fn Plans.backups_worth(self) -> Int { (@backed else @split).profit() - @spli
 
 // If the least counts are over what the oven holds, there's no plan.
 pub type Menu = over(trays: Int) | planned(Plans)
+
+pub fn Menu.plans(self) -> Plans? {
+  if self is :planned(plans) { plans } else { none }
+}
+
+// The counts that a dish's least count and the other dishes' trays leave open to it.
+pub data Limits { least: Int, most: Int }
+
+pub fn Limits.allow(self, trays: Int) -> Bool { @least <= trays <= @most }
+
+pub fn Menu.limits_for(self, dish: Dish) -> Limits {
+  most = match self {
+    // With no plan, the others still need their least counts.
+    :over(trays) => dish.least_trays - trays
+    :planned(plans) => plans.split.room_for(dish.id)
+  }
+
+  Limits { least: dish.least_trays, most }
+}
 
 pub fn plan_menu(kitchen: Kitchen) -> Menu {
   entries = entries_of(kitchen)

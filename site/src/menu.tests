@@ -6,8 +6,7 @@ import ./service { Money }
 import ./spread { Leeway }
 
 fn plans_for(kitchen: Kitchen) -> Plans {
-  :planned(plans) = plan_menu(kitchen) else panic("the least counts fit")
-  plans
+  plan_menu(kitchen).plans() else panic("the least counts fit")
 }
 
 // Each dish's trays, the total profit, and what the least counts cost.

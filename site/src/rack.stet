@@ -4,24 +4,31 @@ import ./spread { Spread }
 // In a larger tray, each dot stands for several portions.
 const max_dots = 48
 
-pub view Rack(spread: Spread, trays: Int, tray_size: Int, oven: Int) {
+// `room` is the space that the menu's other dishes leave.
+pub view Rack(spread: Spread, trays: Int, tray_size: Int, oven: Int, room: Int) {
+  live others = if room < oven { ", and other dishes take {oven - room} more" } else { Text("") }
+
   <figure>
     <div
       class="rack"
       class.crowded={oven > 15}
       role="img"
-      aria-label="{trays} of the oven’s {oven} trays are used"
+      aria-label="{trays} of the oven’s {oven} trays are used{@others}"
     >
       for tray in 0..oven {
         if tray < trays {
           <Tray spread={spread} served_before={tray * tray_size} size={tray_size}/>
         } else {
-          <div class="shelf"></div>
+          <div class="shelf" class.taken={tray >= room}></div>
         }
       }
     </div>
-    if trays > 0 {
-      <figcaption>"Your oven. The fainter a portion, the likelier it’s left over."</figcaption>
+    if trays > 0 or room < oven {
+      <figcaption>
+        "Your oven."
+        if trays > 0 { " The fainter a portion, the likelier it’s left over." }
+        if room < oven { " The plain trays are the other dishes’." }
+      </figcaption>
     }
   </figure>
 }

@@ -11,6 +11,12 @@
 .plan:hover { background: var(--muted) }
 .plan[aria-pressed="true"] { z-index: 1; background: var(--selected) }
 
+.plan.ruled-out, i.ruled-out { background-image: repeating-linear-gradient(135deg, transparent 0 5px, color-mix(in srgb, var(--foreground) 14%, transparent) 5px 7px) }
+.plan.ruled-out .count { color: var(--muted-foreground); text-decoration: line-through }
+.plan.ruled-out .bar { opacity: 0.3 }
+.key { display: flex; align-items: center; gap: 0.5rem; color: var(--muted-foreground); font-size: 0.85rem }
+.key i { flex: none; width: 1.25rem; height: 1.25rem; border: 1px solid var(--border); border-radius: 0.25rem }
+
 .plan .count { display: flex; align-items: end; justify-content: center }
 .count b { flex: none; width: 1.75rem; border-radius: 50%; line-height: 1.75rem; text-align: center }
 .best b { background: var(--primary); color: var(--primary-foreground) }

@@ -1,5 +1,6 @@
 // Charts profit, waste and the chance of selling out for each number of trays.
 import ./advice { Advice, Plan }
+import ./menu { Limits }
 import ./tray_table { TrayTable }
 import ./words { money, tenths }
 
@@ -13,7 +14,8 @@ fn Scale.around(values: [Int]) -> Scale {
 // How far up the row a value is, in percent.
 fn Scale.height_of(self, value: Int) -> F64 { 100.0 * F64(value - @low) / F64(@high - @low) }
 
-pub view TrayChart(advice: Advice, picked: Plan, on.pick: Int) {
+// `best` is the recommendation, if there is one.
+pub view TrayChart(advice: Advice, best: Plan?, limits: Limits, picked: Plan, on.pick: Int) {
   live profit_scale = Scale.around(advice.plans.map(plan => plan.outlook.profit))
   live waste_scale = Scale.around(advice.plans.map(plan => plan.outlook.left))
 
@@ -34,10 +36,11 @@ pub view TrayChart(advice: Advice, picked: Plan, on.pick: Int) {
           day = plan.outlook
           <button
             class="plain plan"
-            class.best={plan.trays == advice.best.trays}
-            class.numbered={keeps_number(plan.trays, [advice.best.trays, picked.trays])}
+            class.best={plan.trays == best?.trays}
+            class.ruled-out={not limits.allow(plan.trays)}
+            class.numbered={keeps_number(plan.trays, [best?.trays else picked.trays, picked.trays])}
             aria-pressed={plan.trays == picked.trays}
-            aria-label="Try {words.trays(plan.trays)}"
+            aria-label="Try {words.trays(plan.trays)}{words.mark(limits, plan.trays)}"
             on.click={on.pick(plan.trays)}
           >
             <span class="count"><b>{plan.trays}</b></span>
@@ -58,11 +61,24 @@ pub view TrayChart(advice: Advice, picked: Plan, on.pick: Int) {
         }
       </div>
     </div>
+    if not (limits.allow(0) and limits.allow(advice.oven)) {
+      <p class="key">
+        <i class="ruled-out"></i>"Ruled out by its least count, or by the other dishes’ trays"
+      </p>
+    }
     <p class="readout" role="status">
-      <strong>{comparison(picked, advice.best)}</strong>
+      <strong>
+        if best is some(plan) {
+          {comparison(picked, plan, limits)}
+        } else {
+          "With no plan, no count is recommended."
+        }
+      </strong>
       <span>{summary(picked)}</span>
     </p>
-    <details><summary>"Show the exact figures"</summary><TrayTable advice={advice}/></details>
+    <details>
+      <summary>"Show the exact figures"</summary><TrayTable advice={advice} limits={limits}/>
+    </details>
   </section>
 }
 
@@ -86,8 +102,13 @@ view Bar(scale: Scale, amount: Int, label: Str, ...span) {
   </span>
 }
 
-fn comparison(plan: Plan, best: Plan) -> Text {
+fn comparison(plan: Plan, best: Plan, limits: Limits) -> Text {
   trays = words.trays(plan.trays)
+  if plan.trays < limits.least { return "Cooking {trays} is ruled out by its least count." }
+  if plan.trays > limits.most {
+    return "Cooking {trays} is ruled out by the other dishes’ trays."
+  }
+
   loss = best.gain_over(plan)
   if plan.trays == best.trays { return "Cooking {trays} is the recommendation." }
   if loss == 0 and plan.outlook.left == best.outlook.left {

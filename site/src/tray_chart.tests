@@ -1,5 +1,6 @@
 import test_tabs { css }
-import ./page_helpers { enter, open_kitchen, open_stew, stew_kitchen }
+import ./helpers { menu_kitchen, pie, stew }
+import ./page_helpers { enter, go_to, open_kitchen, open_stew, stew_kitchen }
 
 with test_tabs
 
@@ -69,4 +70,33 @@ test "a count that ties on waste too isn't said to waste more" {
   enter(tab, "Cost each", "5")
   tab.click("Try 1 tray")
   expect tab.texts(css(".readout strong")) == ["Cooking 1 tray earns and wastes the same as 0."]
+}
+
+test "on the menu, the chart has every count, and marks those that the others' trays rule out" {
+  tab = open_kitchen(menu_kitchen([stew, pie]))
+  expect tab.texts(css(".profit .figure")) == ["$0", "$30", "$60", "$65", "$70", "$50"]
+  expect tab.texts(css(".ruled-out .count")) == ["3", "4", "5"]
+  expect tab.texts(css(".best .count")) == ["2"]
+  expect tab.is_visible("Cooking 2 trays is the recommendation.")
+  tab.click("Try 4 trays (ruled out)")
+  expect tab.is_visible("Cooking 4 trays is ruled out by the other dishes’ trays.")
+  tab.click("Try 1 tray")
+  expect tab.is_visible("Cooking 1 tray earns $30.00 less than 2.")
+  tab.click("Show the exact figures")
+  expect tab.texts(css(".tray-table tbody tr > :first-child"))
+    == ["0", "1", "2", "3 (ruled out)", "4 (ruled out)", "5 (ruled out)"]
+}
+
+test "a least count rules out the counts below it, and an empty space rules out nothing" {
+  tab = open_kitchen(menu_kitchen([stew, pie.at_least(4)], oven: 9))
+  go_to(tab, "Pie")
+  expect tab.texts(css(".ruled-out .count")) == ["0", "1", "2", "3", "6", "7", "8", "9"]
+  tab.click("Try 3 trays (ruled out)")
+  expect tab.is_visible("Cooking 3 trays is ruled out by its least count.")
+}
+
+test "with no plan, every count is ruled out" {
+  tab = open_kitchen(menu_kitchen([stew.at_least(each(4, 40)), pie.at_least(2)]))
+  expect tab.count(css(".plan")) == 6 and tab.count(css(".plan.ruled-out")) == 6
+  expect tab.texts(css(".readout strong")) == ["With no plan, no count is recommended."]
 }

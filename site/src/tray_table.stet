@@ -2,12 +2,13 @@
 import fields
 import extra/data_table { Query, column }
 import ./advice { Advice }
+import ./menu { Limits }
 import ./words { money, tenths }
 
 data Row { trays: Int, cooked: Int, sold: Int, left: Int, missed: Int, chance: Int, profit: Int }
 Row is fields.Fields
 
-pub view TrayTable(advice: Advice) {
+pub view TrayTable(advice: Advice, limits: Limits) {
   // One page holds the largest oven's rows.
   var query = Query { page_size: 50 }
 
@@ -40,6 +41,7 @@ pub view TrayTable(advice: Advice) {
   >
     view cell(row, field) {
       match field {
+        "trays" => "{row.trays}{words.mark(limits, row.trays)}"
         "sold" => "{tenths(row.sold)}"
         "left" => "{tenths(row.left)}"
         "missed" => "{tenths(row.missed)}"

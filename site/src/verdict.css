@@ -9,10 +9,13 @@
   color: #fdf8ec;
 }
 
+.bare { grid-template-columns: minmax(0, 1fr) }
+
 h2 { margin: 0.3rem 0 0.6rem; font-size: clamp(2.5rem, 4.6vw, 3.75rem); line-height: 1.05 }
 .eyebrow { color: #f5c25b; font-weight: 600; letter-spacing: 0.08em; text-transform: uppercase }
 .reason { font-size: 1.05rem }
-.reason, dt { opacity: 0.85 }
+.alone { margin-top: 0.5rem; font-size: 0.85rem }
+.reason, .alone, dt { opacity: 0.85 }
 .alert { margin-top: 1rem; border: 0; background: #f5c25b; color: #2b1f04; font-weight: 500 }
 
 dl {

@@ -2,55 +2,100 @@
 import ./advice { Advice, Plan, one_batch }
 import ./doubt { Doubt, doubt_about }
 import ./kitchen { Dish }
+import ./menu { Menu }
 import ./rack { Rack }
 import ./service { Outlook, Recipe }
 import ./spread { Spread }
 import ./words { money, tenths }
 
-pub view Verdict(dish: Dish, spread: Spread, advice: Advice, backed: Plan) {
-  live trays = advice.best.trays
-  live worth = backed.gain_over(advice.best)
-  live doubt = doubt_about(dish.past)
-
+// `room` is the space that the other dishes leave it, and `children` is any offer of a backup.
+pub view Verdict(
+  dish: Dish,
+  spread: Spread,
+  advice: Advice,
+  best: Plan,
+  room: Int,
+  children: view(),
+) {
   <section class="verdict" aria-label="Recommendation">
-    <div role="status">
-      <p class="eyebrow">{dish.name}</p>
-      <h2>
-        if @trays == 0 { "Don’t cook it" } else { "Cook {words.trays(@trays)}" }
-      </h2>
-      <p class="reason">
-        if @trays > 0 { "That’s {words.portions(@trays * dish.recipe.tray_size)}. " }
-        {reason(spread, dish.recipe, advice)}
-      </p>
-      if @doubt is some(doubt) { <p class="alert warning">{warning(doubt)}</p> }
-    </div>
+    <Headline dish={dish} trays={best.trays} reason={reason(spread, dish.recipe, advice, best)}/>
     <Rack
       spread={spread}
-      trays={@trays}
+      trays={best.trays}
       tray_size={dish.recipe.tray_size}
-      oven={advice.plans.size - 1}
+      oven={advice.oven}
+      room={room}
     />
-    <AverageDay day={advice.best.outlook}/>
-    if backed.backup is not none {
-      <p class="offer">
-        "Can you cook during service? Start with {words.trays(backed.trays)} and keep a backup, "
-        if @worth > 0 {
-          "to earn {money(@worth)} more. "
-        } else {
-          "to earn the same with less waste. "
-        }
-        if backed.outlook.sellout_chance > advice.best.outlook.sellout_chance {
-          "You’d sell out more often, though. "
-        }
-        <a href="#backup">"See how"</a>
-      </p>
+    <AverageDay day={best.outlook}/>
+    children()
+  </section>
+}
+
+// For a dish on the menu that has no figures, because it has no past days or the menu has no plan.
+pub view BareVerdict(dish: Dish, menu: Menu) {
+  <section class="verdict bare" aria-label="Recommendation">
+    match menu {
+      :over(trays) => <Headline dish={dish} trays={none} reason={words.excess(trays)}/>
+      :planned(plans) => <Headline
+        dish={dish}
+        trays={plans.split.part(dish.id)?.trays}
+        reason="With no past days, it gets just its least count, and no backup or figures."
+      />
     }
   </section>
 }
 
-// Says why the recommendation isn't one tray more.
-fn reason(spread: Spread, recipe: Recipe, advice: Advice) -> Text {
-  best = advice.best
+view Headline(dish: Dish, trays: Size?, reason: Str) {
+  live doubt = doubt_about(dish.past)
+
+  <div role="status">
+    <p class="eyebrow">{dish.name}</p>
+    <h2>
+      match trays {
+        none => "There’s no plan"
+        some(0) => "Don’t cook it"
+        some(count) => "Cook {words.trays(count)}"
+      }
+    </h2>
+    <p class="reason">
+      if trays is some(count) and count > 0 {
+        "That’s {words.portions(count * dish.recipe.tray_size)}. "
+      }
+      {reason}
+    </p>
+    if not dish.is_on_menu {
+      <p class="alone">"It’s off today’s menu, so it’s planned by itself, with the whole oven."</p>
+    }
+    if @doubt is some(doubt) { <p class="alert warning">{warning(doubt)}</p> }
+  </div>
+}
+
+pub view Offer(single: Plan, backed: Plan) {
+  live worth = backed.gain_over(single)
+
+  if backed.backup is not none {
+    <p class="offer">
+      "Can you cook during service? Start with {words.trays(backed.trays)} and keep a backup, "
+      if @worth > 0 {
+        "to earn {money(@worth)} more. "
+      } else {
+        "to earn the same with less waste. "
+      }
+      if backed.outlook.sellout_chance > single.outlook.sellout_chance {
+        "You’d sell out more often, though. "
+      }
+      <a href="#backup">"See how"</a>
+    </p>
+  }
+}
+
+// Says why the recommendation isn't the dish's own best count, or else why it isn't one tray more.
+fn reason(spread: Spread, recipe: Recipe, advice: Advice, best: Plan) -> Text {
+  if best.trays > advice.best.trays { return "Its least count holds it above its best count." }
+  if best.trays < advice.best.trays {
+    return "The other dishes take oven space that it could profit from."
+  }
+
   gain = one_batch(spread, recipe, best.trays + 1).gain_over(best)
   if recipe.price <= recipe.cost {
     return "The price is no more than the cost, so no tray can earn anything."

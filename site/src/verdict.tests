@@ -1,8 +1,8 @@
 import test_tabs { BrowserTab, css, open_tab, role }
-import ./helpers { history_from }
+import ./helpers { fruit, history_from, history_of, menu_kitchen, pie, stew, untried }
 import ./history { Diners, Sold }
 import ./kitchen { Kitchen }
-import ./page_helpers { enter, open_kitchen, stew_kitchen }
+import ./page_helpers { enter, go_to, open_kitchen, open_menu, stew_kitchen }
 
 with test_tabs
 
@@ -119,4 +119,76 @@ test "the recommendation warns just when the rule says, and no other panel does"
   tab = open_kitchen(kitchen)
   expect warnings(tab) == expected_warnings(days)
   expect tab.texts(css(".alert")).filter(alert => alert.contains("sold out")) == warnings(tab)
+}
+
+// The count and its reason, on a dish's own tab.
+fn verdict_on(tab: BrowserTab, name: Str) -> List<Text> {
+  go_to(tab, name)
+  tab.texts(css(".verdict :is(h2, .reason, .alone)"))
+}
+
+test "a dish on the menu has the sheet's count, and says if the others take its space" {
+  tab = open_menu([stew, pie])
+  expect verdict_on(tab, "Pie")
+    == ["Cook 3 trays", "That’s 30 portions. Another tray would lose $10.00 on an average day."]
+  expect verdict_on(tab, "Stew") == [
+    "Cook 2 trays",
+    "That’s 20 portions. The other dishes take oven space that it could profit from.",
+  ]
+  expect tab.texts(css(".verdict dd")) == ["$60.00", "20.0", "0.0", "50%"]
+  expect [".tray", ".shelf", ".taken"].map(kind => tab.count(css(kind))) == [2, 3, 3]
+  enter(tab, "Oven space trays", "10")
+  expect verdict_on(tab, "Stew")
+    == ["Cook 4 trays", "That’s 40 portions. Another tray would lose $20.00 on an average day."]
+  expect [".tray", ".shelf", ".taken"].map(kind => tab.count(css(kind))) == [4, 6, 3]
+}
+
+test "a dish that's off the menu says so, and its least count doesn't apply" {
+  tab = open_menu([stew, pie.at_least(5)])
+  go_to(tab, "Pie")
+  tab.click("On today’s menu")
+  expect verdict_on(tab, "Pie") == [
+    "Cook 3 trays",
+    "That’s 30 portions. Another tray would lose $10.00 on an average day.",
+    "It’s off today’s menu, so it’s planned by itself, with the whole oven.",
+  ]
+  expect tab.count(css(".taken, .ruled-out")) == 0
+  expect verdict_on(tab, "Stew")[0] == "Cook 4 trays"
+}
+
+test "a dish says if its least count holds it above its best count" {
+  tab = open_menu([stew, pie, fruit.at_least(1)])
+  expect verdict_on(tab, "Fruit")
+    == ["Cook 1 tray", "That’s 10 portions. Its least count holds it above its best count."]
+  expect figures(tab)[1] == "-$10.00"
+  enter(tab, "At least, for Fruit", "0")
+  expect verdict_on(tab, "Fruit")
+    == ["Don’t cook it", "The price is no more than the cost, so no tray can earn anything."]
+}
+
+test "a dish with no past days is told its least count" {
+  tab = open_menu([stew, untried.at_least(2)])
+  expect verdict_on(tab, "Salad") == [
+    "Cook 2 trays",
+    "That’s 20 portions. With no past days, it gets just its least count, and no backup or figures.",
+  ]
+  expect tab.count(css(".verdict dd")) == 0
+}
+
+test "with no plan, each of the menu's dishes says by how much, and recommends nothing" {
+  tab = open_menu([stew.at_least(4), pie.at_least(2), untried])
+  for name in ["Stew", "Pie", "Salad"] {
+    expect verdict_on(tab, name) == [
+      "There’s no plan",
+      "The least counts are 1 tray over the oven’s space. Lower one, or take a dish off the menu.",
+    ]
+    expect tab.count(css(".verdict dd, .rack, .offer, .best, #backup ol, .alternative")) == 0
+    tab.reload()
+  }
+}
+
+test "the warning stays when the oven is full, and when there's no plan" {
+  var kitchen = menu_kitchen([stew, pie.at_least(each(5, 6))])
+  kitchen.dishes[0].past = history_of(sold_out_at(20, 10))
+  expect warnings(open_kitchen(kitchen)) == warning_that("The most popular day")
 }

@@ -1,6 +1,7 @@
 // How the page writes its figures and its refusals.
 import locale
 import ./history { Refusal, max_days }
+import ./menu { Limits }
 import ./spread { rounded }
 import ./state
 
@@ -23,6 +24,9 @@ pub fn portion_range(low: Int, high: Int) -> Text {
 pub fn days(count: Int) -> Text { count.with_noun("day", "days") }
 
 pub fn minutes(count: Int) -> Text { count.with_noun("minute", "minutes") }
+
+// What follows a count, if the menu rules it out.
+pub fn mark(limits: Limits, count: Int) -> Text { if limits.allow(count) { "" } else { " (ruled out)" } }
 
 pub fn excess(over: Int) -> Text {
   "The least counts are {trays(over)} over the oven’s space. Lower one, or take a dish off the menu."
