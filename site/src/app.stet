@@ -5,7 +5,7 @@ import widgets/toasts
 import widgets/tooltips
 import ./advice { advise }
 import ./backup { with_backups }
-import ./backup_panel { BackupPanel }
+import ./backup_panel { BackupPanel, SharedBackupPanel }
 import ./demand_chart { DemandChart }
 import ./dishes { DishTabs, NewDishButton }
 import ./history_panel { HistoryPanel }
@@ -18,7 +18,7 @@ import ./spread { Spread, forecast }
 import ./state
 import ./tray_chart { TrayChart }
 import ./unread { UnreadNotices }
-import ./verdict { BareVerdict, Offer, Verdict }
+import ./verdict { BareVerdict, MenuOffer, Offer, Verdict }
 
 // The page only erases saved text once the chef has confirmed it.
 claim before Storage.set(_, _, value) { value is not none or dialog.confirm returned true }
@@ -74,11 +74,12 @@ view Results(dish: Dish, spread: Spread, menu: Menu?) {
 
   live advice = advise(spread, dish.recipe, state.kitchen.oven)
   live backed = with_backups(@advice, spread, dish.recipe, state.kitchen.backup)
+  live plans = menu?.plans()
   live limits = menu?.limits_for(dish) else Limits { least: 0, most: @advice.oven }
   live trays = if menu is none {
     @advice.best.trays
   } else {
-    menu?.plans()?.split.part(dish.id)?.trays
+    @plans?.split.part(dish.id)?.trays
   }
 
   // Nothing is recommended while the menu has no plan.
@@ -92,7 +93,11 @@ view Results(dish: Dish, spread: Spread, menu: Menu?) {
 
   if @best is some(best) {
     <Verdict dish={dish} spread={spread} advice={@advice} best={best} room={@limits.most}>
-      if menu is none { <Offer single={best} backed={@backed.best}/> }
+      if @plans is some(plans) {
+        <MenuOffer id={dish.id} plans={plans}/>
+      } else {
+        <Offer single={best} backed={@backed.best}/>
+      }
     </Verdict>
   } else if menu is some(on_menu) {
     <BareVerdict dish={dish} menu={on_menu}/>
@@ -104,7 +109,9 @@ view Results(dish: Dish, spread: Spread, menu: Menu?) {
     headcount={state.kitchen.headcount}
     cooked={@picked.trays * dish.recipe.tray_size}
   />
-  if menu is none {
+  if @plans is some(plans) {
+    <SharedBackupPanel dish={dish} spread={spread} plans={plans} limits={@limits} picked={@picked} terms={state.kitchen.backup}/>
+  } else if menu is none {
     <BackupPanel single={@advice} backed={@backed} picked={@picked} terms={state.kitchen.backup}/>
   }
 }

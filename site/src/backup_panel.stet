@@ -1,9 +1,12 @@
 // What a backup batch is worth, and how to run one.
 import ./advice { Advice, Backup, Plan }
+import ./backup { with_backup }
 import ./inputs { BackupFields }
-import ./menu { Part, Plans }
+import ./kitchen { Dish }
+import ./menu { Limits, Part, Plans }
 import ./rush { Terms }
 import ./service { Outlook }
+import ./spread { Spread }
 import ./state
 import ./words { money, tenths }
 
@@ -32,6 +35,38 @@ pub view BackupPanel(single: Advice, backed: Advice, picked: Plan, terms: Terms)
         and picked.trays != backed.best.trays
         and backed.plans.get(picked.trays) is some(plan) {
       <p class="alternative">{alternative(plan, picked)}</p>
+    }
+    <BackupFields terms={terms}/>
+  </section>
+}
+
+// The same for a dish on the menu, which has its part in the menu's backup plan.
+pub view SharedBackupPanel(
+  dish: Dish,
+  spread: Spread,
+  plans: Plans,
+  limits: Limits,
+  picked: Plan,
+  terms: Terms,
+) {
+  live plan = plans.backed else plans.split
+
+  // Another start has to fit beside the other dishes in both plans, and so does its backup.
+  live is_open = limits.allow(picked.trays) and picked.trays <= @plan.room_for(dish.id)
+  live other = with_backup(picked, spread, dish.recipe, terms, @plan.backup_room_for(dish.id))
+
+  <section id="backup" class="panel" aria-label="Backup batch">
+    <MenuWorth plans={plans} terms={terms}/>
+    if plans.backed?.part(dish.id) is some(part) {
+      <PartSteps part={part} terms={terms}/>
+      if part.outlook is some(after)
+          and plans.split.part(dish.id)?.outlook is some(before)
+          and after != before {
+        <Changes before={before} after={after}/>
+      }
+    }
+    if picked.trays > 0 and picked.trays != @plan.part(dish.id)?.trays and @is_open {
+      <p class="alternative">{alternative(@other, picked)}</p>
     }
     <BackupFields terms={terms}/>
   </section>

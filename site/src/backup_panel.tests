@@ -1,6 +1,8 @@
 import test_tabs { BrowserTab, css }
+import ./helpers { Course, menu_kitchen, pie, soup, stew }
 import ./kitchen { Kitchen }
-import ./page_helpers { enter, open_kitchen, stew_kitchen }
+import ./page_helpers { enter, go_to, open_kitchen, stew_kitchen }
+import ./service { Recipe }
 
 with test_tabs
 
@@ -118,4 +120,67 @@ test "a backup that earns the same is offered for the waste that it saves" {
   expect tab.texts(css("#backup h2")) == ["A backup batch earns the same, with less waste"]
   expect tab.has_text(css(".offer"), "keep a backup, to earn the same with less waste.")
   expect tab.texts(css("#backup .after")) == ["$70.00", "30.0", "0.0", "0%"]
+}
+
+test "a dish on the menu has its part in the backup plan, whose worth is the whole menu's" {
+  tab = open_kitchen(menu_kitchen([stew, pie], oven: 3))
+  go_to(tab, "Pie")
+  expect tab.texts(css("#backup :is(h2, li strong, li span)")) == [
+    "Backups are worth $46.00 a day to the whole menu",
+    "Start with 1 tray",
+    "Keep 1 more ready to cook.",
+    "Sold 8 or more?",
+    "Then put 1 tray in the oven.",
+    "Serve the backup",
+    "You’ll cook it on 50% of days.",
+  ]
+  expect tab.texts(css("#backup .after")) == ["$58.00", "15.0", "0.0", "50%"]
+  expect tab.texts(css("#backup .before"))
+    == ["$40.00", "10.0", "0.0", "50%"].map(it => "{it} with one batch")
+  expect tab.has_text(
+    css(".offer"),
+    "start with 1 tray and keep a backup. That plan earns the whole menu $46.00 more. See how",
+  )
+  enter(tab, "Cooking takes min", "60")
+  expect tab.is_visible("A backup batch wouldn’t pay") and tab.count(css(".offer, #backup ol")) == 0
+}
+
+test "a dish with no backup is told if the backup plan gives it more space" {
+  thin_soup = Course { ..soup, recipe: Recipe { ..soup.recipe, price: 1.40 } }
+  tab = open_kitchen(menu_kitchen([thin_soup, stew]))
+  expect tab.is_visible("Cook 1 tray")
+  expect tab.texts(css(".no-backup :not(small)"))
+    == ["Start with 3 trays", "It has no backup in this plan."]
+  expect tab.has_text(
+    css(".offer"),
+    "start with 3 trays and keep no backup. That plan earns the whole menu $26.00 more.",
+  )
+  expect tab.texts(css("#backup .after"))[0] == "$12.00"
+
+  // Stew's own count doesn't fit beside those three trays, so it's no other way to start.
+  go_to(tab, "Stew")
+  expect tab.is_visible("Cook 4 trays") and tab.count(css(".alternative")) == 0
+}
+
+test "on the menu, a backup is only priced for a count that's open, in the room that's left" {
+  dear_pie = Course { ..pie, recipe: Recipe { ..pie.recipe, price: 7.80 } }
+  tab = open_kitchen(menu_kitchen([Course { ..stew, sales: [90] }, dear_pie], oven: 3))
+
+  // By itself Stew would cook 3 more, but the third space earns it $30, and Pie's backup $32.
+  tab.click("Try 1 tray")
+  expect tab.has_text(css(".alternative"), "a backup adds $56.00: cook 2 more")
+  tab.click("Try 3 trays (ruled out)")
+  expect tab.count(css(".alternative")) == 0
+  tab.click("Try 1 tray")
+  enter(tab, "At least, for Stew", "2")
+  expect tab.count(css(".alternative")) == 0
+}
+
+test "the menu's offer says if this dish would sell out more often" {
+  tab = open_kitchen(
+    menu_kitchen([stew, Course { ..stew, name: "Hash", sales: [21, 40] }], oven: 10)
+  )
+  expect not tab.has_text(css(".offer"), "sell out more often")
+  go_to(tab, "Hash")
+  expect tab.has_text(css(".offer"), "This dish would sell out more often, though.")
 }

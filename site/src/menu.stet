@@ -22,9 +22,13 @@ pub fn MenuPlan.part(self, id: Int) -> Part? { @parts.first_where(part => part.i
 
 pub fn MenuPlan.trays(self) -> Int { @parts.sum(part => part.trays) }
 
-// The space that the other dishes leave this one before service.
+// The space that the other dishes leave this one, before service and then for a backup.
 pub fn MenuPlan.room_for(self, id: Int) -> Int {
   @oven - @parts.sum(part => if part.id == id { 0 } else { part.trays })
+}
+
+pub fn MenuPlan.backup_room_for(self, id: Int) -> Size {
+  @oven - @parts.sum(part => if part.id == id { 0 } else { part.backup_trays() })
 }
 
 // The totals are sums of the figures as they're shown, and leave out a dish that has none.

@@ -2,7 +2,7 @@
 import ./advice { Advice, Plan, one_batch }
 import ./doubt { Doubt, doubt_about }
 import ./kitchen { Dish }
-import ./menu { Menu }
+import ./menu { Menu, Plans }
 import ./rack { Rack }
 import ./service { Outlook, Recipe }
 import ./spread { Spread }
@@ -87,6 +87,25 @@ pub view Offer(single: Plan, backed: Plan) {
       <a href="#backup">"See how"</a>
     </p>
   }
+}
+
+pub view MenuOffer(id: Int, plans: Plans) {
+  live worth = plans.backups_worth()
+
+  part = plans.backed?.part(id) else return
+  <p class="offer">
+    "Can you cook during service? In the menu’s backup plan, start with {words.trays(part.trays)} "
+    if part.backup is none { "and keep no backup. " } else { "and keep a backup. " }
+    if @worth > 0 {
+      "That plan earns the whole menu {money(@worth)} more. "
+    } else {
+      "That plan earns the whole menu the same, with less waste. "
+    }
+    if part.outlook is some(after) and plans.split.part(id)?.outlook is some(before) and after.sellout_chance > before.sellout_chance {
+      "This dish would sell out more often, though. "
+    }
+    <a href="#backup">"See how"</a>
+  </p>
 }
 
 // Says why the recommendation isn't the dish's own best count, or else why it isn't one tray more.
