@@ -76,11 +76,7 @@ view Results(dish: Dish, spread: Spread, menu: Menu?) {
   live backed = with_backups(@advice, spread, dish.recipe, state.kitchen.backup)
   live plans = menu?.plans()
   live limits = menu?.limits_for(dish) else Limits { least: 0, most: @advice.oven }
-  live trays = if menu is none {
-    @advice.best.trays
-  } else {
-    @plans?.split.part(dish.id)?.trays
-  }
+  live trays = if menu is none { @advice.best.trays } else { @plans?.split.part(dish.id)?.trays }
 
   // Nothing is recommended while the menu has no plan.
   live best = @advice.plans.first_where(plan => plan.trays == @trays)
@@ -110,7 +106,14 @@ view Results(dish: Dish, spread: Spread, menu: Menu?) {
     cooked={@picked.trays * dish.recipe.tray_size}
   />
   if @plans is some(plans) {
-    <SharedBackupPanel dish={dish} spread={spread} plans={plans} limits={@limits} picked={@picked} terms={state.kitchen.backup}/>
+    <SharedBackupPanel
+      dish={dish}
+      spread={spread}
+      plans={plans}
+      limits={@limits}
+      picked={@picked}
+      terms={state.kitchen.backup}
+    />
   } else if menu is none {
     <BackupPanel single={@advice} backed={@backed} picked={@picked} terms={state.kitchen.backup}/>
   }

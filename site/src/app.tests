@@ -79,6 +79,7 @@ test "a kitchen in the first saved layout still opens" {
   tab.store(:local, "kitchen", `{"headcount":100,"last_id":1,"dishes":[` + dish + "]}")
   tab.reload()
   expect tab.is_visible("Cook 4 trays") and tab.has_text(css(".settings"), "made-up sales")
+  expect tab.value("Oven space trays") == "10" and not tab.is_checked("On today’s menu")
 }
 
 test "the page says so if it can't read what was saved" {
@@ -163,12 +164,15 @@ test "whatever a tooltip says, the keyboard can bring it up too" {
 }
 
 // These figures were worked out by a separate program, which tried every count and every rule.
+// They're for each dish by itself, so it's taken off the menu.
 test "a sample's figures take in the leeway, the sold-out days and the pace" {
   tab = open_tab("/")
+  enter(tab, "Oven space trays", "10")
   figures = css(
     ".verdict h2, .verdict dl > :first-child dd, #backup h2, #backup li:not(:last-child) strong"
   )
   tab.click(role(:tab, "Spinach lasagne"))
+  tab.click("On today’s menu")
   expect tab.texts(figures) == [
     "Cook 7 trays",
     "$264.07",
@@ -177,6 +181,7 @@ test "a sample's figures take in the leeway, the sold-out days and the pace" {
     "Sold 33 or more?",
   ]
   tab.click(role(:tab, "Fish tacos"))
+  tab.click("On today’s menu")
   expect tab.texts(figures) == [
     "Cook 5 trays",
     "$459.90",

@@ -145,6 +145,22 @@ test "backups that earn the same are offered for the waste that they save" {
   expect tab.is_visible("No way of cooking one beats the menu’s single batches.")
 }
 
+test "on a first visit, the three samples share an oven of 18" {
+  tab = open_tab("/")
+  go_to(tab, "Today’s menu")
+  expect trays(tab) == ["7", "6", "5"] and totals(tab)[0] == "$1,131.75"
+  expect tab.texts(css(".menu-table .name"))
+    == ["Chicken curry Sample", "Spinach lasagne Sample", "Fish tacos Sample Sold-out warning"]
+  enter(tab, "Oven space trays", "10")
+  expect trays(tab) == ["5", "0", "5"] and totals(tab)[0] == "$821.31"
+  go_to(tab, "Spinach lasagne")
+  expect tab.texts(css(".verdict :is(h2, .reason)"))
+    == ["Don’t cook it", "The other dishes take oven space that it could profit from."]
+  enter(tab, "At least, for Spinach lasagne", "2")
+  go_to(tab, "Today’s menu")
+  expect trays(tab) == ["4", "2", "4"] and totals(tab)[0] == "$797.11"
+}
+
 test "a long menu is all on the sheet" {
   tab = open_menu(List.filled(60, stew), oven: 2)
   expect trays(tab) == ["2"] + List.filled(59, Text("0"))

@@ -25,6 +25,11 @@ pub view Method() {
         "You decide from one count of sales, which can mislead you, so a backup is sometimes wasted "
         "and sometimes missed. Diners who find the counter empty don’t wait for it."
       </p>
+      <p>
+        <strong>"The menu. "</strong>
+        "Its dishes get their least counts, and the split of the oven that earns most in all. Their "
+        "backups have to fit together too. A diner who misses one dish doesn’t switch to another."
+      </p>
       <p>"All that you enter stays in this browser."</p>
     </div>
   </details>

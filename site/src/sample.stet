@@ -29,11 +29,12 @@ pub fn sample_kitchen(today: Date) -> Kitchen {
     ("Spinach lasagne", Recipe { cost: 1.60, price: 5.75, tray_size: 12 }, lasagne),
     ("Fish tacos", Recipe { cost: 3.90, price: 7.25, tray_size: 30 }, tacos),
   ]
-  var kitchen = Kitchen {}
+  var kitchen = Kitchen { oven: 18 }
   for (name, recipe, sales) in menu {
     _ = kitchen.add_dish(name, recipe, weekdays_before(today, sales), is_sample: true)
   }
 
+  for edit dish in kitchen.dishes { dish.is_on_menu = true }
   kitchen
 }
 
