@@ -71,3 +71,12 @@ dialog > h2 + p { margin-top: 0.5rem }
   .page { padding: 1rem 0.75rem 3rem }
   .panel { gap: 1rem; padding: 1rem }
 }
+
+/* The menu's sheet prints by itself, without controls. */
+@media print {
+  html:has(.sheet) { background: none }
+  .page:has(.sheet) { display: block; padding: 0 }
+  .page:has(.sheet) :is(.masthead, .unread, [role="tablist"], .settings, .fields, .toasts) { display: none }
+  .planner:has(.sheet) { display: block; margin: 0 }
+  .planner:has(.sheet) .panel { padding: 0; border: 0 }
+}

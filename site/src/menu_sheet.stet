@@ -43,18 +43,13 @@ pub view MenuSheet() {
 }
 
 view Split(plans: Plans) {
-  live kitchen = state.kitchen
+  live diners = state.kitchen.headcount.with_noun("diner", "diners")
 
   <section class="panel sheet" aria-labelledby="sheet">
-    <header>
-      <hgroup>
-        <h2 id="sheet">"Today’s menu"</h2>
-        <p>
-          "An average day with {@kitchen.headcount.with_noun("diner", "diners")}, "
-          "if you cook just one batch."
-        </p>
-      </hgroup>
-    </header>
+    <hgroup>
+      <h2 id="sheet">"Today’s menu"</h2>
+      <p>"An average day with {@diners}, if you cook just one batch of each dish."</p>
+    </hgroup>
     <MenuTable split={plans.split}/>
     <div class="totals" role="status">
       <Totals split={plans.split}/>

@@ -1,6 +1,7 @@
 import test_tabs { BrowserTab, css, open_tab, role }
 import ./helpers { Course, fruit, pie, soup, stew, untried }
 import ./page_helpers { enter, go_to, open_menu }
+import ./service { Recipe }
 
 with test_tabs
 
@@ -203,4 +204,32 @@ test "a kitchen that was saved before there was a menu opens with an empty one" 
   expect tab.has_text(css(".history"), "Add a day or two")
   go_to(tab, "Today’s menu")
   expect trays(tab) == ["2", "3"] and totals(tab) == ["$130.00", "40.0", "10.0"]
+}
+
+test "the sheet fits a phone, even with the widest names and figures" {
+  caviar = Course {
+    name: "W".repeat(60),
+    recipe: Recipe { cost: 1000, price: 999, tray_size: 500 },
+    sales: [100],
+    least: 20,
+  }
+
+  tab = open_menu([caviar, Course { ..untried, name: "M".repeat(60) }, stew], oven: 40)
+  for width in [340, 700, 1000] {
+    tab.resize(width, 700)
+    for part in ["html", ".settings", ".sheet", ".menu-table", ".totals", ".oven", "#backup"] {
+      expect not tab.overflows_horizontally(css(part))
+    }
+  }
+}
+
+test "the sheet prints without controls" {
+  tab = open_menu([stew, pie])
+  tab.store(:local, "kitchen.unread", "\{")
+  controls = css("button, input, select, a, summary")
+  expect tab.is_visible(controls) and tab.is_visible(css(".unread"))
+  tab.set_printing(true)
+  expect not tab.is_visible(controls)
+  expect trays(tab) == ["2", "3"] and totals(tab)[0] == "$130.00"
+  expect tab.texts(css(".shelves b")).size == 5 and tab.texts(css("#backup ol")).size == 2
 }
