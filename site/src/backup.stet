@@ -93,7 +93,7 @@ pub fn backup_ways(
   for plan in plans {
     first = plan.trays * recipe.tray_size
     sold_alone = lunches.sum(lunch => min(first, lunch.demand) * lunch.weight)
-    for room, choice in best_rules(first, lunches, recipe, oven, terms.fee) {
+    for room, choice in best_rules(first, lunches, recipe, 0, oven, terms.fee) {
       if choice.rule?.trays != room { continue }
       (profit, unwasted) = choice.score
       cooked = rounded(10 * (first * weight + choice.cooked), weight)
@@ -112,8 +112,8 @@ fn improved(plan: Plan, lunches: [Lunch], recipe: Recipe, room: Size, fee: Amoun
   claim result == plan or is_followed(result, lunches, recipe, fee)
   claim if goes_without(plan, lunches, recipe) { has_best_rule(result, lunches, recipe, room, fee) }
 
-  choices = best_rules(plan.trays * recipe.tray_size, lunches, recipe, room, fee)
-  rule = choices[choices.size - 1].rule else return plan
+  first = plan.trays * recipe.tray_size
+  rule = best_rules(first, lunches, recipe, room, room, fee)[0].rule else return plan
   backed = follow(rule, plan.trays, lunches, recipe, fee)
   proof profit_is_merit(backed, rule, lunches, recipe, fee)
   if is_better(backed, plan) { backed } else { plan }
@@ -149,22 +149,23 @@ fn follow(rule: Rule, trays: Size, lunches: [Lunch], recipe: Recipe, fee: Amount
   }
 }
 
-// For each amount of room, from none up, finds the rule that gains most, if any gains at all. The
-// list ends once more room would be no use. The busiest lunches come first, so lowering the trigger
-// only adds lunches, and one pass with running totals tries every rule. Of rules that earn the
-// same, to the cent, the one that adds the least waste wins.
+// For each amount of room from `least_room` up, finds the rule that gains most, if any gains at
+// all. The list ends at the oven's size, or once more room would be no use. The busiest lunches
+// come first, so lowering the trigger only adds lunches, and one pass with running totals tries
+// every rule. Of rules that earn the same, to the cent, the one that adds the least waste wins.
 fn best_rules(
   first: Size,
   lunches: [Lunch],
   recipe: Recipe,
+  least_room: Size,
   oven: Size,
   fee: Amount,
 ) -> List<Choice> {
-  proved require is_busiest_first(lunches)
-  claim 1 <= result.size <= oven + 1
-  claim every room, choice in result {
-    is_scored(choice, room, first, lunches, recipe, fee)
-      and is_best(choice.rule, first, lunches, recipe, room, fee)
+  proved require is_busiest_first(lunches) and least_room <= oven
+  claim 1 <= result.size <= oven - least_room + 1
+  claim every extra, choice in result {
+    is_scored(choice, least_room + extra, first, lunches, recipe, fee)
+      and is_best(choice.rule, first, lunches, recipe, least_room + extra, fee)
   }
 
   claim is_best(result[result.size - 1].rule, first, lunches, recipe, oven, fee)
@@ -172,19 +173,27 @@ fn best_rules(
   // A tray that no lunch would touch needn't be tried.
   most_unfed = lunches.map(lunch => lunch.unfed(first)).max() else 0
   most_trays = min(oven, most_unfed.ceil_div(recipe.tray_size))
+  least = min(least_room, most_trays)
   weight = lunches.sum(lunch => lunch.weight)
   earned = lunches.sum(lunch => min(first, lunch.demand) * lunch.weight) * recipe.price.units
     - first * weight * recipe.cost.units
   stakes = Stakes { recipe, fee, weight, earned }
-  var best = List.filled(most_trays + 1, Choice { rule: none, score: (rounded(earned, weight), 0) })
+  without = Choice {
+    rule: none,
+    score: (rounded(earned, weight), 0),
+    cooked: 0,
+    too_little: earned - weight,
+  }
+
+  var best = List.filled(most_trays + 1, without)
   var needed = 0, sold = List.filled(most_trays + 1, 0)
   proof unreached_triggers_tie(most_trays, first, lunches, recipe, fee)
   for at, lunch in lunches {
     invariant sold.size == most_trays + 1 and are_totals(needed, sold, first, lunches[..at], recipe)
-    invariant best.size == most_trays + 1 and gain_with_room(best)
-    invariant every room, choice in best {
-      is_scored(choice, room, first, lunches, recipe, fee)
-        and is_unbeaten(choice.score, at, room, first, lunches, recipe, fee)
+    invariant best.size == most_trays + 1 and are_ranked(best, least, weight)
+    invariant every room in least..best.size {
+      is_scored(best[room], room, first, lunches, recipe, fee)
+        and is_unbeaten(best[room].score, at, room, first, lunches, recipe, fee)
     }
 
     needed += lunch.weight
@@ -193,19 +202,19 @@ fn best_rules(
     trigger =
       trigger_between(lunch.counted(first), lunches.get(at + 1)?.counted(first)) else continue
     proof triggers_in_a_gap_tie(at, needed, sold, first, lunches, stakes)
-    try_sizes(edit best, trigger, needed, sold, stakes)
+    try_sizes(edit best, least, trigger, needed, sold, stakes)
   }
 
   proof untried_sizes_lose(best[most_trays].rule, most_trays, first, lunches, recipe, oven, fee)
-  best
+  best[least..]
 }
 
 // `earned` is what the first batch earns alone, in cents, multiplied by the lunches' `weight`.
 data Stakes { recipe: Recipe, fee: Amount, weight: Int, earned: Int } where weight > 0
 
-// The best rule so far, and its merit. `cooked` is its backup's portions, multiplied by the weight
-// of the lunches that call for it.
-data Choice { rule: Rule?, score: (Int, Int), cooked: Int = 0 }
+// The best rule so far, and its merit. `cooked` is its backup's portions, and a rule that earns no
+// more than `too_little` is a cent behind it. In both, each lunch is multiplied by its weight.
+data Choice { rule: Rule?, score: (Int, Int), cooked: Int, too_little: Int }
 
 // Adds a lunch to what a backup of each number of trays would sell.
 fn add_sales(edit sold: List<Int>, unfed: Int, weight: Size, tray_size: Int) {
@@ -217,32 +226,52 @@ fn add_sales(edit sold: List<Int>, unfed: Int, weight: Size, tray_size: Int) {
   for trays in 1..sold.size { sold[trays] += min(unfed, trays * tray_size) * weight }
 }
 
-// Tries a trigger with each number of trays. `needed` is the weight of the lunches that reach it.
-fn try_sizes(edit best: List<Choice>, trigger: Int, needed: Int, sold: [Int], stakes: Stakes) {
-  proved require best.size == sold.size and gain_with_room(best)
-  claim best.size == old best.size and gain_with_room(best)
-  claim every room, choice in best {
-    has_tried(choice, (old best)[room], room, trigger, needed, sold, stakes)
+// Tries a trigger with each number of trays. `needed` is the weight of the lunches that reach it,
+// and `best` has a choice for each amount of room, of which those from `least` up are wanted.
+fn try_sizes(
+  edit best: List<Choice>,
+  least: Size,
+  trigger: Int,
+  needed: Int,
+  sold: [Int],
+  stakes: Stakes,
+) {
+  proved require least < best.size and best.size == sold.size
+  proved require are_ranked(best, least, stakes.weight)
+  claim best.size == old best.size and are_ranked(best, least, stakes.weight)
+  claim every room in least..best.size {
+    has_tried(best[room], (old best)[room], room, trigger, needed, sold, stakes)
   }
 
+  // These sums can be too large for JavaScript's fast numbers, so the loop does as few as it can.
   Stakes { recipe, fee, weight, earned } = stakes
+  tray_cost = recipe.tray_size * needed * recipe.cost.units
+  var net_cost = needed * fee.units - earned
   for trays in 1..sold.size {
-    invariant best.size == sold.size and gain_with_room(best[..trays])
-    invariant every room in trays..best.size { best[room] == (old best)[room] }
-    invariant every room in 0..trays {
-      has_tried(best[room], (old best)[room], room, trigger, needed, sold, stakes)
+    invariant net_cost == needed * fee.units - earned + (trays - 1) * tray_cost
+    invariant best.size == sold.size and are_ranked(best[..max(trays, least + 1)], least, weight)
+    invariant every room in max(trays, least + 1)..best.size { best[room] == (old best)[room] }
+    invariant every room in least..max(trays, least + 1) {
+      has_tried(best[room], (old best)[room], min(room, trays - 1), trigger, needed, sold, stakes)
     }
 
     // What's best in less room fits here too.
-    if best[trays - 1].score > best[trays].score { best[trays] = best[trays - 1] }
-    cooked = trays * recipe.tray_size * needed
-    gain = sold[trays] * recipe.price.units - cooked * recipe.cost.units - needed * fee.units
+    room = max(trays, least)
+    if room > least and best[room - 1].score > best[room].score { best[room] = best[room - 1] }
+    net_cost += tray_cost
+    profit = sold[trays] * recipe.price.units - net_cost
 
     // A rule that's a whole cent behind can't win, and rounding every one would be slow.
-    if earned + gain <= (best[trays].score.0 - 1) * weight { continue }
-    score = (rounded(earned + gain, weight), sold[trays] - cooked)
-    if score > best[trays].score {
-      best[trays] = Choice { rule: Rule { trigger, trays }, score, cooked }
+    if profit <= best[room].too_little { continue }
+    cooked = trays * recipe.tray_size * needed
+    score = (rounded(profit, weight), sold[trays] - cooked)
+    if score > best[room].score {
+      best[room] = Choice {
+        rule: Rule { trigger, trays },
+        score,
+        cooked,
+        too_little: profit - weight,
+      }
     }
   }
 }

@@ -42,8 +42,12 @@ spec fn has_tried(
   }
 }
 
-spec fn gain_with_room(best: [Choice]) -> Bool {
-  every room in 1..best.size { best[room - 1].score <= best[room].score }
+// Whether more room never has a worse choice, and each choice's `too_little` is a cent behind it.
+spec fn are_ranked(best: [Choice], least: Size, weight: Int) -> Bool {
+  (every room in least + 1..best.size { best[room - 1].score <= best[room].score })
+    and every room in least..best.size {
+      best[room].score.0 == nearest(best[room].too_little + weight, weight)
+    }
 }
 
 // Whether the choice's score is its merit, and any rule that it has beats going without.
