@@ -120,6 +120,24 @@ test "the largest kitchen gets a recommendation" {
   expect tab.is_visible("Cook 9 trays") and tab.has_text(css("#backup"), "is worth")
 }
 
+test "a menu of eight of the largest dishes gets a plan" {
+  set_time_limit(240s)
+
+  var kitchen = largest_kitchen()
+  caviar = kitchen.dishes[0]
+  for _ in 1..8 {
+    _ = kitchen.add_dish(caviar.name, caviar.recipe, caviar.past)
+  }
+
+  for edit dish in kitchen.dishes { dish.is_on_menu = true }
+
+  // Each tray earns less than the one before, so equal dishes get equal shares.
+  tab = open_kitchen(kitchen)
+  tab.click(role(:tab, "Today’s menu"))
+  expect tab.texts(css(".oven li > :last-child")) == List.filled(8, Text("Caviar: 5 trays"))
+  expect tab.texts(css("#backup li:first-child span")).size == 8
+}
+
 test "clicking and typing at random breaks nothing" {
   set_time_limit(120s)
 
