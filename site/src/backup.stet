@@ -72,8 +72,31 @@ spec fn gains(plan: Plan, before: Plan) -> Bool {
 
 // Gives one plan its best backup of at most `room` trays, if any backup improves on it.
 pub fn with_backup(plan: Plan, spread: Spread, recipe: Recipe, terms: Terms, room: Size) -> Plan {
+  spec is_in_time = terms.count_after + terms.cooking < terms.service
+  claim improves(result, plan)
+  claim result == plan or (result.backup is some(backup) and backup.rule.trays <= room)
+  claim result == plan
+    or (is_in_time and is_followed(result, likely_lunches(spread, terms), recipe, terms.fee))
+  claim if is_priced(plan, spread, recipe) and is_in_time {
+    has_best_rule(result, likely_lunches(spread, terms), recipe, room, terms.fee)
+  }
+
+  // So it earns all that `backup_ways` said it would.
+  claim every way: Way {
+    if is_priced(plan, spread, recipe)
+        and way.trays == plan.trays
+        and way.backup_trays == room
+        and can_be_earned(way, spread, recipe, terms) {
+      way.profit <= result.outlook.profit
+    }
+  }
+
   if terms.is_too_late() { return plan }
-  improved(plan, likely_lunches(spread, terms), recipe, room, terms.fee)
+  lunches = likely_lunches(spread, terms)
+  backed = improved(plan, lunches, recipe, room, terms.fee)
+  proof lunches_price_it_alike(plan, spread, lunches, recipe)
+  proof best_rule_earns_most(backed, lunches, recipe, room, terms.fee)
+  backed
 }
 
 // The backups that each of these first batches could have. A larger one is only listed if it beats
@@ -86,19 +109,30 @@ pub fn backup_ways(
   terms: Terms,
   oven: OvenSize,
 ) -> List<Way> {
+  claim are_backups_for(result, plans, spread, recipe, terms)
+
   var ways = List<Way>()
   if terms.is_too_late() { return ways }
   lunches = likely_lunches(spread, terms)
   weight = lunches.sum(lunch => lunch.weight)
   for plan in plans {
+    invariant are_backups_for(ways, plans, spread, recipe, terms)
+
     first = plan.trays * recipe.tray_size
     sold_alone = lunches.sum(lunch => min(first, lunch.demand) * lunch.weight)
     for room, choice in best_rules(first, lunches, recipe, 0, oven, terms.fee) {
-      if choice.rule?.trays != room { continue }
+      invariant are_backups_for(ways, plans, spread, recipe, terms)
+
+      rule = choice.rule else continue
+      if rule.trays != room { continue }
       (profit, unwasted) = choice.score
       cooked = rounded(10 * (first * weight + choice.cooked), weight)
       sold = rounded(10 * (sold_alone + choice.cooked + unwasted), weight)
-      ways.push(Way { trays: plan.trays, backup_trays: room, profit, left: cooked - sold })
+      way = Way { trays: plan.trays, backup_trays: room, profit, left: cooked - sold }
+      proof an_empty_backup_loses(rule.trigger, first, lunches, recipe, terms.fee)
+      prove merit(rule, first, lunches, recipe, terms.fee).0 == profit
+      prove can_be_earned(way, spread, recipe, terms)
+      ways.push(way)
     }
   }
 
@@ -178,6 +212,7 @@ fn best_rules(
   earned = lunches.sum(lunch => min(first, lunch.demand) * lunch.weight) * recipe.price.units
     - first * weight * recipe.cost.units
   stakes = Stakes { recipe, fee, weight, earned }
+  prove weight == total_weight(lunches) and earned == earned_alone(first, lunches, recipe)
   without = Choice {
     rule: none,
     score: (rounded(earned, weight), 0),
@@ -203,6 +238,12 @@ fn best_rules(
       trigger_between(lunch.counted(first), lunches.get(at + 1)?.counted(first)) else continue
     proof triggers_in_a_gap_tie(at, needed, sold, first, lunches, stakes)
     try_sizes(edit best, least, trigger, needed, sold, stakes)
+  }
+
+  prove every room in least..best.size {
+    is_best(best[room].rule, first, lunches, recipe, room, fee)
+  } by {
+    untried_sizes_lose(best[room].rule, room, first, lunches, recipe, room, fee)
   }
 
   proof untried_sizes_lose(best[most_trays].rule, most_trays, first, lunches, recipe, oven, fee)
@@ -332,6 +373,29 @@ spec fn is_followed(plan: Plan, lunches: [Lunch], recipe: Recipe, fee: Amount) -
     and is_rounded(day.missed, 10 * (total_demand(lunches) - sold), weight)
     and is_chance(day.sellout_chance, sellouts(lunches, first, trigger, more), weight)
     and is_chance(backup.chance, needed, weight)
+}
+
+pub spec fn are_backups_for(
+  ways: [Way],
+  plans: [Plan],
+  spread: Spread,
+  recipe: Recipe,
+  terms: Terms,
+) -> Bool {
+  every way in ways {
+    way.backup_trays > 0
+      and (any plan in plans { plan.trays == way.trays })
+      and can_be_earned(way, spread, recipe, terms)
+  }
+}
+
+// Whether some rule, with the way's first batch and the size of its backup, has the way's profit.
+pub spec fn can_be_earned(way: Way, spread: Spread, recipe: Recipe, terms: Terms) -> Bool {
+  first = way.trays * recipe.tray_size
+  terms.count_after + terms.cooking < terms.service and any rule: Rule {
+    rule.trays == way.backup_trays
+      and merit(rule, first, likely_lunches(spread, terms), recipe, terms.fee).0 == way.profit
+  }
 }
 
 spec fn has_best_rule(

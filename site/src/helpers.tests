@@ -36,20 +36,32 @@ pub data Course { name: Text, recipe: Recipe, sales: List<Sold>, least: LeastTra
 pub fn Course.at_least(self, least: LeastTrays) -> Course { Course { ..self, least } }
 
 // With 1, 2, 3 and 4 trays, this earns $30, $60, $65 and $70.
-pub const stew =
-  Course { name: "Stew", recipe: Recipe { cost: 2, price: 5, tray_size: 10 }, sales: [20, 40] }
+pub const stew = Course {
+  name: "Stew",
+  recipe: Recipe { cost: 2, price: 5, tray_size: 10 },
+  sales: [20, 40],
+}
 
 // This earns $40, $55, $70 and $60.
-pub const pie =
-  Course { name: "Pie", recipe: Recipe { cost: 1, price: 5, tray_size: 10 }, sales: [10, 30] }
+pub const pie = Course {
+  name: "Pie",
+  recipe: Recipe { cost: 1, price: 5, tray_size: 10 },
+  sales: [10, 30],
+}
 
 // This earns $15, $30, $45 and $35.
-pub const soup =
-  Course { name: "Soup", recipe: Recipe { cost: 1, price: 2.50, tray_size: 10 }, sales: [30] }
+pub const soup = Course {
+  name: "Soup",
+  recipe: Recipe { cost: 1, price: 2.50, tray_size: 10 },
+  sales: [30],
+}
 
 // This loses $10 a tray.
-pub const fruit =
-  Course { name: "Fruit", recipe: Recipe { cost: 1, price: 0, tray_size: 10 }, sales: [10] }
+pub const fruit = Course {
+  name: "Fruit",
+  recipe: Recipe { cost: 1, price: 0, tray_size: 10 },
+  sales: [10],
+}
 
 pub const untried = Course { ..stew, name: "Salad", sales: [] }
 

@@ -1,11 +1,13 @@
 // Plans today's menu, whose dishes share one oven.
-import ./advice { Advice, Backup, OvenSize, Plan, advise }
-import ./backup { backup_ways, with_backup }
+import ./advice { Advice, Backup, OvenSize, advise, is_priced }
+import ./backup { backup_ways, can_be_earned, with_backup }
 import ./kitchen { Dish, Kitchen, LeastTrays }
 import ./rush { Terms }
 import ./service { Outlook, Recipe }
-import ./split { Way, best_split }
+import ./split { Way, best_split, is_possible, standing }
 import ./spread { Spread, forecast }
+
+part proofs/menu
 
 // What a dish does in one of the menu's plans. It has no outlook if it has no past days.
 pub data Part { key id: Int, trays: Size, backup: Backup? = none, outlook: Outlook? = none }
@@ -67,6 +69,23 @@ pub fn Menu.limits_for(self, dish: Dish) -> Limits {
 }
 
 pub fn plan_menu(kitchen: Kitchen) -> Menu {
+  spec dishes = entries_of(kitchen)
+  spec least = kitchen.menu().sum(dish => dish.least_trays)
+  claim if least > kitchen.oven {
+    result == :over(least - kitchen.oven)
+  } else {
+    result is :planned(_)
+  }
+
+  claim if result is :planned(plans) { is_best(plans.split, dishes, kitchen.oven) }
+
+  // Backups are only offered if there is one, and they never leave the chef worse off.
+  claim if result is :planned(plans) and plans.backed is some(backed) {
+    is_kept_to(backed, dishes, kitchen.oven)
+      and (any part in backed.parts { part.backup is not none })
+      and total_profit(backed.parts) >= total_profit(plans.split.parts)
+  }
+
   entries = entries_of(kitchen)
   excess = entries.sum(entry => entry.least) - kitchen.oven
   if excess > 0 { return :over(excess) }
@@ -84,9 +103,17 @@ pub fn plan_menu(kitchen: Kitchen) -> Menu {
 data Entry { id: Int, least: LeastTrays, prospect: Prospect? }
 
 // A dish's likely demand, and what each number of trays would make of it.
-data Prospect { spread: Spread, recipe: Recipe, advice: Advice }
+type Prospect { spread: Spread, recipe: Recipe, advice: Advice }
+  claim every plan in @advice.plans { is_priced(plan, @spread, @recipe) }
 
 fn entries_of(kitchen: Kitchen) -> List<Entry> {
+  spec dishes = kitchen.dishes.filter(dish => dish.is_on_menu)
+  claim result.size == dishes.size and every at, entry in result {
+    entry.id == dishes[at].id
+      and entry.least == dishes[at].least_trays
+      and entry.prospect == prospect_of(dishes[at], kitchen)
+  }
+
   kitchen.menu().map(dish => Entry {
     id: dish.id,
     least: dish.least_trays,
@@ -95,46 +122,166 @@ fn entries_of(kitchen: Kitchen) -> List<Entry> {
 }
 
 fn prospect_of(dish: Dish, kitchen: Kitchen) -> Prospect? {
+  claim (result is none) == dish.past.days.is_empty()
+  claim if result is some(prospect) {
+    prospect.spread == forecast(dish.past, kitchen.headcount, kitchen.headcount_leeway)
+      and prospect.recipe == dish.recipe
+      and prospect.advice == advise(prospect.spread, dish.recipe, kitchen.oven)
+      and prospect.advice.oven == kitchen.oven
+  }
+
   spread = try forecast(dish.past, kitchen.headcount, kitchen.headcount_leeway)
   Prospect { spread, recipe: dish.recipe, advice: advise(spread, dish.recipe, kitchen.oven) }
 }
 
 fn split_oven(entries: [Entry], oven: OvenSize) -> MenuPlan {
-  ways = best_split(entries.map(single_batches), oven) else panic("the least counts fit")
+  claim is_best(result, entries, oven)
+
+  dishes = entries.map(single_batches)
+  ways = best_split(dishes, oven) else panic("the least counts fit")
   var parts = List<Part>()
-  for at, entry in entries { parts.push(single_part(entry, ways[at].trays)) }
+  for at, entry in entries {
+    invariant parts.map(way_of) == ways[..at]
+    invariant are_single_batches(parts, entries[..at])
+
+    parts.push(single_part(entry, ways[at].trays))
+  }
+
+  prove every other: List<Part> {
+    if are_single_batches(other, entries) and other.sum(part => part.trays) <= oven {
+      merit(other) <= merit(parts)
+    }
+  } by {
+    if are_single_batches(other, entries) and other.sum(part => part.trays) <= oven {
+      splits_are_possible(other, entries, dishes, oven)
+      merit_is_standing(other)
+      merit_is_standing(parts)
+    }
+  }
+
   MenuPlan { oven, parts }
 }
 
 fn split_with_backups(entries: [Entry], oven: OvenSize, terms: Terms) -> MenuPlan {
-  dishes = entries.map(entry => single_batches(entry) + backups(entry, oven, terms))
+  claim is_kept_to(result, entries, oven)
+  claim every other: List<Part> {
+    if are_single_batches(other, entries) and other.sum(part => part.trays) <= oven {
+      total_profit(other) <= total_profit(result.parts)
+    }
+  }
+
+  dishes = entries.map(entry => all_ways(entry, oven, terms))
   ways = best_split(dishes, oven) else panic("the least counts fit")
   var parts = List<Part>()
-  for at, entry in entries { parts.push(backed_part(entry, ways[at], terms)) }
+  for at, entry in entries {
+    invariant parts.size == at and every done, part in parts { keeps_to(part, entries[done]) }
+    invariant parts.sum(part => part.trays) == ways[..at].sum(way => way.trays)
+    invariant parts.sum(part => part.backup_trays()) <= ways[..at].sum(way => way.backup_trays)
+    invariant total_profit(parts) >= ways[..at].sum(way => way.profit)
+
+    parts.push(part_for(entry, ways[at], terms))
+  }
+
+  prove every other: List<Part> {
+    if are_single_batches(other, entries) and other.sum(part => part.trays) <= oven {
+      total_profit(other) <= total_profit(parts)
+    }
+  } by {
+    if are_single_batches(other, entries) and other.sum(part => part.trays) <= oven {
+      splits_are_possible(other, entries, dishes, oven)
+      merit_is_standing(other)
+    }
+  }
+
   MenuPlan { oven, parts }
 }
 
 fn single_batches(entry: Entry) -> List<Way> {
+  claim every way in result { is_single_way(way, entry) }
+  claim has_single_batches(result, entry)
+
   prospect = entry.prospect else return [Way { trays: entry.least }]
-  prospect.advice.plans[entry.least..].map(way_for)
+  prospect.advice.plans[entry.least..].map(plan => {
+    Way { trays: plan.trays, profit: plan.outlook.profit, left: plan.outlook.left }
+  })
 }
 
-fn way_for(plan: Plan) -> Way {
-  Way { trays: plan.trays, profit: plan.outlook.profit, left: plan.outlook.left }
-}
+fn all_ways(entry: Entry, oven: OvenSize, terms: Terms) -> List<Way> {
+  claim every way in result {
+    is_single_way(way, entry) or is_backup_way(way, entry, terms)
+  }
 
-fn backups(entry: Entry, oven: OvenSize, terms: Terms) -> List<Way> {
-  Prospect { spread, recipe, advice } = entry.prospect else return []
-  backup_ways(advice.plans[entry.least..], spread, recipe, terms, oven)
+  claim has_single_batches(result, entry)
+
+  singles = single_batches(entry)
+  Prospect { spread, recipe, advice } = entry.prospect else return singles
+  singles + backup_ways(advice.plans[entry.least..], spread, recipe, terms, oven)
 }
 
 fn single_part(entry: Entry, trays: Size) -> Part {
   Part { id: entry.id, trays, outlook: entry.prospect?.advice.plans[trays].outlook }
 }
 
-fn backed_part(entry: Entry, way: Way, terms: Terms) -> Part {
+fn part_for(entry: Entry, way: Way, terms: Terms) -> Part {
+  proved require is_single_way(way, entry) or is_backup_way(way, entry, terms)
+  claim keeps_to(result, entry) and result.trays == way.trays
+  claim result.backup_trays() <= way.backup_trays and (result.outlook?.profit else 0) >= way.profit
+
   if way.backup_trays == 0 { return single_part(entry, way.trays) }
   Prospect { spread, recipe, advice } = entry.prospect else panic("a backup needs past days")
   plan = with_backup(advice.plans[way.trays], spread, recipe, terms, way.backup_trays)
   Part { id: entry.id, trays: plan.trays, backup: plan.backup, outlook: plan.outlook }
+}
+
+// The rest says what a plan has to be.
+
+// A dish gets at least its least count. With no past days it gets just that, and nothing else.
+spec fn keeps_to(part: Part, entry: Entry) -> Bool {
+  part.id == entry.id
+    and if entry.prospect is none {
+      part.trays == entry.least and part.backup is none and part.outlook is none
+    } else {
+      part.trays >= entry.least and part.outlook is not none
+    }
+}
+
+spec fn is_kept_to(plan: MenuPlan, entries: [Entry], oven: Int) -> Bool {
+  plan.oven == oven
+    and plan.parts.size == entries.size
+    and every at, part in plan.parts { keeps_to(part, entries[at]) }
+}
+
+// Whether the dish has one batch, and the figures that its own chart gives that count.
+spec fn is_single_batch(part: Part, entry: Entry) -> Bool {
+  keeps_to(part, entry)
+    and part.backup is none
+    and if entry.prospect is some(prospect) {
+      part.outlook == prospect.advice.plans.get(part.trays)?.outlook
+    }
+}
+
+spec fn are_single_batches(parts: [Part], entries: [Entry]) -> Bool {
+  parts.size == entries.size and every at, part in parts { is_single_batch(part, entries[at]) }
+}
+
+spec fn total_profit(parts: [Part]) -> Int { parts.sum(part => part.outlook?.profit else 0) }
+
+// More profit comes first, then less waste, fewer trays, and more for the earliest dish that
+// differs.
+spec fn merit(parts: [Part]) -> (Int, Int, Int, List<Size>) {
+  (
+    total_profit(parts),
+    -parts.sum(part => part.outlook?.left else 0),
+    -parts.sum(part => part.trays),
+    parts.map(part => part.trays),
+  )
+}
+
+// Whether it's a split that keeps the least counts, and no other that fits has more merit.
+spec fn is_best(split: MenuPlan, entries: [Entry], oven: Int) -> Bool {
+  split.oven == oven and are_single_batches(split.parts, entries) and every other: List<Part> {
+    if are_single_batches(other, entries) and other.sum(part => part.trays) <= oven {
+      merit(other) <= merit(split.parts)
+    }
+  }
 }

@@ -16,7 +16,9 @@ pub view OvenPicture(split: MenuPlan) {
     <figcaption>
       <ul>
         for at, part in split.parts {
-          <li><Tray position={at}/><span>"{state.name(part.id)}: {words.trays(part.trays)}"</span></li>
+          <li>
+            <Tray position={at}/><span>"{state.name(part.id)}: {words.trays(part.trays)}"</span>
+          </li>
         }
         if @used < split.oven {
           <li>

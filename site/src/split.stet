@@ -5,6 +5,8 @@
 // the best split of the dishes so far for every amount of room.
 import ./advice { OvenSize }
 
+part proofs/split
+
 // One way to cook a dish. Its profit is in cents, and the portions left are in tenths.
 pub data Way { trays: Size, backup_trays: Size = 0, profit: Int = 0, left: Int = 0 }
 
@@ -24,13 +26,18 @@ pub fn best_split(dishes: [List<Way>], oven: OvenSize) -> List<Way>? {
   for at, ways in reverse dishes {
     invariant are_best_splits(splits, dishes[at..], oven)
 
-    splits = with_dish(ways, splits, oven)
+    longer = with_dish(ways, splits, oven)
+    proof extensions_are_best(longer, splits, dishes[at..], oven)
+    splits = longer
   }
 
   splits[oven][oven]?.ways
 }
 
 fn with_dish(ways: [Way], rest: Splits, oven: OvenSize) -> Splits {
+  proved require is_square(rest, oven)
+  claim are_best_extensions(result, ways, rest, oven)
+
   List.filled_by(oven + 1, first => {
     List.filled_by(oven + 1, later => best_within(first, later, ways, rest))
   })
@@ -38,11 +45,18 @@ fn with_dish(ways: [Way], rest: Splits, oven: OvenSize) -> Splits {
 
 // Tries each of a dish's ways, with the best split of the rest in the room that it leaves.
 fn best_within(first: Size, later: Size, ways: [Way], rest: Splits) -> Split? {
+  proved require is_square(rest, rest.size - 1) and first < rest.size and later < rest.size
+  claim is_best_extension(result?.ways, first, later, ways, rest)
+
   var best: Split? = none
-  for way in ways {
+  for at, way in ways {
+    invariant is_best_extension(best?.ways, first, later, ways[..at], rest)
+
     if way.trays > first or way.backup_trays > later { continue }
     others = rest[first - way.trays][later - way.backup_trays] else continue
     profit = way.profit + others.profit
+    prove beside(way, first, later, rest) == others.ways
+    prove standing([way] + others.ways).0 == profit
 
     // Most are behind on profit, and ranking every one would be slow.
     if best is some(leader) and profit < leader.profit { continue }
@@ -56,6 +70,8 @@ fn best_within(first: Size, later: Size, ways: [Way], rest: Splits) -> Split? {
 
 // The split with the higher rank wins.
 fn rank(ways: [Way]) -> (Int, Int, Int, Int, List<Size>, Int, List<Size>) {
+  claim (result.0, result.1, result.2, result.3, result.4) == standing(ways)
+
   (
     ways.sum(way => way.profit),
     -ways.sum(way => way.left),
@@ -75,13 +91,15 @@ pub spec fn is_possible(split: [Way], dishes: [List<Way>], first: Int, later: In
     and split.sum(way => way.backup_trays) <= later
 }
 
-// More profit comes first, then less waste, fewer backups and fewer trays.
-pub spec fn standing(split: [Way]) -> (Int, Int, Int, Int) {
+// More profit comes first, then less waste, fewer backups, fewer trays, and more trays for the
+// earliest dish that differs.
+pub spec fn standing(split: [Way]) -> (Int, Int, Int, Int, List<Size>) {
   (
     split.sum(way => way.profit),
     -split.sum(way => way.left),
     -split.count(way => way.backup_trays > 0),
     -split.sum(way => way.trays),
+    split.map(way => way.trays),
   )
 }
 
@@ -90,12 +108,5 @@ pub spec fn is_best_split(split: List<Way>?, dishes: [List<Way>], first: Int, la
   best = split else return every other: List<Way> { not is_possible(other, dishes, first, later) }
   is_possible(best, dishes, first, later) and every other: List<Way> {
     if is_possible(other, dishes, first, later) { standing(other) <= standing(best) }
-  }
-}
-
-spec fn are_best_splits(splits: Splits, dishes: [List<Way>], oven: Int) -> Bool {
-  splits.size == oven + 1 and every first, row in splits {
-    row.size == oven + 1
-      and every later, split in row { is_best_split(split?.ways, dishes, first, later) }
   }
 }

@@ -93,6 +93,7 @@ pub view MenuOffer(id: Int, plans: Plans) {
   live worth = plans.backups_worth()
 
   part = plans.backed?.part(id) else return
+
   <p class="offer">
     "Can you cook during service? In the menu’s backup plan, start with {words.trays(part.trays)} "
     if part.backup is none { "and keep no backup. " } else { "and keep a backup. " }
@@ -101,7 +102,9 @@ pub view MenuOffer(id: Int, plans: Plans) {
     } else {
       "That plan earns the whole menu the same, with less waste. "
     }
-    if part.outlook is some(after) and plans.split.part(id)?.outlook is some(before) and after.sellout_chance > before.sellout_chance {
+    if part.outlook is some(after)
+        and plans.split.part(id)?.outlook is some(before)
+        and after.sellout_chance > before.sellout_chance {
       "This dish would sell out more often, though. "
     }
     <a href="#backup">"See how"</a>

@@ -26,7 +26,9 @@ pub fn days(count: Int) -> Text { count.with_noun("day", "days") }
 pub fn minutes(count: Int) -> Text { count.with_noun("minute", "minutes") }
 
 // What follows a count, if the menu rules it out.
-pub fn mark(limits: Limits, count: Int) -> Text { if limits.allow(count) { "" } else { " (ruled out)" } }
+pub fn mark(limits: Limits, count: Int) -> Text {
+  if limits.allow(count) { "" } else { " (ruled out)" }
+}
 
 pub fn excess(over: Int) -> Text {
   "The least counts are {trays(over)} over the oven’s space. Lower one, or take a dish off the menu."

@@ -269,3 +269,37 @@ proof fn only_one_is_nearest(figure: Int, amount: Int, parts: Int) {
   require is_rounded(figure, amount, parts)
   claim figure == nearest(amount, parts)
 }
+
+proof fn best_rule_earns_most(
+  plan: Plan,
+  lunches: [Lunch],
+  recipe: Recipe,
+  room: Size,
+  fee: Amount,
+) {
+  claim if has_best_rule(plan, lunches, recipe, room, fee) {
+    every rule: Rule {
+      if rule.trays <= room {
+        merit(rule, plan.trays * recipe.tray_size, lunches, recipe, fee).0 <= plan.outlook.profit
+      }
+    }
+  }
+}
+
+// A backup is weighed against the lunches, and they give a single batch the profit that it had.
+proof fn lunches_price_it_alike(plan: Plan, spread: Spread, lunches: [Lunch], recipe: Recipe) {
+  spec first = plan.trays * recipe.tray_size
+
+  require total_weight(lunches) == pace_weight * spread.weight
+  require sold_from(lunches, first) == pace_weight * total_sold(spread.outcomes, first)
+
+  claim if is_priced(plan, spread, recipe) { goes_without(plan, lunches, recipe) }
+
+  if is_priced(plan, spread, recipe) {
+    only_one_is_nearest(
+      plan.outlook.profit,
+      earned_alone(first, lunches, recipe),
+      total_weight(lunches),
+    )
+  }
+}
