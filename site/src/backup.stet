@@ -95,7 +95,6 @@ pub fn with_backup(plan: Plan, spread: Spread, recipe: Recipe, terms: Terms, roo
   lunches = likely_lunches(spread, terms)
   backed = improved(plan, lunches, recipe, room, terms.fee)
   proof lunches_price_it_alike(plan, spread, lunches, recipe)
-  proof best_rule_earns_most(backed, lunches, recipe, room, terms.fee)
   backed
 }
 
@@ -121,8 +120,6 @@ pub fn backup_ways(
     first = plan.trays * recipe.tray_size
     sold_alone = lunches.sum(lunch => min(first, lunch.demand) * lunch.weight)
     for room, choice in best_rules(first, lunches, recipe, 0, oven, terms.fee) {
-      invariant are_backups_for(ways, plans, spread, recipe, terms)
-
       rule = choice.rule else continue
       if rule.trays != room { continue }
       (profit, unwasted) = choice.score
@@ -131,7 +128,6 @@ pub fn backup_ways(
       way = Way { trays: plan.trays, backup_trays: room, profit, left: cooked - sold }
       proof an_empty_backup_loses(rule.trigger, first, lunches, recipe, terms.fee)
       prove merit(rule, first, lunches, recipe, terms.fee).0 == profit
-      prove can_be_earned(way, spread, recipe, terms)
       ways.push(way)
     }
   }

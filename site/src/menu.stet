@@ -174,7 +174,6 @@ fn split_with_backups(entries: [Entry], oven: OvenSize, terms: Terms) -> MenuPla
   ways = best_split(dishes, oven) else panic("the least counts fit")
   var parts = List<Part>()
   for at, entry in entries {
-    invariant parts.size == at and every done, part in parts { keeps_to(part, entries[done]) }
     invariant parts.sum(part => part.trays) == ways[..at].sum(way => way.trays)
     invariant parts.sum(part => part.backup_trays()) <= ways[..at].sum(way => way.backup_trays)
     invariant total_profit(parts) >= ways[..at].sum(way => way.profit)

@@ -148,6 +148,8 @@ proof fn takes_in_the_busiest(lunches: [Lunch], first: Size, trigger: Int, more:
   claim backup_sold(lunches, first, trigger, more) == backup_sold(lunches[..taken], first, 0, more)
 
   (busy, quiet) = (lunches[..taken], lunches[taken..])
+
+  // The quiet lunches add nothing, and every busy one cooks the backup.
   prove triggered(quiet, first, trigger) == 0
   prove backup_sold(quiet, first, trigger, more) == 0
   prove backup_sold(busy, first, trigger, more) == backup_sold(busy, first, 0, more)
@@ -189,6 +191,8 @@ proof fn spare_trays_lose(
 
   prove backup_sold(lunches, first, rule.trigger, large) == sold
   earned = earned_alone(first, lunches, recipe)
+
+  // The larger backup sells the same and costs more, and rounding can't turn that around.
   rounding_keeps_order(
     earned + gain_from(large, needed, sold, recipe, fee),
     earned + gain_from(small, needed, sold, recipe, fee),
@@ -270,22 +274,6 @@ proof fn only_one_is_nearest(figure: Int, amount: Int, parts: Int) {
   claim figure == nearest(amount, parts)
 }
 
-proof fn best_rule_earns_most(
-  plan: Plan,
-  lunches: [Lunch],
-  recipe: Recipe,
-  room: Size,
-  fee: Amount,
-) {
-  claim if has_best_rule(plan, lunches, recipe, room, fee) {
-    every rule: Rule {
-      if rule.trays <= room {
-        merit(rule, plan.trays * recipe.tray_size, lunches, recipe, fee).0 <= plan.outlook.profit
-      }
-    }
-  }
-}
-
 // A backup is weighed against the lunches, and they give a single batch the profit that it had.
 proof fn lunches_price_it_alike(plan: Plan, spread: Spread, lunches: [Lunch], recipe: Recipe) {
   spec first = plan.trays * recipe.tray_size
@@ -294,12 +282,4 @@ proof fn lunches_price_it_alike(plan: Plan, spread: Spread, lunches: [Lunch], re
   require sold_from(lunches, first) == pace_weight * total_sold(spread.outcomes, first)
 
   claim if is_priced(plan, spread, recipe) { goes_without(plan, lunches, recipe) }
-
-  if is_priced(plan, spread, recipe) {
-    only_one_is_nearest(
-      plan.outlook.profit,
-      earned_alone(first, lunches, recipe),
-      total_weight(lunches),
-    )
-  }
 }

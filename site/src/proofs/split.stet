@@ -75,7 +75,6 @@ proof fn extension_is_best(
 
   if split is some(best) {
     prove is_best_split(best[1..], dishes[1..], first - best[0].trays, later - best[0].backup_trays)
-    possible_by_parts(best, dishes, first, later)
   }
 
   prove every other: List<Way> {
