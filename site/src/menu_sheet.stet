@@ -15,6 +15,9 @@ pub view MenuSheet() {
       <section class="fields" aria-labelledby="choose">
         <h2 id="choose">"On the menu"</h2>
         for dish in state.kitchen.dishes { <MenuFields dish={dish} label={dish.name}/> }
+        <small class="muted">
+          "A least count is cooked even at a loss, but only if its dish is ticked."
+        </small>
       </section>
     </div>
     <div class="results">

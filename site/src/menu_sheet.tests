@@ -167,6 +167,42 @@ test "a long menu is all on the sheet" {
   expect trays(tab) == ["2"] + List.filled(59, Text("0"))
 }
 
+test "two tabs can each change the menu, and both show the same plan" {
+  (first, second) = (open_menu([stew, pie, soup]), open_tab("/"))
+  go_to(second, "Today’s menu")
+
+  // The first is still typing when the second saves.
+  first.type("At least, for Stew", "4")
+  toggle(second, "Soup")
+  first.press("enter")
+  for tab in [first, second] {
+    expect trays(tab) == ["4", "1"] and totals(tab)[0] == "$110.00"
+  }
+}
+
+// What a dish's tab says of its count, and of its part in the backup plan.
+fn advice_on(tab: BrowserTab, name: Str) -> (Text, List<Text>) {
+  go_to(tab, name)
+  (tab.texts(css(".best .count")).join(""), backups(tab))
+}
+
+test "in any oven, each sample's tab agrees with the sheet" {
+  set_time_limit(120s)
+
+  tab = open_tab("/")
+  enter(tab, "Oven space trays", each("1", "4", "10", "18", "40"))
+  go_to(tab, "Today’s menu")
+  counts = trays(tab)
+  worth = backups(tab)[0]
+  names = ["Chicken curry", "Spinach lasagne", "Fish tacos"]
+  steps = [1, 2, 3].map(
+    at => tab.texts(css("#backup article:nth-of-type({at}) :is(li, p) > :not(small)"))
+  )
+  for at, name in names {
+    expect advice_on(tab, name) == (counts[at], [worth] + steps[at])
+  }
+}
+
 test "the sheet follows a dish that's removed in another tab" {
   tab = open_menu([stew, pie])
   other = open_tab("/")
