@@ -1,8 +1,8 @@
 # How Many Lunches to Cook
 
 A page that tells a cafeteria chef how many trays of a dish to cook, and what a second batch during
-service would be worth. It has no server, and keeps what you enter in your browser. It's written in
-Stet, whose pages are experimental.
+service would be worth. It splits one oven between the dishes on today's menu. It has no server, and
+keeps what you enter in your browser. It's written in Stet, whose pages are experimental.
 
     stet run --watch    # serves the page, and prints its address
     stet test           # needs Node 22.15 or later, and Chromium
@@ -46,11 +46,15 @@ The ticket left these open:
   trays wins, and then the one with the larger backup for the earliest dish that differs.
 - What the least counts cost is the best split without any, less the split. So it includes the space
   that a dish with no past days takes, and not what that dish would earn.
+- With no plan, a dish's chart marks every count as ruled out, and its backup panel is hidden.
+- On the menu, a dish's tab only prices a backup for another first batch if that fits beside the other
+  dishes in both plans, and only in the space that their backups leave.
 
 ## Where the brief was silent
 
 - Leftovers earn nothing, and a diner who misses the dish costs just that sale. So a dish whose
-  price is no more than its cost gets no trays. A subsidized kitchen should add the subsidy to the price.
+  price is no more than its cost gets no trays, beyond any least count. A subsidized kitchen should
+  add the subsidy to the price.
 - Today's share may be that of any past day, and old days count as much as new ones.
 - A sold-out day passes its weight to the days with a higher share (the Kaplan-Meier estimate). If
   there are none, demand is guessed to be 5 to 20% above the best day. Either way, its weight lands
@@ -85,7 +89,10 @@ The ticket left these open:
 - A reload loses a half-filled form, and a killed browser can lose its last minute of saves.
 - An imported date is written like 2027-01-31, since 1/5/2026 could be either of two days.
 - The page takes up to 10,000 diners, 1,000 days for a dish, 40 trays of 500 portions, and amounts of
-  1,000. With all of those at once, it takes about two seconds to work out.
+  1,000. With all of those at once, a dish takes about two seconds to work out.
+- A menu of eight dishes takes about 0.15 seconds in Chromium, for 420 diners, 250 days a dish and an
+  oven of 40. With eight dishes at all of the limits above, it takes 5 to 20 seconds. The whole menu
+  is worked out again after each edit, and the page waits for it.
 
 ## Its rules
 
@@ -106,7 +113,7 @@ The warning
 - A dish's past days call for it exactly when its rule above says so, with the right reason and the
   right count of days. They always do if every day ran short, and never do if none did.
 
-One batch
+One batch, for a dish by itself
 - A recommendation is whole trays that fit in the oven.
 - Portions sold plus portions left equal portions cooked. That holds for each possible lunch, with
   or without a backup, and for the averages after they're rounded.
@@ -118,7 +125,7 @@ One batch
 - The chance of selling out is the part of the spread that's above what's cooked, to the nearest
   percent, except that it's only 0% or 100% if that's exact.
 
-A backup
+A backup, for a dish by itself
 - It's whole trays that fit in the same oven as the first batch.
 - Having the option never lowers the profit, and it never feeds a diner who came before it was ready.
 - It's only recommended if it earns more than the best single batch, or the same with less waste.
@@ -126,6 +133,16 @@ A backup
   rule at every likely lunch.
 - If it can be ready before service ends, then for each first batch, no other number to count to and
   no other size earns more to the cent, or earns the same with less waste. Nor does going without.
+
+Today's menu
+- Its plans have just the dishes that are on it, in the order of the tabs, so one that's off it takes
+  no space. There's no plan exactly when their least counts exceed the oven, and the excess is right.
+- In either plan, the first batches together fit the oven, and so do the backups. Each dish gets at
+  least its least count. One with no past days gets exactly that, and no backup or figures.
+- In the split, each dish has the figures that it would have by itself with that many trays.
+- No split that fits and keeps the least counts earns more, or earns the same with less waste. Further
+  ties go to fewer trays, and then to the earliest dish.
+- The backup plan is only offered if it has a backup, and it never earns less than the split.
 
 Past days, once the form or the file has been read
 - A dish has one day for each date. A day is refused only if its date is taken or the history is
@@ -143,6 +160,13 @@ Saved text
   formula, and that the guesses are 5 to 20% higher.
 - When diners arrive during service, which the proofs about a backup take as given.
 - The subtraction that gives a backup's worth, and what another count would gain or lose.
+- That the menu's backup plan is the best of all that fit, and has the figures of its rules. The search
+  for a dish's best rule in a given space is proved, and so is the choice among the dishes' ways.
+  Joining the two is compared with trying every plan.
+- That a menu whose least counts fit always gets an answer, the totals that the sheet shows, what the
+  least counts cost, and which counts are ruled out.
+- That a dish's tab agrees with the sheet and gives the right reason, and that one that's off the menu
+  is shown its own plan.
 - That the page hands the rules what the chef entered, and gives the backup the same spread and
   recipe as the single batch.
 - That the sums don't overflow at the page's limits. Each is also checked as it runs.
@@ -157,13 +181,15 @@ Another ranks drawn days, and checks the warning that the page shows.
 ## The code
 
 It's all in site/src. The rules have no vars or views, and are best read in this order: `history`,
-`shares`, `doubt`, `spread`, `service`, `advice`, `rush`, `backup`. `kitchen` is what's saved, `state`
-changes it, and `app` puts the views together. `proofs/backup` has the lemmas behind the best rule.
+`shares`, `doubt`, `spread`, `service`, `advice`, `rush`, `backup`, `split`, `menu`. `kitchen` is
+what's saved, `state` changes it, and `app` puts the views together. `proofs/` has the lemmas behind
+the best rule and the best split.
 
 The page uses Stet's look, icons, data tables, dialogs, toasts, tabs, menus, tooltips and uploads.
 There's no part for charts, so those are drawn here. It leaves out:
 
-- the data table's editable grid, since a day's portions and share follow each other in a form;
+- the data table's editable grid, since a day's portions and share follow each other in a form, and
+  the menu's settings include dishes that aren't in its table;
 - extra/undo, since a toast undoes a removed day, and removing a dish asks first;
 - panes, sortable, combobox and shortcuts, since a few dishes on one scrolling page need nothing
   resized, reordered or searched.
