@@ -91,7 +91,7 @@ The ticket left these open:
 - The page takes up to 10,000 diners, 1,000 days for a dish, 40 trays of 500 portions, and amounts of
   1,000. With all of those at once, a dish takes about two seconds to work out.
 - A menu of eight dishes takes about 0.15 seconds in Chromium, for 420 diners, 250 days a dish and an
-  oven of 40. With eight dishes at all of the limits above, it takes 5 to 20 seconds. The whole menu
+  oven of 40. With eight dishes at all of the limits above, it takes 3 to 20 seconds. The whole menu
   is worked out again after each edit, and the page waits for it.
 
 ## Its rules
