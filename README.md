@@ -20,6 +20,7 @@ keeps what you enter in your browser. It's written in Stet, whose pages are expe
    sold 49 after 50 minutes, cook 2 more."
 5. Open **Today's menu** to choose the dishes that share the oven, and the least trays of each. It
    splits the oven between them, and prints as a sheet for the kitchen.
+6. After service, choose **Record lunch** on the sheet, and enter what's left of each dish.
 
 ## Today's menu
 
@@ -38,8 +39,11 @@ keeps what you enter in your browser. It's written in Stet, whose pages are expe
 - A dish's own tab agrees with the sheet. Its chart marks the counts that its least count or the
   other dishes' trays rule out, and only the backup plan's own steps may call for one of those. The
   sold-out warning still says to cook extra once, even when the oven is full.
+- The sheet shows today's date, with or without a plan, and keeps up if it's left open overnight.
+- On a phone, or any screen too narrow for two columns, today's headcount and oven come first, then
+  the plan with its backups, and then the list of dishes to tick.
 
-The ticket left these open:
+The menu's ticket left these open, and the owner has since agreed to them:
 
 - In the backup plan's ties, "fewer backups" counts the dishes that have one, and "trays" are those
   cooked before service, as for a dish by itself. If two plans still tie, the one with fewer backup
@@ -49,6 +53,31 @@ The ticket left these open:
 - With no plan, a dish's chart marks every count as ruled out, and its backup panel is hidden.
 - On the menu, a dish's tab only prices a backup for another first batch if that fits beside the other
   dishes in both plans, and only in the space that their backups leave.
+
+## Recording lunch
+
+- Whenever the sheet has a plan, **Record lunch** opens one form for the date, the diners who came,
+  and each of the menu's dishes. A dish's row has the trays cooked in all, from 0 to 80, and the
+  portions left. They start as today, the expected headcount, the split's count and blank.
+- Saving adds a past day to each dish whose portions left are filled in, and skips the other rows.
+  The portions sold are those in its trays, less those left. It's then a day like any other.
+- A save is refused if the date is in the future, the date or the diners are missing, or no row is
+  filled in. It's also refused if a filled row lacks its trays, has more left than was cooked or sold
+  more portions than there were diners, or if its dish has that date already or a full history. A
+  refusal gives the reason, names the dish if there is one, and keeps what was typed.
+- **A save records every filled row, or none.**
+- **It never changes a day that was already there, a dish that's off the menu, or any setting.**
+
+The ticket left these open:
+
+- **A dish with 0 portions left is recorded as sold out,** since more diners may have wanted it, and
+  the form says so. That goes for 0 trays too, or a dish that wasn't cooked would count as one that
+  nobody wanted. If the last diner got the last portion, correct the day in the dish's tab.
+- The form keeps the rows that it opened with, whatever another tab does. A filled row is refused if
+  its dish has since been removed or taken off the menu. Trays count at their size when it's saved.
+- Of several faults, a refusal gives the first, from the top of the form.
+- The browser itself stops a number that a field doesn't take, such as 81 trays or 2.5 portions, and
+  points at that field, even in a row that would be skipped.
 
 ## Where the brief was silent
 
