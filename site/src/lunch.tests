@@ -1,0 +1,100 @@
+import ./helpers { Course, date, menu_kitchen, pie, soup, stew }
+import ./service { Recipe }
+
+fn stew_count(trays: CookedTrays?, left: Size?) -> Count {
+  Count { id: 1, name: "Stew", trays, left }
+}
+
+fn pie_count(trays: CookedTrays?, left: Size?) -> Count {
+  Count { id: 2, name: "Pie", trays, left }
+}
+
+// The helpers' past days are the 1st and the 2nd, and today is the 9th.
+fn lunch_of(counts: List<Count>) -> Lunch { Lunch { date: date(9), diners: 100, counts } }
+
+fn refusal_of(before: Kitchen, lunch: Lunch) -> LunchRefusal? {
+  var kitchen = copy before
+  _ = record(edit kitchen, lunch, date(9)) catch refusal {
+    expect kitchen == before
+    return refusal
+  }
+
+  none
+}
+
+test "each filled row adds a day, and nothing else changes" {
+  var kitchen = menu_kitchen([stew, pie, soup])
+  var expected = copy kitchen
+  expected.dishes[0].past.add(Day { date: date(8), diners: 80, sold: 36 })
+  expected.dishes[1].past.add(Day { date: date(8), diners: 80, sold: 8 })
+  counts: List<Count> = [
+    stew_count(4, 4),
+    pie_count(1, 2),
+    Count { id: 3, name: "Soup", trays: none },
+  ]
+  expect record(edit kitchen, Lunch { date: date(8), diners: 80, counts }, date(9)) == 2
+  expect kitchen == expected
+}
+
+test "a day is sold out just when nothing is left, even if nothing was cooked" {
+  (trays, left, sold, sold_out) = each(
+    (2, 0, 20, true),
+    (0, 0, 0, true),
+    (2, 1, 19, false),
+    (2, 20, 0, false),
+    (10, 0, 100, true),
+  )
+  var kitchen = menu_kitchen([stew])
+  expect record(edit kitchen, lunch_of([stew_count(trays, left)]), date(9)) == 1
+  expect kitchen.dishes[0].past.days[2] == Day { date: date(9), diners: 100, sold, sold_out }
+}
+
+test "a lunch needs a date that has come, its diners and a filled row" {
+  kitchen = menu_kitchen([stew, pie])
+  lunch = lunch_of([stew_count(2, 2)])
+  expect refusal_of(kitchen, Lunch { ..lunch, date: none }) == :no_date
+  expect refusal_of(kitchen, Lunch { ..lunch, date: date(each(10, 99_999)) }) == :future_date
+  expect refusal_of(kitchen, Lunch { ..lunch, diners: none }) == :no_diners
+  expect refusal_of(kitchen, lunch_of([stew_count(2, none)])) == :nothing_counted
+  expect refusal_of(kitchen, lunch_of([])) == :nothing_counted
+}
+
+test "a bad row is refused by name, and takes the good row before it along" {
+  faults: List<(Count, CountFault)> = [
+    (pie_count(none, 0), :no_trays),
+    (pie_count(3, 31), :left_over_cooked),
+    (pie_count(0, 1), :left_over_cooked),
+    (pie_count(11, 9), :sold_over_diners),
+    (Count { ..pie_count(3, 4), id: 7 }, :off_menu),
+  ]
+  for (count, fault) in faults {
+    lunch = lunch_of([stew_count(2, 2), count])
+    expect refusal_of(menu_kitchen([stew, pie]), lunch) == :bad_count("Pie", fault)
+  }
+}
+
+test "a dish that can't take the day is refused, unless its row is blank" {
+  var taken = menu_kitchen([stew, pie]), off = menu_kitchen([stew, pie])
+  taken.dishes[1].past.add(Day { date: date(9), diners: 100, sold: 12 })
+  off.dishes[1].is_on_menu = false
+  full = menu_kitchen([stew, Course { ..pie, sales: List.filled(max_days, 10) }])
+  kitchens: List<(Kitchen, Date, CountFault)> = [
+    (taken, date(9), :history(:date_taken)),
+    (off, date(9), :off_menu),
+    (full, date(0), :history(:full)),
+  ]
+  for (kitchen, day, fault) in kitchens {
+    var lunch = Lunch { date: day, diners: 100, counts: [stew_count(2, 2), pie_count(3, 4)] }
+    expect refusal_of(kitchen, lunch) == :bad_count("Pie", fault)
+    lunch.counts[1].left = none
+    expect refusal_of(kitchen, lunch) is none
+  }
+}
+
+test "the largest trays can hold more than there can be diners" {
+  kitchen = menu_kitchen([Course { ..stew, recipe: Recipe { ..stew.recipe, tray_size: 500 } }])
+  lunch = Lunch { date: date(9), diners: 10_000, counts: [stew_count(80, 30_000)] }
+  expect refusal_of(kitchen, lunch) is none
+  expect refusal_of(kitchen, Lunch { ..lunch, counts: [stew_count(80, 29_999)] })
+    == :bad_count("Stew", :sold_over_diners)
+}
