@@ -76,7 +76,7 @@ dialog > h2 + p { margin-top: 0.5rem }
 @media print {
   html:has(.sheet) { background: none }
   .page:has(.sheet) { display: block; padding: 0 }
-  .page:has(.sheet) :is(.masthead, .unread, [role="tablist"], .settings, .fields, .toasts) { display: none }
+  .page:has(.sheet) :is(.masthead, .unread, [role="tablist"], .settings, .panel .fields, .record, .toasts) { display: none }
   .planner:has(.sheet) { display: block; margin: 0 }
   .planner:has(.sheet) .panel { padding: 0; border: 0 }
 }

@@ -2,6 +2,7 @@
 import icons { Icon }
 import ./backup_panel { MenuBackups }
 import ./inputs { MenuFields, TodayFields }
+import ./lunch_form { LunchForm }
 import ./menu { MenuPlan, Plans }
 import ./menu_table { MenuTable }
 import ./oven_picture { OvenPicture }
@@ -9,6 +10,10 @@ import ./state
 import ./words { money, tenths }
 
 pub view MenuSheet() {
+  // The split that the lunch form opened with. The form stays, even if another tab changes the
+  // plan.
+  var recording: MenuPlan? = none
+
   <div class="planner">
     <div class="settings panel">
       <TodayFields/>
@@ -36,23 +41,29 @@ pub view MenuSheet() {
             <p class="alert warning" role="status">{words.excess(trays)}</p>
           </section>
           :planned(plans) => {
-            <Split plans={plans}/>
+            <Split plans={plans} on.record={@recording = plans.split}/>
             <MenuBackups plans={plans} terms={state.kitchen.backup}/>
           }
         }
       }
     </div>
   </div>
+  if @recording is some(split) { <LunchForm split={split} on.close={@recording = none}/> }
 }
 
-view Split(plans: Plans) {
+view Split(plans: Plans, on.record) {
   live diners = state.kitchen.headcount.with_noun("diner", "diners")
 
   <section class="panel sheet" aria-labelledby="sheet">
-    <hgroup>
-      <h2 id="sheet">"Today’s menu"</h2>
-      <p>"An average day with {@diners}, if you cook just one batch of each dish."</p>
-    </hgroup>
+    <header>
+      <hgroup>
+        <h2 id="sheet">"Today’s menu"</h2>
+        <p>"An average day with {@diners}, if you cook just one batch of each dish."</p>
+      </hgroup>
+      <button class="primary record" on.click={on.record()}>
+        <Icon name={icons.clipboard_check}/>"Record lunch"
+      </button>
+    </header>
     <MenuTable split={plans.split}/>
     <div class="totals" role="status">
       <Totals split={plans.split}/>

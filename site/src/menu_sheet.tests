@@ -1,6 +1,6 @@
 import test_tabs { BrowserTab, css, open_tab, role }
 import ./helpers { Course, fruit, pie, soup, stew, untried }
-import ./page_helpers { enter, go_to, open_menu }
+import ./page_helpers { enter, go_to, open_menu, toggle, totals, trays }
 import ./service { Recipe }
 
 with test_tabs
@@ -8,13 +8,6 @@ with test_tabs
 fn rows(tab: BrowserTab) -> List<Text> {
   tab.texts(css(".menu-table tbody :is(td, th)")).chunks(7).list().map(row => row.join(" | "))
 }
-
-fn trays(tab: BrowserTab) -> List<Text> { tab.texts(css(".menu-table tbody tr > :nth-child(2)")) }
-
-// The profit, the portions sold and left, and any notes.
-fn totals(tab: BrowserTab) -> List<Text> { tab.texts(css(".totals :is(dd, p)")) }
-
-fn toggle(tab: BrowserTab, name: Str) { tab.click(role(:checkbox, name)) }
 
 test "the sheet has each dish's figures, and their totals" {
   tab = open_menu([stew, pie])

@@ -1,5 +1,5 @@
 import json
-import test_tabs { BrowserTab, open_blank_tab, role }
+import test_tabs { BrowserTab, css, open_blank_tab, role }
 import ./advice { OvenSize }
 import ./helpers { Course, history_of, menu_kitchen }
 import ./history { Sold }
@@ -41,3 +41,12 @@ pub fn open_menu(courses: [Course], oven: OvenSize = 5) -> BrowserTab {
   go_to(tab, "Today’s menu")
   tab
 }
+
+pub fn trays(tab: BrowserTab) -> List<Text> {
+  tab.texts(css(".menu-table tbody tr > :nth-child(2)"))
+}
+
+// The profit, the portions sold and left, and any notes.
+pub fn totals(tab: BrowserTab) -> List<Text> { tab.texts(css(".totals :is(dd, p)")) }
+
+pub fn toggle(tab: BrowserTab, name: Str) { tab.click(role(:checkbox, name)) }

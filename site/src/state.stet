@@ -7,6 +7,7 @@ import widgets/toasts
 import ./advice { OvenSize }
 import ./history { Day, Diners, History }
 import ./kitchen { Currency, Kitchen, LeastTrays }
+import ./lunch { Lunch, record }
 import ./menu { plan_menu }
 import ./rush { Terms }
 import ./sample { sample_kitchen }
@@ -129,6 +130,12 @@ pub fn save_day(id: Int, day: Day, replacing: Day? = none) {
 // Returns how many of the days were new.
 pub fn import_days(id: Int, days: [Day]) -> Int {
   @saved.change(it => if edit it.dish(id) is some(dish) { dish.past.merge(days) } else { 0 })
+}
+
+// Returns how many dishes got a day.
+pub fn record_lunch(lunch: Lunch) -> Int {
+  date = today()
+  @saved.change(it => record(edit it, lunch, date))
 }
 
 pub action remove_day(id: Int, date: Date) {

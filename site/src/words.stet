@@ -1,6 +1,7 @@
 // How the page writes its figures and its refusals.
 import locale
 import ./history { Refusal, max_days }
+import ./lunch { CountFault, LunchRefusal }
 import ./menu { Limits }
 import ./spread { rounded }
 import ./state
@@ -39,5 +40,25 @@ pub fn refusal(reason: Refusal) -> Text {
     :date_taken => "This dish already has a day with that date."
     :full => "A dish can have at most {days(max_days)}."
     :changed => "This day has changed since you opened it. Cancel to see how it stands now."
+  }
+}
+
+pub fn lunch_refusal(reason: LunchRefusal) -> Text {
+  match reason {
+    :no_date => "Fill in the date."
+    :future_date => "That day hasn’t happened yet."
+    :no_diners => "Fill in the diners who came."
+    :nothing_counted => "Fill in the portions left for at least one dish."
+    :bad_count(name, fault) => "{name}: {count_fault(fault)}"
+  }
+}
+
+fn count_fault(fault: CountFault) -> Text {
+  match fault {
+    :off_menu => "This dish is no longer on the menu. Leave its portions blank to skip it."
+    :no_trays => "Fill in the trays that were cooked."
+    :left_over_cooked => "That’s more portions left than were cooked."
+    :sold_over_diners => "That’s more portions sold than there were diners."
+    :history(reason) => refusal(reason)
   }
 }

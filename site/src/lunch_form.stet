@@ -1,0 +1,74 @@
+// The dialog that records a lunch for all of the menu's dishes, from what's left of each.
+import time { Date }
+import widgets/dialog
+import widgets/toasts
+import ./history { Diners, max_diners }
+import ./inputs { Field }
+import ./lunch { CookedTrays, Count, Lunch, max_cooked }
+import ./menu { MenuPlan }
+import ./state
+import ./words
+
+pub view LunchForm(split: MenuPlan, on.close) {
+  var date: Date? = state.today()
+  var diners: Diners? = state.kitchen.headcount
+  var counts: List<Count> = split.parts.map(part => {
+    Count { id: part.id, name: state.name(part.id), trays: CookedTrays(part.trays) }
+  })
+
+  var problem: Text? = none
+
+  fn submit() {
+    lunch = Lunch { date: @date, diners: @diners, counts: @counts }
+    recorded = state.record_lunch(lunch) catch refusal {
+      @problem = words.lunch_refusal(refusal)
+
+      // With a long menu, the reason can be far below the field where Enter was pressed.
+      Window.scroll_into_view("lunch-problem")
+      return
+    }
+
+    toasts.show("Recorded {recorded.with_noun("dish", "dishes")}")
+    on.close()
+  }
+
+  <dialog.AlertDialog aria-label="Record lunch" on.close={on.close()}>
+    <form class="fields" on.submit={submit()} on.input={@problem = none}>
+      <h2>"Record lunch"</h2>
+      <label>"Date" <input type="date" value={edit @date}/></label>
+      <Field label="Diners who came" unit="in all">
+        <input type="number" min="1" max={max_diners} value={edit @diners}/>
+      </Field>
+      <small class="muted">
+        "Count any backup in a dish’s trays. Leave its portions blank to skip it. "
+        "With 0 left, it’s marked as sold out."
+      </small>
+      for at, count in @counts { <CountFields count={edit @counts[at]}/> }
+      if @problem is some(problem) {
+        <p id="lunch-problem" class="alert danger" role="alert">"{problem} Nothing was saved."</p>
+      }
+      <footer>
+        <button class="primary">"Save"</button>
+        <button type="button" on.click={on.close()}>"Cancel"</button>
+      </footer>
+    </form>
+  </dialog.AlertDialog>
+}
+
+view CountFields(edit count: Count) {
+  <div class="count">
+    <strong>{@count.name}</strong>
+    <Field label="Cooked" unit="trays">
+      <input
+        type="number"
+        min="0"
+        max={max_cooked}
+        aria-label="Cooked, for {@count.name}"
+        value={edit @count.trays}
+      />
+    </Field>
+    <Field label="Left" unit="portions">
+      <input type="number" min="0" aria-label="Left, for {@count.name}" value={edit @count.left}/>
+    </Field>
+  </div>
+}

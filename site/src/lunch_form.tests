@@ -1,0 +1,252 @@
+import test_tabs { BrowserTab, css, open_tab, role }
+import ./helpers { Course, pie, stew, untried }
+import ./page_helpers { enter, go_to, open_menu, toggle, totals, trays }
+
+with test_tabs
+
+// A test's clock starts on Monday, March 1, 2027.
+const diners = "Diners who came in all"
+
+fn open_form(courses: [Course] = [stew, pie]) -> BrowserTab {
+  tab = open_menu(courses)
+  tab.click("Record lunch")
+  tab
+}
+
+// The date and the diners, and then each dish's trays and portions left.
+fn typed(tab: BrowserTab) -> List<Text> {
+  [tab.value("Date"), tab.value(diners)] + tab.texts(css(".count strong")).map(name => {
+    "{name} {tab.value("Cooked, for {name}")}/{tab.value("Left, for {name}")}"
+  })
+}
+
+fn save(tab: BrowserTab, entries: [(Str, Str)]) {
+  for (field, text) in entries { tab.type(field, text) }
+  tab.click("Save")
+}
+
+fn refusal(tab: BrowserTab) -> Text { tab.texts(css("dialog [role=alert]")).join("") }
+
+fn saved(tab: BrowserTab) -> Text? { tab.stored(:local, "kitchen") }
+
+// A dish's days from the latest back, apart from the two that it began with.
+fn new_days(tab: BrowserTab, name: Str) -> List<Text> {
+  go_to(tab, name)
+  cells = tab.texts(css(".history tbody tr:has(button) > :not(:last-child)"))
+  go_to(tab, "Today’s menu")
+  cells.chunks(5).list().map(row => row.join(" | ")).filter(row => not row.contains("2020"))
+}
+
+test "a lunch is recorded from its leftovers, and the plan takes it in" {
+  tab = open_form()
+  expect typed(tab) == ["2027-03-01", "100", "Stew 2/", "Pie 3/"]
+  save(tab, [("Left, for Stew", "2"), ("Left, for Pie", "4")])
+  expect tab.is_visible("Recorded 2 dishes") and tab.count(css("dialog form")) == 0
+  for _ in 0..2 {
+    expect trays(tab) == ["2", "3"] and totals(tab)[0] == "$136.67"
+    expect new_days(tab, "Stew") == ["Mar 1, 2027 Mon | 100 | 18 | 18.0% | Had enough"]
+    expect new_days(tab, "Pie") == ["Mar 1, 2027 Mon | 100 | 26 | 26.0% | Had enough"]
+    tab.reload()
+  }
+}
+
+test "an earlier lunch has its own diners and trays" {
+  tab = open_form()
+  save(tab, [
+    ("Date", "2027-02-28"), (diners, "80"), ("Cooked, for Stew", "4"), ("Left, for Stew", "4"),
+    ("Cooked, for Pie", "1"), ("Left, for Pie", "2"),
+  ])
+  expect new_days(tab, "Stew") == ["Feb 28, 2027 Sun | 80 | 36 | 45.0% | Had enough"]
+  expect new_days(tab, "Pie") == ["Feb 28, 2027 Sun | 80 | 8 | 10.0% | Had enough"]
+  expect tab.value("Expected headcount diners") == "100"
+  expect trays(tab) == ["4", "1"] and totals(tab)[0] == "$126.67"
+  tab.click("Record lunch")
+  expect typed(tab) == ["2027-03-01", "100", "Stew 4/", "Pie 1/"]
+}
+
+test "a blank row is skipped, and a recorded day can be removed" {
+  tab = open_form()
+  save(tab, [("Cooked, for Stew", each("2", "")), ("Left, for Pie", "20")])
+  expect tab.is_visible("Recorded 1 dish") and new_days(tab, "Stew") == []
+  expect new_days(tab, "Pie") == ["Mar 1, 2027 Mon | 100 | 10 | 10.0% | Had enough"]
+  expect trays(tab) == ["2", "3"] and totals(tab)[0] == "$113.33"
+  go_to(tab, "Pie")
+  tab.click("Remove Mar 1, 2027")
+  go_to(tab, "Today’s menu")
+  expect totals(tab)[0] == "$130.00"
+}
+
+test "a dish with no past days gets its first, and one that's off the menu has no row" {
+  tab = open_menu([stew, pie, Course { ..untried, name: "Wrap", least: 1 }])
+  toggle(tab, "Pie")
+  expect totals(tab)[0] == "$70.00"
+  tab.click("Record lunch")
+  expect typed(tab)[2..] == ["Stew 4/", "Wrap 1/"]
+  save(tab, [("Left, for Wrap", "3")])
+  expect new_days(tab, "Wrap") == ["Mar 1, 2027 Mon | 100 | 7 | 7.0% | Had enough"]
+  expect totals(tab)[0] == "$85.00" and not tab.has_text(css(".totals"), "leave out")
+}
+
+test "a date that one dish has stops the whole save, until its row is blank" {
+  tab = open_menu([stew, pie])
+  go_to(tab, "Pie")
+  tab.click("Add a day")
+  enter(tab, "How many you sold portions", "12")
+  go_to(tab, "Today’s menu")
+  before = saved(tab)
+  tab.click("Record lunch")
+  save(tab, [
+    ("Cooked, for Stew", "2"), ("Left, for Stew", "2"),
+    ("Cooked, for Pie", "3"), ("Left, for Pie", "4"),
+  ])
+  expect refusal(tab) == "Pie: This dish already has a day with that date. Nothing was saved."
+  expect saved(tab) == before and typed(tab) == ["2027-03-01", "100", "Stew 2/2", "Pie 3/4"]
+  save(tab, [("Left, for Pie", "")])
+  expect new_days(tab, "Stew") == ["Mar 1, 2027 Mon | 100 | 18 | 18.0% | Had enough"]
+  expect new_days(tab, "Pie") == ["Mar 1, 2027 Mon | 100 | 12 | 12.0% | Had enough"]
+}
+
+test "a refusal gives its reason, saves nothing, and keeps what was typed" {
+  mistakes: List<(List<(Str, Str)>, Str)> = [
+    ([("Left, for Stew", "21")], "Stew: That’s more portions left than were cooked."),
+    (
+      [(diners, "20"), ("Left, for Stew", "2"), ("Left, for Pie", "4")],
+      "Pie: That’s more portions sold than there were diners.",
+    ),
+    ([("Date", "2027-03-02"), ("Left, for Stew", "2")], "That day hasn’t happened yet."),
+    ([], "Fill in the portions left for at least one dish."),
+    ([("Date", ""), ("Left, for Stew", "2")], "Fill in the date."),
+    ([(diners, ""), ("Left, for Stew", "2")], "Fill in the diners who came."),
+    ([("Cooked, for Pie", ""), ("Left, for Pie", "0")], "Pie: Fill in the trays that were cooked."),
+  ]
+  tab = open_menu([stew, pie])
+  before = saved(tab)
+  for (entries, reason) in mistakes {
+    tab.click("Record lunch")
+    save(tab, entries)
+    expect refusal(tab) == "{reason} Nothing was saved."
+    for (field, text) in entries { expect tab.value(field) == text }
+    tab.click("Cancel")
+    expect saved(tab) == before and totals(tab)[0] == "$130.00"
+  }
+}
+
+test "a full history is refused by name" {
+  tab = open_form([stew, Course { ..pie, sales: List.filled(1000, 30) }])
+  before = saved(tab)
+  save(tab, [("Left, for Stew", "2"), ("Left, for Pie", "4")])
+  expect refusal(tab) == "Pie: A dish can have at most 1,000 days. Nothing was saved."
+  expect saved(tab) == before
+}
+
+test "a number that a field doesn't take stops the save, and isn't read as a blank" {
+  (field, text) = each(
+    ("Left, for Pie", "2.5"),
+    ("Left, for Pie", "-1"),
+    ("Left, for Pie", "99999999999999999999"),
+    ("Cooked, for Stew", "81"),
+    (diners, "0"),
+  )
+  tab = open_form()
+  before = saved(tab)
+  save(tab, [("Left, for Stew", "2"), (field, text)])
+  tab.click("Save")
+  expect saved(tab) == before and tab.value(field) == text and tab.is_focused(field)
+}
+
+test "Cancel and Escape save nothing, and the form starts afresh" {
+  tab = open_form()
+  before = saved(tab)
+  tab.type("Left, for Stew", "2")
+  if each(true, false) { tab.click("Cancel") } else { tab.press("escape") }
+  tab.click("Record lunch")
+  expect saved(tab) == before and typed(tab)[2..] == ["Stew 2/", "Pie 3/"]
+}
+
+test "a dish with nothing left is marked as sold out, and can be corrected and exported" {
+  tab = open_form()
+  save(tab, [("Left, for Stew", "0")])
+  expect new_days(tab, "Stew")
+    == ["Mar 1, 2027 Mon | 100 | 20 | over 20.0% | Sold out: understates demand"]
+  go_to(tab, "Stew")
+  tab.click("Correct Mar 1, 2027")
+  enter(tab, "Diners that day in all", "90")
+  tab.click("Export")
+  expect tab.downloads()[0].text().lines()[3..] == ["2027-03-01,90,20,yes"]
+}
+
+test "there's only a button while the sheet has a plan" {
+  tab = open_menu([stew.at_least(4), pie.at_least(2)])
+  expect not tab.is_visible("Record lunch")
+  toggle(tab, "Pie")
+  expect tab.is_visible("Record lunch")
+  toggle(tab, "Stew")
+  expect not tab.is_visible("Record lunch")
+}
+
+test "of two tabs that record the same lunch, the second is refused" {
+  (first, second) = (open_form(), open_tab("/"))
+  first.type("Left, for Stew", "2")
+  go_to(second, "Today’s menu")
+  second.click("Record lunch")
+  save(second, [("Left, for Pie", "20")])
+  save(first, [("Left, for Pie", "4")])
+  expect refusal(first).starts_with("Pie: This dish already has")
+  save(first, [("Left, for Pie", "")])
+  for tab in [first, second] {
+    expect new_days(tab, "Stew") == ["Mar 1, 2027 Mon | 100 | 18 | 18.0% | Had enough"]
+    expect new_days(tab, "Pie") == ["Mar 1, 2027 Mon | 100 | 10 | 10.0% | Had enough"]
+  }
+}
+
+test "a dish that another tab removes, or takes off the menu, is refused by name" {
+  (tab, other) = (open_form(), open_tab("/"))
+  tab.type("Left, for Stew", "2")
+  if each(true, false) {
+    other.click("On today’s menu")
+  } else {
+    other.click("Rename or remove")
+    other.click(role(:menuitem, "Remove"))
+    other.click("Remove dish")
+  }
+
+  before = saved(tab)
+  save(tab, [("Left, for Pie", "4")])
+  expect refusal(tab).starts_with("Stew: This dish is no longer on the menu.")
+  expect saved(tab) == before
+  save(tab, [("Left, for Stew", "")])
+  expect tab.is_visible("Recorded 1 dish")
+}
+
+test "the form keeps what was typed when another tab leaves the sheet with no plan" {
+  (tab, other) = (open_form(), open_tab("/"))
+  tab.type("Left, for Stew", "2")
+  enter(other, "At least, for Stew", "6")
+  expect typed(tab) == ["2027-03-01", "100", "Stew 2/2", "Pie 3/"]
+  tab.click("Save")
+  expect new_days(tab, "Stew").size == 1 and tab.value("At least, for Stew") == "6"
+}
+
+test "a long form fits a phone, and a refusal comes into sight" {
+  set_time_limit(120s)
+
+  tab = open_form(List.filled_by(12, at => Course { ..stew, name: "{at}{"W".repeat(58)}" }))
+  width = each(340, 390, 700)
+  tab.resize(width, 700)
+  enter(tab, "Left, for 0{"W".repeat(58)}", "999")
+  for part in ["html", "dialog[open]", "dialog form", "dialog [role=alert]"] {
+    expect not tab.overflows_horizontally(css(part))
+  }
+
+  (form, reason) = (tab.bounding_box(css("dialog[open]")), tab.bounding_box(css("#lunch-problem")))
+  expect form.x >= 0.0 and form.x + form.width <= F64(width)
+  expect form.y <= reason.y and reason.y + reason.height <= form.y + form.height
+}
+
+test "the button doesn't print, and an open form doesn't print as a blank page" {
+  tab = open_form()
+  tab.set_printing(true)
+  expect tab.is_visible("Left, for Stew")
+  tab.press("escape")
+  expect tab.is_visible("$130.00") and not tab.is_visible("Record lunch")
+}
