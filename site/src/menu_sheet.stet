@@ -1,5 +1,6 @@
 // Today's menu on one sheet, beside the settings that choose it.
 import icons { Icon }
+import locale
 import ./backup_panel { MenuBackups }
 import ./inputs { MenuFields, TodayFields }
 import ./lunch_form { LunchForm }
@@ -28,6 +29,7 @@ pub view MenuSheet() {
     <div class="results">
       if state.kitchen.menu().is_empty() {
         <section class="panel sheet" aria-label="Today’s menu">
+          <SheetDate/>
           <div class="empty">
             <Icon name={icons.clipboard_list}/>
             <h2>"Nothing is on today’s menu yet"</h2>
@@ -37,7 +39,7 @@ pub view MenuSheet() {
       } else {
         match state.menu {
           :over(trays) => <section class="panel sheet" aria-label="Today’s menu">
-            <h2>"There’s no plan"</h2>
+            <hgroup><h2>"There’s no plan"</h2><SheetDate/></hgroup>
             <p class="alert warning" role="status">{words.excess(trays)}</p>
           </section>
           :planned(plans) => {
@@ -58,6 +60,7 @@ view Split(plans: Plans, on.record) {
     <header>
       <hgroup>
         <h2 id="sheet">"Today’s menu"</h2>
+        <SheetDate/>
         <p>"An average day with {@diners}, if you cook just one batch of each dish."</p>
       </hgroup>
       <button class="primary record" on.click={on.record()}>
@@ -71,6 +74,21 @@ view Split(plans: Plans, on.record) {
     </div>
     <OvenPicture split={plans.split}/>
   </section>
+}
+
+// A sheet that's left open overnight mustn't print with yesterday's date.
+view SheetDate() {
+  var today = state.today()
+
+  task follow_date {
+    loop {
+      // Midnight is on the minute. One long sleep would be late if the device slept too.
+      await sleep(1m - Duration.from_ms(Clock.now().ms().floor_mod(60_000)))
+      @today = state.today()
+    }
+  }
+
+  <p class="date">{locale.date(@today, :full)}</p>
 }
 
 view Totals(split: MenuPlan) {

@@ -1,4 +1,4 @@
-import test_tabs { BrowserTab, css, open_tab, role }
+import test_tabs { BrowserTab, css, open_blank_tab, open_tab, role, wait }
 import ./helpers { Course, fruit, pie, soup, stew, untried }
 import ./page_helpers { enter, go_to, open_menu, toggle, totals, trays }
 import ./service { Recipe }
@@ -258,7 +258,27 @@ test "the sheet prints without controls" {
   controls = css("button, input, select, a, summary")
   expect tab.is_visible(controls) and tab.is_visible(css(".unread"))
   tab.set_printing(true)
-  expect not tab.is_visible(controls)
+  expect not tab.is_visible(controls) and tab.is_visible("Monday, March 1, 2027")
   expect trays(tab) == ["2", "3"] and totals(tab)[0] == "$130.00"
   expect tab.texts(css(".shelves b")).size == 5 and tab.texts(css("#backup ol")).size == 2
+}
+
+// A test's clock starts at 9:00 in UTC.
+test "the sheet has today's date, with or without a plan, and keeps up at midnight" {
+  tab = open_menu([stew.at_least(each(0, 6))])
+  if each(false, true) { toggle(tab, "Stew") }
+  wait(14h + 59m)
+  expect tab.texts(css(".sheet .date")) == ["Monday, March 1, 2027"]
+  wait(61s)
+  expect tab.texts(css(".sheet .date")) == ["Tuesday, March 2, 2027"]
+}
+
+test "the sheet and the lunch form go by the kitchen's own date" {
+  tab = open_blank_tab()
+  tab.set_time_zone("Pacific/Honolulu")
+  tab.visit("/")
+  go_to(tab, "Today’s menu")
+  expect tab.is_visible("Sunday, February 28, 2027")
+  tab.click("Record lunch")
+  expect tab.value("Date") == "2027-02-28"
 }
