@@ -16,16 +16,7 @@ pub view MenuSheet() {
   var recording: MenuPlan? = none
 
   <div class="planner">
-    <div class="settings panel">
-      <TodayFields/>
-      <section class="fields" aria-labelledby="choose">
-        <h2 id="choose">"On the menu"</h2>
-        for dish in state.kitchen.dishes { <MenuFields dish={dish} label={dish.name}/> }
-        <small class="muted">
-          "A least count is cooked even at a loss, but only if its dish is ticked."
-        </small>
-      </section>
-    </div>
+    <div class="settings panel"><TodayFields/></div>
     <div class="results">
       if state.kitchen.menu().is_empty() {
         <section class="panel sheet" aria-label="Today’s menu">
@@ -48,6 +39,15 @@ pub view MenuSheet() {
           }
         }
       }
+    </div>
+    <div class="settings panel choices">
+      <section class="fields" aria-labelledby="choose">
+        <h2 id="choose">"On the menu"</h2>
+        for dish in state.kitchen.dishes { <MenuFields dish={dish} label={dish.name}/> }
+        <small class="muted">
+          "A least count is cooked even at a loss, but only if its dish is ticked."
+        </small>
+      </section>
     </div>
   </div>
   if @recording is some(split) { <LunchForm split={split} on.close={@recording = none}/> }

@@ -246,10 +246,22 @@ test "the sheet fits a phone, even with the widest names and figures" {
   tab = open_menu([caviar, Course { ..untried, name: "M".repeat(60) }, stew], oven: 40)
   for width in [340, 700, 1000] {
     tab.resize(width, 700)
-    for part in ["html", ".settings", ".sheet", ".menu-table", ".totals", ".oven", "#backup"] {
+    settings = [".settings:first-child", ".choices"]
+    for part in settings[..] + ["html", ".sheet", ".menu-table", ".totals", ".oven", "#backup"] {
       expect not tab.overflows_horizontally(css(part))
     }
   }
+}
+
+test "the list of dishes is below the plan on a phone, and beside it on a desktop" {
+  tab = open_menu(List.filled(12, stew))
+  tab.resize(390, 800)
+  plan = tab.bounding_box(css(".results"))
+  expect plan.y < 600.0 and plan.y + plan.height <= tab.bounding_box(css("#choose")).y
+  expect tab.bounding_box(css("#today")).y < plan.y and not tab.overflows_horizontally(css("html"))
+  tab.resize(1280, 800)
+  (sheet, list) = (tab.bounding_box(css(".sheet")), tab.bounding_box(css(".choices")))
+  expect list.x + list.width <= sheet.x and list.y < sheet.y + sheet.height
 }
 
 test "the sheet prints without controls" {
