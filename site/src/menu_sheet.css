@@ -21,3 +21,8 @@ p { overflow-wrap: anywhere }
   .totals { padding: 1rem }
   dl { column-gap: 1.25rem }
 }
+
+/* As a tick changes the plan above the list, the browser should hold the list still. */
+@media (max-width: 62rem) {
+  .results, .settings:first-child:not(:focus-within) { overflow-anchor: none }
+}

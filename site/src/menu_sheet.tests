@@ -264,6 +264,17 @@ test "the list of dishes is below the plan on a phone, and beside it on a deskto
   expect list.x + list.width <= sheet.x and list.y < sheet.y + sheet.height
 }
 
+test "on a phone, the list stays under the chef's finger as the plan above it changes" {
+  tab = open_menu([stew, pie, soup])
+  tab.resize(390, 800)
+  for name in ["Stew", "Pie", "Soup", "Stew", "Pie", "Soup"] {
+    tab.hover(role(:checkbox, name))
+    before = tab.bounding_box(css("#choose")).y
+    toggle(tab, name)
+    expect (tab.bounding_box(css("#choose")).y - before).abs() < 2.0
+  }
+}
+
 test "the sheet prints without controls" {
   tab = open_menu([stew, pie])
   tab.store(:local, "kitchen.unread", "\{")
