@@ -116,6 +116,7 @@ The ticket left these open:
 - Every past day counts the same, however few its diners, so an odd day is best removed.
 - Diners who miss a dish don't switch to another.
 - A reload loses a half-filled form, and a killed browser can lose its last minute of saves.
+- After a device wakes on a new day, the sheet's date can take up to a minute to catch up.
 - An imported date is written like 2027-01-31, since 1/5/2026 could be either of two days.
 - The page takes up to 10,000 diners, 1,000 days for a dish, 40 trays of 500 portions, and amounts of
   1,000. With all of those at once, a dish takes about two seconds to work out.
@@ -180,6 +181,15 @@ Past days, once the form or the file has been read
   date, or if that day has changed since, as in another tab.
 - An import keeps the days that were there, adds each new date, and adds nothing else.
 
+Recording lunch, once the form has been read
+- A save is refused exactly when one of the reasons under "Recording lunch" applies, or two filled
+  rows are for one dish. A refusal changes nothing.
+- Otherwise each filled row's dish gains just one day, with the form's date and diners. Its portions
+  sold plus those left equal those in its trays, and it's marked as sold out exactly when none were
+  left. The count of dishes recorded is that of the filled rows.
+- No setting changes, and nor does any day that was there. A dish doesn't change at all if it's off
+  the menu, or has no filled row.
+
 Saved text
 - The page deletes none from the browser unless the chef has just said yes to a question.
 
@@ -198,6 +208,8 @@ Saved text
   is shown its own plan.
 - That the page hands the rules what the chef entered, and gives the backup the same spread and
   recipe as the single batch.
+- Which reason and dish a refused lunch names, what its form starts with and keeps, that it's saved
+  against another tab's latest changes, and which day is today, there and on the sheet.
 - That the sums don't overflow at the page's limits. Each is also checked as it runs.
 - That unreadable text is set aside before a save writes over it, that it's offered, and that a
   discard deletes just the text that was asked about.
@@ -210,15 +222,16 @@ Another ranks drawn days, and checks the warning that the page shows.
 ## The code
 
 It's all in site/src. The rules have no vars or views, and are best read in this order: `history`,
-`shares`, `doubt`, `spread`, `service`, `advice`, `rush`, `backup`, `split`, `menu`. `kitchen` is
-what's saved, `state` changes it, and `app` puts the views together. `proofs/` has the lemmas behind
-the best rule and the best split.
+`shares`, `doubt`, `spread`, `service`, `advice`, `rush`, `backup`, `split`, `menu`, `lunch`.
+`kitchen` is what's saved, `state` changes it, and `app` puts the views together. `proofs/` has the
+lemmas behind the best rule and the best split.
 
 The page uses Stet's look, icons, data tables, dialogs, toasts, tabs, menus, tooltips and uploads.
 There's no part for charts, so those are drawn here. It leaves out:
 
 - the data table's editable grid, since a day's portions and share follow each other in a form, and
-  the menu's settings include dishes that aren't in its table;
+  the menu's settings include dishes that aren't in its table. The lunch form's rows are plain fields,
+  which are all open at once on a phone, and are checked and saved together;
 - extra/undo, since a toast undoes a removed day, and removing a dish asks first;
 - panes, sortable, combobox and shortcuts, since a few dishes on one scrolling page need nothing
   resized, reordered or searched.

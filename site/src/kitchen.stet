@@ -30,6 +30,8 @@ pub type Dish {
 
 pub Dish is Json
 
+pub spec fn Dish.with_past(self, past: History) -> Dish { Dish { ..self, past } }
+
 pub data Kitchen {
   headcount: Diners = 420,
   headcount_leeway: Leeway = 10,

@@ -26,6 +26,23 @@ pub type LunchRefusal =
 
 // Returns how many dishes got a day.
 pub fn record(edit kitchen: Kitchen, lunch: Lunch, today: Date) -> Int {
+  spec rows = lunch.counts.filter(count => count.left is not none)
+  claim succeeds == can_record(old kitchen, lunch, rows, today)
+
+  // Every filled row is recorded, or none is.
+  claim if fails { identical(kitchen, old kitchen) }
+  claim if succeeds {
+    result == rows.size and every row in rows {
+      is_recorded(old kitchen, kitchen, row, lunch.date, lunch.diners)
+    }
+  }
+
+  // The chef loses nothing, and only a dish that's on the menu and was counted gains anything.
+  claim only_adds_days(old kitchen, kitchen)
+  claim every at, dish in old kitchen.dishes {
+    kitchen.dishes[at] == dish or (dish.is_on_menu and any row in rows { row.id == dish.id })
+  }
+
   date = lunch.date else fail LunchRefusal.no_date
   if date > today { fail LunchRefusal.future_date }
   diners = lunch.diners else fail LunchRefusal.no_diners
@@ -33,7 +50,22 @@ pub fn record(edit kitchen: Kitchen, lunch: Lunch, today: Date) -> Int {
   if filled.is_empty() { fail LunchRefusal.nothing_counted }
 
   var recorded = copy kitchen
-  for count in filled {
+  for at, count in filled {
+    invariant only_adds_days(kitchen, recorded)
+    invariant every done in 0..at {
+      can_take(kitchen, filled[done], date, diners)
+        and is_recorded(kitchen, recorded, filled[done], date, diners)
+    }
+
+    invariant every later in 0..at {
+      every earlier in 0..later { filled[earlier].id != filled[later].id }
+    }
+
+    invariant every place, dish in kitchen.dishes {
+      recorded.dishes[place] == dish
+        or (dish.is_on_menu and any done in 0..at { filled[done].id == dish.id })
+    }
+
     add_count(edit recorded, count, date, diners) catch fault {
       fail LunchRefusal.bad_count(count.name, fault)
     }
@@ -44,6 +76,13 @@ pub fn record(edit kitchen: Kitchen, lunch: Lunch, today: Date) -> Int {
 }
 
 fn add_count(edit kitchen: Kitchen, count: Count, date: Date, diners: Diners) {
+  require count.left is not none
+  claim succeeds == can_take(old kitchen, count, date, diners)
+  claim if succeeds { is_recorded(old kitchen, kitchen, count, date, diners) }
+  claim only_adds_days(old kitchen, kitchen)
+  claim every at, dish in old kitchen.dishes { dish.id == count.id or kitchen.dishes[at] == dish }
+  claim every at, dish in old kitchen.dishes { dish.is_on_menu or kitchen.dishes[at] == dish }
+
   left = count.left else panic("blank rows are skipped")
   edit dish = kitchen.dish(count.id) else fail CountFault.off_menu
   if not dish.is_on_menu { fail CountFault.off_menu }
@@ -55,4 +94,59 @@ fn add_count(edit kitchen: Kitchen, count: Count, date: Date, diners: Diners) {
   // With nothing left, more diners may have wanted it than got it.
   day = Day { date, diners, sold, sold_out: left == 0 }
   dish.past.add(day) catch refusal { fail CountFault.history(refusal) }
+}
+
+// The rest says what a save has to do.
+
+spec fn dish_of(kitchen: Kitchen, row: Count) -> Dish? {
+  kitchen.dishes.first_where(dish => dish.id == row.id)
+}
+
+spec fn can_record(kitchen: Kitchen, lunch: Lunch, rows: [Count], today: Date) -> Bool {
+  date = lunch.date else return false
+  diners = lunch.diners else return false
+  date <= today and rows.size > 0 and every at, row in rows {
+    can_take(kitchen, row, date, diners) and every earlier in 0..at { rows[earlier].id != row.id }
+  }
+}
+
+spec fn can_take(kitchen: Kitchen, row: Count, date: Date, diners: Int) -> Bool {
+  dish = dish_of(kitchen, row) else return false
+  trays = row.trays else return false
+  left = row.left else return false
+  dish.is_on_menu
+    and left <= trays * dish.recipe.tray_size <= left + diners
+    and dish.past.days.size < max_days
+    and every day in dish.past.days { day.date != date }
+}
+
+// Whether the row's dish has gained just one day, whose portions sold and left are all that was
+// cooked.
+spec fn is_recorded(
+  before: Kitchen,
+  after: Kitchen,
+  row: Count,
+  date: Date?,
+  diners: Diners?,
+) -> Bool {
+  was = dish_of(before, row) else return false
+  dish = dish_of(after, row) else return false
+  day = dish.past.days.last() else return false
+  trays = row.trays else return false
+  left = row.left else return false
+  dish.past.days.size == was.past.days.size + 1
+    and day.date == date
+    and day.diners == diners
+    and day.sold + left == trays * was.recipe.tray_size
+    and day.sold_out == (left == 0)
+}
+
+// Whether every setting, dish and day is as it was, apart from any days at the end of a history.
+spec fn only_adds_days(before: Kitchen, after: Kitchen) -> Bool {
+  after == Kitchen { ..before, dishes: after.dishes }
+    and after.dishes.size == before.dishes.size
+    and every at, was in before.dishes {
+      dish = after.dishes[at]
+      dish == was.with_past(dish.past) and dish.past.days.starts_with(was.past.days)
+    }
 }
