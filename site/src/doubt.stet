@@ -72,6 +72,8 @@ proof fn popularity_is_exact(day: Day, other: Day) {
 
   // Over a common denominator, rounding moves each share by less than the least lead there can be.
   spec both = day.diners * other.diners
+
+  // The same bounds hold for each of the two days.
   prove fine_share(day) * both <= day.sold * other.diners * parts < (fine_share(day) + 1) * both
   prove fine_share(other) * both <= other.sold * day.diners * parts < (fine_share(other) + 1) * both
 }

@@ -152,6 +152,8 @@ proof fn takes_in_the_busiest(lunches: [Lunch], first: Size, trigger: Int, more:
   // The quiet lunches add nothing, and every busy one cooks the backup.
   prove triggered(quiet, first, trigger) == 0
   prove backup_sold(quiet, first, trigger, more) == 0
+
+  // So at a busy lunch, the trigger might as well be 0.
   prove backup_sold(busy, first, trigger, more) == backup_sold(busy, first, 0, more)
 }
 
