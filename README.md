@@ -126,24 +126,26 @@ The ticket left these open:
 
 ## Its rules
 
-**Proved,** for every input on which the code returns an answer:
+**Proved,** for every input on which the code returns an answer. These proofs are about what the page
+works out and holds while it's open. None says that the browser has stored a change, and if its
+storage is full, a day that shows as recorded can be gone after a reload.
 
 Demand
-- The spread is exactly each likely share paired with each of 21 headcounts, which go evenly across
-  the "give or take" and count most in the middle. There's a spread whenever there's a past day.
-- The shares never take a sold-out day's sales for its demand. Each comes from a day that had enough,
-  or is above every day's, or is 100%. The sold-out days' weight isn't dropped.
-- That outlasts the rounding to portions. At any headcount, demand is above a number at least as
-  often as the past days' sales were, with one more portion for a day that sold out without feeding
-  everyone. If no day sold out, it's exactly as often.
-- So cooking no more for each diner than a past day sold out at never has a 0% chance of selling out,
-  unless it feeds all who are expected.
+- A dish with a past day always has a spread of demand. It tries each likely share of diners at 21
+  headcounts, which go evenly across the "give or take" and count most in the middle.
+- A sold-out day still counts, but its sales are never taken for its demand. Each likely share is that
+  of a day that had enough, or is higher than any past day's, or is 100%.
+- The spread never understates the past. It's above any number of portions at least as often as the
+  past days' sales were, scaled to the headcount, and just as often if none sold out. A sold-out day
+  counts as one portion more than it sold, unless that's more portions than diners.
+- One batch that's no larger, per diner, than what sold out on a past day never gets a 0% chance of
+  selling out, unless it has a portion for everyone who's expected.
 
-The warning
-- A dish's past days call for it exactly when its rule above says so, with the right reason and the
-  right count of days. They always do if every day ran short, and never do if none did.
+The sold-out warning
+- A dish gets it exactly when the rule under "Where the brief was silent" says so, with the right
+  reason and count of days. It always does if every day ran short, and never does if none did.
 
-One batch, for a dish by itself
+One batch, for a dish that's off the menu
 - A recommendation is whole trays that fit in the oven.
 - Portions sold plus portions left equal portions cooked. That holds for each possible lunch, with
   or without a backup, and for the averages after they're rounded.
@@ -155,14 +157,15 @@ One batch, for a dish by itself
 - The chance of selling out is the part of the spread that's above what's cooked, to the nearest
   percent, except that it's only 0% or 100% if that's exact.
 
-A backup, for a dish by itself
+A backup, for a dish that's off the menu
 - It's whole trays that fit in the same oven as the first batch.
 - Having the option never lowers the profit, and it never feeds a diner who came before it was ready.
 - It's only recommended if it earns more than the best single batch, or the same with less waste.
 - Its profit, portions, chance of selling out and chance of being cooked are those of keeping to its
   rule at every likely lunch.
-- If it can be ready before service ends, then for each first batch, no other number to count to and
-  no other size earns more to the cent, or earns the same with less waste. Nor does going without.
+- If it can be ready before service ends, each first batch gets its best rule. No other number of sales
+  to wait for, and no other size of backup, earns more to the cent, or the same with less waste. Nor
+  does going without.
 
 Today's menu
 - Its plans have just the dishes that are on it, in the order of the tabs, so one that's off it takes
@@ -172,36 +175,39 @@ Today's menu
 - In the split, each dish has the figures that it would have by itself with that many trays.
 - No split that fits and keeps the least counts earns more, or earns the same with less waste. Further
   ties go to fewer trays, and then to the earliest dish.
-- The backup plan is only offered if it has a backup, and it never earns less than the split.
+- The backup plan is only offered if it has a backup, and the profit given for it is never below the
+  split's. That this profit is right is only tested.
 
-Past days, once the form or the file has been read
-- A dish has one day for each date. A day is refused only if its date is taken or the history is
-  full, and an import's days only if they don't fit. A refusal changes nothing.
+Past days, once the form or the file has passed its own checks, such as for a future date
+- A dish never has two days with the same date. A new day is refused only if its date is taken or the
+  history is full, and an import only if its new days don't fit. A refusal changes nothing.
 - A correction replaces just the day that it was made from. It's refused only if another day has its
   date, or if that day has changed since, as in another tab.
 - An import keeps the days that were there, adds each new date, and adds nothing else.
 
-Recording lunch, once the form has been read
+Recording lunch, once the browser has accepted each field
 - A save is refused exactly when one of the reasons under "Recording lunch" applies, or two filled
-  rows are for one dish. A refusal changes nothing.
+  rows are for one dish, which the form never makes. A refusal changes nothing.
 - Otherwise each filled row's dish gains just one day, with the form's date and diners. Its portions
   sold plus those left equal those in its trays, and it's marked as sold out exactly when none were
   left. The count of dishes recorded is that of the filled rows.
 - No setting changes, and nor does any day that was there. A dish doesn't change at all if it's off
   the menu, or has no filled row.
 
-Saved text
-- The page deletes none from the browser unless the chef has just said yes to a question.
+Saved text that can't be read
+- The page only deletes it after the chef has said yes to a question. That a save doesn't write over
+  it, and that the right text is deleted, are only tested.
 
 **Only tested,** which is where those proofs stop:
 
-- How a sold-out day's weight is split among the higher days, which is compared with the textbook's
-  formula, and that the guesses are 5 to 20% higher.
+- Scaling a day's sales to another headcount. Its share of diners is only proved to the nearest portion
+  at its own headcount.
+- How far above its sales a sold-out day's demand is put. Its split among the higher days is compared
+  with the textbook's formula, and the guesses are tested to be 5 to 20% higher.
 - When diners arrive during service, which the proofs about a backup take as given.
 - The subtraction that gives a backup's worth, and what another count would gain or lose.
-- That the menu's backup plan is the best of all that fit, and has the figures of its rules. The search
-  for a dish's best rule in a given space is proved, and so is the choice among the dishes' ways.
-  Joining the two is compared with trying every plan.
+- That the menu's backup plan is offered whenever it pays, is the best of all that fit, and has the
+  figures that its rules would give. It's compared with trying every plan.
 - That a menu whose least counts fit always gets an answer, the totals that the sheet shows, what the
   least counts cost, and which counts are ruled out.
 - That a dish's tab agrees with the sheet and gives the right reason, and that one that's off the menu
@@ -211,10 +217,8 @@ Saved text
 - Which reason and dish a refused lunch names, what its form starts with and keeps, that it's saved
   against another tab's latest changes, and which day is today, there and on the sheet.
 - That the sums don't overflow at the page's limits. Each is also checked as it runs.
-- That unreadable text is set aside before a save writes over it, that it's offered, and that a
-  discard deletes just the text that was asked about.
-- Reading and writing CSV, saving, the forms, and all that's drawn, such as the warning and a
-  sold-out day's mark.
+- Reading and writing CSV, saving, Undo, removing a dish, the forms, and all that's drawn, such as the
+  warning, a sold-out day's mark and the offer of unreadable text.
 
 A slow model also serves each lunch one diner at a time, and checks a backup's figures and its rule.
 Another ranks drawn days, and checks the warning that the page shows.
