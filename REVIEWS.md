@@ -60,3 +60,42 @@ Each of these follows the ticket or README.md, but could mislead a chef.
    diners on three days, with trays of 10 and an oven of 10. Add a day when 2 of 2 diners chose it, and
    "Cook 2 trays" becomes "Cook 10 trays". README.md names this limit, but the page gives no hint of
    which day did it.
+
+## 2027-01-08, a second look
+
+**I found no new bug.** The code hasn't changed since the review above, so I didn't repeat its two. I
+tried the released page in Chromium alone, where that review hadn't looked:
+
+- 191 dishes' own tabs, each after two drawn edits, against a fresh load, the sheet and a separate
+  model. The counts, reasons, ruled-out marks and 60 backup rules agreed. Average sales were within 0.2
+  of a portion, and the largest gap came from an exact half portion that's rounded down.
+- Odd numbers in the settings and the day form, such as "2,50", "1,200" and "1e2", and half-typed dates.
+  Each was read rightly or refused. Odd names, and five other locales.
+- Double clicks on Remove and Undo, eight removals in a row, and emptying the table's last page.
+- Blocked storage, Back to a cached page, a frozen tab, and typing while another tab edits or removes
+  that dish. 27 CSV files, with extra columns, stray quotes and very old dates.
+- The sheet printed to PDF: on A4, in dark mode, with a notice showing, and with 24 dishes.
+- 60 dishes of 1,000 days each, with eight on the menu. A load or an edit took a second or less.
+
+### For the owner to decide
+
+1. **A guess for a new dish takes today's date, and then blocks that day's lunch.** Add Wrap, whose tab
+   says "a guess will do". Add a day with 40 sold, and leave its date as it starts. Put Wrap on the
+   menu, and record 2 left of Stew and some of Wrap. The save is refused: "Wrap: This dish already has
+   a day with that date." A chef who blanks that row loses Wrap's first real count, and the guess stays
+   as what it sold. The way out is to correct or remove the guess in its tab.
+2. **Some dishes' tabs are out of reach of a plain mouse.** With 12 dishes, named like "Chicken curry",
+   in a window 1,366 wide, the last two tabs are past the edge. The row has no scrollbar or arrows, and
+   neither the wheel nor a click on the last tab in sight moves it. The keyboard and sideways scrolling
+   do. Adding a dish or reloading doesn't bring the open tab into sight.
+3. **Made-up days win over real ones.** On a first visit, import four days for Chicken curry, January 4
+   to 7, each with 40 sold of 420. The page says "Added 0 of the file’s 4 days" and still "Cook 7
+   trays", since the sample fills the last 15 weekdays. It does say that taken dates are skipped.
+4. **Ditto marks in a hand-typed file hide a day.** Import three rows with a fifth column of notes, in
+   which the first two notes are just `"`. By CSV's rules, the second row is then part of a note. The
+   page says "Added 2 of the file’s 2 days", and that row, which had sold out, is missing.
+5. **A repeated heading gets no useful reason.** A good file with two extra columns that are both called
+   "note" is refused with "Line 1 can’t be read as CSV", though the page uses neither.
+6. **Saved text that can't be read has no way back in.** With just its last `}` missing, the kitchen's
+   text is offered as a download. But Import refuses it, and nothing else takes it, so each dish has to
+   be entered again. The days can be exported only a dish at a time, and the settings not at all.
