@@ -1,6 +1,6 @@
 import test_tabs { BrowserTab, css, open_tab, role }
 import ./helpers { Course, pie, stew, untried }
-import ./page_helpers { enter, go_to, open_menu, toggle, totals, trays }
+import ./page_helpers { enter, go_to, new_days, open_menu, save, toggle, totals, trays }
 
 with test_tabs
 
@@ -20,22 +20,9 @@ fn typed(tab: BrowserTab) -> List<Text> {
   })
 }
 
-fn save(tab: BrowserTab, entries: [(Str, Str)]) {
-  for (field, text) in entries { tab.type(field, text) }
-  tab.click("Save")
-}
-
 fn refusal(tab: BrowserTab) -> Text { tab.texts(css("dialog [role=alert]")).join("") }
 
 fn saved(tab: BrowserTab) -> Text? { tab.stored(:local, "kitchen") }
-
-// A dish's days from the latest back, apart from the two that it began with.
-fn new_days(tab: BrowserTab, name: Str) -> List<Text> {
-  go_to(tab, name)
-  cells = tab.texts(css(".history tbody tr:has(button) > :not(:last-child)"))
-  go_to(tab, "Today’s menu")
-  cells.chunks(5).list().map(row => row.join(" | ")).filter(row => not row.contains("2020"))
-}
 
 test "a lunch is recorded from its leftovers, and the plan takes it in" {
   tab = open_form()

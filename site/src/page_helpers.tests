@@ -50,3 +50,22 @@ pub fn trays(tab: BrowserTab) -> List<Text> {
 pub fn totals(tab: BrowserTab) -> List<Text> { tab.texts(css(".totals :is(dd, p)")) }
 
 pub fn toggle(tab: BrowserTab, name: Str) { tab.click(role(:checkbox, name)) }
+
+pub fn save(tab: BrowserTab, entries: [(Str, Str)]) {
+  for (field, text) in entries { tab.type(field, text) }
+  tab.click("Save")
+}
+
+// A dish's days from the latest back, apart from the two that it began with.
+pub fn new_days(tab: BrowserTab, name: Str) -> List<Text> {
+  go_to(tab, name)
+  cells = tab.texts(css(".history tbody tr:has(button) > :not(:last-child)"))
+  go_to(tab, "Today’s menu")
+  cells.chunks(5).list().map(row => row.join(" | ")).filter(row => not row.contains("2020"))
+}
+
+pub fn import_rows(tab: BrowserTab, rows: Str) {
+  tab.add_file("days.csv", "text/csv", "date,diners,sold,sold out\n{rows}".bytes)
+  tab.click("Import")
+  tab.drop_files(css(".drop-zone"), ["days.csv"])
+}

@@ -1,13 +1,7 @@
 import test_tabs { BrowserTab, css }
-import ./page_helpers { open_kitchen, open_stew, stew_kitchen }
+import ./page_helpers { import_rows, open_kitchen, open_stew, stew_kitchen }
 
 with test_tabs
-
-fn import_rows(tab: BrowserTab, rows: Str) {
-  tab.add_file("days.csv", "text/csv", "date,diners,sold,sold out\n{rows}".bytes)
-  tab.click("Import")
-  tab.drop_files(css(".drop-zone"), ["days.csv"])
-}
 
 test "an import adds the new days, and leaves the others alone" {
   tab = open_stew()
