@@ -1,6 +1,11 @@
-import test_tabs { BrowserTab, css, open_tab, wait }
-import ./helpers { pie, stew }
-import ./page_helpers { enter, go_to, import_rows, new_days, open_menu, save, totals }
+import json
+import random
+import test_tabs { BrowserTab, css, open_tab, role, wait }
+import ./helpers { date, menu_kitchen, pie, stew }
+import ./history { Day, History }
+import ./kitchen { Kitchen }
+import ./page_helpers { enter, go_to, import_rows, new_days, open_kitchen, open_menu, save, totals }
+import ./service { Recipe }
 
 with test_tabs
 
@@ -64,4 +69,101 @@ test "another tab's save is kept, and the chef is told of what it cost" {
   expect new_days(tab, "Pie") == ["Mar 1, 2027 Mon | 100 | 26 | 26.0% | Had enough"]
   expect tab.value("Oven space trays") == "6"
   expect new_days(tab, "Stew") == [] and was_told
+}
+
+type Edit = lunch | import_day | add_day | remove_day | set_headcount | add_dish
+type Step = make(Edit) | fill_or_free | reload | dismiss_all
+
+// Makes an edit in a tab that shows Stew, and in the kitchen that the tab should show. No two edits
+// have the same `number`.
+fn make_edit(tab: BrowserTab, edit kitchen: Kitchen, kind: Edit, number: Int) {
+  day = Day { date: date(10 + number), diners: kitchen.headcount, sold: 18 }
+  match kind {
+    :lunch => {
+      go_to(tab, "Today’s menu")
+      tab.click("Record lunch")
+      save(tab, [("Date", "{day.date}"), ("Cooked, for Stew", "2"), ("Left, for Stew", "2")])
+    }
+    :import_day => import_rows(tab, "{day.date},{day.diners},18,no")
+    :add_day => {
+      tab.click("Add a day")
+      save(tab, [("Date", "{day.date}"), ("How many you sold portions", "18")])
+    }
+    :remove_day => if kitchen.dishes[0].past.days.last() is some(latest) {
+      tab.click(css(".history tbody tr:nth-child(1 of :has(button)) button:last-child"))
+      kitchen.dishes[0].past.remove(copy latest.date)
+    }
+    :set_headcount => {
+      kitchen.headcount = 101 + number
+      enter(tab, "Expected headcount diners", "{kitchen.headcount}")
+    }
+    :add_dish => {
+      tab.click("New dish")
+      enter(tab, "Name", "{number}")
+      _ = kitchen.add_dish("{number}", Recipe { cost: 2.50, price: 6, tray_size: 20 }, History())
+    }
+  }
+
+  if kind is :lunch | :import_day | :add_day { kitchen.dishes[0].past.add(day) }
+  if kind is :lunch | :add_dish { go_to(tab, "Stew") }
+}
+
+fn shows(tab: BrowserTab, kitchen: Kitchen) -> Bool {
+  days = kitchen.dishes[0].past.days.size
+  tab.value("Expected headcount diners") == "{kitchen.headcount}"
+    and tab.texts(role(:tab))[1..] == kitchen.dishes.map(dish => dish.name)
+    and tab.texts(css(".history hgroup p"))[0]
+      .starts_with(if days == 0 { "What" } else { "{days} " })
+}
+
+// Opening a page is slow, so this takes a few long walks in place of many short ones.
+test "whatever two tabs do, no change is unstored or lost without a word" {
+  set_time_limit(240s)
+
+  var dice = random.new(each(1, 2, 3))
+  var stored = menu_kitchen([stew]), is_full = false
+  tabs = [open_kitchen(stored), open_tab("/")]
+  var shown = [stored, stored], has_lost = [false, false]
+  steps =
+    Edit.all.map(kind => Step.make(kind)) + [:fill_or_free, :fill_or_free, :reload, :dismiss_all]
+  for number in 0..50 {
+    (at, step) = (dice.below(2), steps[dice.below(steps.size)])
+    (tab, other) = (tabs[at], 1 - at)
+    match step {
+      :make(kind) => {
+        before = copy shown[at]
+        make_edit(tab, edit shown[at], kind, number)
+        expect says(tab, "Recorded") == (kind == :lunch and not is_full)
+        expect says(tab, "Added") == (kind == :import_day and not is_full)
+        if not is_full and shown[at] != before and shown[at] != stored {
+          if shown[other] != stored { has_lost[other] = true }
+          stored = shown[at]
+          shown[other] = stored
+        }
+      }
+      :fill_or_free => {
+        is_full = not is_full
+        for either in tabs { either.set_storage_full(is_full) }
+      }
+      :reload => {
+        tab.reload()
+        shown[at] = stored
+        has_lost[at] = false
+      }
+      :dismiss_all => {
+        while tab.is_visible("Dismiss") { tab.click("Dismiss") }
+        has_lost[at] = false
+      }
+    }
+
+    // The toasts go, and the notices have to stay.
+    tab.hover(css("h1"))
+    wait(11s)
+    expect json.decode<Kitchen>(tab.stored(:local, "kitchen") else "") == stored
+    for which, either in tabs {
+      expect shows(either, shown[which])
+      expect says_unstored(either) == (shown[which] != stored)
+      expect says_lost(either) == has_lost[which]
+    }
+  }
 }
