@@ -79,6 +79,16 @@ The ticket left these open:
 - The browser itself stops a number that a field doesn't take, such as 81 trays or 2.5 portions, and
   points at that field, even in a row that would be skipped.
 
+## When a change can't be stored
+
+- **The page never shows a change that isn't stored without saying so.** The notice says what to do,
+  stays at the top of the window, and can't be dismissed. It doesn't print with the sheet.
+- A save or an import says "Recorded" or "Added" only if it was stored. The next save that works stores
+  the earlier changes too, and so does **Try again**. A reload loses them.
+- **If another tab saves meanwhile, its kitchen wins.** This tab shows that one, drops all of its own
+  unstored changes, and says that they're lost until the chef dismisses the notice.
+- If what was stored is only cleared or damaged, this tab keeps its changes.
+
 ## Where the brief was silent
 
 - Leftovers earn nothing, and a diner who misses the dish costs just that sale. So a dish whose
@@ -127,8 +137,8 @@ The ticket left these open:
 ## Its rules
 
 **Proved,** for every input on which the code returns an answer. These proofs are about what the page
-works out and holds while it's open. None says that the browser has stored a change, and if its
-storage is full, a day that shows as recorded can be gone after a reload.
+works out and holds while it's open. None says that the browser has stored a change, or that the
+page tells you when it hasn't.
 
 Demand
 - A dish with a past day always has a spread of demand. It tries each likely share of diners at 21
@@ -216,6 +226,8 @@ Saved text that can't be read
   recipe as the single batch.
 - Which reason and dish a refused lunch names, what its form starts with and keeps, that it's saved
   against another tab's latest changes, and which day is today, there and on the sheet.
+- All of "When a change can't be stored". Two tabs take drawn steps while the storage fills and
+  empties, and what each shows and says is compared with what's stored.
 - That the sums don't overflow at the page's limits. Each is also checked as it runs.
 - Reading and writing CSV, saving, Undo, removing a dish, the forms, and all that's drawn, such as the
   warning, a sold-out day's mark and the offer of unreadable text.

@@ -44,6 +44,10 @@ dialog > h2 + p { margin-top: 0.5rem }
 .panel details { margin-block: -0.5rem; border: 0 }
 .settings { position: sticky; top: 1rem; gap: 1.75rem; padding: 1.25rem }
 
+/* The notice of unstored changes holds the top of the window, and mustn't cover a field. */
+html:has(.unstored) { scroll-padding-top: 12rem }
+.page:has(.unstored) .settings { position: static }
+
 .fields { display: grid; grid-template-columns: repeat(2, minmax(0, 1fr)); align-content: start; gap: 0.75rem }
 .fields > :not(label), .fields .lead { grid-column: 1 / -1 }
 .fields > header { display: flex; align-items: center; justify-content: space-between }
@@ -76,7 +80,7 @@ dialog > h2 + p { margin-top: 0.5rem }
 @media print {
   html:has(.sheet) { background: none }
   .page:has(.sheet) { display: block; padding: 0 }
-  .page:has(.sheet) :is(.masthead, .unread, [role="tablist"], .settings, .panel .fields, .record, .toasts) { display: none }
+  .page:has(.sheet) :is(.masthead, .unread, .unstored, [role="tablist"], .settings, .panel .fields, .record, .toasts) { display: none }
   .planner:has(.sheet) { display: block; margin: 0 }
   .planner:has(.sheet) .panel { padding: 0; border: 0 }
 }

@@ -18,6 +18,7 @@ import ./spread { Spread, forecast }
 import ./state
 import ./tray_chart { TrayChart }
 import ./unread { UnreadNotices }
+import ./unstored { UnstoredNotices }
 import ./verdict { BareVerdict, MenuOffer, Offer, Verdict }
 
 // The page only erases saved text once the chef has confirmed it.
@@ -33,6 +34,7 @@ view Page() {
       </hgroup>
       <NewDishButton/>
     </header>
+    <UnstoredNotices/>
     <UnreadNotices/>
     <main>
       if state.open_dish is some(dish) {

@@ -28,7 +28,7 @@ pub view LunchForm(split: MenuPlan, on.close) {
       return
     }
 
-    toasts.show("Recorded {recorded.with_noun("dish", "dishes")}")
+    if recorded is some(count) { toasts.show("Recorded {count.with_noun("dish", "dishes")}") }
     on.close()
   }
 

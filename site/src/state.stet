@@ -18,9 +18,12 @@ import ./words
 const first_recipe = Recipe { cost: 2.50, price: 6, tray_size: 20 }
 
 var sample = sample_kitchen(today())
-live saved = storage.slot("kitchen", @sample)
-live open_id = storage.slot("open-dish", 0, area: :session)
-live shows_menu = storage.slot("menu-open", false, area: :session)
+
+// A slot's own notice can be dismissed, so the page draws one that stays. Which tab is open isn't
+// the chef's work, and needs none.
+live saved = storage.slot("kitchen", @sample, shows_notice: false)
+live open_id = storage.slot("open-dish", 0, area: :session, shows_notice: false)
+live shows_menu = storage.slot("menu-open", false, area: :session, shows_notice: false)
 
 pub live kitchen = @saved.value
 pub live open_dish = @kitchen.dish(@open_id.value) else @kitchen.dishes.first()
@@ -31,10 +34,51 @@ pub live menu = plan_menu(@kitchen)
 
 pub fn name(id: Int) -> Text { @kitchen.dish(id)?.name else "" }
 
+pub live has_save_failed = @saved.has_failed
+
+// The slot goes on showing its kitchen if a save fails, or if unreadable text takes its place. Only
+// a real edit saves over such a text.
+pub live has_unstored_changes =
+  @saved.has_failed or (@saved.is_unreadable and @saved.found is not none)
+
+// Whether such changes gave way to another tab's save, until the chef dismisses the notice.
+pub var has_lost_changes = false
+
+// What was stored when this tab last looked, and so what any unstored changes were made from.
+var last_seen: Text? = none
+
+live other_tabs = storage.watch("kitchen", on.outside_change: follow_storage())
+
+// Every edit of the kitchen goes through here, since a frozen tab doesn't hear of another's save.
+fn change<R: Owned, E>(make_change: pure fn(edit Kitchen) -> R fails E) -> R fails E {
+  catch_up()
+  @saved.change(make_change)
+}
+
+// If what's stored changes under a slot that has failed to save, the slot neither takes that in nor
+// saves again until it's set. Another tab's kitchen wins, and anything else gives way to this one's.
+fn catch_up() {
+  stored = Storage.get(:local, "kitchen")
+  if @saved.has_failed and stored != @last_seen {
+    winner = stored_kitchen() else copy @kitchen
+    if winner != @kitchen { @has_lost_changes = true }
+    @saved.set(winner)
+  }
+
+  @last_seen = stored
+}
+
+fn follow_storage() {
+  catch_up()
+  find_unread()
+}
+
+pub fn save_again() { change(_ => {}) }
+
+pub fn dismiss_loss() { @has_lost_changes = false }
+
 // Each saved text that couldn't be read, and that the chef hasn't discarded.
 pub var unread = List<Text>()
-
-live other_tabs = storage.watch("kitchen", on.outside_change: find_unread())
 
 task follow_unread {
   restart on @kitchen, @saved.is_unreadable
@@ -60,12 +104,6 @@ fn find_unread() {
   for text in keys.filter_map(key => Storage.get(:local, key)) {
     if not @unread.has(text) { @unread.push(text) }
   }
-
-  // A slot that failed to save over such a text holds on to it, even once it's gone. It would then
-  // bring the text back at each edit, and save nothing.
-  if @saved.has_failed and @saved.is_unreadable and not keys.has("kitchen") {
-    @saved.set(stored_kitchen() else @kitchen)
-  }
 }
 
 // This goes by the text, since another tab may have saved a kitchen under its key meanwhile.
@@ -74,22 +112,22 @@ pub fn discard_unread(text: Str) {
     if Storage.get(:local, key) == text { _ = Storage.set(:local, key, none) }
   }
 
-  find_unread()
+  follow_storage()
 }
 
 pub fn today() -> Date {
   locale.local_date(Clock.now()) else panic("the device knows its date")
 }
 
-pub fn set_headcount(headcount: Diners) { @saved.change(it => it.headcount = headcount) }
+pub fn set_headcount(headcount: Diners) { change(it => it.headcount = headcount) }
 
-pub fn set_headcount_leeway(leeway: Leeway) { @saved.change(it => it.headcount_leeway = leeway) }
+pub fn set_headcount_leeway(leeway: Leeway) { change(it => it.headcount_leeway = leeway) }
 
-pub fn set_oven(oven: OvenSize) { @saved.change(it => it.oven = oven) }
+pub fn set_oven(oven: OvenSize) { change(it => it.oven = oven) }
 
-pub fn set_currency(currency: Currency) { @saved.change(it => it.currency = currency) }
+pub fn set_currency(currency: Currency) { change(it => it.currency = currency) }
 
-pub fn set_backup(terms: Terms) { @saved.change(it => it.backup = terms) }
+pub fn set_backup(terms: Terms) { change(it => it.backup = terms) }
 
 pub fn open(id: Int) {
   @open_id.set(id)
@@ -99,50 +137,54 @@ pub fn open(id: Int) {
 pub fn open_menu() { @shows_menu.set(true) }
 
 pub fn add_dish(name: Str) {
-  open(@saved.change(it => it.add_dish(name, first_recipe, History())))
+  open(change(it => it.add_dish(name, first_recipe, History())))
 }
 
 pub fn rename_dish(id: Int, name: Str) {
-  @saved.change(it => if edit it.dish(id) is some(dish) { dish.name = name })
+  change(it => if edit it.dish(id) is some(dish) { dish.name = name })
 }
 
-pub fn remove_dish(id: Int) { @saved.change(it => it.dishes.retain(dish => dish.id != id)) }
+pub fn remove_dish(id: Int) { change(it => it.dishes.retain(dish => dish.id != id)) }
 
 pub fn set_recipe(id: Int, recipe: Recipe) {
-  @saved.change(it => if edit it.dish(id) is some(dish) { dish.recipe = recipe })
+  change(it => if edit it.dish(id) is some(dish) { dish.recipe = recipe })
 }
 
 pub fn set_on_menu(id: Int, is_on_menu: Bool) {
-  @saved.change(it => if edit it.dish(id) is some(dish) { dish.is_on_menu = is_on_menu })
+  change(it => if edit it.dish(id) is some(dish) { dish.is_on_menu = is_on_menu })
 }
 
 pub fn set_least_trays(id: Int, trays: LeastTrays) {
-  @saved.change(it => if edit it.dish(id) is some(dish) { dish.least_trays = trays })
+  change(it => if edit it.dish(id) is some(dish) { dish.least_trays = trays })
 }
 
 pub fn save_day(id: Int, day: Day, replacing: Day? = none) {
-  @saved.change(it => {
+  change(it => {
     edit dish = it.dish(id) else return
     if replacing is some(original) { dish.past.correct(original, day) } else { dish.past.add(day) }
   })
 }
 
-// Returns how many of the days were new.
-pub fn import_days(id: Int, days: [Day]) -> Int {
-  @saved.change(it => if edit it.dish(id) is some(dish) { dish.past.merge(days) } else { 0 })
+// Returns how many of the days were new, or none if they couldn't be stored.
+pub fn import_days(id: Int, days: [Day]) -> Int? {
+  if_stored(change(it => if edit it.dish(id) is some(dish) { dish.past.merge(days) } else { 0 }))
 }
 
-// Returns how many dishes got a day.
-pub fn record_lunch(lunch: Lunch) -> Int {
+// Returns how many dishes got a day, or none if the days couldn't be stored.
+pub fn record_lunch(lunch: Lunch) -> Int? {
   date = today()
-  @saved.change(it => record(edit it, lunch, date))
+  if_stored(change(it => record(edit it, lunch, date)))
+}
+
+fn if_stored(count: Int) -> Int? {
+  if @has_unstored_changes { none } else { count }
 }
 
 pub action remove_day(id: Int, date: Date) {
   overlap if running
 
   removed = @kitchen.dish(id)?.past.days.first_where(day => day.date == date) else return
-  @saved.change(it => if edit it.dish(id) is some(dish) { dish.past.remove(date) })
+  change(it => if edit it.dish(id) is some(dish) { dish.past.remove(date) })
   if await toasts.show_with_button("Removed {locale.date(date)}", "Undo") {
     save_day(id, removed) catch refusal { toasts.show(words.refusal(refusal), kind: :error) }
   }

@@ -71,6 +71,77 @@ test "another tab's save is kept, and the chef is told of what it cost" {
   expect new_days(tab, "Stew") == [] and was_told
 }
 
+test "Try again stores the changes once there's room, even if all that was stored is cleared" {
+  tab = record_stew_while_full()
+  if each(true, false) {
+    tab.store(:local, "kitchen", none, is_heard: each(true, false))
+  }
+
+  tab.click("Try again")
+  expect says_unstored(tab)
+  tab.set_storage_full(false)
+  tab.click("Try again")
+  expect not says_unstored(tab) and not says_lost(tab)
+  tab.reload()
+  expect totals(tab)[0] == "$126.67"
+}
+
+test "a tab that didn't hear of another's save gives way to it at its next change" {
+  tab = record_stew_while_full()
+  tab.set_storage_full(false)
+  tab.store(:local, "kitchen", json.encode(menu_kitchen([stew, pie], oven: 6)), is_heard: false)
+  record_left(tab, "Pie", "3", "4")
+  expect says_lost(tab) and tab.is_visible("Recorded 1 dish")
+  tab.reload()
+  expect tab.value("Oven space trays") == "6" and new_days(tab, "Pie").size == 1
+}
+
+test "a lunch that's entered again in another tab isn't called lost" {
+  tab = record_stew_while_full()
+  tab.set_storage_full(false)
+  other = open_tab("/")
+  go_to(other, "Today’s menu")
+  record_left(other, "Stew", "2", "2")
+  expect not says_unstored(tab) and not says_lost(tab) and totals(tab)[0] == "$126.67"
+}
+
+test "a refused save doesn't store the earlier changes, or hide their notice" {
+  tab = record_stew_while_full()
+  tab.set_storage_full(false)
+  before = tab.stored(:local, "kitchen")
+  record_left(tab, "Pie", "3", "31")
+  tab.click("Cancel")
+  expect tab.stored(:local, "kitchen") == before
+  expect says_unstored(tab) and totals(tab)[0] == "$126.67"
+}
+
+test "a kitchen that unreadable text has replaced isn't shown as if it were stored" {
+  tab = open_menu([stew, pie])
+  tab.store(:local, "kitchen", "\{")
+  expect totals(tab)[0] == "$130.00" and says_unstored(tab)
+  if each(true, false) {
+    enter(tab, "Oven space trays", "6")
+  } else {
+    tab.click("Discard it")
+    tab.click("Discard for good")
+  }
+
+  shown = totals(tab)
+  expect not says_unstored(tab)
+  tab.reload()
+  expect totals(tab) == shown
+}
+
+test "the notice is in sight from the foot of the page, and fits a phone" {
+  tab = open_kitchen(menu_kitchen([stew]))
+  tab.resize(each(340, 1280), 700)
+  tab.set_storage_full(true)
+  tab.click("Remove Jan 1, 2020")
+  notice = tab.bounding_box(css(".unstored"))
+  expect tab.bounding_box(css("h1")).y < 0.0 and notice.y >= 0.0 and notice.height < 250.0
+  expect not tab.overflows_horizontally(css("html"))
+}
+
 type Edit = lunch | import_day | add_day | remove_day | set_headcount | add_dish
 type Step = make(Edit) | fill_or_free | reload | dismiss_all
 
