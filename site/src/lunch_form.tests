@@ -74,6 +74,23 @@ test "a dish with no past days gets its first, and one that's off the menu has n
   expect totals(tab)[0] == "$85.00" and not tab.has_text(css(".totals"), "leave out")
 }
 
+test "a dish that wasn't cooked is skipped, and isn't judged unwanted" {
+  tab = open_form([stew, pie, Course { ..untried, name: "Wrap" }])
+  before = saved(tab)
+  expect typed(tab)[4] == "Wrap 0/"
+  save(tab, [("Left, for Wrap", "0")])
+  expect saved(tab) == before
+  expect refusal(tab)
+    == "A row with 0 trays is skipped. Fill in the portions left for a dish that was cooked. "
+      + "Nothing was saved."
+  save(tab, [("Left, for Wrap", "1")])
+  expect refusal(tab).starts_with("Wrap: That’s more portions left than were cooked.")
+  save(tab, [("Left, for Wrap", "0"), ("Left, for Stew", "2")])
+  expect tab.is_visible("Recorded 1 dish") and new_days(tab, "Wrap") == []
+  expect totals(tab)[0] == "$126.67"
+  expect totals(tab)[3] == "The totals leave out what has no past days: Wrap."
+}
+
 test "a date that one dish has stops the whole save, until its row is blank" {
   tab = open_menu([stew, pie])
   go_to(tab, "Pie")
