@@ -43,6 +43,11 @@ pub fn record(edit kitchen: Kitchen, lunch: Lunch, today: Date) -> Int {
     kitchen.dishes[at] == dish or (dish.is_on_menu and any row in rows { row.id == dish.id })
   }
 
+  // No dish is judged by a lunch at which nobody could have had it.
+  claim every at, dish in old kitchen.dishes {
+    kitchen.dishes[at] == dish or any row in lunch.counts { row.id == dish.id and was_cooked(row) }
+  }
+
   date = lunch.date else fail LunchRefusal.no_date
   if date > today { fail LunchRefusal.future_date }
   diners = lunch.diners else fail LunchRefusal.no_diners
@@ -101,6 +106,8 @@ fn add_count(edit kitchen: Kitchen, count: Count, date: Date, diners: Diners) {
 spec fn dish_of(kitchen: Kitchen, row: Count) -> Dish? {
   kitchen.dishes.first_where(dish => dish.id == row.id)
 }
+
+spec fn was_cooked(row: Count) -> Bool { row.trays is some(trays) and trays > 0 }
 
 spec fn can_record(kitchen: Kitchen, lunch: Lunch, rows: [Count], today: Date) -> Bool {
   date = lunch.date else return false
