@@ -60,7 +60,10 @@ The menu's ticket left these open, and the owner has since agreed to them:
   and each of the menu's dishes. A dish's row has the trays cooked in all, from 0 to 80, and the
   portions left. They start as today, the expected headcount, the split's count and blank.
 - Saving adds a past day to each dish whose portions left are filled in, and skips the other rows.
-  The portions sold are those in its trays, less those left. It's then a day like any other.
+  A row of 0 trays with 0 left is skipped too, and doesn't count as filled, since that dish wasn't
+  cooked. The portions sold are those in its trays, less those left. It's then a day like any other.
+- **A dish that was cooked and has 0 portions left is recorded as sold out,** since more diners may have
+  wanted it. If the last diner got the last portion, correct the day in the dish's tab.
 - A save is refused if the date is in the future, the date or the diners are missing, or no row is
   filled in. It's also refused if a filled row lacks its trays, has more left than was cooked or sold
   more portions than there were diners, or if its dish has that date already or a full history. A
@@ -68,11 +71,8 @@ The menu's ticket left these open, and the owner has since agreed to them:
 - **A save records every filled row, or none.**
 - **It never changes a day that was already there, a dish that's off the menu, or any setting.**
 
-The ticket left these open:
+The ticket left these open, and the owner has since agreed to them:
 
-- **A dish with 0 portions left is recorded as sold out,** since more diners may have wanted it, and
-  the form says so. That goes for 0 trays too, or a dish that wasn't cooked would count as one that
-  nobody wanted. If the last diner got the last portion, correct the day in the dish's tab.
 - The form keeps the rows that it opened with, whatever another tab does. A filled row is refused if
   its dish has since been removed or taken off the menu. Trays count at their size when it's saved.
 - Of several faults, a refusal gives the first, from the top of the form.
@@ -202,7 +202,7 @@ Recording lunch, once the browser has accepted each field
   sold plus those left equal those in its trays, and it's marked as sold out exactly when none were
   left. The count of dishes recorded is that of the filled rows.
 - No setting changes, and nor does any day that was there. A dish doesn't change at all if it's off
-  the menu, or has no filled row.
+  the menu, has no filled row, or had no trays cooked.
 
 Saved text that can't be read
 - The page only deletes it after the chef has said yes to a question. That a save doesn't write over

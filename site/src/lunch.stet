@@ -12,6 +12,9 @@ pub type CookedTrays = Int where 0 <= it <= max_cooked
 // A dish's row in the form. It keeps the name, in case the dish is removed while the form is open.
 pub data Count { key id: Int, name: Text, trays: CookedTrays?, left: Size? = none }
 
+// Nobody could have had such a dish, so the lunch says nothing about who wants it.
+fn Count.is_uncooked(self) -> Bool { @trays == 0 and @left == 0 }
+
 // What's in the form, where any field may be blank.
 pub data Lunch { date: Date?, diners: Diners?, counts: List<Count> }
 
@@ -22,11 +25,13 @@ pub type LunchRefusal =
   | future_date
   | no_diners
   | nothing_counted
+  | nothing_cooked
   | bad_count(name: Text, fault: CountFault)
 
 // Returns how many dishes got a day.
 pub fn record(edit kitchen: Kitchen, lunch: Lunch, today: Date) -> Int {
-  spec rows = lunch.counts.filter(count => count.left is not none)
+  spec rows =
+    lunch.counts.filter(row => row.left is not none and not (row.trays == 0 and row.left == 0))
   claim succeeds == can_record(old kitchen, lunch, rows, today)
 
   // Every filled row is recorded, or none is.
@@ -51,8 +56,11 @@ pub fn record(edit kitchen: Kitchen, lunch: Lunch, today: Date) -> Int {
   date = lunch.date else fail LunchRefusal.no_date
   if date > today { fail LunchRefusal.future_date }
   diners = lunch.diners else fail LunchRefusal.no_diners
-  filled = lunch.counts.filter(count => count.left is not none)
-  if filled.is_empty() { fail LunchRefusal.nothing_counted }
+  filled = lunch.counts.filter(count => count.left is not none and not count.is_uncooked())
+  if filled.is_empty() {
+    if lunch.counts.any(count => count.is_uncooked()) { fail LunchRefusal.nothing_cooked }
+    fail LunchRefusal.nothing_counted
+  }
 
   var recorded = copy kitchen
   for at, count in filled {

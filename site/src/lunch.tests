@@ -36,10 +36,10 @@ test "each filled row adds a day, and nothing else changes" {
   expect kitchen == expected
 }
 
-test "a day is sold out just when nothing is left, even if nothing was cooked" {
+test "a day is sold out just when nothing is left" {
   (trays, left, sold, sold_out) = each(
     (2, 0, 20, true),
-    (0, 0, 0, true),
+    (1, 0, 10, true),
     (2, 1, 19, false),
     (2, 20, 0, false),
     (10, 0, 100, true),
@@ -47,6 +47,16 @@ test "a day is sold out just when nothing is left, even if nothing was cooked" {
   var kitchen = menu_kitchen([stew])
   expect record(edit kitchen, lunch_of([stew_count(trays, left)]), date(9)) == 1
   expect kitchen.dishes[0].past.days[2] == Day { date: date(9), diners: 100, sold, sold_out }
+}
+
+test "a row of 0 trays with 0 left is skipped, even if its dish couldn't take a day" {
+  var kitchen = menu_kitchen([stew, pie])
+  kitchen.dishes[1].is_on_menu = each(true, false)
+  expect refusal_of(kitchen, lunch_of([stew_count(2, none), pie_count(0, 0)])) == :nothing_cooked
+  expect refusal_of(kitchen, lunch_of([stew_count(2, none), pie_count(0, none)]))
+    == :nothing_counted
+  expect record(edit kitchen, lunch_of([stew_count(2, 2), pie_count(0, 0)]), date(9)) == 1
+  expect kitchen.dishes.map(dish => dish.past.days.size) == [3, 2]
 }
 
 test "a lunch needs a date that has come, its diners and a filled row" {

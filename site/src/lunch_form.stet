@@ -41,7 +41,7 @@ pub view LunchForm(split: MenuPlan, on.close) {
       </Field>
       <small class="muted">
         "Count any backup in a dish’s trays. Leave its portions blank to skip it. "
-        "With 0 left, it’s marked as sold out."
+        "If it was cooked and has 0 left, it’s marked as sold out."
       </small>
       for at, count in @counts { <CountFields count={edit @counts[at]}/> }
       if @problem is some(problem) {

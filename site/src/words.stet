@@ -49,6 +49,8 @@ pub fn lunch_refusal(reason: LunchRefusal) -> Text {
     :future_date => "That day hasn’t happened yet."
     :no_diners => "Fill in the diners who came."
     :nothing_counted => "Fill in the portions left for at least one dish."
+    :nothing_cooked =>
+      "A row with 0 trays is skipped. Fill in the portions left for a dish that was cooked."
     :bad_count(name, fault) => "{name}: {count_fault(fault)}"
   }
 }
