@@ -1,6 +1,8 @@
 import test_tabs { BrowserTab, css, open_tab, role }
-import ./helpers { Course, pie, stew, untried }
-import ./page_helpers { enter, go_to, new_days, open_menu, save, toggle, totals, trays }
+import ./helpers { Course, menu_kitchen, pie, stew, untried }
+import ./page_helpers {
+  enter, go_to, new_days, open_kitchen, open_menu, save, toggle, totals, trays,
+}
 
 with test_tabs
 
@@ -85,6 +87,7 @@ test "a dish that wasn't cooked is skipped, and isn't judged unwanted" {
       + "Nothing was saved."
   save(tab, [("Left, for Wrap", "1")])
   expect refusal(tab).starts_with("Wrap: That’s more portions left than were cooked.")
+  if each(true, false) { tab.click("It ran out, for Wrap") }
   save(tab, [("Left, for Wrap", "0"), ("Left, for Stew", "2")])
   expect tab.is_visible("Recorded 1 dish") and new_days(tab, "Wrap") == []
   expect totals(tab)[0] == "$126.67"
@@ -177,6 +180,41 @@ test "a dish with nothing left is marked as sold out, and can be corrected and e
   enter(tab, "Diners that day in all", "90")
   tab.click("Export")
   expect tab.downloads()[0].text().lines()[3..] == ["2027-03-01,90,20,yes"]
+}
+
+test "a dish that ran out while its backup cooked is sold out, if it's ticked" {
+  var kitchen = menu_kitchen([Course { ..stew, sales: [20, 80] }], oven: 4)
+  kitchen.backup.cooking = 25
+  tab = open_kitchen(kitchen)
+  go_to(tab, "Today’s menu")
+  expect tab.texts(css("#backup li:not(:last-child) strong"))
+    == ["Start with 4 trays", "Sold 21 or more?"]
+  expect tab.is_visible("Then put 3 trays in the oven.")
+  (is_ticked, outcome, worth) = each(
+    (true, "over 68.0% | Sold out: understates demand", "$50.66"),
+    (false, "68.0% | Had enough", "$44.00"),
+  )
+  tab.click("Record lunch")
+  if is_ticked { tab.click("It ran out, for Stew") }
+  save(tab, [("Cooked, for Stew", "7"), ("Left, for Stew", "2")])
+  expect new_days(tab, "Stew") == ["Mar 1, 2027 Mon | 100 | 68 | {outcome}"]
+  expect tab.is_visible("Backups are worth {worth} a day to the whole menu")
+}
+
+test "a ticked row needs its portions left, and a refusal keeps the tick" {
+  tab = open_form()
+  before = saved(tab)
+  expect not tab.is_checked("It ran out, for Stew") and not tab.is_checked("It ran out, for Pie")
+  tab.click("It ran out, for Stew")
+  save(tab, [("Left, for Pie", "4")])
+  expect refusal(tab)
+    == "Stew: Fill in the portions left, or untick “It ran out”. Nothing was saved."
+  expect saved(tab) == before and tab.is_checked("It ran out, for Stew")
+  tab.click("It ran out, for Stew")
+  save(tab, [("Left, for Stew", "0")])
+  expect new_days(tab, "Stew")
+    == ["Mar 1, 2027 Mon | 100 | 20 | over 20.0% | Sold out: understates demand"]
+  expect new_days(tab, "Pie") == ["Mar 1, 2027 Mon | 100 | 26 | 26.0% | Had enough"]
 }
 
 test "there's only a button while the sheet has a plan" {
