@@ -10,7 +10,14 @@ pub const max_cooked = 2 * max_oven
 pub type CookedTrays = Int where 0 <= it <= max_cooked
 
 // A dish's row in the form. It keeps the name, in case the dish is removed while the form is open.
-pub data Count { key id: Int, name: Text, trays: CookedTrays?, left: Size? = none }
+pub data Count {
+  key id: Int,
+  name: Text,
+  trays: CookedTrays?,
+  left: Size? = none,
+  // A dish can run out while its backup cooks, and still have portions left at the end.
+  ran_out: Bool = false,
+}
 
 // Nobody could have had such a dish, so the lunch says nothing about who wants it.
 fn Count.is_uncooked(self) -> Bool { @trays == 0 and @left == 0 }
@@ -51,6 +58,15 @@ pub fn record(edit kitchen: Kitchen, lunch: Lunch, today: Date) -> Int {
   // No dish is judged by a lunch at which nobody could have had it.
   claim every at, dish in old kitchen.dishes {
     kitchen.dishes[at] == dish or any row in lunch.counts { row.id == dish.id and was_cooked(row) }
+  }
+
+  // What ran out is never passed over, or taken for all that the diners wanted.
+  claim if succeeds {
+    every row in lunch.counts {
+      if row.ran_out and row.trays != 0 {
+        dish_of(kitchen, row)?.past.days.last()?.sold_out == true
+      }
+    }
   }
 
   date = lunch.date else fail LunchRefusal.no_date
