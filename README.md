@@ -57,17 +57,20 @@ The menu's ticket left these open, and the owner has since agreed to them:
 ## Recording lunch
 
 - Whenever the sheet has a plan, **Record lunch** opens one form for the date, the diners who came,
-  and each of the menu's dishes. A dish's row has the trays cooked in all, from 0 to 80, and the
-  portions left. They start as today, the expected headcount, the split's count and blank.
-- Saving adds a past day to each dish whose portions left are filled in, and skips the other rows.
-  A row of 0 trays with 0 left is skipped too, and doesn't count as filled, since that dish wasn't
-  cooked. The portions sold are those in its trays, less those left. It's then a day like any other.
-- **A dish that was cooked and has 0 portions left is recorded as sold out,** since more diners may have
-  wanted it. If the last diner got the last portion, correct the day in the dish's tab.
+  and each of the menu's dishes. A dish's row has the trays cooked in all, from 0 to 80, the portions
+  left, and a tick, "It ran out". They start as today, the expected headcount, the split's count, blank
+  and unticked.
+- A row is filled if it has its portions left or is ticked. But one of 0 trays with 0 left never is,
+  since that dish wasn't cooked.
+- Saving adds a past day to the dish of each filled row, and skips the other rows. The portions sold are
+  those in its trays, less those left. It's then a day like any other.
+- **Only a dish that was cooked gets a day. It's marked as sold out exactly when none was left or it's
+  ticked,** since more diners may have wanted it. If the last diner got the last portion, correct the
+  day in the dish's tab.
 - A save is refused if the date is in the future, the date or the diners are missing, or no row is
-  filled in. It's also refused if a filled row lacks its trays, has more left than was cooked or sold
-  more portions than there were diners, or if its dish has that date already or a full history. A
-  refusal gives the reason, names the dish if there is one, and keeps what was typed.
+  filled. It's also refused if a filled row lacks its trays or its portions left, has more left than was
+  cooked or sold more portions than there were diners, or if its dish has that date already or a full
+  history. A refusal gives the reason, names the dish if there is one, and keeps what was typed.
 - **A save records every filled row, or none.**
 - **It never changes a day that was already there, a dish that's off the menu, or any setting.**
 
@@ -200,7 +203,7 @@ Recording lunch, once the browser has accepted each field
   rows are for one dish, which the form never makes. A refusal changes nothing.
 - Otherwise each filled row's dish gains just one day, with the form's date and diners. Its portions
   sold plus those left equal those in its trays, and it's marked as sold out exactly when none were
-  left. The count of dishes recorded is that of the filled rows.
+  left or it's ticked. The count of dishes recorded is that of the filled rows.
 - No setting changes, and nor does any day that was there. A dish doesn't change at all if it's off
   the menu, has no filled row, or had no trays cooked.
 

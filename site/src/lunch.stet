@@ -19,13 +19,21 @@ pub data Count {
   ran_out: Bool = false,
 }
 
+fn Count.is_blank(self) -> Bool { @left is none and not @ran_out }
+
 // Nobody could have had such a dish, so the lunch says nothing about who wants it.
 fn Count.is_uncooked(self) -> Bool { @trays == 0 and @left == 0 }
 
 // What's in the form, where any field may be blank.
 pub data Lunch { date: Date?, diners: Diners?, counts: List<Count> }
 
-pub type CountFault = off_menu | no_trays | left_over_cooked | sold_over_diners | history(Refusal)
+pub type CountFault =
+  | off_menu
+  | no_trays
+  | no_left
+  | left_over_cooked
+  | sold_over_diners
+  | history(Refusal)
 
 pub type LunchRefusal =
   | no_date
@@ -37,8 +45,10 @@ pub type LunchRefusal =
 
 // Returns how many dishes got a day.
 pub fn record(edit kitchen: Kitchen, lunch: Lunch, today: Date) -> Int {
-  spec rows =
-    lunch.counts.filter(row => row.left is not none and not (row.trays == 0 and row.left == 0))
+  spec rows = lunch.counts.filter(row => {
+    (row.left is not none or row.ran_out) and not (row.trays == 0 and row.left == 0)
+  })
+
   claim succeeds == can_record(old kitchen, lunch, rows, today)
 
   // Every filled row is recorded, or none is.
@@ -72,7 +82,7 @@ pub fn record(edit kitchen: Kitchen, lunch: Lunch, today: Date) -> Int {
   date = lunch.date else fail LunchRefusal.no_date
   if date > today { fail LunchRefusal.future_date }
   diners = lunch.diners else fail LunchRefusal.no_diners
-  filled = lunch.counts.filter(count => count.left is not none and not count.is_uncooked())
+  filled = lunch.counts.filter(count => not count.is_blank() and not count.is_uncooked())
   if filled.is_empty() {
     if lunch.counts.any(count => count.is_uncooked()) { fail LunchRefusal.nothing_cooked }
     fail LunchRefusal.nothing_counted
@@ -105,23 +115,22 @@ pub fn record(edit kitchen: Kitchen, lunch: Lunch, today: Date) -> Int {
 }
 
 fn add_count(edit kitchen: Kitchen, count: Count, date: Date, diners: Diners) {
-  require count.left is not none
   claim succeeds == can_take(old kitchen, count, date, diners)
   claim if succeeds { is_recorded(old kitchen, kitchen, count, date, diners) }
   claim only_adds_days(old kitchen, kitchen)
   claim every at, dish in old kitchen.dishes { dish.id == count.id or kitchen.dishes[at] == dish }
   claim every at, dish in old kitchen.dishes { dish.is_on_menu or kitchen.dishes[at] == dish }
 
-  left = count.left else panic("blank rows are skipped")
   edit dish = kitchen.dish(count.id) else fail CountFault.off_menu
   if not dish.is_on_menu { fail CountFault.off_menu }
   trays = count.trays else fail CountFault.no_trays
+  left = count.left else fail CountFault.no_left
   sold = trays * dish.recipe.tray_size - left
   if sold < 0 { fail CountFault.left_over_cooked }
   if sold > diners { fail CountFault.sold_over_diners }
 
   // With nothing left, more diners may have wanted it than got it.
-  day = Day { date, diners, sold, sold_out: left == 0 }
+  day = Day { date, diners, sold, sold_out: left == 0 or count.ran_out }
   dish.past.add(day) catch refusal { fail CountFault.history(refusal) }
 }
 
@@ -169,7 +178,7 @@ spec fn is_recorded(
     and day.date == date
     and day.diners == diners
     and day.sold + left == trays * was.recipe.tray_size
-    and day.sold_out == (left == 0)
+    and day.sold_out == (left == 0 or row.ran_out)
 }
 
 // Whether every setting, dish and day is as it was, apart from any days at the end of a history.

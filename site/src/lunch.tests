@@ -36,16 +36,20 @@ test "each filled row adds a day, and nothing else changes" {
   expect kitchen == expected
 }
 
-test "a day is sold out just when nothing is left" {
-  (trays, left, sold, sold_out) = each(
-    (2, 0, 20, true),
-    (1, 0, 10, true),
-    (2, 1, 19, false),
-    (2, 20, 0, false),
-    (10, 0, 100, true),
+test "a day is sold out just when nothing is left, or it ran out" {
+  (trays, left, ran_out, sold, sold_out) = each(
+    (2, 0, false, 20, true),
+    (1, 0, false, 10, true),
+    (2, 1, false, 19, false),
+    (2, 20, false, 0, false),
+    (10, 0, false, 100, true),
+    (2, 0, true, 20, true),
+    (2, 1, true, 19, true),
+    (2, 20, true, 0, true),
   )
   var kitchen = menu_kitchen([stew])
-  expect record(edit kitchen, lunch_of([stew_count(trays, left)]), date(9)) == 1
+  count = Count { ..stew_count(trays, left), ran_out }
+  expect record(edit kitchen, lunch_of([count]), date(9)) == 1
   expect kitchen.dishes[0].past.days[2] == Day { date: date(9), diners: 100, sold, sold_out }
 }
 
@@ -72,6 +76,8 @@ test "a lunch needs a date that has come, its diners and a filled row" {
 test "a bad row is refused by name, and takes the good row before it along" {
   faults: List<(Count, CountFault)> = [
     (pie_count(none, 0), :no_trays),
+    (Count { ..pie_count(3, none), ran_out: true }, :no_left),
+    (Count { ..pie_count(0, none), ran_out: true }, :no_left),
     (pie_count(3, 31), :left_over_cooked),
     (pie_count(0, 1), :left_over_cooked),
     (pie_count(11, 9), :sold_over_diners),

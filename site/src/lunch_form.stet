@@ -41,7 +41,8 @@ pub view LunchForm(split: MenuPlan, on.close) {
       </Field>
       <small class="muted">
         "Count any backup in a dish’s trays. Leave its portions blank to skip it. "
-        "If it was cooked and has 0 left, it’s marked as sold out."
+        "If it was cooked, it’s marked as sold out when 0 are left, or when you tick that it ran out, "
+        "as while its backup cooked."
       </small>
       for at, count in @counts { <CountFields count={edit @counts[at]}/> }
       if @problem is some(problem) {
@@ -70,5 +71,13 @@ view CountFields(edit count: Count) {
     <Field label="Left" unit="portions">
       <input type="number" min="0" aria-label="Left, for {@count.name}" value={edit @count.left}/>
     </Field>
+    <label class="ran-out">
+      <input
+        type="checkbox"
+        aria-label="It ran out, for {@count.name}"
+        checked={edit @count.ran_out}
+      />
+      "It ran out"
+    </label>
   </div>
 }

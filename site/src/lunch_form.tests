@@ -276,7 +276,13 @@ test "a long form fits a phone, and a refusal comes into sight" {
   width = each(340, 390, 700)
   tab.resize(width, 700)
   enter(tab, "Left, for 0{"W".repeat(58)}", "999")
-  for part in ["html", "dialog[open]", "dialog form", "dialog [role=alert]"] {
+  for part in [
+    "html",
+    "dialog[open]",
+    "dialog form",
+    ".count:first-of-type",
+    "dialog [role=alert]",
+  ] {
     expect not tab.overflows_horizontally(css(part))
   }
 
