@@ -1,4 +1,4 @@
-import test_tabs { BrowserTab, css, open_tab, role }
+import test_tabs { BrowserTab, css, open_tab, role, wait }
 import ./helpers { Course, menu_kitchen, pie, stew, untried }
 import ./page_helpers {
   enter, go_to, new_days, open_kitchen, open_menu, save, toggle, totals, trays,
@@ -111,6 +111,33 @@ test "a date that one dish has stops the whole save, until its row is blank" {
   save(tab, [("Left, for Pie", "")])
   expect new_days(tab, "Stew") == ["Mar 1, 2027 Mon | 100 | 18 | 18.0% | Had enough"]
   expect new_days(tab, "Pie") == ["Mar 1, 2027 Mon | 100 | 12 | 12.0% | Had enough"]
+}
+
+test "once a dish has today's day, the trays start blank until tomorrow" {
+  set_time_limit(120s)
+
+  why = "The trays start blank"
+  tab = open_tab("/")
+  go_to(tab, "Today’s menu")
+  tab.click("Record lunch")
+  expect typed(tab)[2..] == ["Chicken curry 7/", "Spinach lasagne 6/", "Fish tacos 5/"]
+  expect not tab.has_text(css("dialog form"), why)
+  save(tab, [("Left, for Chicken curry", "60")])
+  tab.click("Record lunch")
+  expect typed(tab)[2..] == ["Chicken curry /", "Spinach lasagne /", "Fish tacos /"]
+  expect tab.has_text(css("dialog form"), why)
+  save(tab, [("Left, for Spinach lasagne", "10")])
+  expect refusal(tab).starts_with("Spinach lasagne: Fill in the trays that were cooked.")
+  save(tab, [("Cooked, for Spinach lasagne", "6")])
+  expect new_days(tab, "Spinach lasagne")[0] == "Mar 1, 2027 Mon | 420 | 62 | 14.8% | Had enough"
+  wait(24h)
+  split = trays(tab)
+  tab.click("Record lunch")
+  expect typed(tab) == [
+    "2027-03-02", "420",
+    "Chicken curry {split[0]}/", "Spinach lasagne {split[1]}/", "Fish tacos {split[2]}/",
+  ]
+  expect not tab.has_text(css("dialog form"), why)
 }
 
 test "a refusal gives its reason, saves nothing, and keeps what was typed" {
