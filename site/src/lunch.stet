@@ -3,6 +3,7 @@ import time { Date }
 import ./advice { max_oven }
 import ./history { Day, Diners, Refusal, max_days }
 import ./kitchen { Dish, Kitchen }
+import ./menu { MenuPlan }
 
 // The first batch and a backup may each fill the oven.
 pub const max_cooked = 2 * max_oven
@@ -42,6 +43,15 @@ pub type LunchRefusal =
   | nothing_counted
   | nothing_cooked
   | bad_count(name: Text, fault: CountFault)
+
+// What the form starts with.
+pub fn first_draft(kitchen: Kitchen, split: MenuPlan, today: Date) -> Lunch {
+  counts = split.parts.map(part => {
+    Count { id: part.id, name: kitchen.dish(part.id)?.name else "", trays: CookedTrays(part.trays) }
+  })
+
+  Lunch { date: today, diners: kitchen.headcount, counts }
+}
 
 // Returns how many dishes got a day.
 pub fn record(edit kitchen: Kitchen, lunch: Lunch, today: Date) -> Int {

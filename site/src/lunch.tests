@@ -1,4 +1,5 @@
 import ./helpers { Course, date, menu_kitchen, pie, soup, stew }
+import ./menu { plan_menu }
 import ./service { Recipe }
 
 fn stew_count(trays: CookedTrays?, left: Size?) -> Count {
@@ -113,4 +114,31 @@ test "the largest trays can hold more than there can be diners" {
   expect refusal_of(kitchen, lunch) is none
   expect refusal_of(kitchen, Lunch { ..lunch, counts: [stew_count(80, 29_999)] })
     == :bad_count("Stew", :sold_over_diners)
+}
+
+fn suggested(kitchen: Kitchen, today: Date) -> List<CookedTrays?> {
+  split = plan_menu(kitchen).plans()?.split else panic("there are no least counts")
+  first_draft(kitchen, split, today).counts.map(count => count.trays)
+}
+
+fn planned(kitchen: Kitchen) -> List<CookedTrays?> {
+  split = plan_menu(kitchen).plans()?.split else panic("there are no least counts")
+  split.parts.map(part => CookedTrays.of(part.trays))
+}
+
+type Place = Int where 0 <= it <= 2
+type Served = Int where 0 <= it <= 100
+
+test "in however many goes a lunch is entered, only the morning's trays are suggested" (
+  goes: List<(Place, Served)>,
+) {
+  var kitchen = menu_kitchen([stew, pie, soup], oven: 7)
+  cooked = planned(kitchen)
+  expect suggested(kitchen, date(9)) == cooked
+  for (place, sold) in goes {
+    _ = kitchen.dishes[place].past.merge([Day { date: date(9), diners: 100, sold }])
+    for at, trays in suggested(kitchen, date(9)) { expect trays is none or trays == cooked[at] }
+  }
+
+  expect suggested(kitchen, date(10)) == planned(kitchen)
 }

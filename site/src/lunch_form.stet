@@ -1,26 +1,19 @@
 // The dialog that records a lunch for all of the menu's dishes, from what's left of each.
-import time { Date }
 import widgets/dialog
 import widgets/toasts
-import ./history { Diners, max_diners }
+import ./history { max_diners }
 import ./inputs { Field }
-import ./lunch { CookedTrays, Count, Lunch, max_cooked }
+import ./lunch { Count, first_draft, max_cooked }
 import ./menu { MenuPlan }
 import ./state
 import ./words
 
 pub view LunchForm(split: MenuPlan, on.close) {
-  var date: Date? = state.today()
-  var diners: Diners? = state.kitchen.headcount
-  var counts: List<Count> = split.parts.map(part => {
-    Count { id: part.id, name: state.name(part.id), trays: CookedTrays(part.trays) }
-  })
-
+  var lunch = first_draft(state.kitchen, split, state.today())
   var problem: Text? = none
 
   fn submit() {
-    lunch = Lunch { date: @date, diners: @diners, counts: @counts }
-    recorded = state.record_lunch(lunch) catch refusal {
+    recorded = state.record_lunch(@lunch) catch refusal {
       @problem = words.lunch_refusal(refusal)
 
       // With a long menu, the reason can be far below the field where Enter was pressed.
@@ -35,16 +28,16 @@ pub view LunchForm(split: MenuPlan, on.close) {
   <dialog.AlertDialog aria-label="Record lunch" on.close={on.close()}>
     <form class="fields" on.submit={submit()} on.input={@problem = none}>
       <h2>"Record lunch"</h2>
-      <label>"Date" <input type="date" value={edit @date}/></label>
+      <label>"Date" <input type="date" value={edit @lunch.date}/></label>
       <Field label="Diners who came" unit="in all">
-        <input type="number" min="1" max={max_diners} value={edit @diners}/>
+        <input type="number" min="1" max={max_diners} value={edit @lunch.diners}/>
       </Field>
       <small class="muted">
         "Count any backup in a dish’s trays. Leave its portions blank to skip it. "
         "If it was cooked, it’s marked as sold out when 0 are left, or when you tick that it ran out, "
         "as while its backup cooked."
       </small>
-      for at, count in @counts { <CountFields count={edit @counts[at]}/> }
+      for at, count in @lunch.counts { <CountFields count={edit @lunch.counts[at]}/> }
       if @problem is some(problem) {
         <p id="lunch-problem" class="alert danger" role="alert">"{problem} Nothing was saved."</p>
       }
