@@ -60,6 +60,8 @@ The menu's ticket left these open, and the owner has since agreed to them:
   and each of the menu's dishes. A dish's row has the trays cooked in all, from 0 to 80, the portions
   left, and a tick, "It ran out". They start as today, the expected headcount, the split's count, blank
   and unticked.
+- Once any of the menu's dishes has a day for today, every row's trays start blank, and the form says
+  why: the split has taken that day in, and may no longer be what was cooked.
 - A row is filled if it has its portions left or is ticked. But one of 0 trays with 0 left never is,
   since that dish wasn't cooked.
 - Saving adds a past day to the dish of each filled row, and skips the other rows. The portions sold are

@@ -44,10 +44,17 @@ pub type LunchRefusal =
   | nothing_cooked
   | bad_count(name: Text, fault: CountFault)
 
+// Whether today's sales have gone into the split, which may then differ from what was cooked.
+pub fn is_replanned(kitchen: Kitchen, today: Date) -> Bool {
+  kitchen.dishes.any(dish => dish.is_on_menu and dish.past.has(today))
+}
+
 // What the form starts with.
 pub fn first_draft(kitchen: Kitchen, split: MenuPlan, today: Date) -> Lunch {
+  has_moved_on = is_replanned(kitchen, today)
   counts = split.parts.map(part => {
-    Count { id: part.id, name: kitchen.dish(part.id)?.name else "", trays: CookedTrays(part.trays) }
+    trays: CookedTrays? = if has_moved_on { none } else { CookedTrays(part.trays) }
+    Count { id: part.id, name: kitchen.dish(part.id)?.name else "", trays }
   })
 
   Lunch { date: today, diners: kitchen.headcount, counts }

@@ -126,6 +126,14 @@ fn planned(kitchen: Kitchen) -> List<CookedTrays?> {
   split.parts.map(part => CookedTrays.of(part.trays))
 }
 
+test "only a day for today, in a dish that's on the menu, blanks the trays" {
+  var kitchen = menu_kitchen([stew, pie, soup])
+  kitchen.dishes[2].is_on_menu = false
+  kitchen.dishes[2].past.add(Day { date: date(9), diners: 100, sold: 30 })
+  expect suggested(kitchen, date(9)) == [2, 3]
+  expect suggested(kitchen, date(2)) == [none, none]
+}
+
 type Place = Int where 0 <= it <= 2
 type Served = Int where 0 <= it <= 100
 

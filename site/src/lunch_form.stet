@@ -3,13 +3,14 @@ import widgets/dialog
 import widgets/toasts
 import ./history { max_diners }
 import ./inputs { Field }
-import ./lunch { Count, first_draft, max_cooked }
+import ./lunch { Count, first_draft, is_replanned, max_cooked }
 import ./menu { MenuPlan }
 import ./state
 import ./words
 
 pub view LunchForm(split: MenuPlan, on.close) {
   var lunch = first_draft(state.kitchen, split, state.today())
+  var started_blank = is_replanned(state.kitchen, state.today())
   var problem: Text? = none
 
   fn submit() {
@@ -34,9 +35,14 @@ pub view LunchForm(split: MenuPlan, on.close) {
       </Field>
       <small class="muted">
         "Count any backup in a dish’s trays. Leave its portions blank to skip it. "
-        "If it was cooked, it’s marked as sold out when 0 are left, or when you tick that it ran out, "
-        "as while its backup cooked."
+        "A dish that was cooked is marked as sold out if it has 0 left, or ran out even for a while."
       </small>
+      if @started_blank {
+        <p class="alert">
+          "The trays start blank, since a dish on the menu already has a day for today. The plan "
+          "has taken that day in, so it may no longer show what you cooked."
+        </p>
+      }
       for at, count in @lunch.counts { <CountFields count={edit @lunch.counts[at]}/> }
       if @problem is some(problem) {
         <p id="lunch-problem" class="alert danger" role="alert">"{problem} Nothing was saved."</p>
