@@ -1,5 +1,6 @@
 import test_tabs { BrowserTab, css, open_tab, role }
-import ./page_helpers { enter, open_stew }
+import ./helpers { Course, menu_kitchen, untried }
+import ./page_helpers { enter, open_kitchen, open_stew }
 
 with test_tabs
 
@@ -116,4 +117,67 @@ test "a mistyped least count changes nothing" {
     tab.focus("Cost each")
     expect tab.value("At least, for Stew") == "2"
   }
+}
+
+const row = "[role=tablist]"
+const open_one = "[role=tab][aria-selected=true]"
+
+fn open_dishes(names: [Text], width: Int) -> BrowserTab {
+  tab = open_kitchen(menu_kitchen(names.map(name => Course { ..untried, name })))
+  tab.resize(width, 768)
+  tab
+}
+
+fn is_in_sight(tab: BrowserTab, name: Str) -> Bool {
+  (all, one) = (tab.bounding_box(css(row)), tab.bounding_box(css(open_one)))
+  tab.texts(css(open_one)) == [name]
+    and not tab.overflows_horizontally(css("html"))
+    and all.x - 1.0 <= one.x
+    and one.x + one.width <= all.x + all.width + 1.0
+    and 0.0 <= one.y
+    and one.y + one.height <= 768.0
+}
+
+// Clicks the tab that's nearest to this one, of those that show enough to hit, until it's open. A
+// plain `click` would scroll to it first, which a mouse can't.
+fn reach(tab: BrowserTab, name: Str) {
+  names = tab.texts(role(:tab))
+  wanted = names.find_where(other => other == name) else panic("it has a tab")
+  for _ in names {
+    all = tab.bounding_box(css(row))
+    var spots = List<(Int, F64, F64)>()
+    for at, one in tab.bounding_boxes(role(:tab)) {
+      (left, right) = (max(one.x - all.x, 0.0), min(one.x + one.width - all.x, all.width))
+      middle = one.y + one.height / 2.0 - all.y
+      if right - left >= 24.0 {
+        spots.push(((at - wanted).abs(), (left + right) / 2.0, middle))
+      }
+    }
+
+    (distance, x, y) = spots.min_by(spot => spot.0) else panic("a tab shows")
+    tab.point_at(css(row), x, y)
+    tab.pointer_down()
+    tab.pointer_up()
+    if distance == 0 { break }
+  }
+}
+
+test "each of twelve dishes is within reach of a plain mouse, and a new one is in sight" {
+  set_time_limit(120s)
+
+  names: List<Text> = [
+    "Chicken curry", "Spinach lasagne", "Fish tacos", "Beef stew", "Shepherd's pie",
+    "Mac and cheese", "Veggie burger", "Chili con carne", "Roast chicken", "Tomato soup",
+    "Pad thai", "Baked potato",
+  ]
+  tab = open_dishes(names, each(1366, 390))
+  for name in ["Baked potato", "Today’s menu"] {
+    reach(tab, name)
+    expect is_in_sight(tab, name)
+  }
+
+  add_dish(tab, "Falafel wrap")
+  expect is_in_sight(tab, "Falafel wrap")
+  tab.reload()
+  expect is_in_sight(tab, "Falafel wrap")
 }
