@@ -1,3 +1,4 @@
+import random
 import test_tabs { BrowserTab, css, open_tab, role }
 import ./helpers { Course, menu_kitchen, untried }
 import ./page_helpers { enter, open_kitchen, open_stew }
@@ -180,4 +181,45 @@ test "each of twelve dishes is within reach of a plain mouse, and a new one is i
   expect is_in_sight(tab, "Falafel wrap")
   tab.reload()
   expect is_in_sight(tab, "Falafel wrap")
+}
+
+// Opening a page is slow, so each width takes one walk of drawn steps.
+test "whatever the names and the window, clicks reach every tab, and the open one is in sight" {
+  set_time_limit(240s)
+
+  widths = [340, 390, 850, 1000, 1366]
+  first = each(0..widths.size)
+  var dice = random.new(first)
+  lengths = [0, 4, 12, 58]
+  var names = List.filled_by(9, at => "{at}{"W".repeat(lengths[dice.below(4)])}")
+  tab = open_dishes(names, widths[first])
+  for round in 10..13 {
+    at = dice.below(names.size)
+    for name in ["Today’s menu", names[names.size - 1], names[at]] {
+      reach(tab, name)
+      expect is_in_sight(tab, name)
+    }
+
+    names[at] = "{round}{"W".repeat(lengths[dice.below(4)])}"
+    choose(tab, "Rename")
+    enter(tab, "Name", names[at])
+    expect is_in_sight(tab, names[at])
+    tab.reload()
+    expect is_in_sight(tab, names[at])
+    tab.resize(widths[dice.below(widths.size)], 768)
+    expect is_in_sight(tab, names[at])
+    added = "New{round}{"W".repeat(lengths[dice.below(3)])}"
+    add_dish(tab, added)
+    expect is_in_sight(tab, added)
+    choose(tab, "Remove")
+    tab.click("Remove dish")
+    expect is_in_sight(tab, names[0])
+  }
+}
+
+test "on a phone, held either way, the tabs take one row" {
+  tab = open_dishes(List.filled_by(12, at => "{at} and a long name for a dish"), 390)
+  (width, height) = each((390, 850), (850, 390))
+  tab.resize(width, height)
+  expect tab.bounding_box(css(row)).height <= 38.0
 }
