@@ -22,6 +22,10 @@ keeps what you enter in your browser. It's written in Stet, whose pages are expe
    splits the oven between them, and prints as a sheet for the kitchen.
 6. After service, choose **Record lunch** on the sheet, and enter what's left of each dish.
 
+Clicks alone reach every tab. The tabs wrap, except on a screen too narrow for two columns. There they
+keep to one row, which scrolls to put the open one in the middle, with its neighbors showing beside it.
+A name that's too long for that is cut short.
+
 ## Today's menu
 
 - A dish is on the menu or off it, and has a least count of 0 to 40 trays, which applies only on the

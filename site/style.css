@@ -23,6 +23,11 @@ dialog > h2 + p { margin-top: 0.5rem }
 .masthead > svg { flex: none; width: 2.75rem; height: 2.75rem; color: var(--primary-text) }
 .masthead h1 { font-size: clamp(1.4rem, 4vw, 1.9rem) }
 
+/* The tabs wrap, except on a narrow screen, where each leaves room to click its neighbors. */
+#dishes { flex-wrap: wrap; row-gap: 0 }
+#dishes [role="tab"] { flex: none; min-width: 2rem; max-width: calc(100% - 7rem) }
+#dishes [role="tab"] span { overflow: hidden; text-overflow: ellipsis }
+
 .planner { margin-top: 1.25rem; display: grid; grid-template-columns: 19rem minmax(0, 1fr); align-items: start; gap: 1.25rem }
 .results { display: grid; grid-template-columns: minmax(0, 1fr); gap: 1.25rem }
 
@@ -67,6 +72,7 @@ html:has(.unstored) { scroll-padding-top: 12rem }
 .day-buttons button { margin-inline: 0 }
 
 @media (max-width: 62rem) {
+  #dishes { flex-wrap: nowrap }
   .planner { grid-template-columns: minmax(0, 1fr) }
   .settings { position: static; grid-template-columns: repeat(auto-fit, minmax(15rem, 1fr)) }
 }

@@ -1,5 +1,6 @@
 // The tabs that choose the menu or a dish, and the controls that add, rename and remove a dish.
 import icons { Icon }
+import page
 import unicode
 import widgets/dialog
 import widgets/menus
@@ -11,20 +12,44 @@ import ./words
 type Tab = menu | dish(Int)
 
 pub view DishTabs(open: Int) {
+  live selected = if state.is_menu_open { Tab.menu } else { Tab.dish(open) }
+  live names = state.kitchen.dishes.map(dish => dish.name)
+
+  task follow_open_tab {
+    restart on @selected, @names
+
+    await next_draw()
+    loop {
+      center_open_tab()
+      await Window.wait_for(["resize"])
+    }
+  }
+
   <tabs.Tabs
     id="dishes"
     aria-label="Dishes"
     items={[Tab.menu] + state.kitchen.dishes.map(dish => Tab.dish(dish.id))}
-    selected={if state.is_menu_open { Tab.menu } else { Tab.dish(open) }}
+    selected={@selected}
     on.select={if value is :dish(id) { state.open(id) } else { state.open_menu() }}
   >
     view label(tab) {
       match tab {
         :menu => { <Icon name={icons.clipboard_list}/>"Today’s menu" }
-        :dish(id) => "{state.name(id)}"
+        :dish(id) => <span>{state.name(id)}</span>
       }
     }
   </tabs.Tabs>
+}
+
+// On a narrow screen the tabs are one row that scrolls. With the open one in the middle, its
+// neighbors show too, so clicks alone can go along the row. This moves the row, and never the page.
+fn center_open_tab() {
+  if not Window.matches_media("(max-width: 62rem)") { return }
+  row = page.rect("#dishes") else return
+  first = page.rect("#dishes [role=tab]") else return
+  open = page.rect("#dishes [aria-selected=true]") else return
+  left = open.x - first.x - (row.width - open.width) / 2.0
+  Window.scroll("dishes", left.round().to_int() else panic("a box's place is finite"), 0)
 }
 
 pub view NewDishButton() {
