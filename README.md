@@ -20,7 +20,8 @@ keeps what you enter in your browser. It's written in Stet, whose pages are expe
    sold 49 after 50 minutes, cook 2 more."
 5. Open **Today's menu** to choose the dishes that share the oven, and the least trays of each. It
    splits the oven between them, and prints as a sheet for the kitchen.
-6. After service, choose **Record lunch** on the sheet, and enter what's left of each dish.
+6. After service, choose **Record lunch** on the sheet, and enter what's left of each dish. Tick any
+   that ran out along the way.
 
 Clicks alone reach every tab. The tabs wrap, except on a screen too narrow for two columns. There they
 keep to one row, which scrolls to put the open one in the middle, with its neighbors showing beside it.
@@ -82,8 +83,9 @@ The menu's ticket left these open, and the owner has since agreed to them:
 
 The ticket left these open, and the owner has since agreed to them:
 
-- The form keeps the rows that it opened with, whatever another tab does. A filled row is refused if
-  its dish has since been removed or taken off the menu. Trays count at their size when it's saved.
+- The form keeps the rows that it opened with, whatever another tab does, short of removing the last
+  dish. A filled row is refused if its dish has since been removed or taken off the menu. Trays count at
+  their size when it's saved.
 - Of several faults, a refusal gives the first, from the top of the form.
 - The browser itself stops a number that a field doesn't take, such as 81 trays or 2.5 portions, and
   points at that field, even in a row that would be skipped.
@@ -135,6 +137,11 @@ The ticket left these open, and the owner has since agreed to them:
 - Every past day counts the same, however few its diners, so an odd day is best removed.
 - Diners who miss a dish don't switch to another.
 - A reload loses a half-filled form, and a killed browser can lose its last minute of saves.
+- The lunch form closes if another tab removes the kitchen's last dish.
+- A guess that's dated today is corrected in its dish's tab, since Record lunch won't replace it.
+- An import doesn't replace a sample's made-up days.
+- A lone quotation mark in a file can hide rows, and no heading may be repeated.
+- Unreadable saved text can't be imported.
 - After a device wakes on a new day, the sheet's date can take up to a minute to catch up.
 - An imported date is written like 2027-01-31, since 1/5/2026 could be either of two days.
 - The page takes up to 10,000 diners, 1,000 days for a dish, 40 trays of 500 portions, and amounts of
@@ -239,7 +246,7 @@ Saved text that can't be read
   empties, and what each shows and says is compared with what's stored.
 - That the sums don't overflow at the page's limits. Each is also checked as it runs.
 - Reading and writing CSV, saving, Undo, removing a dish, the forms, and all that's drawn, such as the
-  warning, a sold-out day's mark and the offer of unreadable text.
+  warning, a sold-out day's mark, the offer of unreadable text, and which tabs are in sight.
 
 A slow model also serves each lunch one diner at a time, and checks a backup's figures and its rule.
 Another ranks drawn days, and checks the warning that the page shows.
@@ -254,6 +261,7 @@ lemmas behind the best rule and the best split.
 The page uses Stet's look, icons, data tables, dialogs, toasts, tabs, menus, tooltips and uploads.
 There's no part for charts, so those are drawn here. It leaves out:
 
+- toasts for changes that aren't stored, since a toast can be dismissed;
 - the data table's editable grid, since a day's portions and share follow each other in a form, and
   the menu's settings include dishes that aren't in its table. The lunch form's rows are plain fields,
   which are all open at once on a phone, and are checked and saved together;
