@@ -137,7 +137,14 @@ pub fn open(id: Int) {
 pub fn open_menu() { @shows_menu.set(true) }
 
 pub fn add_dish(name: Str) {
-  open(change(it => it.add_dish(name, first_recipe, History())))
+  // A tab can't see the ids of another's unstored dishes, so the time keeps them apart.
+  now = Clock.now().ms()
+  id = change(it => {
+    it.last_id = max(it.last_id, now)
+    it.add_dish(name, first_recipe, History())
+  })
+
+  open(id)
 }
 
 pub fn rename_dish(id: Int, name: Str) {

@@ -20,6 +20,12 @@ fn record_left(tab: BrowserTab, name: Str, trays: Str, left: Str) {
   save(tab, [("Cooked, for {name}", trays), ("Left, for {name}", left)])
 }
 
+fn add_to_menu(tab: BrowserTab, name: Str) {
+  tab.click("New dish")
+  enter(tab, "Name", name)
+  tab.click("On today’s menu")
+}
+
 // The storage is still full afterward.
 fn record_stew_while_full() -> BrowserTab {
   tab = open_menu([stew, pie])
@@ -105,6 +111,20 @@ test "a lunch that's entered again in another tab isn't called lost" {
   expect not says_unstored(tab) and not says_lost(tab) and totals(tab)[0] == "$126.67"
 }
 
+test "a row for a dish that was lost isn't saved to one that another tab has added" {
+  (tab, other) = (open_kitchen(menu_kitchen([stew])), open_tab("/"))
+  tab.set_storage_full(true)
+  add_to_menu(tab, "Wrap")
+  go_to(tab, "Today’s menu")
+  tab.click("Record lunch")
+  tab.set_storage_full(false)
+  wait(1s)
+  add_to_menu(other, "Soup")
+  save(tab, [("Cooked, for Wrap", "1"), ("Left, for Wrap", "2")])
+  expect other.has_text(css(".history"), "Add a day or two")
+  expect says(tab, "Wrap: This dish is no longer on the menu.")
+}
+
 test "a refused save doesn't store the earlier changes, or hide their notice" {
   tab = record_stew_while_full()
   tab.set_storage_full(false)
@@ -187,6 +207,12 @@ fn shows(tab: BrowserTab, kitchen: Kitchen) -> Bool {
       .starts_with(if days == 0 { "What" } else { "{days} " })
 }
 
+// A new dish's id depends on the moment when it was added.
+fn without_ids(take kitchen: Kitchen) -> Kitchen {
+  for edit dish in kitchen.dishes { dish.id = 0 }
+  Kitchen { ..kitchen, last_id: 0 }
+}
+
 // Opening a page is slow, so this takes a few long walks in place of many short ones.
 test "whatever two tabs do, no change is unstored or lost without a word" {
   set_time_limit(240s)
@@ -230,7 +256,8 @@ test "whatever two tabs do, no change is unstored or lost without a word" {
     // The toasts go, and the notices have to stay.
     tab.hover(css("h1"))
     wait(11s)
-    expect json.decode<Kitchen>(tab.stored(:local, "kitchen") else "") == stored
+    expect without_ids(json.decode<Kitchen>(tab.stored(:local, "kitchen") else ""))
+      == without_ids(stored)
     for which, either in tabs {
       expect shows(either, shown[which])
       expect says_unstored(either) == (shown[which] != stored)
