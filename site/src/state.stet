@@ -56,7 +56,7 @@ fn change<R: Owned, E>(make_change: pure fn(edit Kitchen) -> R fails E) -> R fai
 }
 
 // If what's stored changes under a slot that has failed to save, the slot neither takes that in nor
-// saves again until it's set. Another tab's kitchen wins, and anything else gives way to this one's.
+// saves again until it's set. Another tab's kitchen wins. Cleared or damaged text doesn't.
 fn catch_up() {
   stored = Storage.get(:local, "kitchen")
   if @saved.has_failed and stored != @last_seen {
@@ -73,7 +73,9 @@ fn follow_storage() {
   find_unread()
 }
 
-pub fn save_again() { change(_ => {}) }
+pub fn save_again() {
+  change(_ => {})
+}
 
 pub fn dismiss_loss() { @has_lost_changes = false }
 

@@ -46,7 +46,10 @@ view ImportDialog(dish_id: Int, on.close) {
     text = contents else return "That isn’t a CSV file in UTF-8."
     days = read_days(text, state.today()) catch bad { return bad.message }
     added = state.import_days(dish_id, days) catch refusal { return words.refusal(refusal) }
-    if added is some(count) { toasts.show("Added {count} of the file’s {words.days(days.size)}") }
+    if added is some(count) {
+      toasts.show("Added {count} of the file’s {words.days(days.size)}")
+    }
+
     none
   }
 

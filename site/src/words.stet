@@ -57,7 +57,8 @@ pub fn lunch_refusal(reason: LunchRefusal) -> Text {
 
 fn count_fault(fault: CountFault) -> Text {
   match fault {
-    :off_menu => "This dish is no longer on the menu. Leave its portions blank and unticked to skip it."
+    :off_menu =>
+      "This dish is no longer on the menu. Leave its portions blank and unticked to skip it."
     :no_trays => "Fill in the trays that were cooked."
     :no_left => "Fill in the portions left, or untick “It ran out”."
     :left_over_cooked => "That’s more portions left than were cooked."
