@@ -1,8 +1,8 @@
 import test_tabs { css, open_tab, role }
-import ./helpers { history_of }
+import ./helpers { history_of, menu_kitchen, pie, stew }
 import ./history { Sold }
 import ./kitchen { Kitchen }
-import ./page_helpers { enter, open_kitchen, open_stew, stew_kitchen }
+import ./page_helpers { enter, go_to, open_kitchen, open_stew, stew_kitchen, totals }
 import ./rush { Terms }
 import ./service { Recipe }
 
@@ -219,4 +219,15 @@ test "in every dialog, the heading is clear of what follows it" {
     expect not tab.bounding_box(css("dialog h2")).overlaps(tab.bounding_box(css("dialog h2 + *")))
     tab.press("escape")
   }
+}
+
+test "the currency is the whole kitchen's, and not one dish's" {
+  tab = open_kitchen(menu_kitchen([stew, pie]))
+  tab.type("Currency", "€ Euros")
+  tab.reload()
+  go_to(tab, "Pie")
+  expect tab.texts(css(".verdict dd"))[0] == "€70.00"
+  go_to(tab, "Today’s menu")
+  expect totals(tab)[0] == "€130.00"
+  expect tab.is_visible("Backups are worth €31.00 a day to the whole menu")
 }

@@ -172,3 +172,18 @@ test "a share is over its figure just when the day sold out and that figure is u
     expect share.starts_with("over ") == (sold_out and figure < 100.0)
   }
 }
+
+test "a sample's days are the latest weekdays, ten to a page" {
+  tab = open_tab("/")
+  dates = css(".history tbody tr:has(button) > :first-child")
+  expect tab.texts(dates) == [
+    "Feb 26, 2027 Fri", "Feb 25, 2027 Thu", "Feb 24, 2027 Wed", "Feb 23, 2027 Tue",
+    "Feb 22, 2027 Mon", "Feb 19, 2027 Fri", "Feb 18, 2027 Thu", "Feb 17, 2027 Wed",
+    "Feb 16, 2027 Tue", "Feb 15, 2027 Mon",
+  ]
+  tab.click("Next page")
+  expect tab.texts(dates) == [
+    "Feb 12, 2027 Fri", "Feb 11, 2027 Thu", "Feb 10, 2027 Wed", "Feb 9, 2027 Tue",
+    "Feb 8, 2027 Mon",
+  ]
+}

@@ -325,3 +325,44 @@ test "the button doesn't print, and an open form doesn't print as a blank page" 
   tab.press("escape")
   expect tab.is_visible("$130.00") and not tab.is_visible("Record lunch")
 }
+
+test "of several faults, a refusal gives the first from the top of the form" {
+  tab = open_form()
+  save(tab, [
+    ("Date", "2027-03-02"),
+    (diners, ""),
+    ("Left, for Stew", "21"),
+    ("Left, for Pie", "31"),
+  ])
+  expect refusal(tab) == "That day hasn’t happened yet. Nothing was saved."
+  save(tab, [("Date", "2027-03-01")])
+  expect refusal(tab) == "Fill in the diners who came. Nothing was saved."
+  save(tab, [(diners, "100")])
+  expect refusal(tab) == "Stew: That’s more portions left than were cooked. Nothing was saved."
+}
+
+test "trays count at their size when the form is saved" {
+  (tab, other) = (open_form(), open_tab("/"))
+  tab.type("Left, for Stew", "2")
+  enter(other, "A tray holds portions", "12")
+  tab.click("Save")
+  expect new_days(tab, "Stew") == ["Mar 1, 2027 Mon | 100 | 22 | 22.0% | Had enough"]
+}
+
+test "the form closes if another tab removes the kitchen's last dish" {
+  (tab, other) = (open_form([stew]), open_tab("/"))
+  expect tab.count(css("dialog form")) == 1
+  other.click("Rename or remove")
+  other.click(role(:menuitem, "Remove"))
+  other.click("Remove dish")
+  expect tab.count(css("dialog form")) == 0
+  expect tab.is_visible("There’s nothing on the menu. Choose New dish to begin.")
+}
+
+test "the diners start at the expected headcount, even in a second go" {
+  tab = open_form()
+  save(tab, [(diners, "80"), ("Left, for Stew", "2")])
+  expect new_days(tab, "Stew") == ["Mar 1, 2027 Mon | 80 | 18 | 22.5% | Had enough"]
+  tab.click("Record lunch")
+  expect tab.value(diners) == "100"
+}

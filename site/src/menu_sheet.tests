@@ -160,6 +160,14 @@ test "a long menu is all on the sheet" {
   expect trays(tab) == ["2"] + List.filled(59, Text("0"))
 }
 
+test "the oven's picture goes on from Z to AA" {
+  tab = open_menu(List.filled(27, untried.at_least(1)), oven: 28)
+  expect tab.texts(css(".shelves b")).join(" ")
+    == "A B C D E F G H I J K L M N O P Q R S T U V W X Y Z AA"
+  expect tab.count(css(".shelves .free")) == 1 and tab.is_visible("Empty: 1 space")
+  expect totals(tab)[0] == "$0.00"
+}
+
 test "two tabs can each change the menu, and both show the same plan" {
   (first, second) = (open_menu([stew, pie, soup]), open_tab("/"))
   go_to(second, "Today’s menu")

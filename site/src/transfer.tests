@@ -1,5 +1,6 @@
-import test_tabs { BrowserTab, css }
-import ./page_helpers { import_rows, open_kitchen, open_stew, stew_kitchen }
+import test_tabs { BrowserTab, css, open_tab }
+import ./helpers { Course, menu_kitchen, pie, stew }
+import ./page_helpers { go_to, import_rows, open_kitchen, open_stew, stew_kitchen, totals }
 
 with test_tabs
 
@@ -92,4 +93,42 @@ test "a row that has lost a cell is refused, with both counts" {
   tab = import_old_mac_file(`2020-02-01,"1,200",300,no`, "2020-02-02,100,35")
   expect tab.is_visible("Line 4 has 3 cells, but the heading has 4. Nothing was added.")
   expect tab.count(css(".day-buttons")) == 0
+}
+
+test "a file with no sold-out column, or that isn't UTF-8, is refused" {
+  files: List<(List<u8>, Str)> = [
+    (concat(["date,diners,sold\n2020-02-01,100,30"]), "There’s no column called “sold out”."),
+    ([100, 233, 10], "That isn’t a CSV file in UTF-8."),
+  ]
+  tab = open_kitchen(menu_kitchen([stew, pie]))
+  for (bytes, reason) in files {
+    tab.add_file("days.csv", "text/csv", bytes)
+    tab.click("Import")
+    tab.drop_files(css(".drop-zone"), ["days.csv"])
+    expect tab.is_visible("{reason} Nothing was added.")
+    tab.click("Cancel")
+    expect tab.is_visible("2 days, of which 0 sold out.")
+  }
+}
+
+test "an import can fill a history, but one that would overfill it adds nothing" {
+  tab = open_kitchen(menu_kitchen([Course { ..stew, sales: List.filled(999, 20) }, pie]))
+  import_rows(tab, "2027-02-25,100,30,no\n2027-02-26,100,30,no")
+  expect tab.is_visible("A dish can have at most 1,000 days. Nothing was added.")
+  tab.click("Cancel")
+  expect tab.is_visible("999 days, of which 0 sold out.")
+  import_rows(tab, "2027-02-26,100,30,no")
+  expect tab.is_visible("1,000 days, of which 0 sold out.")
+}
+
+test "an import doesn't replace a sample's made-up days" {
+  tab = open_tab("/")
+  import_rows(tab, "2027-02-26,420,40,yes")
+  expect tab.is_visible("Added 0 of the file’s 1 day")
+  expect tab.is_visible("15 days, of which 3 sold out.")
+  go_to(tab, "Today’s menu")
+  expect totals(tab)[0] == "$1,131.75"
+  expect tab.is_visible(
+    "A sold-out warning means that real demand may be quite different. Cook extra once to find out."
+  )
 }

@@ -152,6 +152,21 @@ test "a kitchen that unreadable text has replaced isn't shown as if it were stor
   expect totals(tab) == shown
 }
 
+test "the notice doesn't print with the sheet" {
+  tab = record_stew_while_full()
+  expect tab.is_visible(css(".unstored"))
+  tab.set_printing(true)
+  expect totals(tab)[0] == "$126.67" and not tab.is_visible(css(".unstored"))
+}
+
+test "if unreadable text has replaced the kitchen, the notice asks for an edit" {
+  tab = open_menu([stew, pie])
+  tab.store(:local, "kitchen", "\{")
+  expect totals(tab)[0] == "$130.00"
+  expect tab.texts(css(".unstored p"))[0].ends_with("Make any edit to store them again.")
+  expect not tab.is_visible("Try again")
+}
+
 test "the notice is in sight from the foot of the page, and fits a phone" {
   tab = open_kitchen(menu_kitchen([stew]))
   tab.resize(each(340, 1280), 700)
