@@ -14,6 +14,7 @@ import ./kitchen { Dish }
 import ./menu { Limits, Menu }
 import ./menu_sheet { MenuSheet }
 import ./method { Method }
+import ./navigation
 import ./spread { Spread, forecast }
 import ./state
 import ./tray_chart { TrayChart }
@@ -37,10 +38,10 @@ view Page() {
     <UnstoredNotices/>
     <UnreadNotices/>
     <main>
-      if state.open_dish is some(dish) {
+      if navigation.open_dish is some(dish) {
         <DishTabs open={dish.id}/>
         <tabs.Panel id="dishes">
-          if state.is_menu_open { <MenuSheet/> } else { <Planner key={dish.id} dish={dish}/> }
+          if navigation.is_menu_open { <MenuSheet/> } else { <Planner key={dish.id} dish={dish}/> }
         </tabs.Panel>
       } else {
         <p class="empty">"There’s nothing on the menu. Choose New dish to begin."</p>

@@ -6,6 +6,7 @@ import ./inputs { Field }
 import ./kitchen { Dish }
 import ./spread { rounded }
 import ./state
+import ./today { today }
 import ./words
 
 type Tenths = Decimal(1)
@@ -20,7 +21,7 @@ fn sold_from(percent: Percent?, diners: Diners?) -> Sold? {
 }
 
 pub view DayForm(dish: Dish, original: Day?, on.close) {
-  var date: Date? = original?.date else dish.past.latest_gap(state.today())
+  var date: Date? = original?.date else dish.past.latest_gap(today())
   var diners: Diners? = original?.diners else state.kitchen.headcount
   var sold = original?.sold
   var percent = percent_from(original?.sold, original?.diners)
@@ -50,7 +51,7 @@ pub view DayForm(dish: Dish, original: Day?, on.close) {
 
   // Returns what's wrong with the day, if it can't be saved.
   fn try_saving(date: Date, diners: Diners, sold: Sold) -> Text? {
-    if date > state.today() { return "That day hasn’t happened yet." }
+    if date > today() { return "That day hasn’t happened yet." }
     if sold > diners { return "That’s more portions than there were diners." }
     day = Day { date, diners, sold, sold_out: @sold_out }
     state.save_day(dish.id, day, replacing: original) catch refusal {

@@ -6,13 +6,14 @@ import widgets/dialog
 import widgets/menus
 import widgets/tabs
 import ./kitchen { Dish }
+import ./navigation
 import ./state
 import ./words
 
 type Tab = menu | dish(Int)
 
 pub view DishTabs(open: Int) {
-  live selected = if state.is_menu_open { Tab.menu } else { Tab.dish(open) }
+  live selected = if navigation.is_menu_open { Tab.menu } else { Tab.dish(open) }
   live names = state.kitchen.dishes.map(dish => dish.name)
 
   task follow_open_tab {
@@ -30,7 +31,7 @@ pub view DishTabs(open: Int) {
     aria-label="Dishes"
     items={[Tab.menu] + state.kitchen.dishes.map(dish => Tab.dish(dish.id))}
     selected={@selected}
-    on.select={if value is :dish(id) { state.open(id) } else { state.open_menu() }}
+    on.select={if value is :dish(id) { navigation.open(id) } else { navigation.open_menu() }}
   >
     view label(tab) {
       match tab {
@@ -60,7 +61,7 @@ pub view NewDishButton() {
     <NameForm
       title="Add a dish"
       initial=""
-      on.name={state.add_dish(value)}
+      on.name={navigation.open(state.add_dish(value))}
       on.close={@is_naming = false}
     />
   }

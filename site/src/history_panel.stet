@@ -4,6 +4,7 @@ import icons { Icon }
 import locale
 import time { Date }
 import extra/data_table { Query, column }
+import widgets/toasts
 import ./day_form { DayForm }
 import ./history { Day }
 import ./kitchen { Dish }
@@ -105,13 +106,23 @@ view DayTable(dish: Dish, on.correct: Date) {
         "actions" => <DayButtons
           date={date}
           on.correct={on.correct(row.date)}
-          on.remove={state.remove_day(dish.id, row.date)}
+          on.remove={remove_with_undo(dish.id, row.date)}
         />
         else => "{@table.cell_text(row, field)}"
       }
     }
   </data_table.Table>
   <data_table.Footer table={@table}/>
+}
+
+action remove_with_undo(id: Int, date: Date) {
+  overlap if running
+
+  removed = state.kitchen.dish(id)?.past.days.first_where(day => day.date == date) else return
+  state.remove_day(id, date)
+  if await toasts.show_with_button("Removed {locale.date(date)}", "Undo") {
+    state.save_day(id, removed) catch refusal { toasts.show(words.refusal(refusal), kind: :error) }
+  }
 }
 
 view DayButtons(date: Str, on.correct, on.remove) {

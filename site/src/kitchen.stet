@@ -56,8 +56,10 @@ pub fn Kitchen.add_dish(
   recipe: Recipe,
   past: History,
   is_sample: Bool = false,
+  added_at: Moment? = none,
 ) -> Int {
-  @last_id += 1
+  // A browser tab can't see the ids of another's unstored dishes, so the time keeps them apart.
+  @last_id = max(@last_id, added_at?.ms() else 0) + 1
   @dishes.push(Dish { id: @last_id, name, recipe, past, is_sample })
   @last_id
 }

@@ -6,11 +6,12 @@ import ./inputs { Field }
 import ./lunch { Count, first_draft, is_replanned, max_cooked }
 import ./menu { MenuPlan }
 import ./state
+import ./today { today }
 import ./words
 
 pub view LunchForm(split: MenuPlan, on.close) {
-  var lunch = first_draft(state.kitchen, split, state.today())
-  var started_blank = is_replanned(state.kitchen, state.today())
+  var lunch = first_draft(state.kitchen, split, today())
+  var started_blank = is_replanned(state.kitchen, today())
   var problem: Text? = none
 
   fn submit() {

@@ -8,6 +8,7 @@ import ./menu { MenuPlan, Plans }
 import ./menu_table { MenuTable }
 import ./oven_picture { OvenPicture }
 import ./state
+import ./today { today }
 import ./words { money, tenths }
 
 pub view MenuSheet() {
@@ -78,17 +79,17 @@ view Split(plans: Plans, on.record) {
 
 // A sheet that's left open overnight mustn't print with yesterday's date.
 view SheetDate() {
-  var today = state.today()
+  var date = today()
 
   task follow_date {
     loop {
       // Midnight is on the minute. One long sleep would be late if the device slept too.
       await sleep(1m - Duration.from_ms(Clock.now().ms().floor_mod(60_000)))
-      @today = state.today()
+      @date = today()
     }
   }
 
-  <p class="date">{locale.date(@today, :full)}</p>
+  <p class="date">{locale.date(@date, :full)}</p>
 }
 
 view Totals(split: MenuPlan) {

@@ -1,9 +1,7 @@
 // The saved kitchen, and the changes that the page can make to it.
 import json
-import locale
 import storage
 import time { Date }
-import widgets/toasts
 import ./advice { OvenSize }
 import ./history { Day, Diners, History }
 import ./kitchen { Currency, Kitchen, LeastTrays }
@@ -13,21 +11,16 @@ import ./rush { Terms }
 import ./sample { sample_kitchen }
 import ./service { Recipe }
 import ./spread { Leeway }
-import ./words
+import ./today { today }
 
 const first_recipe = Recipe { cost: 2.50, price: 6, tray_size: 20 }
 
 var sample = sample_kitchen(today())
 
-// A slot's own notice can be dismissed, so the page draws one that stays. Which tab is open isn't
-// the chef's work, and needs none.
+// A slot's own notice can be dismissed, so the page draws one that stays.
 live saved = storage.slot("kitchen", @sample, shows_notice: false)
-live open_id = storage.slot("open-dish", 0, area: :session, shows_notice: false)
-live shows_menu = storage.slot("menu-open", false, area: :session, shows_notice: false)
 
 pub live kitchen = @saved.value
-pub live open_dish = @kitchen.dish(@open_id.value) else @kitchen.dishes.first()
-pub live is_menu_open = @shows_menu.value
 
 // This is only worked out while the sheet, or one of the menu's dishes, is showing.
 pub live menu = plan_menu(@kitchen)
@@ -117,10 +110,6 @@ pub fn discard_unread(text: Str) {
   follow_storage()
 }
 
-pub fn today() -> Date {
-  locale.local_date(Clock.now()) else panic("the device knows its date")
-}
-
 pub fn set_headcount(headcount: Diners) { change(it => it.headcount = headcount) }
 
 pub fn set_headcount_leeway(leeway: Leeway) { change(it => it.headcount_leeway = leeway) }
@@ -131,22 +120,10 @@ pub fn set_currency(currency: Currency) { change(it => it.currency = currency) }
 
 pub fn set_backup(terms: Terms) { change(it => it.backup = terms) }
 
-pub fn open(id: Int) {
-  @open_id.set(id)
-  @shows_menu.set(false)
-}
-
-pub fn open_menu() { @shows_menu.set(true) }
-
-pub fn add_dish(name: Str) {
-  // A tab can't see the ids of another's unstored dishes, so the time keeps them apart.
-  now = Clock.now().ms()
-  id = change(it => {
-    it.last_id = max(it.last_id, now)
-    it.add_dish(name, first_recipe, History())
-  })
-
-  open(id)
+// Returns the new dish's id.
+pub fn add_dish(name: Str) -> Int {
+  now = Clock.now()
+  change(it => it.add_dish(name, first_recipe, History(), added_at: now))
 }
 
 pub fn rename_dish(id: Int, name: Str) {
@@ -189,12 +166,6 @@ fn if_stored(count: Int) -> Int? {
   if @has_unstored_changes { none } else { count }
 }
 
-pub action remove_day(id: Int, date: Date) {
-  overlap if running
-
-  removed = @kitchen.dish(id)?.past.days.first_where(day => day.date == date) else return
+pub fn remove_day(id: Int, date: Date) {
   change(it => if edit it.dish(id) is some(dish) { dish.past.remove(date) })
-  if await toasts.show_with_button("Removed {locale.date(date)}", "Undo") {
-    save_day(id, removed) catch refusal { toasts.show(words.refusal(refusal), kind: :error) }
-  }
 }

@@ -6,6 +6,7 @@ import widgets/toasts
 import ./kitchen { Dish }
 import ./sheet { read_days, write_days }
 import ./state
+import ./today { today }
 import ./words
 
 pub view TransferButtons(dish: Dish) {
@@ -44,7 +45,7 @@ view ImportDialog(dish_id: Int, on.close) {
   // Returns what's wrong with the file, if it can't be imported.
   fn try_importing(contents: Text?) -> Text? {
     text = contents else return "That isn’t a CSV file in UTF-8."
-    days = read_days(text, state.today()) catch bad { return bad.message }
+    days = read_days(text, today()) catch bad { return bad.message }
     added = state.import_days(dish_id, days) catch refusal { return words.refusal(refusal) }
     if added is some(count) {
       toasts.show("Added {count} of the file’s {words.days(days.size)}")
