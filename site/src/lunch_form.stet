@@ -1,12 +1,12 @@
 // The dialog that records a lunch for all of the menu's dishes, from what's left of each.
 import widgets/dialog
-import widgets/toasts
 import ./history { max_diners }
 import ./inputs { Field }
 import ./lunch { Count, first_draft, is_replanned, max_cooked }
 import ./menu { MenuPlan }
 import ./state
 import ./today { today }
+import ./unstored { toast_if_stored }
 import ./words
 
 pub view LunchForm(split: MenuPlan, on.close) {
@@ -23,7 +23,7 @@ pub view LunchForm(split: MenuPlan, on.close) {
       return
     }
 
-    if recorded is some(count) { toasts.show("Recorded {count.with_noun("dish", "dishes")}") }
+    toast_if_stored("Recorded {recorded.with_noun("dish", "dishes")}")
     on.close()
   }
 

@@ -2,11 +2,11 @@
 import icons { Icon }
 import uploads
 import widgets/dialog
-import widgets/toasts
 import ./kitchen { Dish }
 import ./sheet { read_days, write_days }
 import ./state
 import ./today { today }
+import ./unstored { toast_if_stored }
 import ./words
 
 pub view TransferButtons(dish: Dish) {
@@ -47,10 +47,7 @@ view ImportDialog(dish_id: Int, on.close) {
     text = contents else return "That isn’t a CSV file in UTF-8."
     days = read_days(text, today()) catch bad { return bad.message }
     added = state.import_days(dish_id, days) catch refusal { return words.refusal(refusal) }
-    if added is some(count) {
-      toasts.show("Added {count} of the file’s {words.days(days.size)}")
-    }
-
+    toast_if_stored("Added {added} of the file’s {words.days(days.size)}")
     none
   }
 

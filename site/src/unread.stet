@@ -1,10 +1,52 @@
-// Offers the chef any saved text that couldn't be read, until they discard it.
+// Finds any saved text that couldn't be read, and offers it to the chef until they discard it.
 import icons { Icon }
+import storage
 import widgets/dialog
-import ./state
+import ./saving { kitchen_key }
+
+// Before a save writes over such a text, the kitchen's slot copies it to this key, or if that's
+// taken to this with ".2" added, and so on.
+const set_aside_key = "{kitchen_key}.unread"
+
+var texts = List<Text>()
+
+// This tab's saves can set a text aside, and so can another's.
+task follow_kitchen {
+  restart on saving.kitchen, saving.is_unreadable
+
+  find_texts()
+}
+
+live other_tabs = storage.watch(kitchen_key, on.outside_change: find_texts())
+
+fn find_texts() {
+  @texts.clear()
+  for text in unreadable_keys().filter_map(key => Storage.get(:local, key)) {
+    if not @texts.has(text) { @texts.push(text) }
+  }
+}
+
+fn unreadable_keys() -> List<Text> {
+  // The slot can be out of date, but reading a large kitchen again would slow every edit.
+  is_damaged = (saving.is_unreadable or saving.has_save_failed) and saving.stored_kitchen() is none
+  Storage.keys(:local).filter(key => {
+    key.starts_with(set_aside_key) or (key == kitchen_key and is_damaged)
+  })
+}
+
+// This goes by the text, since another tab may have saved a kitchen under its key meanwhile.
+fn discard(text: Str) {
+  for key in unreadable_keys() {
+    if Storage.get(:local, key) == text { _ = Storage.set(:local, key, none) }
+  }
+
+  // A tab's watches don't hear its own writes.
+  saving.catch_up()
+  find_texts()
+}
 
 pub view UnreadNotices() {
-  for text in state.unread {
+  for text in @texts {
     <div class="unread alert warning stack" role="alert">
       <p>
         "What this browser had saved couldn’t be read, so the page began again with the sample "
@@ -32,6 +74,6 @@ action confirm_discard(text: Text) {
     accept: "Discard for good",
     is_destructive: true,
   ) {
-    state.discard_unread(text)
+    discard(text)
   }
 }
