@@ -1,73 +1,31 @@
 // What a backup batch is worth, and how to run one.
-import ./advice { Advice, Backup, Plan }
-import ./backup { with_backup }
+import ./advice { Backup, Plan }
 import ./inputs { BackupFields }
-import ./kitchen { Dish }
-import ./menu { Limits, Part, Plans }
+import ./menu { Plans }
+import ./prospect { Prospect }
+import ./recommendation { Recommendation, Scope }
 import ./rush { Terms }
 import ./service { Outlook }
-import ./spread { Spread }
 import ./state
 import ./words { money, tenths }
 
-// `single` has the plans without a backup, and `backed` has the same plans with one.
-pub view BackupPanel(single: Advice, backed: Advice, picked: Plan, terms: Terms) {
-  live worth = backed.best.gain_over(single.best)
-
-  <section id="backup" class="panel" aria-label="Backup batch">
-    if backed.best.backup is some(backup) {
-      <hgroup>
-        <h2>
-          if @worth > 0 {
-            "A backup batch is worth {money(@worth)} a day"
-          } else {
-            "A backup batch earns the same, with less waste"
-          }
-        </h2>
-        <p>"That’s on average, after paying for it. Here’s how to run it."</p>
-      </hgroup>
-      <Steps first={backed.best.trays} backup={backup} terms={terms}/>
-      <Changes before={single.best.outlook} after={backed.best.outlook}/>
-    } else {
-      <NoBackup terms={terms} rival="the recommended single batch"/>
-    }
-    if picked.trays > 0
-        and picked.trays != backed.best.trays
-        and backed.plans.get(picked.trays) is some(plan) {
-      <p class="alternative">{alternative(plan, picked)}</p>
-    }
-    <BackupFields terms={terms}/>
-  </section>
-}
-
-// The same for a dish on the menu, which has its part in the menu's backup plan.
-pub view SharedBackupPanel(
-  dish: Dish,
-  spread: Spread,
-  plans: Plans,
-  limits: Limits,
+// The panel in a dish's own tab.
+pub view BackupPanel(
+  prospect: Prospect,
+  recommendation: Recommendation,
   picked: Plan,
   terms: Terms,
 ) {
-  live plan = plans.backed else plans.split
-
-  // Another start has to fit beside the other dishes in both plans, and so does its backup.
-  live is_open = limits.allow(picked.trays) and picked.trays <= @plan.room_for(dish.id)
-  live other = with_backup(picked, spread, dish.recipe, terms, @plan.backup_room_for(dish.id))
+  live before = recommendation.best.outlook
+  live other = recommendation.alternative(picked, prospect, terms)
 
   <section id="backup" class="panel" aria-label="Backup batch">
-    <MenuWorth plans={plans} terms={terms}/>
-    if plans.backed?.part(dish.id) is some(part) {
-      <PartSteps part={part} terms={terms}/>
-      if part.outlook is some(after)
-          and plans.split.part(dish.id)?.outlook is some(before)
-          and after != before {
-        <Changes before={before} after={after}/>
-      }
+    <Worth scope={recommendation.scope} worth={recommendation.offer?.worth} terms={terms}/>
+    if recommendation.offer?.plan is some(plan) {
+      <Steps first={plan.trays} backup={plan.backup} terms={terms}/>
+      if plan.outlook != @before { <Changes before={@before} after={plan.outlook}/> }
     }
-    if picked.trays > 0 and picked.trays != @plan.part(dish.id)?.trays and @is_open {
-      <p class="alternative">{alternative(@other, picked)}</p>
-    }
+    if @other is some(plan) { <p class="alternative">{alternative(plan, picked)}</p> }
     <BackupFields terms={terms}/>
   </section>
 }
@@ -75,7 +33,7 @@ pub view SharedBackupPanel(
 // The sheet's panel, which has every dish's part in the menu's backup plan.
 pub view MenuBackups(plans: Plans, terms: Terms) {
   <section id="backup" class="panel" aria-label="Backup batches">
-    <MenuWorth plans={plans} terms={terms}/>
+    <Worth scope={:menu} worth={plans.backed.map(_ => plans.backups_worth())} terms={terms}/>
     if plans.backed is some(backed) {
       for part in backed.parts {
         <article>
@@ -85,7 +43,7 @@ pub view MenuBackups(plans: Plans, terms: Terms) {
               " " <span class="muted">"earns {money(day.profit)}"</span>
             }
           </h3>
-          <PartSteps part={part} terms={terms}/>
+          <Steps first={part.trays} backup={part.backup} terms={terms}/>
         </article>
       }
     }
@@ -93,55 +51,56 @@ pub view MenuBackups(plans: Plans, terms: Terms) {
   </section>
 }
 
-view MenuWorth(plans: Plans, terms: Terms) {
-  live worth = plans.backups_worth()
-
-  if plans.backed is none {
-    <NoBackup terms={terms} rival="the menu’s single batches"/>
-  } else {
-    <hgroup>
-      <h2>
-        if @worth > 0 {
-          "Backups are worth {money(@worth)} a day to the whole menu"
-        } else {
-          "Backups earn the whole menu the same, with less waste"
-        }
-      </h2>
-      <p>
-        "That’s on average, after paying for them, if every dish keeps to its steps in this plan."
-      </p>
-    </hgroup>
-  }
-}
-
-view NoBackup(terms: Terms, rival: Str) {
+// `worth` is none if no backup would pay.
+view Worth(scope: Scope, worth: Int?, terms: Terms) {
   <hgroup>
-    <h2>"A backup batch wouldn’t pay"</h2>
-    <p>
-      if terms.is_too_late() {
-        "It wouldn’t be ready before service ends."
-      } else {
-        "No way of cooking one beats {rival}."
-      }
-    </p>
+    if worth is some(cents) {
+      <h2>{worth_heading(scope, cents)}</h2>
+      <p>{small_print(scope)}</p>
+    } else {
+      <h2>"A backup batch wouldn’t pay"</h2>
+      <p>{why_none(scope, terms)}</p>
+    }
   </hgroup>
 }
 
-view PartSteps(part: Part, terms: Terms) {
-  if part.backup is some(backup) {
-    <Steps first={part.trays} backup={backup} terms={terms}/>
+fn worth_heading(scope: Scope, cents: Int) -> Text {
+  match scope {
+    :dish if cents > 0 => "A backup batch is worth {money(cents)} a day"
+    :dish => "A backup batch earns the same, with less waste"
+    :menu if cents > 0 => "Backups are worth {money(cents)} a day to the whole menu"
+    :menu => "Backups earn the whole menu the same, with less waste"
+  }
+}
+
+table small_print(scope: Scope) -> Str {
+  :dish => "That’s on average, after paying for it. Here’s how to run it."
+  :menu => "That’s on average, after paying for them, if every dish keeps to its steps in this plan."
+}
+
+fn why_none(scope: Scope, terms: Terms) -> Text {
+  if terms.is_too_late() { return "It wouldn’t be ready before service ends." }
+  match scope {
+    :dish => "No way of cooking one beats the recommended single batch."
+    :menu => "No way of cooking one beats the menu’s single batches."
+  }
+}
+
+view Steps(first: Int, backup: Backup?, terms: Terms) {
+  if backup is some(kept) {
+    <BackupSteps first={first} backup={kept} terms={terms}/>
   } else {
     <p class="no-backup">
       <small>"Before service"</small>
       <strong>
-        if part.trays == 0 { "Don’t cook it" } else { "Start with {words.trays(part.trays)}" }
+        if first == 0 { "Don’t cook it" } else { "Start with {words.trays(first)}" }
       </strong>
       <span>"It has no backup in this plan."</span>
     </p>
   }
 }
 
-view Steps(first: Int, backup: Backup, terms: Terms) {
+view BackupSteps(first: Int, backup: Backup, terms: Terms) {
   <ol>
     <li>
       <small>"Before service"</small>

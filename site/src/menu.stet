@@ -1,11 +1,11 @@
 // Plans today's menu, whose dishes share one oven.
-import ./advice { Advice, Backup, OvenSize, advise, is_priced }
+import ./advice { Backup, OvenSize }
 import ./backup { backup_ways, can_be_earned, with_backup }
-import ./kitchen { Dish, Kitchen, LeastTrays }
+import ./kitchen { Kitchen, LeastTrays }
+import ./prospect { Prospect, prospect_of }
 import ./rush { Terms }
-import ./service { Outlook, Recipe }
+import ./service { Outlook }
 import ./split { Way, best_split, is_possible, standing }
-import ./spread { Spread, forecast }
 
 part proofs/menu
 
@@ -58,16 +58,6 @@ pub data Limits { least: Int, most: Int }
 
 pub fn Limits.allow(self, trays: Int) -> Bool { @least <= trays <= @most }
 
-pub fn Menu.limits_for(self, dish: Dish) -> Limits {
-  most = match self {
-    // With no plan, the others still need their least counts.
-    :over(trays) => dish.least_trays - trays
-    :planned(plans) => plans.split.room_for(dish.id)
-  }
-
-  Limits { least: dish.least_trays, most }
-}
-
 pub fn plan_menu(kitchen: Kitchen) -> Menu {
   spec dishes = entries_of(kitchen)
   spec least = kitchen.menu().sum(dish => dish.least_trays)
@@ -102,10 +92,6 @@ pub fn plan_menu(kitchen: Kitchen) -> Menu {
 // A dish that's on the menu. It has no prospect if it has no past days.
 data Entry { id: Int, least: LeastTrays, prospect: Prospect? }
 
-// A dish's likely demand, and what each number of trays would make of it.
-type Prospect { spread: Spread, recipe: Recipe, advice: Advice }
-  claim every plan in @advice.plans { is_priced(plan, @spread, @recipe) }
-
 fn entries_of(kitchen: Kitchen) -> List<Entry> {
   spec dishes = kitchen.dishes.filter(dish => dish.is_on_menu)
   claim result.size == dishes.size and every at, entry in result {
@@ -119,19 +105,6 @@ fn entries_of(kitchen: Kitchen) -> List<Entry> {
     least: dish.least_trays,
     prospect: prospect_of(dish, kitchen),
   })
-}
-
-fn prospect_of(dish: Dish, kitchen: Kitchen) -> Prospect? {
-  claim (result is none) == dish.past.days.is_empty()
-  claim if result is some(prospect) {
-    prospect.spread == forecast(dish.past, kitchen.headcount, kitchen.headcount_leeway)
-      and prospect.recipe == dish.recipe
-      and prospect.advice == advise(prospect.spread, dish.recipe, kitchen.oven)
-      and prospect.advice.oven == kitchen.oven
-  }
-
-  spread = try forecast(dish.past, kitchen.headcount, kitchen.headcount_leeway)
-  Prospect { spread, recipe: dish.recipe, advice: advise(spread, dish.recipe, kitchen.oven) }
 }
 
 fn split_oven(entries: [Entry], oven: OvenSize) -> MenuPlan {

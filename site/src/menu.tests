@@ -1,8 +1,8 @@
-import ./advice { one_batch }
+import ./advice { advise, one_batch }
 import ./backup { with_backups }
 import ./helpers { Course, fruit, menu_kitchen, pie, soup, spread_of, stew, untried }
 import ./history { Sold }
-import ./service { Money }
+import ./service { Money, Recipe }
 import ./spread { Leeway }
 
 fn plans_for(kitchen: Kitchen) -> Plans {

@@ -100,3 +100,15 @@ test "with no plan, every count is ruled out" {
   expect tab.count(css(".plan")) == 6 and tab.count(css(".plan.ruled-out")) == 6
   expect tab.texts(css(".readout strong")) == ["With no plan, no count is recommended."]
 }
+
+test "a picked count and an open table stay, as the dish leaves the menu or the plan goes" {
+  tab = open_kitchen(menu_kitchen([stew, pie.at_least(1)]))
+  tab.click("Try 1 tray")
+  tab.click("Show the exact figures")
+  tab.click("On today’s menu")
+  expect tab.is_visible("Cooking 1 tray earns $40.00 less than 4.")
+  enter(tab, "At least, for Stew", "5")
+  tab.click("On today’s menu")
+  expect tab.is_visible("There’s no plan") and tab.is_visible("← 10 cooked")
+  expect tab.texts(css(".tray-table tbody tr > :first-child")).size == 6
+}

@@ -1,47 +1,36 @@
 // The recommendation, at the top of the page.
-import ./advice { Advice, Plan, one_batch }
+import ./advice { Plan, one_batch }
 import ./doubt { Doubt, doubt_about }
 import ./kitchen { Dish }
-import ./menu { Menu, Plans }
+import ./prospect { Prospect }
 import ./rack { Rack }
-import ./service { Outlook, Recipe }
-import ./spread { Spread }
+import ./recommendation { Offer, Recommendation, Scope }
+import ./service { Outlook }
 import ./words { money, tenths }
 
-// `room` is the space that the other dishes leave it, and `children` is any offer of a backup.
-pub view Verdict(
-  dish: Dish,
-  spread: Spread,
-  advice: Advice,
-  best: Plan,
-  room: Int,
-  children: view(),
-) {
+pub view Verdict(dish: Dish, prospect: Prospect, recommendation: Recommendation) {
+  live best = recommendation.best
+
   <section class="verdict" aria-label="Recommendation">
-    <Headline dish={dish} trays={best.trays} reason={reason(spread, dish.recipe, advice, best)}/>
+    <Headline dish={dish} trays={@best.trays} reason={reason(prospect, @best)}/>
     <Rack
-      spread={spread}
-      trays={best.trays}
+      spread={prospect.spread}
+      trays={@best.trays}
       tray_size={dish.recipe.tray_size}
-      oven={advice.oven}
-      room={room}
+      oven={prospect.advice.oven}
+      room={recommendation.limits.most}
     />
-    <AverageDay day={best.outlook}/>
-    children()
+    <AverageDay day={@best.outlook}/>
+    if recommendation.offer is some(offer) {
+      <OfferLine scope={recommendation.scope} offer={offer} single={@best}/>
+    }
   </section>
 }
 
-// For a dish on the menu that has no figures, because it has no past days or the menu has no plan.
-pub view BareVerdict(dish: Dish, menu: Menu) {
+// For a dish on the menu that has no figures. It has no trays either, if the menu has no plan.
+pub view BareVerdict(dish: Dish, trays: Size?, reason: Str) {
   <section class="verdict bare" aria-label="Recommendation">
-    match menu {
-      :over(trays) => <Headline dish={dish} trays={none} reason={words.excess(trays)}/>
-      :planned(plans) => <Headline
-        dish={dish}
-        trays={plans.split.part(dish.id)?.trays}
-        reason="With no past days, it gets just its least count, and no backup or figures."
-      />
-    }
+    <Headline dish={dish} trays={trays} reason={reason}/>
   </section>
 }
 
@@ -70,49 +59,31 @@ view Headline(dish: Dish, trays: Size?, reason: Str) {
   </div>
 }
 
-pub view Offer(single: Plan, backed: Plan) {
-  live worth = backed.gain_over(single)
-
-  if backed.backup is not none {
-    <p class="offer">
-      "Can you cook during service? Start with {words.trays(backed.trays)} and keep a backup, "
-      if @worth > 0 {
-        "to earn {money(@worth)} more. "
-      } else {
-        "to earn the same with less waste. "
-      }
-      if backed.outlook.sellout_chance > single.outlook.sellout_chance {
-        "You’d sell out more often, though. "
-      }
-      <a href="#backup">"See how"</a>
-    </p>
-  }
-}
-
-pub view MenuOffer(id: Int, plans: Plans) {
-  live worth = plans.backups_worth()
-
-  part = plans.backed?.part(id) else return
-
+view OfferLine(scope: Scope, offer: Offer, single: Plan) {
   <p class="offer">
-    "Can you cook during service? In the menu’s backup plan, start with {words.trays(part.trays)} "
-    if part.backup is none { "and keep no backup. " } else { "and keep a backup. " }
-    if @worth > 0 {
-      "That plan earns the whole menu {money(@worth)} more. "
-    } else {
-      "That plan earns the whole menu the same, with less waste. "
-    }
-    if part.outlook is some(after)
-        and plans.split.part(id)?.outlook is some(before)
-        and after.sellout_chance > before.sellout_chance {
-      "This dish would sell out more often, though. "
+    "Can you cook during service? {pitch(scope, offer)} "
+    if offer.plan.outlook.sellout_chance > single.outlook.sellout_chance {
+      "{if scope == :dish { "You’d" } else { "This dish would" }} sell out more often, though. "
     }
     <a href="#backup">"See how"</a>
   </p>
 }
 
+fn pitch(scope: Scope, offer: Offer) -> Text {
+  backup = if offer.plan.backup is none { "no backup" } else { "a backup" }
+  start = "{words.trays(offer.plan.trays)} and keep {backup}"
+  in_menu = "In the menu’s backup plan, start with {start}. That plan earns the whole menu"
+  match scope {
+    :dish if offer.worth > 0 => "Start with {start}, to earn {money(offer.worth)} more."
+    :dish => "Start with {start}, to earn the same with less waste."
+    :menu if offer.worth > 0 => "{in_menu} {money(offer.worth)} more."
+    :menu => "{in_menu} the same, with less waste."
+  }
+}
+
 // Says why the recommendation isn't the dish's own best count, or else why it isn't one tray more.
-fn reason(spread: Spread, recipe: Recipe, advice: Advice, best: Plan) -> Text {
+fn reason(prospect: Prospect, best: Plan) -> Text {
+  Prospect { spread, recipe, advice } = prospect
   if best.trays > advice.best.trays { return "Its least count holds it above its best count." }
   if best.trays < advice.best.trays {
     return "The other dishes take oven space that it could profit from."

@@ -3,6 +3,7 @@ import ./helpers { fruit, history_from, history_of, menu_kitchen, pie, stew, unt
 import ./history { Diners, Sold }
 import ./kitchen { Kitchen }
 import ./page_helpers { enter, go_to, open_kitchen, open_menu, stew_kitchen }
+import ./service { Recipe }
 
 with test_tabs
 
