@@ -86,7 +86,7 @@ html:has(.unstored) { scroll-padding-top: 12rem }
 @media print {
   html:has(.sheet) { background: none }
   .page:has(.sheet) { display: block; padding: 0 }
-  .page:has(.sheet) :is(.masthead, .unread, .unstored, [role="tablist"], .settings, .panel .fields, .record, .toasts) { display: none }
+  .page:has(.sheet) :is(.masthead, .unreadable, .unstored, [role="tablist"], .settings, .panel .fields, .record, .toasts) { display: none }
   .planner:has(.sheet) { display: block; margin: 0 }
   .planner:has(.sheet) .panel { padding: 0; border: 0 }
 }

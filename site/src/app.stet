@@ -11,7 +11,7 @@ import ./menu_sheet { MenuSheet }
 import ./method { Method }
 import ./navigation
 import ./results { Results }
-import ./unread { UnreadNotices }
+import ./unreadable { UnreadableNotices }
 import ./unstored { UnstoredNotices }
 
 // The page only erases saved text once the chef has confirmed it.
@@ -28,7 +28,7 @@ view Page() {
       <NewDishButton/>
     </header>
     <UnstoredNotices/>
-    <UnreadNotices/>
+    <UnreadableNotices/>
     <main>
       if navigation.open_dish is some(dish) {
         <DishTabs open={dish.id}/>

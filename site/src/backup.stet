@@ -13,7 +13,7 @@ import ./spread { Spread, chance, is_chance, is_rounded, nearest, rounded }
 part proofs/backup
 
 // Gives each of the plans in `single` its best backup, if any backup improves on it.
-pub fn with_backups(single: Advice, spread: Spread, recipe: Recipe, terms: Terms) -> Advice {
+pub fn advise_backups(single: Advice, spread: Spread, recipe: Recipe, terms: Terms) -> Advice {
   // Both batches are whole trays that fit in the oven.
   claim result.oven == single.oven and every plan in result.plans { plan.fits(single.oven) }
 

@@ -10,7 +10,7 @@ const stew = Recipe { cost: 2, price: 5, tray_size: 10 }
 const steady = Terms { service: 100, count_after: 40, cooking: 10, fee: 4, pace_leeway: 0 }
 
 fn backed(spread: Spread, terms: Terms, oven: OvenSize = 5, recipe: Recipe = stew) -> Advice {
-  with_backups(advise(spread, recipe, oven), spread, recipe, terms)
+  advise_backups(advise(spread, recipe, oven), spread, recipe, terms)
 }
 
 test "a backup lets the chef start small" {

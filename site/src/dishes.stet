@@ -67,7 +67,7 @@ pub view NewDishButton() {
   }
 }
 
-pub view DishMenu(dish: Dish) {
+pub view DishActions(dish: Dish) {
   var is_naming = false
 
   <menus.Menu class="ghost icon small" aria-label="Rename or remove">

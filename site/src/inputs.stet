@@ -1,6 +1,6 @@
 // The fields for today's lunch, the dish and the backup batch.
 import ./advice { max_oven }
-import ./dishes { DishMenu }
+import ./dishes { DishActions }
 import ./history { max_diners }
 import ./kitchen { Currency, Dish }
 import ./rush { Terms, max_minutes }
@@ -47,7 +47,7 @@ pub view DishFields(dish: Dish) {
   fn save(recipe: Recipe) { state.set_recipe(dish.id, recipe) }
 
   <section class="fields" aria-labelledby="dish">
-    <header><h2 id="dish">{dish.name}</h2><DishMenu dish={dish}/></header>
+    <header><h2 id="dish">{dish.name}</h2><DishActions dish={dish}/></header>
     <Field label="Cost" unit="each">
       <input
         type="number"

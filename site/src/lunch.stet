@@ -11,7 +11,7 @@ pub const max_cooked = 2 * max_oven
 pub type CookedTrays = Int where 0 <= it <= max_cooked
 
 // A dish's row in the form. It keeps the name, in case the dish is removed while the form is open.
-pub data Count {
+pub data LunchRow {
   key id: Int,
   name: Text,
   trays: CookedTrays?,
@@ -20,15 +20,15 @@ pub data Count {
   ran_out: Bool = false,
 }
 
-fn Count.is_blank(self) -> Bool { @left is none and not @ran_out }
+fn LunchRow.is_blank(self) -> Bool { @left is none and not @ran_out }
 
 // Nobody could have had such a dish, so the lunch says nothing about who wants it.
-fn Count.is_uncooked(self) -> Bool { @trays == 0 and @left == 0 }
+fn LunchRow.is_uncooked(self) -> Bool { @trays == 0 and @left == 0 }
 
 // What's in the form, where any field may be blank.
-pub data Lunch { date: Date?, diners: Diners?, counts: List<Count> }
+pub data Lunch { date: Date?, diners: Diners?, rows: List<LunchRow> }
 
-pub type CountFault =
+pub type RowFault =
   | off_menu
   | no_trays
   | no_left
@@ -40,9 +40,9 @@ pub type LunchRefusal =
   | no_date
   | future_date
   | no_diners
-  | nothing_counted
+  | nothing_filled
   | nothing_cooked
-  | bad_count(name: Text, fault: CountFault)
+  | bad_row(name: Text, fault: RowFault)
 
 // Whether today's sales have gone into the split, which may then differ from what was cooked.
 pub fn is_replanned(kitchen: Kitchen, today: Date) -> Bool {
@@ -52,26 +52,26 @@ pub fn is_replanned(kitchen: Kitchen, today: Date) -> Bool {
 // What the form starts with.
 pub fn first_draft(kitchen: Kitchen, split: MenuPlan, today: Date) -> Lunch {
   has_moved_on = is_replanned(kitchen, today)
-  counts = split.parts.map(part => {
+  rows = split.parts.map(part => {
     trays: CookedTrays? = if has_moved_on { none } else { CookedTrays(part.trays) }
-    Count { id: part.id, name: kitchen.dish(part.id)?.name else "", trays }
+    LunchRow { id: part.id, name: kitchen.dish(part.id)?.name else "", trays }
   })
 
-  Lunch { date: today, diners: kitchen.headcount, counts }
+  Lunch { date: today, diners: kitchen.headcount, rows }
 }
 
 // Returns how many dishes got a day.
 pub fn record(edit kitchen: Kitchen, lunch: Lunch, today: Date) -> Int {
-  spec rows = lunch.counts.filter(row => {
+  spec filled_rows = lunch.rows.filter(row => {
     (row.left is not none or row.ran_out) and not (row.trays == 0 and row.left == 0)
   })
 
-  claim succeeds == can_record(old kitchen, lunch, rows, today)
+  claim succeeds == can_record(old kitchen, lunch, filled_rows, today)
 
   // Every filled row is recorded, or none is.
   claim if fails { identical(kitchen, old kitchen) }
   claim if succeeds {
-    result == rows.size and every row in rows {
+    result == filled_rows.size and every row in filled_rows {
       is_recorded(old kitchen, kitchen, row, lunch.date, lunch.diners)
     }
   }
@@ -79,17 +79,17 @@ pub fn record(edit kitchen: Kitchen, lunch: Lunch, today: Date) -> Int {
   // The chef loses nothing, and only a dish that's on the menu and was counted gains anything.
   claim only_adds_days(old kitchen, kitchen)
   claim every at, dish in old kitchen.dishes {
-    kitchen.dishes[at] == dish or (dish.is_on_menu and any row in rows { row.id == dish.id })
+    kitchen.dishes[at] == dish or (dish.is_on_menu and any row in filled_rows { row.id == dish.id })
   }
 
   // No dish is judged by a lunch at which nobody could have had it.
   claim every at, dish in old kitchen.dishes {
-    kitchen.dishes[at] == dish or any row in lunch.counts { row.id == dish.id and was_cooked(row) }
+    kitchen.dishes[at] == dish or any row in lunch.rows { row.id == dish.id and was_cooked(row) }
   }
 
   // What ran out is never passed over, or taken for all that the diners wanted.
   claim if succeeds {
-    every row in lunch.counts {
+    every row in lunch.rows {
       if row.ran_out and row.trays != 0 {
         dish_of(kitchen, row)?.past.days.last()?.sold_out == true
       }
@@ -99,14 +99,14 @@ pub fn record(edit kitchen: Kitchen, lunch: Lunch, today: Date) -> Int {
   date = lunch.date else fail LunchRefusal.no_date
   if date > today { fail LunchRefusal.future_date }
   diners = lunch.diners else fail LunchRefusal.no_diners
-  filled = lunch.counts.filter(count => not count.is_blank() and not count.is_uncooked())
+  filled = lunch.rows.filter(row => not row.is_blank() and not row.is_uncooked())
   if filled.is_empty() {
-    if lunch.counts.any(count => count.is_uncooked()) { fail LunchRefusal.nothing_cooked }
-    fail LunchRefusal.nothing_counted
+    if lunch.rows.any(row => row.is_uncooked()) { fail LunchRefusal.nothing_cooked }
+    fail LunchRefusal.nothing_filled
   }
 
   var recorded = copy kitchen
-  for at, count in filled {
+  for at, row in filled {
     invariant only_adds_days(kitchen, recorded)
     invariant every done in 0..at {
       can_take(kitchen, filled[done], date, diners)
@@ -122,8 +122,8 @@ pub fn record(edit kitchen: Kitchen, lunch: Lunch, today: Date) -> Int {
         or (dish.is_on_menu and any done in 0..at { filled[done].id == dish.id })
     }
 
-    add_count(edit recorded, count, date, diners) catch fault {
-      fail LunchRefusal.bad_count(count.name, fault)
+    record_row(edit recorded, row, date, diners) catch fault {
+      fail LunchRefusal.bad_row(row.name, fault)
     }
   }
 
@@ -131,43 +131,44 @@ pub fn record(edit kitchen: Kitchen, lunch: Lunch, today: Date) -> Int {
   filled.size
 }
 
-fn add_count(edit kitchen: Kitchen, count: Count, date: Date, diners: Diners) {
-  claim succeeds == can_take(old kitchen, count, date, diners)
-  claim if succeeds { is_recorded(old kitchen, kitchen, count, date, diners) }
+fn record_row(edit kitchen: Kitchen, row: LunchRow, date: Date, diners: Diners) {
+  claim succeeds == can_take(old kitchen, row, date, diners)
+  claim if succeeds { is_recorded(old kitchen, kitchen, row, date, diners) }
   claim only_adds_days(old kitchen, kitchen)
-  claim every at, dish in old kitchen.dishes { dish.id == count.id or kitchen.dishes[at] == dish }
+  claim every at, dish in old kitchen.dishes { dish.id == row.id or kitchen.dishes[at] == dish }
   claim every at, dish in old kitchen.dishes { dish.is_on_menu or kitchen.dishes[at] == dish }
 
-  edit dish = kitchen.dish(count.id) else fail CountFault.off_menu
-  if not dish.is_on_menu { fail CountFault.off_menu }
-  trays = count.trays else fail CountFault.no_trays
-  left = count.left else fail CountFault.no_left
+  edit dish = kitchen.dish(row.id) else fail RowFault.off_menu
+  if not dish.is_on_menu { fail RowFault.off_menu }
+  trays = row.trays else fail RowFault.no_trays
+  left = row.left else fail RowFault.no_left
   sold = trays * dish.recipe.tray_size - left
-  if sold < 0 { fail CountFault.left_over_cooked }
-  if sold > diners { fail CountFault.sold_over_diners }
+  if sold < 0 { fail RowFault.left_over_cooked }
+  if sold > diners { fail RowFault.sold_over_diners }
 
   // With nothing left, more diners may have wanted it than got it.
-  day = Day { date, diners, sold, sold_out: left == 0 or count.ran_out }
-  dish.past.add(day) catch refusal { fail CountFault.history(refusal) }
+  day = Day { date, diners, sold, sold_out: left == 0 or row.ran_out }
+  dish.past.add(day) catch refusal { fail RowFault.history(refusal) }
 }
 
 // The rest says what a save has to do.
 
-spec fn dish_of(kitchen: Kitchen, row: Count) -> Dish? {
+spec fn dish_of(kitchen: Kitchen, row: LunchRow) -> Dish? {
   kitchen.dishes.first_where(dish => dish.id == row.id)
 }
 
-spec fn was_cooked(row: Count) -> Bool { row.trays is some(trays) and trays > 0 }
+spec fn was_cooked(row: LunchRow) -> Bool { row.trays is some(trays) and trays > 0 }
 
-spec fn can_record(kitchen: Kitchen, lunch: Lunch, rows: [Count], today: Date) -> Bool {
+spec fn can_record(kitchen: Kitchen, lunch: Lunch, filled_rows: [LunchRow], today: Date) -> Bool {
   date = lunch.date else return false
   diners = lunch.diners else return false
-  date <= today and rows.size > 0 and every at, row in rows {
-    can_take(kitchen, row, date, diners) and every earlier in 0..at { rows[earlier].id != row.id }
+  date <= today and filled_rows.size > 0 and every at, row in filled_rows {
+    can_take(kitchen, row, date, diners)
+      and every earlier in 0..at { filled_rows[earlier].id != row.id }
   }
 }
 
-spec fn can_take(kitchen: Kitchen, row: Count, date: Date, diners: Int) -> Bool {
+spec fn can_take(kitchen: Kitchen, row: LunchRow, date: Date, diners: Int) -> Bool {
   dish = dish_of(kitchen, row) else return false
   trays = row.trays else return false
   left = row.left else return false
@@ -182,7 +183,7 @@ spec fn can_take(kitchen: Kitchen, row: Count, date: Date, diners: Int) -> Bool 
 spec fn is_recorded(
   before: Kitchen,
   after: Kitchen,
-  row: Count,
+  row: LunchRow,
   date: Date?,
   diners: Diners?,
 ) -> Bool {

@@ -2,7 +2,7 @@
 import widgets/dialog
 import ./history { max_diners }
 import ./inputs { Field }
-import ./lunch { Count, first_draft, is_replanned, max_cooked }
+import ./lunch { LunchRow, first_draft, is_replanned, max_cooked }
 import ./menu { MenuPlan }
 import ./state
 import ./today { today }
@@ -44,7 +44,7 @@ pub view LunchForm(split: MenuPlan, on.close) {
           "has taken that day in, so it may no longer show what you cooked."
         </p>
       }
-      for at, count in @lunch.counts { <CountFields count={edit @lunch.counts[at]}/> }
+      for at, row in @lunch.rows { <RowFields row={edit @lunch.rows[at]}/> }
       if @problem is some(problem) {
         <p id="lunch-problem" class="alert danger" role="alert">"{problem} Nothing was saved."</p>
       }
@@ -56,27 +56,23 @@ pub view LunchForm(split: MenuPlan, on.close) {
   </dialog.AlertDialog>
 }
 
-view CountFields(edit count: Count) {
-  <div class="count">
-    <strong>{@count.name}</strong>
+view RowFields(edit row: LunchRow) {
+  <div class="lunch-row">
+    <strong>{@row.name}</strong>
     <Field label="Cooked" unit="trays">
       <input
         type="number"
         min="0"
         max={max_cooked}
-        aria-label="Cooked, for {@count.name}"
-        value={edit @count.trays}
+        aria-label="Cooked, for {@row.name}"
+        value={edit @row.trays}
       />
     </Field>
     <Field label="Left" unit="portions">
-      <input type="number" min="0" aria-label="Left, for {@count.name}" value={edit @count.left}/>
+      <input type="number" min="0" aria-label="Left, for {@row.name}" value={edit @row.left}/>
     </Field>
     <label class="ran-out">
-      <input
-        type="checkbox"
-        aria-label="It ran out, for {@count.name}"
-        checked={edit @count.ran_out}
-      />
+      <input type="checkbox" aria-label="It ran out, for {@row.name}" checked={edit @row.ran_out}/>
       "It ran out"
     </label>
   </div>

@@ -17,7 +17,7 @@ fn open_form(courses: [Course] = [stew, pie]) -> BrowserTab {
 
 // The date and the diners, and then each dish's trays and portions left.
 fn typed(tab: BrowserTab) -> List<Text> {
-  [tab.value("Date"), tab.value(diners)] + tab.texts(css(".count strong")).map(name => {
+  [tab.value("Date"), tab.value(diners)] + tab.texts(css(".lunch-row strong")).map(name => {
     "{name} {tab.value("Cooked, for {name}")}/{tab.value("Left, for {name}")}"
   })
 }
@@ -307,7 +307,7 @@ test "a long form fits a phone, and a refusal comes into sight" {
     "html",
     "dialog[open]",
     "dialog form",
-    ".count:first-of-type",
+    ".lunch-row:first-of-type",
     "dialog [role=alert]",
   ] {
     expect not tab.overflows_horizontally(css(part))

@@ -1,5 +1,5 @@
 import ./advice { advise, one_batch }
-import ./backup { with_backups }
+import ./backup { advise_backups }
 import ./helpers { Course, fruit, menu_kitchen, pie, soup, spread_of, stew, untried }
 import ./history { Sold }
 import ./service { Money, Recipe }
@@ -219,7 +219,7 @@ test "a menu of one dish is planned as the dish is by itself" (dish: Drawn, oven
   kitchen.backup.fee = 0.01
   spread = spread_of(course.sales)
   single = advise(spread, course.recipe, oven)
-  backed = with_backups(single, spread, course.recipe, kitchen.backup).best
+  backed = advise_backups(single, spread, course.recipe, kitchen.backup).best
   plans = plans_for(kitchen)
   part = (plans.backed else plans.split).parts[0]
   expect plans.split.parts[0].outlook == single.best.outlook

@@ -35,7 +35,7 @@ pub view MenuSheet() {
             <p class="alert warning" role="status">{words.excess(trays)}</p>
           </section>
           :planned(plans) => {
-            <Split plans={plans} on.record={@recording = plans.split}/>
+            <PlannedSheet plans={plans} on.record={@recording = plans.split}/>
             <MenuBackups plans={plans} terms={state.kitchen.backup}/>
           }
         }
@@ -54,7 +54,7 @@ pub view MenuSheet() {
   if @recording is some(split) { <LunchForm split={split} on.close={@recording = none}/> }
 }
 
-view Split(plans: Plans, on.record) {
+view PlannedSheet(plans: Plans, on.record) {
   live diners = state.kitchen.headcount.with_noun("diner", "diners")
 
   <section class="panel sheet" aria-labelledby="sheet">

@@ -287,7 +287,7 @@ test "the sheet prints without controls" {
   tab = open_menu([stew, pie])
   tab.store(:local, "kitchen.unread", "\{")
   controls = css("button, input, select, a, summary")
-  expect tab.is_visible(controls) and tab.is_visible(css(".unread"))
+  expect tab.is_visible(controls) and tab.is_visible(css(".unreadable"))
   tab.set_printing(true)
   expect not tab.is_visible(controls) and tab.is_visible("Monday, March 1, 2027")
   expect trays(tab) == ["2", "3"] and totals(tab)[0] == "$130.00"

@@ -1,7 +1,7 @@
 // What a dish's own tab recommends. It has the same parts, whether the dish is planned by itself or
 // with the rest of the menu.
 import ./advice { Plan }
-import ./backup { with_backup, with_backups }
+import ./backup { advise_backups, with_backup }
 import ./kitchen { Dish }
 import ./menu { Limits, Plans }
 import ./prospect { Prospect }
@@ -30,7 +30,7 @@ pub type OtherStarts = already_priced(List<Plan>) | within(limits: Limits, backu
 // The dish gets its own best count, and its own best backup. Each may fill the oven.
 pub fn by_itself(prospect: Prospect, terms: Terms) -> Recommendation {
   Prospect { spread, recipe, advice } = prospect
-  backed = with_backups(advice, spread, recipe, terms)
+  backed = advise_backups(advice, spread, recipe, terms)
   offer = Offer { plan: backed.best, worth: backed.best.gain_over(advice.best) }
   Recommendation {
     best: advice.best,

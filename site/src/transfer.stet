@@ -2,8 +2,8 @@
 import icons { Icon }
 import uploads
 import widgets/dialog
+import ./days_csv { read_days, write_days }
 import ./kitchen { Dish }
-import ./sheet { read_days, write_days }
 import ./state
 import ./today { today }
 import ./unstored { toast_if_stored }

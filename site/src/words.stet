@@ -1,7 +1,7 @@
 // How the page writes its figures and its refusals.
 import locale
 import ./history { Refusal, max_days }
-import ./lunch { CountFault, LunchRefusal }
+import ./lunch { LunchRefusal, RowFault }
 import ./menu { Limits }
 import ./spread { rounded }
 import ./state
@@ -48,14 +48,14 @@ pub fn lunch_refusal(reason: LunchRefusal) -> Text {
     :no_date => "Fill in the date."
     :future_date => "That day hasn’t happened yet."
     :no_diners => "Fill in the diners who came."
-    :nothing_counted => "Fill in the portions left for at least one dish."
+    :nothing_filled => "Fill in the portions left for at least one dish."
     :nothing_cooked =>
       "A row with 0 trays is skipped. Fill in the portions left for a dish that was cooked."
-    :bad_count(name, fault) => "{name}: {count_fault(fault)}"
+    :bad_row(name, fault) => "{name}: {row_fault(fault)}"
   }
 }
 
-fn count_fault(fault: CountFault) -> Text {
+fn row_fault(fault: RowFault) -> Text {
   match fault {
     :off_menu =>
       "This dish is no longer on the menu. Leave its portions blank and unticked to skip it."

@@ -5,13 +5,13 @@ import ./history { Day, Diners, Sold, max_diners }
 
 const columns: List<Text> = ["date", "diners", "sold", "sold out"]
 
-pub data BadSheet { message: Text }
+pub data BadCsv { message: Text }
 
 pub fn write_days(days: [Day]) -> Text {
-  var sheet = csv.Writer.for_people(',')
-  sheet.write_row(columns)
+  var file = csv.Writer.for_people(',')
+  file.write_row(columns)
   for day in days {
-    sheet.write_row([
+    file.write_row([
       "{day.date}",
       "{day.diners}",
       "{day.sold}",
@@ -19,13 +19,13 @@ pub fn write_days(days: [Day]) -> Text {
     ])
   }
 
-  sheet.take_text()
+  file.take_text()
 }
 
-// One bad row fails the whole sheet, since a forecast from part of it would look just as sure.
-pub fn read_days(text: Str, today: Date) -> List<Day> fails BadSheet {
+// One bad row fails the whole file, since a forecast from part of it would look just as sure.
+pub fn read_days(text: Str, today: Date) -> List<Day> fails BadCsv {
   read_rows(with_plain_lines(text), today) catch csv.ParseError(error) {
-    fail BadSheet { message: "Line {error.line} can’t be read as CSV." }
+    fail BadCsv { message: "Line {error.line} can’t be read as CSV." }
   }
 }
 
@@ -42,7 +42,7 @@ fn read_rows(text: Str, today: Date) -> List<Day> {
   row.rename_columns(name => name.trim().lower_ascii().replace("_", " "))
   for name in columns {
     if not row.names.has(name) {
-      fail BadSheet { message: "There’s no column called “{name}”." }
+      fail BadCsv { message: "There’s no column called “{name}”." }
     }
   }
 
@@ -66,9 +66,7 @@ fn next_row(edit row: csv.Reader, text: Str, separator: csv.Separator) -> Bool {
     var plain = csv.reader(text, separator)
     while plain.next() and plain.row.size == row.names.size {}
     cells = plain.row.size.with_noun("cell", "cells")
-    fail BadSheet {
-      message: "Line {plain.line} has {cells}, but the heading has {row.names.size}.",
-    }
+    fail BadCsv { message: "Line {plain.line} has {cells}, but the heading has {row.names.size}." }
   }
 }
 
@@ -110,6 +108,6 @@ fn whole_number(cell: Str) -> Int? {
   cell.replace(",", "").to_int()
 }
 
-fn bad_row(row: csv.Reader, problem: Str) -> BadSheet {
-  BadSheet { message: "Line {row.line}: {problem}." }
+fn bad_row(row: csv.Reader, problem: Str) -> BadCsv {
+  BadCsv { message: "Line {row.line}: {problem}." }
 }

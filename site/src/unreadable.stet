@@ -45,9 +45,9 @@ fn discard(text: Str) {
   find_texts()
 }
 
-pub view UnreadNotices() {
+pub view UnreadableNotices() {
   for text in @texts {
-    <div class="unread alert warning stack" role="alert">
+    <div class="unreadable alert warning stack" role="alert">
       <p>
         "What this browser had saved couldn’t be read, so the page began again with the sample "
         "kitchen. The saved text ({text.char_count().with_noun("character", "characters")}) may "

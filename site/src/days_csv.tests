@@ -17,8 +17,8 @@ test "columns can be in any order and case, among others" {
   expect read_days(text, date(31)) == [Day { date: date(2), diners: 90, sold: 30, sold_out: true }]
 }
 
-test "a sheet has to say which days sold out" {
-  expect read_days(each("", "date,diners,sold\n2020-01-02,90,30"), date(31)) fails BadSheet { .. }
+test "a file has to say which days sold out" {
+  expect read_days(each("", "date,diners,sold\n2020-01-02,90,30"), date(31)) fails BadCsv { .. }
 }
 
 test "a bad row is named by its line" {
@@ -37,11 +37,11 @@ test "a bad row is named by its line" {
 
 test "a line's number counts those that are skipped, and those inside a cell" {
   text = " \rdate,diners,sold,sold out,note\r\r2020-01-02,9,3,no,\"rain\r \rall day\"\r,,,,\r"
-  expect read_days("{text}2020-01-03,9,x,no,", date(31)) fails BadSheet {
+  expect read_days("{text}2020-01-03,9,x,no,", date(31)) fails BadCsv {
     message: "Line 8: sold must be a whole number.",
   }
 
-  expect read_days("{text}2020-01-03,9,3,\"no\r\"", date(31)) fails BadSheet {
+  expect read_days("{text}2020-01-03,9,3,\"no\r\"", date(31)) fails BadCsv {
     message: "Line 8 has 4 cells, but the heading has 5.",
   }
 }
@@ -96,7 +96,7 @@ fn cells_for(day: Day, separator: Separator, layout: Layout) -> List<Text> {
   ["{day.date}", numbers[0], numbers[1], if day.sold_out { "yes" } else { "no" }]
 }
 
-test "however a sheet is laid out, it gives every day, or names the row with the wrong cells" (
+test "however a file is laid out, it gives every day, or names the row with the wrong cells" (
   separator: Separator,
   heading: Layout,
   rows: List<(Day, Layout)>,
@@ -119,7 +119,7 @@ test "however a sheet is laid out, it gives every day, or names the row with the
     expect read_days(text, today) == days
   } else {
     message = "Line {lines} has {last_cells.with_noun("cell", "cells")}, but the heading has 4."
-    expect read_days(text, today) fails BadSheet { message }
+    expect read_days(text, today) fails BadCsv { message }
   }
 }
 

@@ -14,13 +14,13 @@ fn open_saved(text: Str) -> BrowserTab {
 }
 
 fn notice(position: Int, button: Str) -> Text {
-  css(".unread:nth-child({position} of .unread) button", text: button)
+  css(".unreadable:nth-child({position} of .unreadable) button", text: button)
 }
 
 // Downloads all that's offered.
 fn offered(tab: BrowserTab) -> List<Text> {
   before = tab.downloads().size
-  for position in 1..=tab.count(css(".unread")) {
+  for position in 1..=tab.count(css(".unreadable")) {
     wait(1s)
     tab.click(notice(position, "Download it"))
   }
@@ -87,7 +87,7 @@ test "both tabs offer every text that couldn't be read, unless it was discarded"
       }
     }
 
-    for either in tabs { expect either.count(css(".unread")) == kept.size }
+    for either in tabs { expect either.count(css(".unreadable")) == kept.size }
   }
 
   for either in tabs { expect offered(either).sorted() == kept.sorted() }
