@@ -3,9 +3,7 @@
 // The chef can't know the day's demand in time, so a backup is priced as a rule that a chef can
 // follow: if this many portions have sold by the count, cook this many more trays.
 import ./advice { Advice, Backup, OvenSize, Plan, Rule, is_better, is_priced, total_sold }
-import ./rush {
-  Lunch, Terms, is_busiest_first, likely_lunches, pace_weight, sold_from, total_weight,
-}
+import ./rush { Rush, Terms, is_busiest_first, likely_rushes, pace_weight, sold_from, total_weight }
 import ./service { Amount, Recipe, Tally }
 import ./split { Way }
 import ./spread { Spread, chance, is_chance, is_rounded, nearest, rounded }
@@ -32,7 +30,7 @@ pub fn advise_backups(single: Advice, spread: Spread, recipe: Recipe, terms: Ter
   // A plan either stays as it was, or has the figures that keeping to its rule would give.
   claim every at, plan in result.plans {
     plan == single.plans[at]
-      or (is_in_time and is_followed(plan, likely_lunches(spread, terms), recipe, terms.fee))
+      or (is_in_time and is_followed(plan, likely_rushes(spread, terms), recipe, terms.fee))
   }
 
   // No other rule would earn more, or earn the same with less waste. That's if `single` is for
@@ -40,21 +38,21 @@ pub fn advise_backups(single: Advice, spread: Spread, recipe: Recipe, terms: Ter
   spec is_matched = every plan in single.plans { is_priced(plan, spread, recipe) }
   claim if is_matched and is_in_time {
     every plan in result.plans {
-      has_best_rule(plan, likely_lunches(spread, terms), recipe, single.oven, terms.fee)
+      has_best_rule(plan, likely_rushes(spread, terms), recipe, single.oven, terms.fee)
     }
   }
 
   if terms.is_too_late() { return single }
-  lunches = likely_lunches(spread, terms)
+  rushes = likely_rushes(spread, terms)
 
-  // A backup is weighed against the lunches, and they give a single batch the profit that it had.
+  // A backup is weighed against the rushes, and they give a single batch the profit that it had.
   prove every plan in single.plans {
-    if is_priced(plan, spread, recipe) { goes_without(plan, lunches, recipe) }
+    if is_priced(plan, spread, recipe) { goes_without(plan, rushes, recipe) }
   }
 
   var plans = List<Plan>()
   for plan in single.plans {
-    plans.push(improved(plan, lunches, recipe, single.oven, terms.fee))
+    plans.push(improved(plan, rushes, recipe, single.oven, terms.fee))
   }
 
   Advice(single.oven, plans)
@@ -76,9 +74,9 @@ pub fn with_backup(plan: Plan, spread: Spread, recipe: Recipe, terms: Terms, roo
   claim improves(result, plan)
   claim result == plan or (result.backup is some(backup) and backup.rule.trays <= room)
   claim result == plan
-    or (is_in_time and is_followed(result, likely_lunches(spread, terms), recipe, terms.fee))
+    or (is_in_time and is_followed(result, likely_rushes(spread, terms), recipe, terms.fee))
   claim if is_priced(plan, spread, recipe) and is_in_time {
-    has_best_rule(result, likely_lunches(spread, terms), recipe, room, terms.fee)
+    has_best_rule(result, likely_rushes(spread, terms), recipe, room, terms.fee)
   }
 
   // So it earns all that `backup_ways` said it would.
@@ -92,15 +90,15 @@ pub fn with_backup(plan: Plan, spread: Spread, recipe: Recipe, terms: Terms, roo
   }
 
   if terms.is_too_late() { return plan }
-  lunches = likely_lunches(spread, terms)
-  backed = improved(plan, lunches, recipe, room, terms.fee)
-  proof lunches_price_it_alike(plan, spread, lunches, recipe)
+  rushes = likely_rushes(spread, terms)
+  backed = improved(plan, rushes, recipe, room, terms.fee)
+  proof rushes_price_it_alike(plan, spread, rushes, recipe)
   backed
 }
 
 // The backups that each of these first batches could have. A larger one is only listed if it beats
 // all the smaller ones. Their figures are those that `with_backup` would give, but come from the
-// search's totals, since serving every lunch for each would be slow.
+// search's totals, since serving every rush for each would be slow.
 pub fn backup_ways(
   plans: [Plan],
   spread: Spread,
@@ -112,22 +110,22 @@ pub fn backup_ways(
 
   var ways = List<Way>()
   if terms.is_too_late() { return ways }
-  lunches = likely_lunches(spread, terms)
-  weight = lunches.sum(lunch => lunch.weight)
+  rushes = likely_rushes(spread, terms)
+  weight = rushes.sum(rush => rush.weight)
   for plan in plans {
     invariant are_backups_for(ways, plans, spread, recipe, terms)
 
     first = plan.trays * recipe.tray_size
-    sold_alone = lunches.sum(lunch => min(first, lunch.demand) * lunch.weight)
-    for room, choice in best_rules(first, lunches, recipe, 0, oven, terms.fee) {
+    sold_alone = rushes.sum(rush => min(first, rush.demand) * rush.weight)
+    for room, choice in best_rules(first, rushes, recipe, 0, oven, terms.fee) {
       rule = choice.rule else continue
       if rule.trays != room { continue }
       (profit, unwasted) = choice.score
       cooked = rounded(10 * (first * weight + choice.cooked), weight)
       sold = rounded(10 * (sold_alone + choice.cooked + unwasted), weight)
       way = Way { trays: plan.trays, backup_trays: room, profit, left: cooked - sold }
-      proof an_empty_backup_loses(rule.trigger, first, lunches, recipe, terms.fee)
-      prove merit(rule, first, lunches, recipe, terms.fee).0 == profit
+      proof an_empty_backup_loses(rule.trigger, first, rushes, recipe, terms.fee)
+      prove merit(rule, first, rushes, recipe, terms.fee).0 == profit
       ways.push(way)
     }
   }
@@ -135,41 +133,41 @@ pub fn backup_ways(
   ways
 }
 
-fn improved(plan: Plan, lunches: [Lunch], recipe: Recipe, room: Size, fee: Amount) -> Plan {
-  proved require is_busiest_first(lunches)
+fn improved(plan: Plan, rushes: [Rush], recipe: Recipe, room: Size, fee: Amount) -> Plan {
+  proved require is_busiest_first(rushes)
   claim improves(result, plan)
   claim result == plan or (result.backup is some(backup) and backup.rule.trays <= room)
-  claim result == plan or is_followed(result, lunches, recipe, fee)
-  claim if goes_without(plan, lunches, recipe) { has_best_rule(result, lunches, recipe, room, fee) }
+  claim result == plan or is_followed(result, rushes, recipe, fee)
+  claim if goes_without(plan, rushes, recipe) { has_best_rule(result, rushes, recipe, room, fee) }
 
   first = plan.trays * recipe.tray_size
-  rule = best_rules(first, lunches, recipe, room, room, fee)[0].rule else return plan
-  backed = follow(rule, plan.trays, lunches, recipe, fee)
-  proof profit_is_merit(backed, rule, lunches, recipe, fee)
+  rule = best_rules(first, rushes, recipe, room, room, fee)[0].rule else return plan
+  backed = follow(rule, plan.trays, rushes, recipe, fee)
+  proof profit_is_merit(backed, rule, rushes, recipe, fee)
   if is_better(backed, plan) { backed } else { plan }
 }
 
-// Serves every likely lunch, starting with `trays` and keeping to the rule.
-fn follow(rule: Rule, trays: Size, lunches: [Lunch], recipe: Recipe, fee: Amount) -> Plan {
+// Serves every likely rush, starting with `trays` and keeping to the rule.
+fn follow(rule: Rule, trays: Size, rushes: [Rush], recipe: Recipe, fee: Amount) -> Plan {
   claim result.trays == trays and result.backup?.rule == rule
-  claim is_followed(result, lunches, recipe, fee)
+  claim is_followed(result, rushes, recipe, fee)
 
   first = trays * recipe.tray_size
   spec more = rule.trays * recipe.tray_size
   var tally = Tally(), needed = 0
-  for at, lunch in lunches {
-    invariant tally.weight == total_weight(lunches[..at])
-    invariant needed == triggered(lunches[..at], first, rule.trigger)
+  for at, rush in rushes {
+    invariant tally.weight == total_weight(rushes[..at])
+    invariant needed == triggered(rushes[..at], first, rule.trigger)
     invariant tally.cooked == first * tally.weight + more * needed
     invariant tally.sold
-      == sold_from(lunches[..at], first) + backup_sold(lunches[..at], first, rule.trigger, more)
-    invariant tally.sold + tally.missed == total_demand(lunches[..at])
-    invariant tally.short == sellouts(lunches[..at], first, rule.trigger, more)
+      == sold_from(rushes[..at], first) + backup_sold(rushes[..at], first, rule.trigger, more)
+    invariant tally.sold + tally.missed == total_demand(rushes[..at])
+    invariant tally.short == sellouts(rushes[..at], first, rule.trigger, more)
 
-    is_needed = lunch.counted(first) >= rule.trigger
-    if is_needed { needed += lunch.weight }
+    is_needed = rush.counted(first) >= rule.trigger
+    if is_needed { needed += rush.weight }
     second = if is_needed { rule.trays * recipe.tray_size } else { 0 }
-    tally.add(lunch.serve(first, second), lunch.weight)
+    tally.add(rush.serve(first, second), rush.weight)
   }
 
   Plan {
@@ -180,35 +178,35 @@ fn follow(rule: Rule, trays: Size, lunches: [Lunch], recipe: Recipe, fee: Amount
 }
 
 // For each amount of room from `least_room` up, finds the rule that gains most, if any gains at
-// all. The list ends at the oven's size, or once more room would be no use. The busiest lunches
-// come first, so lowering the trigger only adds lunches, and one pass with running totals tries
+// all. The list ends at the oven's size, or once more room would be no use. The busiest rushes
+// come first, so lowering the trigger only adds rushes, and one pass with running totals tries
 // every rule. Of rules that earn the same, to the cent, the one that adds the least waste wins.
 fn best_rules(
   first: Size,
-  lunches: [Lunch],
+  rushes: [Rush],
   recipe: Recipe,
   least_room: Size,
   oven: Size,
   fee: Amount,
 ) -> List<Choice> {
-  proved require is_busiest_first(lunches) and least_room <= oven
+  proved require is_busiest_first(rushes) and least_room <= oven
   claim 1 <= result.size <= oven - least_room + 1
   claim every extra, choice in result {
-    is_scored(choice, least_room + extra, first, lunches, recipe, fee)
-      and is_best(choice.rule, first, lunches, recipe, least_room + extra, fee)
+    is_scored(choice, least_room + extra, first, rushes, recipe, fee)
+      and is_best(choice.rule, first, rushes, recipe, least_room + extra, fee)
   }
 
-  claim is_best(result[result.size - 1].rule, first, lunches, recipe, oven, fee)
+  claim is_best(result[result.size - 1].rule, first, rushes, recipe, oven, fee)
 
-  // A tray that no lunch would touch needn't be tried.
-  most_unfed = lunches.map(lunch => lunch.unfed(first)).max() else 0
+  // A tray that no rush would touch needn't be tried.
+  most_unfed = rushes.map(rush => rush.unfed(first)).max() else 0
   most_trays = min(oven, most_unfed.ceil_div(recipe.tray_size))
   least = min(least_room, most_trays)
-  weight = lunches.sum(lunch => lunch.weight)
-  earned = lunches.sum(lunch => min(first, lunch.demand) * lunch.weight) * recipe.price.units
+  weight = rushes.sum(rush => rush.weight)
+  earned = rushes.sum(rush => min(first, rush.demand) * rush.weight) * recipe.price.units
     - first * weight * recipe.cost.units
   stakes = Stakes { recipe, fee, weight, earned }
-  prove weight == total_weight(lunches) and earned == earned_alone(first, lunches, recipe)
+  prove weight == total_weight(rushes) and earned == earned_alone(first, rushes, recipe)
   without = Choice {
     rule: none,
     score: (rounded(earned, weight), 0),
@@ -218,42 +216,41 @@ fn best_rules(
 
   var best = List.filled(most_trays + 1, without)
   var needed = 0, sold = List.filled(most_trays + 1, 0)
-  proof unreached_triggers_tie(most_trays, first, lunches, recipe, fee)
-  for at, lunch in lunches {
-    invariant sold.size == most_trays + 1 and are_totals(needed, sold, first, lunches[..at], recipe)
+  proof unreached_triggers_tie(most_trays, first, rushes, recipe, fee)
+  for at, rush in rushes {
+    invariant sold.size == most_trays + 1 and are_totals(needed, sold, first, rushes[..at], recipe)
     invariant best.size == most_trays + 1 and are_ranked(best, least, weight)
     invariant every room in least..best.size {
-      is_scored(best[room], room, first, lunches, recipe, fee)
-        and is_unbeaten(best[room].score, at, room, first, lunches, recipe, fee)
+      is_scored(best[room], room, first, rushes, recipe, fee)
+        and is_unbeaten(best[room].score, at, room, first, rushes, recipe, fee)
     }
 
-    needed += lunch.weight
-    add_sales(edit sold, lunch.unfed(first), lunch.weight, recipe.tray_size)
-    prove are_totals(needed, sold, first, lunches[..at + 1], recipe)
-    trigger =
-      trigger_between(lunch.counted(first), lunches.get(at + 1)?.counted(first)) else continue
-    proof triggers_in_a_gap_tie(at, needed, sold, first, lunches, stakes)
+    needed += rush.weight
+    add_sales(edit sold, rush.unfed(first), rush.weight, recipe.tray_size)
+    prove are_totals(needed, sold, first, rushes[..at + 1], recipe)
+    trigger = trigger_between(rush.counted(first), rushes.get(at + 1)?.counted(first)) else continue
+    proof triggers_in_a_gap_tie(at, needed, sold, first, rushes, stakes)
     try_sizes(edit best, least, trigger, needed, sold, stakes)
   }
 
   prove every room in least..best.size {
-    is_best(best[room].rule, first, lunches, recipe, room, fee)
+    is_best(best[room].rule, first, rushes, recipe, room, fee)
   } by {
-    untried_sizes_lose(best[room].rule, room, first, lunches, recipe, room, fee)
+    untried_sizes_lose(best[room].rule, room, first, rushes, recipe, room, fee)
   }
 
-  proof untried_sizes_lose(best[most_trays].rule, most_trays, first, lunches, recipe, oven, fee)
+  proof untried_sizes_lose(best[most_trays].rule, most_trays, first, rushes, recipe, oven, fee)
   best[least..]
 }
 
-// `earned` is what the first batch earns alone, in cents, multiplied by the lunches' `weight`.
+// `earned` is what the first batch earns alone, in cents, multiplied by the rushes' `weight`.
 data Stakes { recipe: Recipe, fee: Amount, weight: Int, earned: Int } where weight > 0
 
 // The best rule so far, and its merit. `cooked` is its backup's portions, and a rule that earns no
-// more than `too_little` is a cent behind it. In both, each lunch is multiplied by its weight.
+// more than `too_little` is a cent behind it. In both, each rush is multiplied by its weight.
 data Choice { rule: Rule?, score: (Int, Int), cooked: Int, too_little: Int }
 
-// Adds a lunch to what a backup of each number of trays would sell.
+// Adds a rush to what a backup of each number of trays would sell.
 fn add_sales(edit sold: List<Int>, unfed: Int, weight: Size, tray_size: Int) {
   claim sold.size == old sold.size
   claim every trays in 1..sold.size {
@@ -263,7 +260,7 @@ fn add_sales(edit sold: List<Int>, unfed: Int, weight: Size, tray_size: Int) {
   for trays in 1..sold.size { sold[trays] += min(unfed, trays * tray_size) * weight }
 }
 
-// Tries a trigger with each number of trays. `needed` is the weight of the lunches that reach it,
+// Tries a trigger with each number of trays. `needed` is the weight of the rushes that reach it,
 // and `best` has a choice for each amount of room, of which those from `least` up are wanted.
 fn try_sizes(
   edit best: List<Choice>,
@@ -315,59 +312,59 @@ fn try_sizes(
 
 // The trigger that's halfway between two counts. No trigger can tell equal counts apart.
 fn trigger_between(busier: Size, next: Size?) -> Int? {
-  // The quietest lunch's trigger takes in every lunch, even if that one has sold nothing yet.
+  // The quietest rush's trigger takes in every rush, even if that one has sold nothing yet.
   quieter = next else return min(busier, busier / 2 + 1)
   if busier > quieter { (busier + quieter) / 2 + 1 } else { none }
 }
 
 // The rest says what keeping to a rule comes to. It starts with `first` portions, and may cook
-// `more`. Each lunch is multiplied by its weight.
+// `more`. Each rush is multiplied by its weight.
 
-spec fn is_triggered(lunch: Lunch, first: Int, trigger: Int) -> Bool {
-  min(lunch.by_count, first) >= trigger
+spec fn is_triggered(rush: Rush, first: Int, trigger: Int) -> Bool {
+  min(rush.by_count, first) >= trigger
 }
 
 // A backup feeds those who come after it's ready, and after the first batch has gone.
-spec fn fed_by_backup(lunch: Lunch, first: Int, trigger: Int, more: Int) -> Int {
-  if is_triggered(lunch, first, trigger) {
-    min(max(0, lunch.demand - max(first, lunch.by_ready)), more)
+spec fn fed_by_backup(rush: Rush, first: Int, trigger: Int, more: Int) -> Int {
+  if is_triggered(rush, first, trigger) {
+    min(max(0, rush.demand - max(first, rush.by_ready)), more)
   } else {
     0
   }
 }
 
-spec fn triggered(lunches: [Lunch], first: Int, trigger: Int) -> Int {
-  lunches.sum(lunch => if is_triggered(lunch, first, trigger) { lunch.weight } else { 0 })
+spec fn triggered(rushes: [Rush], first: Int, trigger: Int) -> Int {
+  rushes.sum(rush => if is_triggered(rush, first, trigger) { rush.weight } else { 0 })
 }
 
-spec fn backup_sold(lunches: [Lunch], first: Int, trigger: Int, more: Int) -> Int {
-  lunches.sum(lunch => fed_by_backup(lunch, first, trigger, more) * lunch.weight)
+spec fn backup_sold(rushes: [Rush], first: Int, trigger: Int, more: Int) -> Int {
+  rushes.sum(rush => fed_by_backup(rush, first, trigger, more) * rush.weight)
 }
 
-spec fn sellouts(lunches: [Lunch], first: Int, trigger: Int, more: Int) -> Int {
-  lunches.sum(lunch => if first + fed_by_backup(lunch, first, trigger, more) < lunch.demand {
-    lunch.weight
+spec fn sellouts(rushes: [Rush], first: Int, trigger: Int, more: Int) -> Int {
+  rushes.sum(rush => if first + fed_by_backup(rush, first, trigger, more) < rush.demand {
+    rush.weight
   } else {
     0
   })
 }
 
-spec fn total_demand(lunches: [Lunch]) -> Int { lunches.sum(lunch => lunch.demand * lunch.weight) }
+spec fn total_demand(rushes: [Rush]) -> Int { rushes.sum(rush => rush.demand * rush.weight) }
 
 // Whether the plan has a backup, and each of its figures is the average of keeping to its rule.
-spec fn is_followed(plan: Plan, lunches: [Lunch], recipe: Recipe, fee: Amount) -> Bool {
+spec fn is_followed(plan: Plan, rushes: [Rush], recipe: Recipe, fee: Amount) -> Bool {
   backup = plan.backup else return false
   (first, more) = (plan.trays * recipe.tray_size, backup.rule.trays * recipe.tray_size)
-  (day, trigger, weight) = (plan.outlook, backup.rule.trigger, total_weight(lunches))
-  needed = triggered(lunches, first, trigger)
+  (day, trigger, weight) = (plan.outlook, backup.rule.trigger, total_weight(rushes))
+  needed = triggered(rushes, first, trigger)
   cooked = first * weight + more * needed
-  sold = sold_from(lunches, first) + backup_sold(lunches, first, trigger, more)
+  sold = sold_from(rushes, first) + backup_sold(rushes, first, trigger, more)
   earned = sold * recipe.price.units - cooked * recipe.cost.units - needed * fee.units
   is_rounded(day.profit, earned, weight)
     and is_rounded(day.cooked, 10 * cooked, weight)
     and is_rounded(day.sold, 10 * sold, weight)
-    and is_rounded(day.missed, 10 * (total_demand(lunches) - sold), weight)
-    and is_chance(day.sellout_chance, sellouts(lunches, first, trigger, more), weight)
+    and is_rounded(day.missed, 10 * (total_demand(rushes) - sold), weight)
+    and is_chance(day.sellout_chance, sellouts(rushes, first, trigger, more), weight)
     and is_chance(backup.chance, needed, weight)
 }
 
@@ -390,67 +387,55 @@ pub spec fn can_be_earned(way: Way, spread: Spread, recipe: Recipe, terms: Terms
   first = way.trays * recipe.tray_size
   terms.count_after + terms.cooking < terms.service and any rule: Rule {
     rule.trays == way.backup_trays
-      and merit(rule, first, likely_lunches(spread, terms), recipe, terms.fee).0 == way.profit
+      and merit(rule, first, likely_rushes(spread, terms), recipe, terms.fee).0 == way.profit
   }
 }
 
-spec fn has_best_rule(
-  plan: Plan,
-  lunches: [Lunch],
-  recipe: Recipe,
-  oven: Int,
-  fee: Amount,
-) -> Bool {
+spec fn has_best_rule(plan: Plan, rushes: [Rush], recipe: Recipe, oven: Int, fee: Amount) -> Bool {
   opaque
   (rule, first) = (plan.backup?.rule, plan.trays * recipe.tray_size)
-  is_best(rule, first, lunches, recipe, oven, fee)
-    and plan.outlook.profit == merit(rule, first, lunches, recipe, fee).0
+  is_best(rule, first, rushes, recipe, oven, fee)
+    and plan.outlook.profit == merit(rule, first, rushes, recipe, fee).0
 }
 
 // Whether no rule that fits the oven has more merit, and nor has going without.
 spec fn is_best(
   rule: Rule?,
   first: Int,
-  lunches: [Lunch],
+  rushes: [Rush],
   recipe: Recipe,
   oven: Int,
   fee: Amount,
 ) -> Bool {
-  own = merit(rule, first, lunches, recipe, fee)
-  merit(none, first, lunches, recipe, fee) <= own and every other: Rule {
-    if other.trays <= oven { merit(other, first, lunches, recipe, fee) <= own }
+  own = merit(rule, first, rushes, recipe, fee)
+  merit(none, first, rushes, recipe, fee) <= own and every other: Rule {
+    if other.trays <= oven { merit(other, first, rushes, recipe, fee) <= own }
   }
 }
 
 // The average profit, to the cent, and then how little the backup adds to the waste.
-spec fn merit(
-  rule: Rule?,
-  first: Int,
-  lunches: [Lunch],
-  recipe: Recipe,
-  fee: Amount,
-) -> (Int, Int) {
-  kept = rule else return (nearest(earned_alone(first, lunches, recipe), total_weight(lunches)), 0)
-  score_of(kept.trigger, kept.trays, first, lunches, recipe, fee)
+spec fn merit(rule: Rule?, first: Int, rushes: [Rush], recipe: Recipe, fee: Amount) -> (Int, Int) {
+  kept = rule else return (nearest(earned_alone(first, rushes, recipe), total_weight(rushes)), 0)
+  score_of(kept.trigger, kept.trays, first, rushes, recipe, fee)
 }
 
 spec fn score_of(
   trigger: Int,
   trays: Int,
   first: Int,
-  lunches: [Lunch],
+  rushes: [Rush],
   recipe: Recipe,
   fee: Amount,
 ) -> (Int, Int) {
   opaque
   more = trays * recipe.tray_size
-  (needed, sold) = (triggered(lunches, first, trigger), backup_sold(lunches, first, trigger, more))
-  earned = earned_alone(first, lunches, recipe) + gain_from(more, needed, sold, recipe, fee)
-  (nearest(earned, total_weight(lunches)), sold - more * needed)
+  (needed, sold) = (triggered(rushes, first, trigger), backup_sold(rushes, first, trigger, more))
+  earned = earned_alone(first, rushes, recipe) + gain_from(more, needed, sold, recipe, fee)
+  (nearest(earned, total_weight(rushes)), sold - more * needed)
 }
 
-spec fn earned_alone(first: Int, lunches: [Lunch], recipe: Recipe) -> Int {
-  sold_from(lunches, first) * recipe.price.units - first * total_weight(lunches) * recipe.cost.units
+spec fn earned_alone(first: Int, rushes: [Rush], recipe: Recipe) -> Int {
+  sold_from(rushes, first) * recipe.price.units - first * total_weight(rushes) * recipe.cost.units
 }
 
 spec fn gain_from(more: Int, needed: Int, sold: Int, recipe: Recipe, fee: Amount) -> Int {

@@ -76,7 +76,7 @@ test "the largest takings and the largest loss don't overflow" {
   expect advice.best.outlook.profit == 10_000 * max(0, price - cost) * 100
 }
 
-// What the slow model counts. Each lunch is multiplied by its weight.
+// What the slow model counts. Each rush is multiplied by its weight.
 data Totals {
   weight: Int = 0,
   backups: Int = 0,
@@ -91,30 +91,30 @@ data Totals {
 fn Totals.profit(self) -> Int { rounded(@cents, @weight) }
 
 // Follows a rule one diner at a time.
-fn slow_totals(lunches: [Lunch], first: Int, rule: Rule, recipe: Recipe, fee: Amount) -> Totals {
+fn slow_totals(rushes: [Rush], first: Int, rule: Rule, recipe: Recipe, fee: Amount) -> Totals {
   var totals = Totals {}
-  for lunch in lunches {
+  for rush in rushes {
     var stock = first, cooked = first, sold = 0, missed = 0, is_cooking = false
-    for diner in 0..=lunch.demand {
-      if diner == lunch.by_count { is_cooking = sold >= rule.trigger }
-      if diner == lunch.by_ready and is_cooking {
+    for diner in 0..=rush.demand {
+      if diner == rush.by_count { is_cooking = sold >= rule.trigger }
+      if diner == rush.by_ready and is_cooking {
         stock += rule.trays * recipe.tray_size
         cooked += rule.trays * recipe.tray_size
       }
 
-      if diner == lunch.demand { break }
+      if diner == rush.demand { break }
       if stock > 0 { (stock, sold) = (stock - 1, sold + 1) } else { missed += 1 }
     }
 
     paid = cooked * recipe.cost.units + (if is_cooking { fee.units } else { 0 })
-    totals.weight += lunch.weight
-    if is_cooking { totals.backups += lunch.weight }
-    if missed > 0 { totals.sellouts += lunch.weight }
-    totals.cooked += cooked * lunch.weight
-    totals.sold += sold * lunch.weight
-    totals.left += stock * lunch.weight
-    totals.missed += missed * lunch.weight
-    totals.cents += (sold * recipe.price.units - paid) * lunch.weight
+    totals.weight += rush.weight
+    if is_cooking { totals.backups += rush.weight }
+    if missed > 0 { totals.sellouts += rush.weight }
+    totals.cooked += cooked * rush.weight
+    totals.sold += sold * rush.weight
+    totals.left += stock * rush.weight
+    totals.missed += missed * rush.weight
+    totals.cents += (sold * recipe.price.units - paid) * rush.weight
   }
 
   totals
@@ -146,11 +146,11 @@ fn expect_ways_match(spread: Spread, recipe: Recipe, terms: Terms) {
 // Compares each plan's figures with the slow model's, and its rule with every other rule.
 fn expect_best_rules(spread: Spread, recipe: Recipe, terms: Terms) {
   expect_ways_match(spread, recipe, terms)
-  lunches = likely_lunches(spread, terms)
+  rushes = likely_rushes(spread, terms)
   never_cook = Rule { trigger: 99, trays: 0 }
   for plan in backed(spread, terms, oven: 3, recipe: recipe).plans {
     first = plan.trays * recipe.tray_size
-    slow = slow_totals(lunches, first, plan.backup?.rule else never_cook, recipe, terms.fee)
+    slow = slow_totals(rushes, first, plan.backup?.rule else never_cook, recipe, terms.fee)
     day = plan.outlook
     expect day.profit == slow.profit()
     expect [day.cooked, day.sold, day.missed]
@@ -164,7 +164,7 @@ fn expect_best_rules(spread: Spread, recipe: Recipe, terms: Terms) {
     // The first trigger always cooks the backup, and the last never does.
     for trigger in 0..=first + 1 {
       for trays in 1..=3 {
-        other = slow_totals(lunches, first, Rule { trigger, trays }, recipe, terms.fee)
+        other = slow_totals(rushes, first, Rule { trigger, trays }, recipe, terms.fee)
         expect other.profit() <= day.profit
         if other.profit() == day.profit { expect slow.left <= other.left }
       }
