@@ -1,9 +1,9 @@
 // The dialog that records a past day, or corrects one.
 import time { Date }
 import widgets/dialog
-import ./history { Day, Diners, Sold, max_diners }
-import ./inputs { Field }
+import ./history { Day, Diners, Sold }
 import ./kitchen { Dish }
+import ./number_field { NumberField }
 import ./spread { rounded }
 import ./state
 import ./today { today }
@@ -67,35 +67,28 @@ pub view DayForm(dish: Dish, original: Day?, on.close) {
     <form class="fields" on.submit={submit()} on.input={@problem = none}>
       <h2>{@title}</h2>
       <label>"Date" <input type="date" value={edit @date}/></label>
-      <Field label="Diners that day" unit="in all">
-        <input
-          type="number"
-          min="1"
-          max={max_diners}
-          value={edit @diners}
-          on.input={link_fields(@has_typed_share)}
-        />
-      </Field>
-      <Field label="How many you sold" unit="portions">
-        <input
-          type="number"
-          min="0"
-          max={max_diners}
-          autofocus
-          value={edit @sold}
-          on.input={link_fields(false)}
-        />
-      </Field>
-      <Field label="Or share of diners" unit="%">
-        <input
-          type="number"
-          min="0"
-          max="100"
-          step="0.1"
-          value={edit @percent}
-          on.input={link_fields(true)}
-        />
-      </Field>
+      <NumberField
+        label="Diners that day"
+        unit="in all"
+        kind={:diners}
+        value={edit @diners}
+        on.input={link_fields(@has_typed_share)}
+      />
+      <NumberField
+        label="How many you sold"
+        unit="portions"
+        kind={:portions_sold}
+        autofocus
+        value={edit @sold}
+        on.input={link_fields(false)}
+      />
+      <NumberField
+        label="Or share of diners"
+        unit="%"
+        kind={:share}
+        value={edit @percent}
+        on.input={link_fields(true)}
+      />
       <div>
         <label><input type="checkbox" checked={edit @sold_out}/>"It sold out"</label>
         <small class="muted">"If so, more people wanted it than these figures show."</small>

@@ -1,9 +1,8 @@
 // The dialog that records a lunch for all of the menu's dishes, from what's left of each.
 import widgets/dialog
-import ./history { max_diners }
-import ./inputs { Field }
-import ./lunch { LunchRow, first_draft, is_replanned, max_cooked }
+import ./lunch { LunchRow, first_draft, is_replanned }
 import ./menu { MenuPlan }
+import ./number_field { NumberField }
 import ./state
 import ./today { today }
 import ./unstored { toast_if_stored }
@@ -31,9 +30,7 @@ pub view LunchForm(split: MenuPlan, on.close) {
     <form class="fields" on.submit={submit()} on.input={@problem = none}>
       <h2>"Record lunch"</h2>
       <label>"Date" <input type="date" value={edit @lunch.date}/></label>
-      <Field label="Diners who came" unit="in all">
-        <input type="number" min="1" max={max_diners} value={edit @lunch.diners}/>
-      </Field>
+      <NumberField label="Diners who came" unit="in all" kind={:diners} value={edit @lunch.diners}/>
       <small class="muted">
         "Count any backup in a dish’s trays. Leave its portions blank to skip it. "
         "A dish that was cooked is marked as sold out if it has 0 left, or ran out even for a while."
@@ -59,18 +56,20 @@ pub view LunchForm(split: MenuPlan, on.close) {
 view RowFields(edit row: LunchRow) {
   <div class="lunch-row">
     <strong>{@row.name}</strong>
-    <Field label="Cooked" unit="trays">
-      <input
-        type="number"
-        min="0"
-        max={max_cooked}
-        aria-label="Cooked, for {@row.name}"
-        value={edit @row.trays}
-      />
-    </Field>
-    <Field label="Left" unit="portions">
-      <input type="number" min="0" aria-label="Left, for {@row.name}" value={edit @row.left}/>
-    </Field>
+    <NumberField
+      label="Cooked"
+      unit="trays"
+      kind={:cooked_trays}
+      aria-label="Cooked, for {@row.name}"
+      value={edit @row.trays}
+    />
+    <NumberField
+      label="Left"
+      unit="portions"
+      kind={:portions_left}
+      aria-label="Left, for {@row.name}"
+      value={edit @row.left}
+    />
     <label class="ran-out">
       <input type="checkbox" aria-label="It ran out, for {@row.name}" checked={edit @row.ran_out}/>
       "It ran out"
