@@ -1,10 +1,10 @@
 // The dialog that records a past day, or corrects one.
 import time { Date }
 import widgets/dialog
-import ./history { Day, Diners, Sold }
+import ./history { Day, Diners, Sold, entered_day }
 import ./kitchen { Dish }
 import ./number_field { NumberField }
-import ./spread { rounded }
+import ./spread { rounded, share_in_tenths }
 import ./state
 import ./today { today }
 import ./words
@@ -13,7 +13,7 @@ type Tenths = Decimal(1)
 type Percent = Tenths where 0 <= it <= 100
 
 fn percent_from(sold: Sold?, diners: Diners?) -> Percent? {
-  Percent.of(Tenths.units(rounded((try sold) * 1000, try diners)))
+  Percent.of(Tenths.units(share_in_tenths(try sold, try diners)))
 }
 
 fn sold_from(percent: Percent?, diners: Diners?) -> Sold? {
@@ -40,20 +40,16 @@ pub view DayForm(dish: Dish, original: Day?, on.close) {
   }
 
   fn submit() {
-    if @date is some(date) and @diners is some(diners) and @sold is some(sold) {
-      @problem = try_saving(date, diners, sold)
-    } else {
-      @problem = "Fill in the date, the diners, and either the portions or the share."
-    }
-
+    @problem = try_saving()
     if @problem is none { on.close() }
   }
 
   // Returns what's wrong with the day, if it can't be saved.
-  fn try_saving(date: Date, diners: Diners, sold: Sold) -> Text? {
-    if date > today() { return "That day hasn’t happened yet." }
-    if sold > diners { return "That’s more portions than there were diners." }
-    day = Day { date, diners, sold, sold_out: @sold_out }
+  fn try_saving() -> Text? {
+    day = entered_day(@date, @diners, @sold, @sold_out, today()) catch fault {
+      return words.day_fault(fault)
+    }
+
     state.save_day(dish.id, day, replacing: original) catch refusal {
       return words.refusal(refusal)
     }

@@ -35,6 +35,16 @@ pub fn portions_for(share: Share, diners: Turnout) -> Int {
   (share * diners + everyone / 2) / everyone
 }
 
+pub type DayFault = incomplete | future_date | sold_over_diners
+
+// The day that's in a form, where any field may be blank.
+pub fn entered_day(date: Date?, diners: Diners?, sold: Sold?, sold_out: Bool, today: Date) -> Day {
+  (some(day), some(came), some(portions)) = (date, diners, sold) else fail DayFault.incomplete
+  if day > today { fail DayFault.future_date }
+  if portions > came { fail DayFault.sold_over_diners }
+  Day { date: day, diners: came, sold: portions, sold_out }
+}
+
 pub type Refusal = date_taken | full | changed
 
 pub type History { pub readonly days: List<Day> }

@@ -8,7 +8,7 @@ import widgets/toasts
 import ./day_form { DayForm }
 import ./history { Day }
 import ./kitchen { Dish }
-import ./spread { rounded }
+import ./spread { share_in_tenths }
 import ./state
 import ./transfer { TransferButtons }
 import ./words
@@ -18,7 +18,7 @@ data Row { date: Date, diners: Int, sold: Int, share: Int, sold_out: Bool }
 Row is fields.Fields
 
 fn row_for(day: Day) -> Row {
-  share = rounded(day.sold * 1000, day.diners)
+  share = share_in_tenths(day.sold, day.diners)
   Row { date: day.date, diners: day.diners, sold: day.sold, share, sold_out: day.sold_out }
 }
 

@@ -48,14 +48,15 @@ test "a sold-out day is marked, and raises the recommendation" {
 test "a day that can't be right is refused, with the reason" {
   tab = open_stew()
   mistakes = [
-    ("2020-02-03", "", "Fill in"),
-    ("2020-02-03", "101", "more portions than"),
-    ("2999-01-01", "30", "hasn’t happened"),
-    ("2020-01-02", "30", "already has a day"),
+    ("2020-02-03", "", "Fill in the date, the diners, and either the portions or the share."),
+    ("2020-02-03", "101", "That’s more portions than there were diners."),
+    ("2999-01-01", "30", "That day hasn’t happened yet."),
+    ("2027-03-02", "101", "That day hasn’t happened yet."),
+    ("2020-01-02", "30", "This dish already has a day with that date."),
   ]
   for (date, sold, reason) in mistakes {
     add_day(tab, date, sold)
-    expect tab.has_text(css("dialog .alert"), reason)
+    expect tab.texts(css("dialog .alert")) == [reason]
     tab.click("Cancel")
   }
 

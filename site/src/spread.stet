@@ -1,6 +1,6 @@
 // The spread of likely demand: how many portions diners may ask for today, and how likely each
 // number is.
-import ./history { Day, Diners, History, Turnout, everyone, portions_for }
+import ./history { Day, Diners, History, Sold, Turnout, everyone, portions_for }
 import ./shares { LikelyShare, day_weight, least_demand, likely_shares, shares_above, surely_above }
 
 pub const max_leeway = 50
@@ -215,6 +215,9 @@ pub fn Spread.chance_above(self, portions: Int) -> Int {
     @weight,
   )
 }
+
+// A share of diners as the page shows it, to the nearest tenth of a percent.
+pub fn share_in_tenths(sold: Sold, diners: Diners) -> Int { rounded(sold * 1000, diners) }
 
 // A chance in percent, which is only rounded to 0 or 100 if that's exact.
 pub fn chance(weight: Int, whole: Int) -> Int {

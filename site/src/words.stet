@@ -1,6 +1,6 @@
 // How the page writes its figures and its refusals.
 import locale
-import ./history { Refusal, max_days }
+import ./history { DayFault, Refusal, max_days }
 import ./lunch { LunchRefusal, RowFault }
 import ./menu { Limits }
 import ./spread { rounded }
@@ -35,6 +35,16 @@ pub fn excess(over: Int) -> Text {
   "The least counts are {trays(over)} over the oven’s space. Lower one, or take a dish off the menu."
 }
 
+const not_yet = "That day hasn’t happened yet."
+
+pub fn day_fault(fault: DayFault) -> Text {
+  match fault {
+    :incomplete => "Fill in the date, the diners, and either the portions or the share."
+    :future_date => not_yet
+    :sold_over_diners => "That’s more portions than there were diners."
+  }
+}
+
 pub fn refusal(reason: Refusal) -> Text {
   match reason {
     :date_taken => "This dish already has a day with that date."
@@ -46,7 +56,7 @@ pub fn refusal(reason: Refusal) -> Text {
 pub fn lunch_refusal(reason: LunchRefusal) -> Text {
   match reason {
     :no_date => "Fill in the date."
-    :future_date => "That day hasn’t happened yet."
+    :future_date => not_yet
     :no_diners => "Fill in the diners who came."
     :nothing_filled => "Fill in the portions left for at least one dish."
     :nothing_cooked =>
