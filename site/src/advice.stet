@@ -72,17 +72,16 @@ pub fn is_better(plan: Plan, other: Plan) -> Bool {
 }
 
 pub fn advise(spread: Spread, recipe: Recipe, oven: OvenSize) -> Advice {
-  claim result.oven == oven and result.plans.size == oven + 1
-  claim every trays in 0..=oven { result.plans[trays].trays == trays }
-
+  // Each count that fits the oven is one batch. The type Advice says which of them wins.
+  claim result.oven == oven
   claim every trays in 0..=oven { result.plans[trays] == one_batch(spread, recipe, trays) }
+
+  // This follows from that, but the proof of Prospect's claim takes a long search without it.
   claim every plan in result.plans { is_priced(plan, spread, recipe) }
 
-  // The chef is never told to cook at a loss.
+  // So do these, which stay as the rules in the chef's own terms: never cook at a loss, and only
+  // cook whole trays.
   claim result.best.outlook.profit >= 0
-
-  // The recommendation is whole trays that fit in the oven.
-  claim result.best.trays <= oven
   claim result.best.outlook.cooked == result.best.trays * recipe.tray_size * 10
 
   var plans = List<Plan>()

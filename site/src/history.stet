@@ -85,14 +85,9 @@ pub fn History.remove(edit self, date: Date) {
 
 // Puts `day` in place of the `original` that the chef saw. The two dates may differ.
 pub fn History.correct(edit self, original: Day, day: Day) {
-  claim if fails { identical(self, old self) } else { @days.has(day) }
   spec others = (old @days).filter(other => other.date != original.date)
   claim succeeds == (old @days.has(original) and others.all(other => other.date != day.date))
-  claim if succeeds { @days == others + [day] }
-
-  // Nothing is lost but what the chef saw, and no day comes to be counted twice.
-  claim every other in old @days { other == original or @days.has(other) }
-  claim @days.size <= old @days.size
+  claim if fails { identical(self, old self) } else { @days == others + [day] }
 
   // Another tab may have changed it while the form was open.
   if not @days.has(original) { fail Refusal.changed }

@@ -76,18 +76,16 @@ pub fn record(edit kitchen: Kitchen, lunch: Lunch, today: Date) -> Int {
     }
   }
 
-  // The chef loses nothing, and only a dish that's on the menu and was counted gains anything.
+  // The chef loses nothing, and only a dish that's on the menu, has a filled row and was cooked
+  // gains anything.
   claim only_adds_days(old kitchen, kitchen)
   claim every at, dish in old kitchen.dishes {
-    kitchen.dishes[at] == dish or (dish.is_on_menu and any row in filled_rows { row.id == dish.id })
+    kitchen.dishes[at] == dish
+      or (dish.is_on_menu and any row in filled_rows { row.id == dish.id and was_cooked(row) })
   }
 
-  // No dish is judged by a lunch at which nobody could have had it.
-  claim every at, dish in old kitchen.dishes {
-    kitchen.dishes[at] == dish or any row in lunch.rows { row.id == dish.id and was_cooked(row) }
-  }
-
-  // What ran out is never passed over, or taken for all that the diners wanted.
+  // What ran out is never passed over, or taken for all that the diners wanted. `is_recorded` is
+  // the rule, and covers this. It stays because it doesn't depend on which rows count as filled.
   claim if succeeds {
     every row in lunch.rows {
       if row.ran_out and row.trays != 0 {

@@ -222,8 +222,6 @@ pub fn share_in_tenths(sold: Sold, diners: Diners) -> Int { rounded(sold * 1000,
 // A chance in percent, which is only rounded to 0 or 100 if that's exact.
 pub fn chance(weight: Int, whole: Int) -> Int {
   require 0 <= weight <= whole and whole > 0
-  claim (result == 0) == (weight == 0) and (result == 100) == (weight == whole)
-  claim -whole < result * whole - 100 * weight < whole
   claim is_chance(result, weight, whole)
 
   if weight == 0 { return 0 }
