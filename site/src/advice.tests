@@ -1,10 +1,8 @@
-import ./helpers { spread_of }
+import ./helpers { spread_of, stew }
 import ./history { Sold }
 
-const stew = Recipe { cost: 2, price: 5, tray_size: 10 }
-
 test "each number of trays is averaged over the spread" {
-  advice = advise(spread_of([15, 20, 28, 45]), stew, 5)
+  advice = advise(spread_of([15, 20, 28, 45]), stew.recipe, 5)
   expect advice.plans.map(plan => plan.outlook.profit) == [0, 3000, 5375, 5625, 4875, 3500]
   expect advice.plans.map(plan => plan.outlook.sellout_chance) == [100, 100, 50, 25, 25, 0]
   expect advice.best.trays == 3
@@ -15,21 +13,21 @@ test "each number of trays is averaged over the spread" {
 }
 
 test "of tray counts that earn the same, the least wasteful wins" {
-  advice = advise(spread_of([20, 40]), Recipe { ..stew, price: 4 }, 5)
+  advice = advise(spread_of([20, 40]), Recipe { ..stew.recipe, price: 4 }, 5)
   expect advice.plans.map(plan => plan.outlook.profit) == [0, 2000, 4000, 4000, 4000, 2000]
   expect advice.best.trays == 2
 }
 
 test "the oven limits the recommendation" {
-  expect advise(spread_of([90]), stew, 4).best.trays == 4
+  expect advise(spread_of([90]), stew.recipe, 4).best.trays == 4
 }
 
 test "a dish that can't earn anything isn't cooked" {
-  expect advise(spread_of([90]), Recipe { ..stew, cost: each(5, 6) }, 4).best.trays == 0
+  expect advise(spread_of([90]), Recipe { ..stew.recipe, cost: each(5, 6) }, 4).best.trays == 0
 }
 
 test "free ingredients are no reason to cook what nobody will eat" {
-  expect advise(spread_of([15, 28]), Recipe { ..stew, cost: 0 }, 9).best.trays == 3
+  expect advise(spread_of([15, 28]), Recipe { ..stew.recipe, cost: 0 }, 9).best.trays == 3
 }
 
 test "waste that's too little to show still breaks a tie" {

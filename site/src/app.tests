@@ -1,8 +1,8 @@
 import test_tabs { css, open_tab, role }
-import ./helpers { history_of, menu_kitchen, pie, stew }
+import ./helpers { history_of, menu_kitchen, pie, stew, stew_kitchen }
 import ./history { Sold }
 import ./kitchen { Kitchen }
-import ./page_helpers { enter, go_to, open_kitchen, open_stew, stew_kitchen, totals }
+import ./page_helpers { enter, go_to, open_four_days, open_kitchen, totals }
 import ./rush { Terms }
 import ./service { Recipe }
 
@@ -13,14 +13,14 @@ test "a first visit has a recommendation for a sample dish" {
 }
 
 test "the recommendation shows an average day" {
-  tab = open_stew()
+  tab = open_four_days()
   expect tab.is_visible("Cook 3 trays")
   expect tab.is_visible("That’s 30 portions. Another tray would lose $7.50 on an average day.")
   expect tab.texts(css(".verdict dd")) == ["$56.25", "23.3", "6.7", "25%"]
 }
 
 test "a larger headcount fills the oven, and no more" {
-  tab = open_stew()
+  tab = open_four_days()
   enter(tab, "Expected headcount diners", "200")
   expect tab.is_visible("Cook 5 trays")
   enter(tab, "Oven space trays", "4")
@@ -29,7 +29,7 @@ test "a larger headcount fills the oven, and no more" {
 }
 
 test "a tie goes to the less wasteful count" {
-  tab = open_stew()
+  tab = open_four_days()
 
   // The third tray sells 4.5 portions on average, for $22.50.
   enter(tab, "Cost each", "2.25")
@@ -38,7 +38,7 @@ test "a tie goes to the less wasteful count" {
 }
 
 test "a dish that can't pay says why" {
-  tab = open_stew()
+  tab = open_four_days()
   enter(tab, "A tray holds portions", "100")
   expect tab.is_visible("Don’t cook it")
   expect tab.is_visible("Too few diners want it for even one tray to make a profit.")
@@ -47,7 +47,7 @@ test "a dish that can't pay says why" {
 }
 
 test "a mistyped headcount changes nothing" {
-  tab = open_stew()
+  tab = open_four_days()
   for text in ["", "0", "-5", "12.5", "lots", "10001"] {
     enter(tab, "Expected headcount diners", text)
     tab.focus("Cost each")
@@ -56,14 +56,14 @@ test "a mistyped headcount changes nothing" {
 }
 
 test "a refused entry is explained" {
-  tab = open_stew()
+  tab = open_four_days()
   tab.type("Oven space trays", "41")
   tab.focus("Cost each")
   expect tab.has_text(css("body"), "Oven space: Value must be less than or equal to 40.")
 }
 
 test "what's entered outlasts a reload" {
-  tab = open_stew()
+  tab = open_four_days()
   enter(tab, "Price each", "6")
   tab.type("Currency", "£ Pounds")
   tab.reload()
@@ -75,7 +75,7 @@ test "a kitchen in the first saved layout still opens" {
   recipe = `{"cost":2.00,"price":5.00,"tray_size":10}`
   dish =
     `{"id":1,"name":"Pie","is_sample":true,"recipe":` + recipe + `,"past":{"days":[` + day + "]}}"
-  tab = open_stew()
+  tab = open_four_days()
   tab.store(:local, "kitchen", `{"headcount":100,"last_id":1,"dishes":[` + dish + "]}")
   tab.reload()
   expect tab.is_visible("Cook 4 trays") and tab.has_text(css(".settings"), "made-up sales")
@@ -83,14 +83,14 @@ test "a kitchen in the first saved layout still opens" {
 }
 
 test "the page says so if it can't read what was saved" {
-  tab = open_stew()
+  tab = open_four_days()
   tab.store(:local, "kitchen", `{"headcount":-1}`)
   tab.reload()
   expect tab.has_text(role(:alert), "couldn’t be read")
 }
 
 test "the oven's picture has each portion, as bright as its chance of selling" {
-  tab = open_stew()
+  tab = open_four_days()
   expect tab.count(css(".tray")) == 3 and tab.count(css(".shelf")) == 2
   counts = [100, 75, 50, 25].map(chance => tab.count(css("circle[fill-opacity='{chance}%']")))
   expect counts == [15, 5, 8, 2]
@@ -145,7 +145,7 @@ test "clicking and typing at random breaks nothing" {
 }
 
 test "a stray click beside a form keeps what was typed, and Escape still closes it" {
-  tab = open_stew()
+  tab = open_four_days()
   forms = [
     ("Add a day", "How many you sold portions"),
     ("Correct Jan 3, 2020", "How many you sold portions"),
@@ -210,7 +210,7 @@ test "a sample's figures take in the leeway, the sold-out days and the pace" {
 }
 
 test "in every dialog, the heading is clear of what follows it" {
-  tab = open_stew()
+  tab = open_four_days()
   tab.resize(each(340, 1280), 800)
   tab.store(:local, "kitchen.unread", "\{")
   for button in ["Remove", "Rename", "Discard it", "Import", "Add a day", "New dish"] {

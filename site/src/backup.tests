@@ -1,15 +1,17 @@
 import ./advice { advise }
-import ./helpers { history_of, spread_of }
+import ./helpers { history_of, spread_of, steady, stew }
 import ./service { Money }
 import ./spread { Leeway, forecast, rounded }
 
 type Demand = Int where 0 <= it <= 40
 type Small = Int where 1 <= it <= 9
 
-const stew = Recipe { cost: 2, price: 5, tray_size: 10 }
-const steady = Terms { service: 100, count_after: 40, cooking: 10, fee: 4, pace_leeway: 0 }
-
-fn backed(spread: Spread, terms: Terms, oven: OvenSize = 5, recipe: Recipe = stew) -> Advice {
+fn backed(
+  spread: Spread,
+  terms: Terms,
+  oven: OvenSize = 5,
+  recipe: Recipe = stew.recipe,
+) -> Advice {
   advise_backups(advise(spread, recipe, oven), spread, recipe, terms)
 }
 
@@ -38,7 +40,7 @@ test "a backup that only breaks even isn't planned" {
 test "of backups that earn the same, the least wasteful wins" {
   // One tray has gone by the count on both days, and 20 or 30 diners come once the backup is ready.
   // So its third tray sells on half of the days, at twice its cost.
-  plan = backed(spread_of([40, 60]), steady, recipe: Recipe { ..stew, price: 4 }).plans[1]
+  plan = backed(spread_of([40, 60]), steady, recipe: Recipe { ..stew.recipe, price: 4 }).plans[1]
   expect plan.backup?.rule.trays == 2 and plan.outlook.profit == 5600 and plan.outlook.left == 0
 }
 
@@ -56,10 +58,11 @@ test "the second batch has to fit in the oven too" {
 
 test "with less room, a backup is the best of those that fit" {
   spread = spread_of([20, 40])
-  plan = advise(spread, stew, 5).plans[2]
-  expect [0, 1, 2, 3].map(room => with_backup(plan, spread, stew, steady, room).outlook.profit)
-    == [6000, 7300, 8800, 8800]
-  expect backup_ways([plan], spread, stew, steady, 5) == [
+  plan = advise(spread, stew.recipe, 5).plans[2]
+  expect [0, 1, 2, 3].map(
+    room => with_backup(plan, spread, stew.recipe, steady, room).outlook.profit
+  ) == [6000, 7300, 8800, 8800]
+  expect backup_ways([plan], spread, stew.recipe, steady, 5) == [
     Way { trays: 2, backup_trays: 1, profit: 7300 },
     Way { trays: 2, backup_trays: 2, profit: 8800 },
   ]

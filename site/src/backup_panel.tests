@@ -1,7 +1,7 @@
 import test_tabs { BrowserTab, css }
-import ./helpers { Course, menu_kitchen, pie, soup, stew }
+import ./helpers { Course, menu_kitchen, pie, soup, stew, stew_kitchen }
 import ./kitchen { Kitchen }
-import ./page_helpers { enter, go_to, open_kitchen, stew_kitchen }
+import ./page_helpers { enter, go_to, open_kitchen }
 import ./service { Recipe }
 
 with test_tabs

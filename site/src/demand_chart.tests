@@ -1,11 +1,12 @@
 import test_tabs { css }
+import ./helpers { stew_kitchen }
 import ./history { Sold }
-import ./page_helpers { enter, open_kitchen, open_stew, stew_kitchen }
+import ./page_helpers { enter, open_four_days, open_kitchen }
 
 with test_tabs
 
 test "the line and the chances follow the count that's tried" {
-  tab = open_stew()
+  tab = open_four_days()
   expect tab.is_visible("At least eight days in ten, diners will ask for 15 to 45 portions.")
   expect tab.is_visible("Enough: 75%") and tab.is_visible("Sells out: 25%")
 
@@ -38,7 +39,7 @@ test "the spread and the past days follow today's headcount" {
 }
 
 test "four days are too few to go without a warning" {
-  expect open_stew().has_text(css(".alert"), "This rests on only 4 days.")
+  expect open_four_days().has_text(css(".alert"), "This rests on only 4 days.")
 }
 
 test "the chart reaches down to a sold-out day that's below all of the spread" {
@@ -49,7 +50,7 @@ test "the chart reaches down to a sold-out day that's below all of the spread" {
 }
 
 test "a bar's chance can be read with the keyboard alone" {
-  tab = open_stew()
+  tab = open_four_days()
   expect not tab.is_visible("45 to 46 portions: 25% of days")
   tab.press_in("Show each bar’s chance", "enter")
   expect tab.is_visible("45 to 46 portions: 25% of days")

@@ -1,22 +1,12 @@
 import random
 import test_tabs { BrowserTab, css, open_tab, role }
 import ./helpers { Course, menu_kitchen, untried }
-import ./page_helpers { enter, open_kitchen, open_stew }
+import ./page_helpers { add_dish, choose, enter, open_four_days, open_kitchen, remove_dish }
 
 with test_tabs
 
-fn add_dish(tab: BrowserTab, name: Str) {
-  tab.click("New dish")
-  enter(tab, "Name", name)
-}
-
-fn choose(tab: BrowserTab, item: Str) {
-  tab.click("Rename or remove")
-  tab.click(role(:menuitem, item))
-}
-
 test "each dish has its own recipe and days" {
-  tab = open_stew()
+  tab = open_four_days()
   tab.click("Try 5 trays")
   add_dish(tab, " Pie ")
   enter(tab, "Price each", "9")
@@ -29,7 +19,7 @@ test "each dish has its own recipe and days" {
 }
 
 test "a price that's typed just before switching goes to the dish that it was typed for" {
-  tab = open_stew()
+  tab = open_four_days()
   add_dish(tab, "Pie")
   tab.type("Price each", "9")
   tab.click(role(:tab, "Stew"))
@@ -39,7 +29,7 @@ test "a price that's typed just before switching goes to the dish that it was ty
 }
 
 test "a dish can be renamed, but not to nothing" {
-  tab = open_stew()
+  tab = open_four_days()
   choose(tab, "Rename")
   enter(tab, "Name", "  ")
   expect tab.is_disabled("Save")
@@ -48,20 +38,18 @@ test "a dish can be renamed, but not to nothing" {
 }
 
 test "removing a dish asks first" {
-  tab = open_stew()
+  tab = open_four_days()
   choose(tab, "Remove")
   tab.click("Cancel")
   expect tab.is_visible("Cook 3 trays")
-  choose(tab, "Remove")
-  tab.click("Remove dish")
+  remove_dish(tab)
   expect tab.has_text(css("main"), "nothing on the menu")
 }
 
 test "a removed dish's day can't be brought back into a new dish" {
-  tab = open_stew()
+  tab = open_four_days()
   tab.click("Remove Jan 4, 2020")
-  choose(tab, "Remove")
-  tab.click("Remove dish")
+  remove_dish(tab)
   add_dish(tab, "Pie")
   tab.click(role(:button, "Undo"))
   expect tab.has_text(css(".history"), "Add a day or two")
@@ -78,7 +66,7 @@ test "a sample that's renamed still says that its sales were made up" {
 }
 
 test "a long name fits a phone" {
-  tab = open_stew()
+  tab = open_four_days()
   tab.resize(390, 700)
   choose(tab, "Rename")
   enter(tab, "Name", "Rindergeschnetzeltes/Champignonrahmsauce")
@@ -86,7 +74,7 @@ test "a long name fits a phone" {
 }
 
 test "the widest name fits wherever it's shown" {
-  tab = open_stew()
+  tab = open_four_days()
   tab.resize(each(340, 700, 1280), 700)
   choose(tab, "Rename")
   enter(tab, "Name", "W".repeat(60))
@@ -99,7 +87,7 @@ test "the widest name fits wherever it's shown" {
 }
 
 test "a dish starts off the menu with no least count, and keeps its own two settings" {
-  tab = open_stew()
+  tab = open_four_days()
   expect not tab.is_checked("On today’s menu") and tab.value("At least, for Stew") == "0"
   tab.click("On today’s menu")
   enter(tab, "At least, for Stew", "40")
@@ -111,7 +99,7 @@ test "a dish starts off the menu with no least count, and keeps its own two sett
 }
 
 test "a mistyped least count changes nothing" {
-  tab = open_stew()
+  tab = open_four_days()
   enter(tab, "At least, for Stew", "2")
   for text in ["", "-1", "1.5", "41"] {
     enter(tab, "At least, for Stew", text)
@@ -211,8 +199,7 @@ test "whatever the names and the window, clicks reach every tab, and the open on
     added = "New{round}{"W".repeat(lengths[dice.below(3)])}"
     add_dish(tab, added)
     expect is_in_sight(tab, added)
-    choose(tab, "Remove")
-    tab.click("Remove dish")
+    remove_dish(tab)
     expect is_in_sight(tab, names[0])
   }
 }

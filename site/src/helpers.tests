@@ -65,11 +65,13 @@ pub const fruit = Course {
 
 pub const untried = Course { ..stew, name: "Salad", sales: [] }
 
+// The diners come at an even pace, so by the count 40% of them have come.
+pub const steady = Terms { service: 100, count_after: 40, cooking: 10, fee: 4, pace_leeway: 0 }
+
 // A kitchen that has these dishes on its menu. It expects exactly 100 diners, as on each past day,
 // so the demands are just the past sales.
 pub fn menu_kitchen(courses: [Course], oven: OvenSize = 5) -> Kitchen {
-  backup = Terms { service: 100, count_after: 40, cooking: 10, fee: 4, pace_leeway: 0 }
-  var kitchen = Kitchen { headcount: 100, headcount_leeway: 0, oven, backup }
+  var kitchen = Kitchen { headcount: 100, headcount_leeway: 0, oven, backup: steady }
   for at, course in courses {
     past = history_of(course.sales.map(sold => (sold, false)))
     _ = kitchen.add_dish(course.name, course.recipe, past)
@@ -77,5 +79,13 @@ pub fn menu_kitchen(courses: [Course], oven: OvenSize = 5) -> Kitchen {
     kitchen.dishes[at].least_trays = course.least
   }
 
+  kitchen
+}
+
+// The same kitchen with just Stew, which is off the menu and has these days in place of its own.
+pub fn stew_kitchen(sales: [(Sold, Bool)]) -> Kitchen {
+  var kitchen = menu_kitchen([stew])
+  kitchen.dishes[0].is_on_menu = false
+  kitchen.dishes[0].past = history_of(sales)
   kitchen
 }

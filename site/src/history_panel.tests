@@ -1,7 +1,7 @@
 import test_tabs { BrowserTab, css, open_tab, role }
-import ./helpers { history_of }
+import ./helpers { history_of, stew_kitchen }
 import ./history { Diners, Sold }
-import ./page_helpers { enter, open_kitchen, open_stew, stew_kitchen }
+import ./page_helpers { enter, open_four_days, open_kitchen }
 
 with test_tabs
 
@@ -36,7 +36,7 @@ test "a day can be entered as a share, which then follows the diners" {
 }
 
 test "a sold-out day is marked, and raises the recommendation" {
-  tab = open_stew()
+  tab = open_four_days()
   tab.click("Correct Jan 3, 2020")
   tab.click("It sold out")
   tab.click("Save")
@@ -46,7 +46,7 @@ test "a sold-out day is marked, and raises the recommendation" {
 }
 
 test "a day that can't be right is refused, with the reason" {
-  tab = open_stew()
+  tab = open_four_days()
   mistakes = [
     ("2020-02-03", "", "Fill in the date, the diners, and either the portions or the share."),
     ("2020-02-03", "101", "That’s more portions than there were diners."),
@@ -64,7 +64,7 @@ test "a day that can't be right is refused, with the reason" {
 }
 
 test "a correction that's abandoned leaves nothing behind" {
-  tab = open_stew()
+  tab = open_four_days()
   tab.click("Correct Jan 3, 2020")
   tab.type("How many you sold portions", "99")
   tab.press("escape")
@@ -73,7 +73,7 @@ test "a correction that's abandoned leaves nothing behind" {
 }
 
 test "a removed day can be brought back" {
-  tab = open_stew()
+  tab = open_four_days()
   tab.click("Remove Jan 4, 2020")
   expect shares(tab) == ["28.0%", "20.0%", "15.0%"] and tab.is_visible("Cook 2 trays")
   tab.click(role(:button, "Undo"))

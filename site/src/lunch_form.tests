@@ -1,13 +1,16 @@
 import test_tabs { BrowserTab, css, open_tab, role, wait }
 import ./helpers { Course, menu_kitchen, pie, stew, untried }
 import ./page_helpers {
-  enter, go_to, new_days, open_kitchen, open_menu, save, toggle, totals, trays,
+  enter, go_to, new_days, open_kitchen, open_menu, past_days, remove_dish, save, toggle, totals,
+  trays,
 }
 
 with test_tabs
 
 // A test's clock starts on Monday, March 1, 2027.
 const diners = "Diners who came in all"
+
+const wrap = Course { ..untried, name: "Wrap" }
 
 fn open_form(courses: [Course] = [stew, pie]) -> BrowserTab {
   tab = open_menu(courses)
@@ -33,8 +36,8 @@ test "a lunch is recorded from its leftovers, and the plan takes it in" {
   expect tab.is_visible("Recorded 2 dishes") and tab.count(css("dialog form")) == 0
   for _ in 0..2 {
     expect trays(tab) == ["2", "3"] and totals(tab)[0] == "$136.67"
-    expect new_days(tab, "Stew") == ["Mar 1, 2027 Mon | 100 | 18 | 18.0% | Had enough"]
-    expect new_days(tab, "Pie") == ["Mar 1, 2027 Mon | 100 | 26 | 26.0% | Had enough"]
+    expect new_days(tab, stew) == ["Mar 1, 2027 Mon | 100 | 18 | 18.0% | Had enough"]
+    expect new_days(tab, pie) == ["Mar 1, 2027 Mon | 100 | 26 | 26.0% | Had enough"]
     tab.reload()
   }
 }
@@ -45,8 +48,8 @@ test "an earlier lunch has its own diners and trays" {
     ("Date", "2027-02-28"), (diners, "80"), ("Cooked, for Stew", "4"), ("Left, for Stew", "4"),
     ("Cooked, for Pie", "1"), ("Left, for Pie", "2"),
   ])
-  expect new_days(tab, "Stew") == ["Feb 28, 2027 Sun | 80 | 36 | 45.0% | Had enough"]
-  expect new_days(tab, "Pie") == ["Feb 28, 2027 Sun | 80 | 8 | 10.0% | Had enough"]
+  expect new_days(tab, stew) == ["Feb 28, 2027 Sun | 80 | 36 | 45.0% | Had enough"]
+  expect new_days(tab, pie) == ["Feb 28, 2027 Sun | 80 | 8 | 10.0% | Had enough"]
   expect tab.value("Expected headcount diners") == "100"
   expect trays(tab) == ["4", "1"] and totals(tab)[0] == "$126.67"
   tab.click("Record lunch")
@@ -56,8 +59,8 @@ test "an earlier lunch has its own diners and trays" {
 test "a blank row is skipped, and a recorded day can be removed" {
   tab = open_form()
   save(tab, [("Cooked, for Stew", each("2", "")), ("Left, for Pie", "20")])
-  expect tab.is_visible("Recorded 1 dish") and new_days(tab, "Stew") == []
-  expect new_days(tab, "Pie") == ["Mar 1, 2027 Mon | 100 | 10 | 10.0% | Had enough"]
+  expect tab.is_visible("Recorded 1 dish") and new_days(tab, stew) == []
+  expect new_days(tab, pie) == ["Mar 1, 2027 Mon | 100 | 10 | 10.0% | Had enough"]
   expect trays(tab) == ["2", "3"] and totals(tab)[0] == "$113.33"
   go_to(tab, "Pie")
   tab.click("Remove Mar 1, 2027")
@@ -66,18 +69,18 @@ test "a blank row is skipped, and a recorded day can be removed" {
 }
 
 test "a dish with no past days gets its first, and one that's off the menu has no row" {
-  tab = open_menu([stew, pie, Course { ..untried, name: "Wrap", least: 1 }])
+  tab = open_menu([stew, pie, wrap.at_least(1)])
   toggle(tab, "Pie")
   expect totals(tab)[0] == "$70.00"
   tab.click("Record lunch")
   expect typed(tab)[2..] == ["Stew 4/", "Wrap 1/"]
   save(tab, [("Left, for Wrap", "3")])
-  expect new_days(tab, "Wrap") == ["Mar 1, 2027 Mon | 100 | 7 | 7.0% | Had enough"]
+  expect new_days(tab, wrap) == ["Mar 1, 2027 Mon | 100 | 7 | 7.0% | Had enough"]
   expect totals(tab)[0] == "$85.00" and not tab.has_text(css(".totals"), "leave out")
 }
 
 test "a dish that wasn't cooked is skipped, and isn't judged unwanted" {
-  tab = open_form([stew, pie, Course { ..untried, name: "Wrap" }])
+  tab = open_form([stew, pie, wrap])
   before = saved(tab)
   expect typed(tab)[4] == "Wrap 0/"
   save(tab, [("Left, for Wrap", "0")])
@@ -89,7 +92,7 @@ test "a dish that wasn't cooked is skipped, and isn't judged unwanted" {
   expect refusal(tab).starts_with("Wrap: That’s more portions left than were cooked.")
   if each(true, false) { tab.click("It ran out, for Wrap") }
   save(tab, [("Left, for Wrap", "0"), ("Left, for Stew", "2")])
-  expect tab.is_visible("Recorded 1 dish") and new_days(tab, "Wrap") == []
+  expect tab.is_visible("Recorded 1 dish") and new_days(tab, wrap) == []
   expect totals(tab)[0] == "$126.67"
   expect totals(tab)[3] == "The totals leave out what has no past days: Wrap."
 }
@@ -109,8 +112,8 @@ test "a date that one dish has stops the whole save, until its row is blank" {
   expect refusal(tab) == "Pie: This dish already has a day with that date. Nothing was saved."
   expect saved(tab) == before and typed(tab) == ["2027-03-01", "100", "Stew 2/2", "Pie 3/4"]
   save(tab, [("Left, for Pie", "")])
-  expect new_days(tab, "Stew") == ["Mar 1, 2027 Mon | 100 | 18 | 18.0% | Had enough"]
-  expect new_days(tab, "Pie") == ["Mar 1, 2027 Mon | 100 | 12 | 12.0% | Had enough"]
+  expect new_days(tab, stew) == ["Mar 1, 2027 Mon | 100 | 18 | 18.0% | Had enough"]
+  expect new_days(tab, pie) == ["Mar 1, 2027 Mon | 100 | 12 | 12.0% | Had enough"]
 }
 
 test "once a dish has today's day, the trays start blank until tomorrow" {
@@ -129,7 +132,7 @@ test "once a dish has today's day, the trays start blank until tomorrow" {
   save(tab, [("Left, for Spinach lasagne", "10")])
   expect refusal(tab).starts_with("Spinach lasagne: Fill in the trays that were cooked.")
   save(tab, [("Cooked, for Spinach lasagne", "6")])
-  expect new_days(tab, "Spinach lasagne")[0] == "Mar 1, 2027 Mon | 420 | 62 | 14.8% | Had enough"
+  expect past_days(tab, "Spinach lasagne")[0] == "Mar 1, 2027 Mon | 420 | 62 | 14.8% | Had enough"
   wait(24h)
   split = trays(tab)
   tab.click("Record lunch")
@@ -200,7 +203,7 @@ test "Cancel and Escape save nothing, and the form starts afresh" {
 test "a dish with nothing left is marked as sold out, and can be corrected and exported" {
   tab = open_form()
   save(tab, [("Left, for Stew", "0")])
-  expect new_days(tab, "Stew")
+  expect new_days(tab, stew)
     == ["Mar 1, 2027 Mon | 100 | 20 | over 20.0% | Sold out: understates demand"]
   go_to(tab, "Stew")
   tab.click("Correct Mar 1, 2027")
@@ -210,7 +213,8 @@ test "a dish with nothing left is marked as sold out, and can be corrected and e
 }
 
 test "a dish that ran out while its backup cooked is sold out, if it's ticked" {
-  var kitchen = menu_kitchen([Course { ..stew, sales: [20, 80] }], oven: 4)
+  uneven = Course { ..stew, sales: [20, 80] }
+  var kitchen = menu_kitchen([uneven], oven: 4)
   kitchen.backup.cooking = 25
   tab = open_kitchen(kitchen)
   go_to(tab, "Today’s menu")
@@ -224,7 +228,7 @@ test "a dish that ran out while its backup cooked is sold out, if it's ticked" {
   tab.click("Record lunch")
   if is_ticked { tab.click("It ran out, for Stew") }
   save(tab, [("Cooked, for Stew", "7"), ("Left, for Stew", "2")])
-  expect new_days(tab, "Stew") == ["Mar 1, 2027 Mon | 100 | 68 | {outcome}"]
+  expect new_days(tab, uneven) == ["Mar 1, 2027 Mon | 100 | 68 | {outcome}"]
   expect tab.is_visible("Backups are worth {worth} a day to the whole menu")
 }
 
@@ -239,9 +243,9 @@ test "a ticked row needs its portions left, and a refusal keeps the tick" {
   expect saved(tab) == before and tab.is_checked("It ran out, for Stew")
   tab.click("It ran out, for Stew")
   save(tab, [("Left, for Stew", "0")])
-  expect new_days(tab, "Stew")
+  expect new_days(tab, stew)
     == ["Mar 1, 2027 Mon | 100 | 20 | over 20.0% | Sold out: understates demand"]
-  expect new_days(tab, "Pie") == ["Mar 1, 2027 Mon | 100 | 26 | 26.0% | Had enough"]
+  expect new_days(tab, pie) == ["Mar 1, 2027 Mon | 100 | 26 | 26.0% | Had enough"]
 }
 
 test "there's only a button while the sheet has a plan" {
@@ -263,21 +267,15 @@ test "of two tabs that record the same lunch, the second is refused" {
   expect refusal(first).starts_with("Pie: This dish already has")
   save(first, [("Left, for Pie", "")])
   for tab in [first, second] {
-    expect new_days(tab, "Stew") == ["Mar 1, 2027 Mon | 100 | 18 | 18.0% | Had enough"]
-    expect new_days(tab, "Pie") == ["Mar 1, 2027 Mon | 100 | 10 | 10.0% | Had enough"]
+    expect new_days(tab, stew) == ["Mar 1, 2027 Mon | 100 | 18 | 18.0% | Had enough"]
+    expect new_days(tab, pie) == ["Mar 1, 2027 Mon | 100 | 10 | 10.0% | Had enough"]
   }
 }
 
 test "a dish that another tab removes, or takes off the menu, is refused by name" {
   (tab, other) = (open_form(), open_tab("/"))
   tab.type("Left, for Stew", "2")
-  if each(true, false) {
-    other.click("On today’s menu")
-  } else {
-    other.click("Rename or remove")
-    other.click(role(:menuitem, "Remove"))
-    other.click("Remove dish")
-  }
+  if each(true, false) { other.click("On today’s menu") } else { remove_dish(other) }
 
   before = saved(tab)
   save(tab, [("Left, for Pie", "4")])
@@ -293,7 +291,7 @@ test "the form keeps what was typed when another tab leaves the sheet with no pl
   enter(other, "At least, for Stew", "6")
   expect typed(tab) == ["2027-03-01", "100", "Stew 2/2", "Pie 3/"]
   tab.click("Save")
-  expect new_days(tab, "Stew").size == 1 and tab.value("At least, for Stew") == "6"
+  expect new_days(tab, stew).size == 1 and tab.value("At least, for Stew") == "6"
 }
 
 test "a long form fits a phone, and a refusal comes into sight" {
@@ -346,15 +344,13 @@ test "trays count at their size when the form is saved" {
   tab.type("Left, for Stew", "2")
   enter(other, "A tray holds portions", "12")
   tab.click("Save")
-  expect new_days(tab, "Stew") == ["Mar 1, 2027 Mon | 100 | 22 | 22.0% | Had enough"]
+  expect new_days(tab, stew) == ["Mar 1, 2027 Mon | 100 | 22 | 22.0% | Had enough"]
 }
 
 test "the form closes if another tab removes the kitchen's last dish" {
   (tab, other) = (open_form([stew]), open_tab("/"))
   expect tab.count(css("dialog form")) == 1
-  other.click("Rename or remove")
-  other.click(role(:menuitem, "Remove"))
-  other.click("Remove dish")
+  remove_dish(other)
   expect tab.count(css("dialog form")) == 0
   expect tab.is_visible("There’s nothing on the menu. Choose New dish to begin.")
 }
@@ -362,7 +358,7 @@ test "the form closes if another tab removes the kitchen's last dish" {
 test "the diners start at the expected headcount, even in a second go" {
   tab = open_form()
   save(tab, [(diners, "80"), ("Left, for Stew", "2")])
-  expect new_days(tab, "Stew") == ["Mar 1, 2027 Mon | 80 | 18 | 22.5% | Had enough"]
+  expect new_days(tab, stew) == ["Mar 1, 2027 Mon | 80 | 18 | 22.5% | Had enough"]
   tab.click("Record lunch")
   expect tab.value(diners) == "100"
 }

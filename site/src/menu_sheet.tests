@@ -1,6 +1,6 @@
 import test_tabs { BrowserTab, css, open_blank_tab, open_tab, role, wait }
 import ./helpers { Course, fruit, pie, soup, stew, untried }
-import ./page_helpers { enter, go_to, open_menu, toggle, totals, trays }
+import ./page_helpers { add_dish, enter, go_to, open_menu, remove_dish, toggle, totals, trays }
 import ./service { Recipe }
 
 with test_tabs
@@ -207,9 +207,7 @@ test "in any oven, each sample's tab agrees with the sheet" {
 test "the sheet follows a dish that's removed in another tab" {
   tab = open_menu([stew, pie])
   other = open_tab("/")
-  other.click("Rename or remove")
-  other.click(role(:menuitem, "Remove"))
-  other.click("Remove dish")
+  remove_dish(other)
   expect rows(tab) == ["Pie | 3 | 30 | $70.00 | 20.0 | 10.0 | 0%"]
 }
 
@@ -236,8 +234,7 @@ test "a kitchen that was saved before there was a menu opens with an empty one" 
   toggle(tab, "Pie")
   toggle(tab, "Stew")
   expect trays(tab) == ["2", "3"] and totals(tab) == ["$130.00", "40.0", "10.0"]
-  tab.click("New dish")
-  enter(tab, "Name", "Salad")
+  add_dish(tab, "Salad")
   expect tab.has_text(css(".history"), "Add a day or two")
   go_to(tab, "Today’s menu")
   expect trays(tab) == ["2", "3"] and totals(tab) == ["$130.00", "40.0", "10.0"]

@@ -1,30 +1,21 @@
 import json
 import test_tabs { BrowserTab, css, open_blank_tab, role }
 import ./advice { OvenSize }
-import ./helpers { Course, history_of, menu_kitchen }
-import ./history { Sold }
-import ./kitchen { Dish, Kitchen }
-import ./rush { Terms }
-import ./service { Recipe }
+import ./helpers { Course, menu_kitchen, stew_kitchen }
+import ./kitchen { Kitchen }
 
-// A kitchen that's small enough to work out by hand. It expects exactly 100 diners, as on each past
-// day, so the demands are just the past sales.
-pub fn stew_kitchen(sales: [(Sold, Bool)]) -> Kitchen {
-  recipe = Recipe { cost: 2, price: 5, tray_size: 10 }
-  backup = Terms { service: 100, count_after: 40, cooking: 10, fee: 4, pace_leeway: 0 }
-  var kitchen = Kitchen { headcount: 100, headcount_leeway: 0, oven: 5, backup }
-  _ = kitchen.add_dish("Stew", recipe, history_of(sales))
-  kitchen
-}
-
-pub fn open_kitchen(kitchen: Kitchen) -> BrowserTab {
+// Opens the page, with this text where its kitchen is saved.
+pub fn open_saved(text: Str) -> BrowserTab {
   tab = open_blank_tab()
-  tab.store(:local, "kitchen", json.encode(kitchen))
+  tab.store(:local, "kitchen", text)
   tab.visit("/")
   tab
 }
 
-pub fn open_stew() -> BrowserTab {
+pub fn open_kitchen(kitchen: Kitchen) -> BrowserTab { open_saved(json.encode(kitchen)) }
+
+// Its days are uneven, so that the figures are fractions, and a slip in one is likely to show.
+pub fn open_four_days() -> BrowserTab {
   open_kitchen(stew_kitchen([(15, false), (20, false), (28, false), (45, false)]))
 }
 
@@ -56,16 +47,46 @@ pub fn save(tab: BrowserTab, entries: [(Str, Str)]) {
   tab.click("Save")
 }
 
-// A dish's days from the latest back, apart from the two that it began with.
-pub fn new_days(tab: BrowserTab, name: Str) -> List<Text> {
+pub fn add_dish(tab: BrowserTab, name: Str) {
+  tab.click("New dish")
+  enter(tab, "Name", name)
+}
+
+// Chooses Rename or Remove for the open dish.
+pub fn choose(tab: BrowserTab, item: Str) {
+  tab.click("Rename or remove")
+  tab.click(role(:menuitem, item))
+}
+
+pub fn remove_dish(tab: BrowserTab) {
+  choose(tab, "Remove")
+  tab.click("Remove dish")
+}
+
+// The first page of a dish's days, from the latest back. It leaves the sheet open.
+pub fn past_days(tab: BrowserTab, name: Str) -> List<Text> {
   go_to(tab, name)
   cells = tab.texts(css(".history tbody tr:has(button) > :not(:last-child)"))
   go_to(tab, "Today’s menu")
-  cells.chunks(5).list().map(row => row.join(" | ")).filter(row => not row.contains("2020"))
+  cells.chunks(5).list().map(row => row.join(" | "))
 }
 
-pub fn import_rows(tab: BrowserTab, rows: Str) {
-  tab.add_file("days.csv", "text/csv", "date,diners,sold,sold out\n{rows}".bytes)
+// Those that come after the course's own days, which all have to be there still.
+pub fn new_days(tab: BrowserTab, course: Course) -> List<Text> {
+  days = past_days(tab, course.name)
+  added = days.size - course.sales.size
+  expect added >= 0
+  for at, sold in course.sales.reversed() { expect days[added + at].contains(" | 100 | {sold} | ") }
+  days[..added].list()
+}
+
+pub fn import_file(tab: BrowserTab, contents: [u8]) {
+  tab.add_file("days.csv", "text/csv", contents)
   tab.click("Import")
   tab.drop_files(css(".drop-zone"), ["days.csv"])
+}
+
+// Imports a file that has the usual heading and these rows, and whose lines end in `ending`.
+pub fn import_rows(tab: BrowserTab, rows: Str, ending: Str = "\n") {
+  import_file(tab, "date,diners,sold,sold out\n{rows}".replace("\n", ending))
 }

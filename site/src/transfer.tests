@@ -1,18 +1,18 @@
 import test_tabs { BrowserTab, css, open_tab }
-import ./helpers { Course, menu_kitchen, pie, stew }
-import ./page_helpers { go_to, import_rows, open_kitchen, open_stew, stew_kitchen, totals }
+import ./helpers { Course, menu_kitchen, pie, stew, stew_kitchen }
+import ./page_helpers { go_to, import_file, import_rows, open_four_days, open_kitchen, totals }
 
 with test_tabs
 
 test "an import adds the new days, and leaves the others alone" {
-  tab = open_stew()
+  tab = open_four_days()
   import_rows(tab, "2020-01-04,100,99,no\n2020-01-05,100,30,yes")
   expect tab.is_visible("Added 1 of the file’s 2 days")
   expect tab.is_visible("5 days, of which 1 sold out.") and tab.is_visible("45.0%")
 }
 
 test "a file with a bad row adds nothing" {
-  tab = open_stew()
+  tab = open_four_days()
   import_rows(tab, "2020-01-05,100,30,no\n2020-01-06,100,lots,no")
   expect tab.is_visible("Line 3: sold must be a whole number. Nothing was added.")
   tab.click("Cancel")
@@ -35,7 +35,7 @@ test "an export is in order of date, however the days were added" {
 }
 
 test "two files that are dropped together are refused" {
-  tab = open_stew()
+  tab = open_four_days()
   tab.add_file("a.csv", "text/csv", "date,diners,sold,sold out\n2020-02-01,100,30,no".bytes)
   tab.add_file("b.csv", "text/csv", "date,diners,sold,sold out\n2020-03-01,100,60,yes".bytes)
   tab.click("Import")
@@ -64,18 +64,9 @@ test "an import adds every day that was dropped, or says that it added none" {
   expect tab.count(css(".day-buttons")) == if is_refused { 0 } else { 2 * files }
 }
 
-// Each line ends in a carriage return alone, and the third is only spaces.
-fn import_old_mac_file(second_line: Str, last_line: Str) -> BrowserTab {
-  tab = open_kitchen(stew_kitchen([]))
-  text = "date,diners,sold,sold out\r{second_line}\r   \r{last_line}\r"
-  tab.add_file("days.csv", "text/csv", text.bytes)
-  tab.click("Import")
-  tab.drop_files(css(".drop-zone"), ["days.csv"])
-  tab
-}
-
 test "carriage returns, a line of spaces and a comma in a thousand are all accepted" {
-  tab = import_old_mac_file(`2020-02-01,"1,200",300,no`, "2020-02-02,100,35,yes")
+  tab = open_kitchen(stew_kitchen([]))
+  import_rows(tab, "2020-02-01,\"1,200\",300,no\n   \n2020-02-02,100,35,yes\n", ending: "\r")
   expect tab.is_visible("Added 2 of the file’s 2 days")
   cells = tab.texts(css(".history tbody tr:has(button) > *"))
   expect cells[..5]
@@ -84,13 +75,15 @@ test "carriage returns, a line of spaces and a comma in a thousand are all accep
 }
 
 test "a comma that doesn't mark a thousand is refused" {
-  tab = import_old_mac_file(`2020-02-01,"12,00",300,no`, "2020-02-02,100,35,yes")
+  tab = open_kitchen(stew_kitchen([]))
+  import_rows(tab, "2020-02-01,\"12,00\",300,no\n   \n2020-02-02,100,35,yes\n", ending: "\r")
   expect tab.is_visible("Line 2: diners must be a whole number. Nothing was added.")
   expect tab.count(css(".day-buttons")) == 0
 }
 
 test "a row that has lost a cell is refused, with both counts" {
-  tab = import_old_mac_file(`2020-02-01,"1,200",300,no`, "2020-02-02,100,35")
+  tab = open_kitchen(stew_kitchen([]))
+  import_rows(tab, "2020-02-01,\"1,200\",300,no\n   \n2020-02-02,100,35\n", ending: "\r")
   expect tab.is_visible("Line 4 has 3 cells, but the heading has 4. Nothing was added.")
   expect tab.count(css(".day-buttons")) == 0
 }
@@ -102,9 +95,7 @@ test "a file with no sold-out column, or that isn't UTF-8, is refused" {
   ]
   tab = open_kitchen(menu_kitchen([stew, pie]))
   for (bytes, reason) in files {
-    tab.add_file("days.csv", "text/csv", bytes)
-    tab.click("Import")
-    tab.drop_files(css(".drop-zone"), ["days.csv"])
+    import_file(tab, bytes)
     expect tab.is_visible("{reason} Nothing was added.")
     tab.click("Cancel")
     expect tab.is_visible("2 days, of which 0 sold out.")

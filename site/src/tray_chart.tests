@@ -1,11 +1,11 @@
 import test_tabs { css }
-import ./helpers { menu_kitchen, pie, stew }
-import ./page_helpers { enter, go_to, open_kitchen, open_stew, stew_kitchen }
+import ./helpers { menu_kitchen, pie, stew, stew_kitchen }
+import ./page_helpers { enter, go_to, open_four_days, open_kitchen }
 
 with test_tabs
 
 test "the chart has profit, waste and the chance of selling out for each count" {
-  tab = open_stew()
+  tab = open_four_days()
   expect tab.texts(css(".profit .figure")) == ["$0", "$30", "$54", "$56", "$49", "$35"]
   expect tab.texts(css(".waste .figure")) == ["0.0", "0.0", "1.2", "6.7", "14.2", "23.0"]
   expect tab.texts(css(".sellout .figure")) == ["100%", "100%", "50%", "25%", "25%", "0%"]
@@ -17,7 +17,7 @@ test "the chart has profit, waste and the chance of selling out for each count" 
 }
 
 test "a loss hangs below the line" {
-  tab = open_stew()
+  tab = open_four_days()
 
   // Profits now run from -$15 for five trays, up to $33.75 for two. That's 4 parts to 9.
   enter(tab, "Cost each", "3")
@@ -27,7 +27,7 @@ test "a loss hangs below the line" {
 }
 
 test "trying another count compares it with the recommendation" {
-  tab = open_stew()
+  tab = open_four_days()
   tab.click("Try 5 trays")
   expect tab.is_visible("Cooking 5 trays earns $21.25 less than 3.")
   expect tab.is_visible("27.0 sold + 23.0 left = 50.0 cooked. It sells out on 0% of days.")
@@ -35,14 +35,14 @@ test "trying another count compares it with the recommendation" {
 }
 
 test "a count that no longer fits the oven isn't tried" {
-  tab = open_stew()
+  tab = open_four_days()
   tab.click("Try 5 trays")
   enter(tab, "Oven space trays", "2")
   expect tab.is_visible("Cooking 2 trays is the recommendation.")
 }
 
 test "going back to the recommendation follows it again" {
-  tab = open_stew()
+  tab = open_four_days()
   tab.click("Try 5 trays")
   tab.click("Try 3 trays")
   enter(tab, "Cost each", "2.25")
@@ -52,7 +52,7 @@ test "going back to the recommendation follows it again" {
 }
 
 test "the table has the exact figures" {
-  tab = open_stew()
+  tab = open_four_days()
   tab.click("Show the exact figures")
   cells = tab.texts(css(".tray-table tbody :is(td, th)"))
   expect cells.size == 6 * 7
@@ -66,7 +66,7 @@ test "cooking nothing sells out, if the only day sold out at nothing" {
 }
 
 test "a count that ties on waste too isn't said to waste more" {
-  tab = open_stew()
+  tab = open_four_days()
   enter(tab, "Cost each", "5")
   tab.click("Try 1 tray")
   expect tab.texts(css(".readout strong")) == ["Cooking 1 tray earns and wastes the same as 0."]

@@ -1,17 +1,11 @@
 import json
 import test_tabs { BrowserTab, css, open_blank_tab, open_tab, role, wait }
-import ./page_helpers { enter, open_stew, stew_kitchen }
+import ./helpers { stew_kitchen }
+import ./page_helpers { enter, open_four_days, open_saved }
 
 with test_tabs
 
 const headcount = "Expected headcount diners"
-
-fn open_saved(text: Str) -> BrowserTab {
-  tab = open_blank_tab()
-  tab.store(:local, "kitchen", text)
-  tab.visit("/")
-  tab
-}
 
 fn notice(position: Int, button: Str) -> Text {
   css(".unreadable:nth-child({position} of .unreadable) button", text: button)
@@ -128,7 +122,7 @@ test "a tab that missed a save neither discards it nor calls it unreadable" {
 }
 
 test "a text that's first met during a save is offered at once" {
-  tab = open_stew()
+  tab = open_four_days()
   tab.store(:local, "kitchen", "\{", is_heard: false)
   enter(tab, headcount, "300")
   expect offered(tab) == ["\{"]

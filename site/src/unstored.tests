@@ -4,7 +4,9 @@ import test_tabs { BrowserTab, css, open_tab, role, wait }
 import ./helpers { date, menu_kitchen, pie, stew }
 import ./history { Day, History }
 import ./kitchen { Kitchen }
-import ./page_helpers { enter, go_to, import_rows, new_days, open_kitchen, open_menu, save, totals }
+import ./page_helpers {
+  add_dish, enter, go_to, import_rows, new_days, open_kitchen, open_menu, save, totals,
+}
 import ./service { Recipe }
 
 with test_tabs
@@ -21,8 +23,7 @@ fn record_left(tab: BrowserTab, name: Str, trays: Str, left: Str) {
 }
 
 fn add_to_menu(tab: BrowserTab, name: Str) {
-  tab.click("New dish")
-  enter(tab, "Name", name)
+  add_dish(tab, name)
   tab.click("On today’s menu")
 }
 
@@ -58,8 +59,8 @@ test "the next save that works stores the earlier changes too" {
   record_left(tab, "Pie", "3", "4")
   expect tab.is_visible("Recorded 1 dish") and not says_unstored(tab)
   tab.reload()
-  expect new_days(tab, "Stew") == ["Mar 1, 2027 Mon | 100 | 18 | 18.0% | Had enough"]
-  expect new_days(tab, "Pie") == ["Mar 1, 2027 Mon | 100 | 26 | 26.0% | Had enough"]
+  expect new_days(tab, stew) == ["Mar 1, 2027 Mon | 100 | 18 | 18.0% | Had enough"]
+  expect new_days(tab, pie) == ["Mar 1, 2027 Mon | 100 | 26 | 26.0% | Had enough"]
   expect totals(tab)[0] == "$136.67"
 }
 
@@ -72,9 +73,9 @@ test "another tab's save is kept, and the chef is told of what it cost" {
   wait(5m)
   was_told = says_lost(tab)
   tab.reload()
-  expect new_days(tab, "Pie") == ["Mar 1, 2027 Mon | 100 | 26 | 26.0% | Had enough"]
+  expect new_days(tab, pie) == ["Mar 1, 2027 Mon | 100 | 26 | 26.0% | Had enough"]
   expect tab.value("Oven space trays") == "6"
-  expect new_days(tab, "Stew") == [] and was_told
+  expect new_days(tab, stew) == [] and was_told
 }
 
 test "Try again stores the changes once there's room, even if all that was stored is cleared" {
@@ -99,7 +100,7 @@ test "a tab that didn't hear of another's save gives way to it at its next chang
   record_left(tab, "Pie", "3", "4")
   expect says_lost(tab) and tab.is_visible("Recorded 1 dish")
   tab.reload()
-  expect tab.value("Oven space trays") == "6" and new_days(tab, "Pie").size == 1
+  expect tab.value("Oven space trays") == "6" and new_days(tab, pie).size == 1
 }
 
 test "a lunch that's entered again in another tab isn't called lost" {
@@ -204,8 +205,7 @@ fn make_edit(tab: BrowserTab, edit kitchen: Kitchen, kind: Edit, number: Int) {
       enter(tab, "Expected headcount diners", "{kitchen.headcount}")
     }
     :add_dish => {
-      tab.click("New dish")
-      enter(tab, "Name", "{number}")
+      add_dish(tab, "{number}")
       _ = kitchen.add_dish("{number}", Recipe { cost: 2.50, price: 6, tray_size: 20 }, History())
     }
   }

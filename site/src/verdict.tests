@@ -1,8 +1,8 @@
 import test_tabs { BrowserTab, css, open_tab, role }
-import ./helpers { fruit, history_from, history_of, menu_kitchen, pie, stew, untried }
+import ./helpers { fruit, history_from, history_of, menu_kitchen, pie, stew, stew_kitchen, untried }
 import ./history { Diners, Sold }
 import ./kitchen { Kitchen }
-import ./page_helpers { enter, go_to, open_kitchen, open_menu, stew_kitchen }
+import ./page_helpers { enter, go_to, open_kitchen, open_menu }
 import ./service { Recipe }
 
 with test_tabs
@@ -73,7 +73,7 @@ test "a day of ten diners doesn't hide the days that sold out" {
   days.grow_by(9, (120, 400, true))
   days.grow_by(5, (100, 400, false))
   var kitchen = Kitchen { headcount: 400, headcount_leeway: 0, oven: 20 }
-  _ = kitchen.add_dish("Stew", Recipe { cost: 2, price: 5, tray_size: 20 }, history_from(days))
+  _ = kitchen.add_dish("Stew", Recipe { ..stew.recipe, tray_size: 20 }, history_from(days))
   tab = open_kitchen(kitchen)
   expect tab.is_visible("Cook 18 trays")
   expect warnings(tab) == warning_that("4 of the 5 most popular days")
