@@ -53,21 +53,30 @@ type Steps = List<(Step, Bool)> where it.size <= 6
 test "both tabs offer every text that couldn't be read, unless it was discarded" (steps: Steps) {
   set_time_limit(120s)
 
-  tabs = [open_saved(Damage.cut_short.text), open_tab("/")]
+  // The time goes on planning the sample kitchen and drawing it. The notices are the same anywhere,
+  // so this stays on the sheet, which has no charts, and only enters small headcounts.
+  tabs = [open_blank_tab(), open_blank_tab()]
+  tabs[0].store(:local, "kitchen", Damage.cut_short.text)
+  for either in tabs {
+    either.store(:session, "menu-open", "true")
+    either.visit("/")
+    expect either.count(css(".sheet")) == 1
+  }
+
   var kept: List<Text> = [Damage.cut_short.text]
   for at, (step, is_first) in steps {
     tab = tabs[if is_first { 0 } else { 1 }]
     match step {
       :damage(damage) => {
         // The page saves first, since it can't keep a text that something else writes over.
-        enter(tab, headcount, "{200 + at}")
+        enter(tab, headcount, "{1 + at}")
         tab.store(:local, "kitchen", damage.text)
         if not kept.has(damage.text) { kept.push(damage.text) }
       }
-      :change => enter(tab, headcount, "{300 + at}")
+      :change => enter(tab, headcount, "{7 + at}")
       :change_while_full => {
         tab.set_storage_full(true)
-        enter(tab, headcount, "{400 + at}")
+        enter(tab, headcount, "{13 + at}")
         tab.set_storage_full(false)
       }
       :reload => tab.reload()
