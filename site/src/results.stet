@@ -86,7 +86,9 @@ view Figures(dish: Dish, prospect: Prospect, recommendation: Recommendation?) {
     cooked={@picked.trays * dish.recipe.tray_size}
   />
   if recommendation is some(given) {
+    // Its fields start afresh when the dish joins the menu or leaves it.
     <BackupPanel
+      key={given.scope}
       prospect={prospect}
       recommendation={given}
       picked={@picked}
