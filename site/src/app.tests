@@ -2,7 +2,7 @@ import test_tabs { css, open_tab, role }
 import ./helpers { history_of, menu_kitchen, pie, stew, stew_kitchen }
 import ./history { Sold }
 import ./kitchen { Kitchen }
-import ./page_helpers { enter, go_to, open_four_days, open_kitchen, totals }
+import ./page_helpers { enter, go_to, open_four_days, open_kitchen, past_days, save, totals, trays }
 import ./rush { Terms }
 import ./service { Recipe }
 
@@ -10,6 +10,27 @@ with test_tabs
 
 test "a first visit has a recommendation for a sample dish" {
   expect open_tab("/").is_visible("Cook 7 trays")
+}
+
+test "README.md's example runs as it's shown" {
+  tab = open_tab("/")
+  go_to(tab, "Today’s menu")
+  expect trays(tab) == ["7", "6", "5"] and totals(tab)[0] == "$1,131.75"
+  expect tab.is_visible("Backups are worth $57.42 a day to the whole menu")
+  expect tab.texts(css("#backup article:first-of-type li > *"))[1..6] == [
+    "Start with 5 trays", "Keep 2 more ready to cook.",
+    "50 minutes in", "Sold 49 or more?", "Then put 2 trays in the oven.",
+  ]
+  tab.click("Record lunch")
+  save(tab, [
+    ("Left, for Chicken curry", "12"),
+    ("Left, for Spinach lasagne", "5"),
+    ("Left, for Fish tacos", "0"),
+  ])
+  expect tab.is_visible("Recorded 3 dishes") and totals(tab)[0] == "$1,139.43"
+  expect past_days(tab, "Chicken curry")[0] == "Mar 1, 2027 Mon | 420 | 128 | 30.5% | Had enough"
+  expect past_days(tab, "Fish tacos")[0]
+    == "Mar 1, 2027 Mon | 420 | 150 | over 35.7% | Sold out: understates demand"
 }
 
 test "the recommendation shows an average day" {
